@@ -1,0 +1,149 @@
+// Reads an edit decision list in the CMX 3600 format.
+import ./input { Mistake, mistake }
+import ./timecode { Counting, Rate, is_written_as_drop_frame }
+
+// One numbered line. The format calls program times "record" times.
+pub data Clip {
+  line: Int,
+  event: Text,
+  reel: Text,
+  track: Text,
+  counting: Counting,  // of the source's timecodes
+  source_in: Int,
+  source_length: Int,
+  program_in: Int,
+  program_length: Size,
+}
+
+// Two AX lines may be different files with the same timecodes, so each is a card of its own. No
+// reel can have such a name, since it has a space.
+pub fn Clip.card(self) -> Text {
+  if input.is_auxiliary(@reel) { "AX (line {@line})" } else { @reel }
+}
+
+pub data Cut {
+  title: Text,
+  program_counting: Counting,
+  clips: List<Clip>,
+  countings: Map<Text, Counting>,  // for each card that a clip names
+}
+
+// Lines that start like this name no frames beyond those of their event.
+const remarks: List<Text> = [
+  "*",
+  ">>>",
+  "AUD ",
+  "SPLIT:",
+  "EFFECTS NAME IS",
+  "EFFECT NAME:",
+  "FROM CLIP NAME:",
+  "TO CLIP NAME:",
+  "SOURCE FILE:",
+  "COMMENT:",
+]
+
+type Reader {
+  rate: Rate,
+  title: Text = "",
+  // An FCM line says whether the source times below it are drop-frame. The first one, above the
+  // events, also speaks for the program.
+  source_is_drop: Bool = false,
+  program_is_drop: Bool? = none,
+  program_counting: Counting? = none,
+  clips: List<Clip> = [],
+  countings: Map<Text, Counting> = Map(),
+}
+
+pub fn parse(text: Str, rate: Rate) -> Cut {
+  var reader = Reader { rate }
+  for index, line in text.lines() { reader.read_line(line.trim(), index + 1) }
+
+  Reader { title, program_counting, clips, countings, .. } = take reader
+  counting = program_counting else fail Mistake { line: none, message: "there are no events" }
+  Cut { title, program_counting: counting, clips, countings }
+}
+
+fn Reader.read_line(edit self, text: Str, line: Int) {
+  if text.is_empty() or remarks.any(remark => text.starts_with(remark)) { return }
+
+  if text.strip_prefix("TITLE:") is some(title) {
+    @title = title.trim()
+  } else if text.strip_prefix("FCM:") is some(mode) {
+    @read_mode(mode, line)
+  } else if text[0].is_digit() {
+    @read_clip(text.words().list(), line)
+  } else {
+    fail mistake(line, "this isn't an event or a known note. If it's a comment, start it with *")
+  }
+}
+
+fn Reader.read_mode(edit self, mode: Str, line: Int) {
+  words = mode.upper_ascii().replace("-", " ").words().list().join(" ")
+  @source_is_drop = match words {
+    "DROP FRAME" => true
+    "NON DROP FRAME" => false
+    else => fail mistake(line, "FCM has to be DROP FRAME or NON-DROP FRAME")
+  }
+
+  if @program_is_drop is none and @clips.is_empty() { @program_is_drop = @source_is_drop }
+}
+
+fn Reader.read_clip(edit self, words: [Str], line: Int) {
+  if words.size < 8 or not words[0].bytes.all(byte => byte.is_digit()) {
+    fail mistake(line, "an event needs a number, a reel, a track, an edit type and four timecodes")
+  }
+
+  if words.size != 8 or words[3] != "C" { fail mistake(line, "the edit type has to be C") }
+  times = words.last_items(4)
+  (counting, program_counting) = @countings_for(times, line)
+  source_in = input.frame(counting, times[0], line)
+  program_in = input.frame(program_counting, times[2], line)
+  program_length =
+    program_counting.length(program_in, input.frame(program_counting, times[3], line))
+
+  clip = Clip {
+    line,
+    event: words[0],
+    reel: input.card_name(words[1]),
+    track: words[2],
+    counting,
+    source_in,
+    source_length: counting.length(source_in, input.frame(counting, times[1], line)),
+    program_in,
+    program_length: Size.of(program_length)
+      else fail mistake(line, "the program's out is before its in"),
+  }
+
+  @check_countings(clip, program_counting)
+  @clips.push(clip)
+}
+
+// How the line's source and program times are counted. On a line that has a semicolon, the
+// punctuation decides. On any other, the FCM lines do.
+fn Reader.countings_for(self, times: [Str], line: Int) -> (Counting, Counting) {
+  source_is_marked = times[..2].any(time => is_written_as_drop_frame(time))
+  program_is_marked = times[2..].any(time => is_written_as_drop_frame(time))
+  if source_is_marked or program_is_marked {
+    (@counting(source_is_marked, line), @counting(program_is_marked, line))
+  } else {
+    (@counting(@source_is_drop, line), @counting(@program_is_drop else false, line))
+  }
+}
+
+fn Reader.counting(self, is_drop: Bool, line: Int) -> Counting {
+  if not is_drop { return @rate.plain }
+  @rate.drop else fail mistake(line, "there's no drop-frame timecode at {@rate.label} fps")
+}
+
+// Frames can only be compared if they're counted in the same way.
+fn Reader.check_countings(edit self, clip: Clip, program_counting: Counting) {
+  if @program_counting is some(earlier) and earlier != program_counting {
+    fail mistake(clip.line, "the program has both drop-frame and non-drop timecodes")
+  }
+
+  @program_counting = program_counting
+  if input.is_black(clip.reel) { return }
+  if @countings.get_or_insert(clip.card(), clip.counting) != clip.counting {
+    fail mistake(clip.line, "card {clip.reel} has both drop-frame and non-drop timecodes")
+  }
+}

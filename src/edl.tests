@@ -1,0 +1,74 @@
+const cut_line = "001 A001 V C 10:00:00:00 10:00:02:00 01:00:00:00 01:00:02:00"
+
+test "a list's title and events are read, and its notes are passed over" {
+  cut = parse(
+    """
+      TITLE:  한강의 밤 5회
+      FCM: NON-DROP FRAME
+
+      001  a001     AA/V  C        00:00:01:00 00:00:03:00 01:00:00:00 01:00:02:00
+      * FROM CLIP NAME: 12-1
+      AUD  3  4
+      """,
+    :fps_24,
+  )
+
+  expect cut.title == "한강의 밤 5회"
+  expect cut.clips == [
+    Clip {
+      line: 4,
+      event: "001",
+      reel: "A001",
+      track: "AA/V",
+      counting: :plain_24,
+      source_in: 24,
+      source_length: 48,
+      program_in: 86_400,
+      program_length: 48,
+    },
+  ]
+}
+
+test "FCM lines say how each card is counted, and the first says how the program is" {
+  cut = parse(
+    """
+      FCM: DROP FRAME
+      001 A001 V C 00:00:59:00 00:01:01:00 00:00:59:00 00:01:01:00
+      FCM: NON DROP FRAME
+      002 B001 V C 00:00:59:00 00:01:01:00 00:01:59:00 00:02:01:00
+      """,
+    :fps_29_97,
+  )
+
+  expect cut.clips.map(clip => (clip.source_length, clip.program_length)) == [(58, 58), (60, 58)]
+}
+
+test "semicolons say which of a line's times are drop-frame" {
+  cut = parse("001 A001 V C 00:00:59:00 00:01:01:00 00:00:59;00 00:01:01;02", :fps_29_97)
+  expect cut.countings.get("A001") == :plain_30
+  expect cut.program_counting == :drop_30
+}
+
+test "each AX line is a card of its own" {
+  line = cut_line.replace("A001", "AX")
+  expect parse("{line}\n{line}", :fps_24).countings.keys() == ["AX (line 1)", "AX (line 2)"]
+}
+
+test "a line that can't be understood is refused by its number" {
+  line = each(
+    "002 A001 V C 10:00:00:00 10:00:02:00 01:00:02:00",
+    "O02 A001 V C 10:00:00:00 10:00:02:00 01:00:02:00 01:00:04:00",
+    "0O2 A001 V C 10:00:00:00 10:00:02:00 01:00:02:00 01:00:04:00",
+    "002 A 01 V C 10:00:00:00 10:00:02:00 01:00:02:00 01:00:04:00",
+    "002 A001 V X 10:00:00:00 10:00:02:00 01:00:02:00 01:00:04:00",
+    "002 A001 V C 10:00:00:30 10:00:02:00 01:00:02:00 01:00:04:00",
+    "002 A001 V C 10:00:00:00 10:00:02:00 01:00:04:00 01:00:02:00",
+    "002 A001 V C 10:00:00;00 10:00:02;00 01:00:02:00 01:00:04:00",
+    "002 B001 V C 10:00:00:00 10:00:02:00 01:00:02;00 01:00:04;00",
+    "FCM: SOMETIMES",
+  )
+  expect parse("{cut_line}\n{line}", :fps_29_97) fails Mistake { line: some(2), .. }
+}
+
+expect parse("FCM: DROP FRAME\n{cut_line}", :fps_24) fails Mistake { line: some(2), .. }
+expect parse("TITLE: EMPTY", :fps_24) fails Mistake { line: none, .. }
