@@ -1,4 +1,6 @@
 // Reads an edit decision list in the CMX 3600 format.
+part transitions
+
 import ./input { Mistake, mistake }
 import ./timecode { Counting, Rate, is_written_as_drop_frame }
 
@@ -13,7 +15,11 @@ pub data Clip {
   source_length: Int,
   program_in: Int,
   program_length: Size,
+  transition: Size? = none,  // the length of the dissolve or wipe that brings this clip in
+  overrun: Size = 0,         // program frames for which a transition keeps it playing after its out
 }
+
+fn Clip.program_out(self) -> Int { @program_in + @program_length }
 
 // Two AX lines may be different files with the same timecodes, so each is a card of its own. No
 // reel can have such a name, since it has a space.
@@ -60,7 +66,9 @@ pub fn parse(text: Str, rate: Rate) -> Cut {
 
   Reader { title, program_counting, clips, countings, .. } = take reader
   counting = program_counting else fail Mistake { line: none, message: "there are no events" }
-  Cut { title, program_counting: counting, clips, countings }
+  var cut = Cut { title, program_counting: counting, clips, countings }
+  add_overruns(edit cut.clips, counting)
+  cut
 }
 
 fn Reader.read_line(edit self, text: Str, line: Int) {
@@ -93,7 +101,7 @@ fn Reader.read_clip(edit self, words: [Str], line: Int) {
     fail mistake(line, "an event needs a number, a reel, a track, an edit type and four timecodes")
   }
 
-  if words.size != 8 or words[3] != "C" { fail mistake(line, "the edit type has to be C") }
+  transition = read_transition(words[3..words.size - 4], line)
   times = words.last_items(4)
   (counting, program_counting) = @countings_for(times, line)
   source_in = input.frame(counting, times[0], line)
@@ -112,6 +120,7 @@ fn Reader.read_clip(edit self, words: [Str], line: Int) {
     program_in,
     program_length: Size.of(program_length)
       else fail mistake(line, "the program's out is before its in"),
+    transition,
   }
 
   @check_countings(clip, program_counting)

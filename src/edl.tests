@@ -72,3 +72,13 @@ test "a line that can't be understood is refused by its number" {
 
 expect parse("FCM: DROP FRAME\n{cut_line}", :fps_24) fails Mistake { line: some(2), .. }
 expect parse("TITLE: EMPTY", :fps_24) fails Mistake { line: none, .. }
+
+test "a transition needs a length and a clip to come from" {
+  line = each(
+    "002 B001 V D 10:00:00:00 10:00:02:00 01:00:02:00 01:00:04:00",
+    "002 B001 V D -12 10:00:00:00 10:00:02:00 01:00:02:00 01:00:04:00",
+    "002 B001 V W 012 10:00:00:00 10:00:02:00 01:00:02:00 01:00:04:00",
+    "002 B001 V D 012 10:00:00:00 10:00:02:00 01:00:03:00 01:00:05:00",
+  )
+  expect parse("{cut_line}\n{line}", :fps_24) fails Mistake { line: some(2), .. }
+}

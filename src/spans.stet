@@ -3,6 +3,11 @@
 // The frames from `start` up to but not including `end`.
 pub data Span { start: Int, end: Int } where start < end
 
+// Returns none if there are no frames from `start` to `end`.
+pub fn between(start: Int, end: Int) -> Span? {
+  if start < end { Span { start, end } } else { none }
+}
+
 pub fn Span.size(self) -> Int { @end - @start }
 
 pub spec fn holds(span: Span, frame: Int) -> Bool { span.start <= frame < span.end }
