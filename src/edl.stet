@@ -1,5 +1,5 @@
 // Reads an edit decision list in the CMX 3600 format.
-part transitions
+part transitions, speeds
 
 import ./input { Mistake, mistake }
 import ./timecode { Counting, Rate, is_written_as_drop_frame }
@@ -16,16 +16,28 @@ pub data Clip {
   program_in: Int,
   program_length: Size,
   transition: Size? = none,  // the length of the dissolve or wipe that brings this clip in
-  overrun: Size = 0,         // program frames for which a transition keeps it playing after its out
+  overrun: Size = 0,  // program frames for which a transition keeps it playing after its out
+  speeds: List<Speed> = [],  // from the M2 lines that may be about this clip
+  is_speed_unsure: Bool = false,  // The list doesn't settle which speed this clip has.
 }
 
 fn Clip.program_out(self) -> Int { @program_in + @program_length }
+
+// The line's source times, with the earlier first. A reversed clip may have them the other way.
+pub fn Clip.source_bounds(self) -> (Int, Int) {
+  source_out = @source_in + @source_length
+  (min(@source_in, source_out), max(@source_in, source_out))
+}
 
 // Two AX lines may be different files with the same timecodes, so each is a card of its own. No
 // reel can have such a name, since it has a space.
 pub fn Clip.card(self) -> Text {
   if input.is_auxiliary(@reel) { "AX (line {@line})" } else { @reel }
 }
+
+// An M2 line: the clip starts on the source frame `entry`, and moves at this many thousandths of a
+// frame each second. A freeze moves at 0.
+pub data Speed { entry: Int, thousandths: Size, is_reverse: Bool }
 
 pub data Cut {
   title: Text,
@@ -78,6 +90,8 @@ fn Reader.read_line(edit self, text: Str, line: Int) {
     @title = title.trim()
   } else if text.strip_prefix("FCM:") is some(mode) {
     @read_mode(mode, line)
+  } else if text.words().first() is some("M2") {
+    @read_speed(text.words().list(), line)
   } else if text[0].is_digit() {
     @read_clip(text.words().list(), line)
   } else {

@@ -82,3 +82,16 @@ test "a transition needs a length and a clip to come from" {
   )
   expect parse("{cut_line}\n{line}", :fps_24) fails Mistake { line: some(2), .. }
 }
+
+test "an M2 line has to be whole, and about the event above it" {
+  line = each(
+    "M2 A001 048.0",
+    "M2 A001 fast 10:00:00:00",
+    "M2 A001 --48 10:00:00:00",
+    "M2 A001 048.0 10:00:00:24",
+    "M2 B001 048.0 10:00:00:00",
+  )
+  expect parse("{cut_line}\n{line}", :fps_24) fails Mistake { line: some(2), .. }
+}
+
+expect parse("M2 A001 048.0 10:00:00:00\n{cut_line}", :fps_24) fails Mistake { line: some(1), .. }

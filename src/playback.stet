@@ -1,25 +1,98 @@
 // Which source frames a clip plays.
-import ./edl { Clip }
-import ./spans { Span }
+import ./edl { Clip, Speed }
+import ./input
+import ./spans { Span, covers }
+import ./timecode { Rate }
 
 pub data Playback {
-  spans: List<Span>,  // They may run past midnight.
+  spans: List<Span>,  // They may run past midnight, but are each no longer than a day.
   is_in_doubt: Bool,  // The clip can be read in two ways, and these are the frames of both.
 }
 
-pub fn of(clip: Clip) -> Playback {
-  var found = List<Span>()
-  if spans.between(clip.source_in, clip.source_in + clip.program_length + clip.overrun)
-      is some(span) {
-    found.push(span)
+// The source frame that's shown `step` program frames into a speed change.
+pub spec fn frame_shown(speed: Speed, rate: Rate, step: Int) -> Int {
+  moved = step * speed.thousandths * rate.seconds / (1000 * rate.frames)
+  if speed.is_reverse { speed.entry - moved } else { speed.entry + moved }
+}
+
+pub fn of(clip: Clip, rate: Rate) -> Playback {
+  claim if succeeds and (clip.speeds.is_empty() or clip.is_speed_unsure) {
+    every step in 0..clip.program_length + clip.overrun {
+      covers(result.spans, clip.source_in + step)
+    }
   }
 
-  if written(clip) is some(span) { found.push(span) }
-  Playback { spans: spans.merge(found), is_in_doubt: clip.source_length != clip.program_length }
+  claim if succeeds {
+    every speed in clip.speeds {
+      every step in 0..clip.program_length + clip.overrun {
+        covers(result.spans, frame_shown(speed, rate, step))
+      }
+    }
+  }
+
+  var found = List<Span>(), is_in_doubt = clip.is_speed_unsure
+  for speed in clip.speeds {
+    if played(clip, speed, rate) is some(span) { found.push(span) }
+    if is_source_out_a_filler(clip, speed, rate) { continue }
+    if written(clip, speed, rate) is some(span) { found.push(span) }
+    if not agrees_with_line(clip, speed, rate) { is_in_doubt = true }
+  }
+
+  if clip.speeds.is_empty() or clip.is_speed_unsure {
+    (low, high) = clip.source_bounds()
+    end = max(high, clip.source_in + clip.program_length) + clip.overrun
+    if spans.between(low, end) is some(span) { found.push(span) }
+    if clip.source_length != clip.program_length { is_in_doubt = true }
+  }
+
+  merged = spans.merge(found)
+  if merged.any(span => span.size() > clip.counting.frames_per_day()) { fail too_long(clip) }
+  Playback { spans: merged, is_in_doubt }
+}
+
+fn too_long(clip: Clip) -> input.Mistake {
+  input.mistake(clip.line, "this plays more than 24 hours of its source")
+}
+
+// The source frames that pass in that many program frames. A part of one counts.
+fn frames_passed(clip: Clip, steps: Int, speed: Speed, rate: Rate) -> Size {
+  scaled = steps.checked_mul(speed.thousandths)?.checked_mul(rate.seconds) else fail too_long(clip)
+  scaled.ceil_div(1000 * rate.frames)
+}
+
+// The frames that follow from the M2 line and the clip's time in the program.
+fn played(clip: Clip, speed: Speed, rate: Rate) -> Span? {
+  steps = clip.program_length + clip.overrun
+  if steps == 0 { return none }
+  run(speed, max(frames_passed(clip, steps, speed, rate), 1))
+}
+
+fn run(speed: Speed, frames: Int) -> Span {
+  start = if speed.is_reverse { speed.entry + 1 - frames } else { speed.entry }
+  Span { start, end: start + frames }
 }
 
 // The frames between the line's source times, and those that follow them under a transition.
-fn written(clip: Clip) -> Span? {
-  source_out = clip.source_in + clip.source_length
-  spans.between(min(clip.source_in, source_out), max(clip.source_in, source_out) + clip.overrun)
+fn written(clip: Clip, speed: Speed, rate: Rate) -> Span? {
+  (low, high) = clip.source_bounds()
+  more = frames_passed(clip, clip.overrun, speed, rate)
+  if speed.is_reverse { spans.between(low - more, high) } else { spans.between(low, high + more) }
+}
+
+// Some systems fill in the source out as if the speed were normal, and then it means nothing. At
+// normal speed it can't be told from a true one.
+fn is_source_out_a_filler(clip: Clip, speed: Speed, rate: Rate) -> Bool {
+  is_normal = (speed.thousandths - 1000 * rate.frames / rate.seconds).abs() <= 100
+  clip.source_length == clip.program_length
+    and speed.entry == clip.source_in
+    and (clip.program_length == 0 or not is_normal)
+}
+
+// Whether the source times say what the M2 line does, apart from rounding. A speed is written to a
+// tenth of a frame each second, which can be out by 1 frame in 240.
+fn agrees_with_line(clip: Clip, speed: Speed, rate: Rate) -> Bool {
+  (low, high) = clip.source_bounds()
+  expected = run(speed, max(frames_passed(clip, clip.program_length, speed, rate), 1))
+  slack = frames_passed(clip, 1, speed, rate) + 1 + clip.program_length / 240
+  (expected.start - low).abs() <= slack and (expected.end - high).abs() <= slack
 }

@@ -1,15 +1,13 @@
-import ./timecode { Rate }
-
 // What each clip of a list plays, as "CARD IN-OUT" in frames, with a ? if that's in doubt.
-fn played(list: Str, rate: Rate = :fps_24) -> List<Text> {
+fn plays(list: Str, rate: Rate = :fps_24) -> List<Text> {
   edl.parse(list, rate).clips.map(clip => {
-    playback = of(clip)
+    playback = of(clip, rate)
     runs = playback.spans.map(span => " {span.start}-{span.end}").join("")
     "{clip.card()}{runs}{if playback.is_in_doubt { "?" } else { "" }}"
   })
 }
 
-expect played("001 A V C 00:00:01:00 00:00:03:00 01:00:00:00 01:00:02:00") == ["A 24-72"]
+expect plays("001 A V C 00:00:01:00 00:00:03:00 01:00:00:00 01:00:02:00") == ["A 24-72"]
 
 test "the outgoing clip plays on under a dissolve or a wipe" {
   list = """
@@ -17,7 +15,7 @@ test "the outgoing clip plays on under a dissolve or a wipe" {
     002 A V C 00:00:03:00 00:00:03:00 01:00:02:00 01:00:02:00
     002 B V {each("D", "W001")} 012 00:00:10:00 00:00:11:00 01:00:02:00 01:00:03:00
     """
-  expect played(list) == ["A 24-72", "A 72-84", "B 240-264"]
+  expect plays(list) == ["A 24-72", "A 72-84", "B 240-264"]
 }
 
 test "a dissolve with no outgoing line comes from the clip that ends there on its track" {
@@ -26,7 +24,7 @@ test "a dissolve with no outgoing line comes from the clip that ends there on it
     002 S A C 00:00:01:00 00:00:03:00 23:59:58:00 00:00:00:00
     003 B V D 012 00:00:10:00 00:00:11:00 00:00:00:00 00:00:01:00
     """
-  expect played(list) == ["A 24-84", "S 24-72", "B 240-264"]
+  expect plays(list) == ["A 24-84", "S 24-72", "B 240-264"]
 }
 
 test "picture and sound in one event each dissolve from their own line" {
@@ -36,7 +34,7 @@ test "picture and sound in one event each dissolve from their own line" {
     001 B V D 012 00:00:10:00 00:00:11:00 01:00:02:00 01:00:03:00
     001 T A D 006 00:00:10:00 00:00:11:00 01:00:02:00 01:00:03:00
     """
-  expect played(list) == ["A 24-84", "S 24-78", "B 240-264", "T 240-264"]
+  expect plays(list) == ["A 24-84", "S 24-78", "B 240-264", "T 240-264"]
 }
 
 test "both sides play through a dissolve that's longer than its event" {
@@ -44,7 +42,7 @@ test "both sides play through a dissolve that's longer than its event" {
     001 A V C 00:00:01:00 00:00:01:00 01:00:00:00 01:00:00:00
     001 B V D 048 00:00:10:00 00:00:11:00 01:00:00:00 01:00:01:00
     """
-  expect played(list) == ["A 24-72", "B 240-288"]
+  expect plays(list) == ["A 24-72", "B 240-288"]
 }
 
 test "each layer of a key plays its own frames" {
@@ -52,10 +50,92 @@ test "each layer of a key plays its own frames" {
     001 A V K B 00:00:01:00 00:00:03:00 01:00:00:00 01:00:02:00
     001 B V K 012 00:00:10:00 00:00:11:00 01:00:00:00 01:00:01:00
     """
-  expect played(list) == ["A 24-72", "B 240-264"]
+  expect plays(list) == ["A 24-72", "B 240-264"]
 }
 
 test "if source and program lengths differ, the longer is used" {
-  expect played("001 A V C 00:00:01:00 00:00:02:00 01:00:00:00 01:00:02:00") == ["A 24-72?"]
-  expect played("001 A V C 00:00:01:00 00:00:04:00 01:00:00:00 01:00:02:00") == ["A 24-96?"]
+  expect plays("001 A V C 00:00:01:00 00:00:02:00 01:00:00:00 01:00:02:00") == ["A 24-72?"]
+  expect plays("001 A V C 00:00:01:00 00:00:04:00 01:00:00:00 01:00:02:00") == ["A 24-96?"]
+}
+
+test "a sound line in the event doesn't hide the picture that a dissolve comes from" {
+  list = """
+    001 A V C 00:00:01:00 00:00:03:00 01:00:00:00 01:00:02:00
+    002 S A C 00:00:01:00 00:00:03:00 01:00:02:00 01:00:04:00
+    002 B V D 012 00:00:10:00 00:00:11:00 01:00:02:00 01:00:03:00
+    """
+  expect plays(list) == ["A 24-84", "S 24-72", "B 240-264"]
+}
+
+// Two seconds of program from 00:00:10:00, which is frame 240.
+fn at_speed(source_out: Str, speed: Str, entry: Str = "00:00:10:00") -> Text {
+  plays("001 A V C 00:00:10:00 {source_out} 01:00:00:00 01:00:02:00\nM2 A {speed} {entry}")[0]
+}
+
+test "a speed change plays the same frames whether its source out is true or a filler" {
+  expect at_speed(each("00:00:14:00", "00:00:12:00"), "048.0") == "A 240-336"
+  expect at_speed(each("00:00:11:00", "00:00:12:00"), "012.0") == "A 240-264"
+  expect at_speed(each("00:00:10:00", "00:00:10:01", "00:00:12:00"), "000.0") == "A 240-241"
+}
+
+test "a part of a frame counts, and so does a true source out beyond a rounded speed" {
+  expect at_speed("00:00:12:00", "030.1") == "A 240-301"
+  expect at_speed("00:00:12:14", "030.1") == "A 240-302"
+}
+
+test "a reversed clip plays back from its M2 timecode" {
+  expect at_speed("00:00:12:00", "-048.0") == "A 145-241"
+  expect at_speed("00:00:08:00", "-024.0") == "A 192-241"
+  expect at_speed("00:00:12:00", "-024.0", "00:00:11:23") == "A 240-288"
+}
+
+test "where the event and its M2 line disagree, the frames of both are used" {
+  expect at_speed("00:00:12:00", "-024.0") == "A 193-288?"
+  expect at_speed("00:00:20:00", "048.0") == "A 240-480?"
+  expect at_speed("00:00:14:00", "048.0", "00:00:20:00") == "A 240-336 480-576?"
+}
+
+test "a speed is measured against the true frame rate" {
+  list = "001 A V C 00:00:00:00 00:01:00:00 01:00:00:00 01:01:00:00\nM2 A 059.94 00:00:00:00"
+  expect plays(list, :fps_29_97) == ["A 0-3600"]
+}
+
+test "an M2 timecode may be across midnight from the source in" {
+  list = "001 A V C 23:59:59:00 00:00:01:00 01:00:00:00 01:00:02:00\nM2 A -024.0 00:00:00:23"
+  expect plays(list) == ["A 2073576-2073624"]
+}
+
+test "each side of a dissolve on one card gets its own speed" {
+  list = """
+    001 A V C 00:00:03:00 00:00:03:00 01:00:02:00 01:00:02:00
+    001 A V D 012 00:00:10:00 00:00:11:00 01:00:02:00 01:00:03:00
+    M2 A 072.0 00:00:10:00
+    M2 A {each("048.0", "+48")} 00:00:03:00
+    """
+  expect plays(list) == ["A 72-96", "A 240-312"]
+}
+
+test "an M2 line that fits both sides of a dissolve is tried on both" {
+  list = """
+    001 A V C 00:00:10:00 00:00:10:00 01:00:02:00 01:00:02:00
+    001 A V D 012 00:00:10:00 00:00:11:00 01:00:02:00 01:00:03:00
+    M2 A 012.0 00:00:10:00
+    """
+  expect plays(list) == ["A 240-252?", "A 240-264?"]
+}
+
+test "a clip keeps its speed under a dissolve whose outgoing line doesn't repeat it" {
+  list = """
+    001 A V C 00:00:10:00 00:00:12:00 01:00:00:00 01:00:02:00
+    M2 A {each("048.0", "-048.0")} 00:00:10:00
+    002 A V C 00:00:12:00 00:00:12:00 01:00:02:00 01:00:02:00
+    002 B V D 012 00:00:10:00 00:00:11:00 01:00:02:00 01:00:03:00
+    """
+  expect plays(list)[0] == if list.contains("-048") { "A 121-241" } else { "A 240-360" }
+  expect plays(list)[1] == "A 288-300?"
+}
+
+test "a clip can't play more than a day of its source" {
+  speed = each("9999999.0", "70000000000000.0")
+  expect at_speed("00:00:12:00", speed) fails input.Mistake { line: some(1), .. }
 }

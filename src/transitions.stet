@@ -25,14 +25,38 @@ fn add_overruns(edit clips: List<Clip>, program: Counting) {
   for at in 0..clips.size {
     clip = copy clips[at]
     if clip.transition is some(length) {
-      outgoing = partner_in_event(clips, at)
-        else ending_at.get((clip.track, clip.program_in))
-        else fail mistake(clip.line, "no clip ends where this transition starts")
-      for side in [outgoing, at] { clips[side].play_through(clip.program_in, length, program) }
+      outgoing = outgoing_clips(clips, at, ending_at.get((clip.track, clip.program_in)))
+      if outgoing.is_empty() {
+        fail mistake(clip.line, "no clip ends where this transition starts")
+      }
+
+      for side in outgoing { clips[side].play_through(clip.program_in, length, program) }
+      clips[at].play_through(clip.program_in, length, program)
+      if outgoing is [partner, before] and clips[partner].carries_on_speed_of(clips[before]) {
+        if clips[partner].speeds.is_empty() { clips[partner].is_speed_unsure = true }
+      }
     }
 
     if clip.program_length > 0 { ending_at[(clip.track, clip.program_out() % day)] = at }
   }
+}
+
+// The clips that go out under the transition at `at`. `previous` is the clip that ends on its track
+// where it starts.
+fn outgoing_clips(clips: [Clip], at: Size, previous: Size?) -> List<Size> {
+  partner = partner_in_event(clips, at) else return if previous is some(only) { [only] } else { [] }
+  before = previous else return [partner]
+  is_other_track = clips[partner].track != clips[at].track
+  if is_other_track or clips[partner].carries_on_speed_of(clips[before]) {
+    [partner, before]
+  } else {
+    [partner]
+  }
+}
+
+// An outgoing line of no length stands for the clip before it, and may not repeat its M2 line.
+fn Clip.carries_on_speed_of(self, before: Clip) -> Bool {
+  @program_length == 0 and @reel == before.reel and not before.speeds.is_empty()
 }
 
 // The earlier line of the same event. If there are several, it's the nearest on the same track.
