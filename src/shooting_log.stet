@@ -1,0 +1,163 @@
+// Reads the script supervisor's log: a CSV file with a row for each take on each card.
+import csv
+import unicode
+import ./input { Mistake, mistake }
+import ./spans { Span }
+import ./timecode { Counting, Rate, is_written_as_drop_frame }
+
+pub data Take {
+  line: Int,
+  scene: Text,
+  shot: Text,
+  number: Text,
+  card: Text,
+  span: Span,  // It starts within the day, and may end after midnight.
+  is_faulty: Bool,
+  note: Text,
+}
+
+pub data ShootingLog {
+  // from each scene's key to its name as first written, in the log's order
+  scenes: Map<Text, Text>,
+  takes: List<Take>,
+}
+
+pub fn scene_key(scene: Str) -> Text { unicode.name_key(scene) }
+
+table Column | is_required: Bool | headings: Str {
+  scene      | true              | "scene, 씬, 신, 장면"
+  shot       | false             | "shot, cut, 컷"
+  number     | true              | "take, 테이크"
+  card       | true              | "card, reel, roll, 카드, 롤"
+  start      | true              | "in, tc in, start, 시작"
+  end        | true              | "out, tc out, end, 끝, 종료"
+  status     | true              | "status, 판정, 상태"
+  note       | false             | "note, notes, 비고, 메모"
+}
+
+// Any other word is refused, since it might mean that the take is faulty.
+const sound_words: List<Text> = ["", "ok", "good", "keep", "hold", "오케이", "킵"]
+const faulty_words: List<Text> = ["ng", "n.g.", "n/g", "faulty", "bad", "엔지", "불량"]
+
+type Row { line: Int, cells: Map<Column, Text> }
+
+fn Row.cell(self, column: Column) -> Str {
+  if @cells.get(column) is some(text) { text } else { "" }
+}
+
+// `countings` says how the cut counts the frames of each card that it uses.
+pub fn parse(text: Str, rate: Rate, countings: Map<Text, Counting>) -> ShootingLog {
+  rows = read_rows(text) catch csv.ParseError(e) { fail mistake(e.line, "{e.kind.message()}") }
+  var log = ShootingLog { scenes: Map(), takes: [] }
+  for row in rows {
+    scene = row.cell(:scene)
+    if scene.is_empty() { fail mistake(row.line, "the scene is missing") }
+    _ = log.scenes.get_or_insert(scene_key(scene), scene)
+    if not row.is_scene_alone() { log.takes.push(row.read_take(rate, countings)) }
+  }
+
+  if log.scenes.is_empty() { fail Mistake { line: none, message: "there are no takes" } }
+  check_takes_are_apart(log.takes, rate, countings)
+  log
+}
+
+fn read_rows(text: Str) -> List<Row> {
+  var reader = csv.named_reader(text, csv.guess_separator(text))
+  positions = find_columns(reader.names)
+  var rows = List<Row>()
+  while reader.next() {
+    if reader.row.all(cell => unicode.trim(cell).is_empty()) { continue }
+    var cells = Map<Column, Text>()
+    for column, at in positions { cells[column] = unicode.trim(reader.row[at]) }
+    rows.push(Row { line: reader.line, cells })
+  }
+
+  rows
+}
+
+fn find_columns(names: [Text]) -> Map<Column, Size> {
+  var positions = Map<Column, Size>()
+  for column in Column.all {
+    for at, name in names {
+      if not column.headings.split_text(", ").has(unicode.name_key(name).replace("_", " ")) {
+        continue
+      }
+
+      if positions.get(column) is some(other) {
+        fail Mistake {
+          line: none,
+          message: "the columns \"{names[other]}\" and \"{name}\" mean the same, so rename one",
+        }
+      }
+
+      positions[column] = at
+    }
+
+    if column.is_required and not positions.has(column) {
+      fail Mistake { line: none, message: "the first row needs one of: {column.headings}" }
+    }
+  }
+
+  positions
+}
+
+// Such a row lists a scene that wasn't shot.
+fn Row.is_scene_alone(self) -> Bool {
+  [Column.number, :card, :start, :end].all(column => @cell(column).is_empty())
+}
+
+fn Row.read_take(self, rate: Rate, countings: Map<Text, Counting>) -> Take {
+  card = input.card_name(@cell(:card))
+  if card.is_empty() { fail mistake(@line, "the card is missing") }
+  if input.is_black(card) or input.is_auxiliary(card) {
+    fail mistake(@line, "{card} has a meaning of its own in an edit list, so it can't name a card")
+  }
+
+  is_marked = is_written_as_drop_frame(@cell(:start)) or is_written_as_drop_frame(@cell(:end))
+  if is_marked and countings.get(card) is some(in_cut) and not in_cut.is_drop_frame() {
+    fail mistake(@line, "card {card} is drop-frame here, but non-drop in the edit list")
+  }
+
+  counting = counting_of(card, rate, countings)
+  start = input.frame(counting, @cell(:start), @line)
+  end = start + counting.length(start, input.frame(counting, @cell(:end), @line))
+  Take {
+    line: @line,
+    scene: @cell(:scene),
+    shot: @cell(:shot),
+    number: @cell(:number),
+    card,
+    span: spans.between(start, end) else fail mistake(@line, "the take's out isn't after its in"),
+    is_faulty: @is_faulty(),
+    note: @cell(:note),
+  }
+}
+
+fn Row.is_faulty(self) -> Bool {
+  status = unicode.name_key(@cell(:status))
+  if faulty_words.has(status) { return true }
+  if sound_words.has(status) { return false }
+  fail mistake(@line, "the status \"{@cell(:status)}\" isn't known. Write OK, KEEP or NG")
+}
+
+// On a card that the cut doesn't use, only the order of the timecodes matters, and non-drop
+// counting has them all.
+fn counting_of(card: Str, rate: Rate, countings: Map<Text, Counting>) -> Counting {
+  countings.get(card) else rate.plain
+}
+
+// If two takes shared a frame, nothing would say which of them the cut uses.
+fn check_takes_are_apart(takes: [Take], rate: Rate, countings: Map<Text, Counting>) {
+  sorted = takes.sorted_by(one => (one.card[..], one.span.start))
+  for on_card in sorted.chunks_by(one => one.card[..]) {
+    day = counting_of(on_card[0].card, rate, countings).frames_per_day()
+    for at, one in on_card {
+      // After a card's last take comes its first, on the next day.
+      next = on_card[(at + 1) % on_card.size]
+      next_start = next.span.start + if at + 1 == on_card.size { day } else { 0 }
+      if next_start < one.span.end {
+        fail mistake(next.line, "this take overlaps the one on line {one.line}, on card {one.card}")
+      }
+    }
+  }
+}

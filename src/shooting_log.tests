@@ -1,0 +1,82 @@
+const heading = "scene,take,card,in,out,status\n"
+
+fn read(text: Str) -> ShootingLog { parse(text, :fps_24, Map()) }
+
+test "a Korean log is read, with its columns in any order" {
+  text = "카드,씬,컷,테이크,렌즈,시작,끝,판정,비고\n a001 ,12,3,2,35mm,00:00:01:00,00:00:02:00,ng,붐 보임\n,,,,,,,,\n"
+  expect read(text.replace(",", each(",", "\t"))).takes == [
+    Take {
+      line: 2,
+      scene: "12",
+      shot: "3",
+      number: "2",
+      card: "A001",
+      span: Span { start: 24, end: 48 },
+      is_faulty: true,
+      note: "붐 보임",
+    },
+  ]
+}
+
+test "scenes are listed once each, in the log's order, even with no takes" {
+  log = read(
+    heading + """
+      7A,1,A,00:00:01:00,00:00:02:00,
+      3,,,,,
+      7a,2,A,00:00:02:00,00:00:03:00,OK
+      """
+  )
+  expect log.scenes.values() == ["7A", "3"]
+  expect log.takes.map(one => one.is_faulty) == [false, false]
+}
+
+test "takes on different cards may have the same timecodes" {
+  log = read("{heading}1,1,A,00:00:01:00,00:00:02:00,OK\n1,1,B,00:00:01:00,00:00:02:00,NG")
+  expect log.takes.map(one => (one.card, one.is_faulty)) == [("A", false), ("B", true)]
+}
+
+test "a take may cross midnight" {
+  expect read("{heading}1,1,A,23:59:59:00,00:00:01:00,OK").takes[0].span.size() == 48
+}
+
+test "a card is counted as the cut counts it, however the log punctuates it" {
+  text = "{heading}1,1,A,00:00:59:00,00:01:01{each(":", ";")}00,OK"
+  expect parse(text, :fps_29_97, Map.of_pairs([("A", :drop_30)])).takes[0].span.size() == 58
+}
+
+test "a drop-frame take on a card that the cut has as non-drop is refused" {
+  text = "{heading}1,1,A,00:00:59;00,00:01:01;00,OK"
+  expect parse(text, :fps_29_97, Map.of_pairs([("A", :plain_30)])) fails Mistake {
+    line: some(2),
+    ..,
+  }
+}
+
+test "a row that can't be trusted is refused by its number" {
+  row = each(
+    ",2,A,00:00:05:00,00:00:06:00,OK",
+    "1,2,,00:00:05:00,00:00:06:00,OK",
+    "1,2,BL,00:00:05:00,00:00:06:00,OK",
+    "1,2,AX,00:00:05:00,00:00:06:00,OK",
+    "1,2,A,00:00:05:00,,OK",
+    "1,2,A,00:00:05:00,00:00:05:00,OK",
+    "1,2,A,00:00:06:00,00:00:05:00,OK",
+    "1,2,A,00:00:05:00,00:00:06:00,soft",
+    "1,2,A,00:00:05:00,00:00:06:00",
+    "1,2,a,00:00:01:23,00:00:06:00,OK",
+  )
+  expect read("{heading}1,1,A,00:00:01:00,00:00:02:00,OK\n{row}") fails Mistake {
+    line: some(3),
+    ..,
+  }
+}
+
+test "takes that overlap after midnight are refused" {
+  text = "{heading}1,1,A,23:59:59:00,00:00:02:00,OK\n1,2,A,00:00:01:00,00:00:03:00,OK"
+  expect read(text) fails Mistake { line: some(3), .. }
+}
+
+test "a log needs its headings, once each, and a row" {
+  text = each("", heading, "scene,take,card,in,out\n1,,,,", "reel,{heading}A,1,,,,,")
+  expect read(text) fails Mistake { .. }
+}
