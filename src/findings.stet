@@ -1,0 +1,93 @@
+// Which takes the cut uses, which of those are faulty, and which scenes it leaves out.
+import ./shooting_log { Take, scene_key }
+import ./spans { Span }
+import ./usage { Use }
+
+// The frames that one use has of one take.
+pub data Match { take_at: Size, clip: Size, span: Span }
+
+pub spec fn plays_from(use: Use, one: Take) -> Bool {
+  use.card == one.card and use.span.start < one.span.end and one.span.start < use.span.end
+}
+
+pub spec fn is_match_of(found: Match, use: Use, take_at: Int, one: Take) -> Bool {
+  plays_from(use, one)
+    and found.take_at == take_at
+    and found.clip == use.clip
+    and found.span.start == max(use.span.start, one.span.start)
+    and found.span.end == min(use.span.end, one.span.end)
+}
+
+// Every use of every take, in the log's order and then the cut's.
+pub fn matches(uses: [Use], takes: [Take]) -> List<Match> {
+  claim every at in 0..takes.size {
+    every use in uses {
+      if plays_from(use, takes[at]) {
+        any found in result { is_match_of(found, use, at, takes[at]) }
+      }
+    }
+  }
+
+  claim every found in result {
+    found.take_at < takes.size
+      and any use in uses { is_match_of(found, use, found.take_at, takes[found.take_at]) }
+  }
+
+  var all = List<Match>()
+  for at, one in takes {
+    invariant every i in 0..at {
+      every use in uses {
+        if plays_from(use, takes[i]) {
+          any found in all { is_match_of(found, use, i, takes[i]) }
+        }
+      }
+    }
+
+    invariant every found in all {
+      found.take_at < takes.size
+        and any use in uses { is_match_of(found, use, found.take_at, takes[found.take_at]) }
+    }
+
+    all.append(matches_of(uses, at, one))
+  }
+
+  all
+}
+
+fn matches_of(uses: [Use], take_at: Size, one: Take) -> List<Match> {
+  claim every use in uses {
+    if plays_from(use, one) {
+      any found in result { is_match_of(found, use, take_at, one) }
+    }
+  }
+
+  claim every found in result {
+    any use in uses { is_match_of(found, use, take_at, one) }
+  }
+
+  uses.filter(use => use.span.overlaps(one.span) and use.card == one.card).map(use => {
+    span = Span { start: max(use.span.start, one.span.start), end: min(use.span.end, one.span.end) }
+    Match { take_at, clip: use.clip, span }
+  })
+}
+
+// The uses of faulty takes, in the cut's order.
+pub fn faulty(all: [Match], takes: [Take]) -> List<Match> {
+  require every found in all { found.take_at < takes.size }
+  claim every found in all { result.has(found) == takes[found.take_at].is_faulty }
+  claim every found in result { all.has(found) }
+
+  all.filter(found => takes[found.take_at].is_faulty).sorted_by(found => found.clip)
+}
+
+pub data Scene { name: Text, take_count: Size }
+
+// The scenes that have no take in the cut, in the log's order.
+pub fn scenes_left_out(all: [Match], log: shooting_log.ShootingLog) -> List<Scene> {
+  in_cut = Set.of(all.map(found => scene_key(log.takes[found.take_at].scene)))
+  takes_by_scene = log.takes.group_by(one => scene_key(one.scene))
+  log.scenes.filter_map((key, name) => {
+    take_count = takes_by_scene.get(key)?.size else 0
+    if in_cut.has(key) { none } else { Scene { name, take_count } }
+  })
+}
