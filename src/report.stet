@@ -1,0 +1,123 @@
+// Joins a cut with its log, and words the result.
+import printf
+import unicode
+import ./edl { Cut }
+import ./findings { Match }
+import ./keep { Range }
+import ./shooting_log { ShootingLog, Take }
+import ./spans { Span }
+import ./timecode { Rate }
+import ./usage { Usage }
+
+pub type Report {
+  cut: Cut,
+  log: ShootingLog,
+  usage: Usage,
+  matches: List<Match>,
+  faulty: List<Match>,
+  ranges: List<Range>,
+  rate: Rate,
+  spare: Size,
+}
+
+pub fn Report.new(take cut: Cut, take log: ShootingLog, rate: Rate, spare: Size) -> Report {
+  used = usage.of(cut, log.takes, rate)
+  matches = findings.matches(used.uses, log.takes)
+  faulty = findings.faulty(matches, log.takes)
+  ranges = keep.ranges(used.uses, log.takes, spare)
+  Report { cut, log, usage: used, matches, faulty, ranges, rate, spare }
+}
+
+// Leaving a scene out is the editor's choice, so it doesn't count.
+pub fn Report.needs_attention(self) -> Bool {
+  not @faulty.is_empty() or @ranges.any(range => range.take_at is none)
+}
+
+pub fn Report.text(self) -> Text {
+  title = if @cut.title.is_empty() {
+    "Untitled cut"
+  } else {
+    printf.replace_control_chars(@cut.title)
+  }
+
+  sections: List<Text> = [
+    "{title} ({@rate.label} fps, {@spare.with_noun("spare frame", "spare frames")})\n",
+    section(
+      "Uses of faulty takes",
+      "Event,Track,Program,Scene,Shot,Take,Card,In,Out,Note",
+      @faulty_rows(),
+    ),
+    section("Scenes left out", "Scene,Takes logged", @left_out_rows()),
+    section("Used, but in no logged take", "Card,In,Out,Events", @unlogged_rows()),
+    section("Unclear lengths or speeds, kept both ways", "Event,Line,Card", @doubt_rows()),
+    section("Takes used", "Scene,Shot,Take,Card,Status,Events", @take_rows()),
+    section("Ranges to keep", "Card,In,Out,Frames,Scene,Shot,Take", @range_rows()),
+  ]
+
+  sections.join("\n")
+}
+
+fn section(title: Str, headings: Str, rows: [List<Text>]) -> Text {
+  if rows.is_empty() { return "{title}: none\n" }
+  var cells: List<List<Text>> = [headings.split(',').map(heading => "{heading}")]
+  cells.extend(rows)
+  indented = unicode.format_table(cells, []).lines().map(line => "  {line.trim_end()}\n")
+  "{title}: {rows.size}\n{indented.join("")}"
+}
+
+fn Report.faulty_rows(self) -> List<List<Text>> {
+  @faulty.map(found => {
+    clip = @cut.clips[found.clip]
+    one = @log.takes[found.take_at]
+    event: List<Text> = [clip.event, clip.track, @cut.program_counting.format(clip.program_in)]
+    event + slate(one) + @place(one.card, found.span) + [one.note]
+  })
+}
+
+fn Report.left_out_rows(self) -> List<List<Text>> {
+  findings.scenes_left_out(@matches, @log).map(scene => [scene.name, "{scene.take_count}"])
+}
+
+fn Report.unlogged_rows(self) -> List<List<Text>> {
+  @ranges.filter(range => range.take_at is none).map(range => {
+    uses = @usage.uses.filter(use => use.span.overlaps(range.span) and use.card == range.card)
+    @place(range.card, range.span) + [@events(uses.map(use => use.clip))]
+  })
+}
+
+fn Report.doubt_rows(self) -> List<List<Text>> {
+  @usage.clips_in_doubt.map(at => {
+    clip = @cut.clips[at]
+    [clip.event, "{clip.line}", clip.reel]
+  })
+}
+
+fn Report.take_rows(self) -> List<List<Text>> {
+  @matches.chunks_by(found => found.take_at).map(of_take => {
+    one = @log.takes[of_take[0].take_at]
+    status = if one.is_faulty { "faulty" } else { "ok" }
+    slate(one) + [one.card, status, @events(of_take.map(found => found.clip))]
+  })
+}
+
+fn Report.range_rows(self) -> List<List<Text>> {
+  @ranges.map(range => {
+    from: List<Text> = if range.take_at is some(at) { slate(@log.takes[at]) } else { ["", "", ""] }
+    @place(range.card, range.span) + ["{range.span.size()}"] + from
+  })
+}
+
+fn slate(one: Take) -> List<Text> { [one.scene, one.shot, one.number] }
+
+fn Report.place(self, card: Str, span: Span) -> List<Text> {
+  counting =
+    @cut.countings.get(card) else panic("the cut has a counting for each card that it uses")
+  [card, counting.format(span.start), counting.format(span.end)]
+}
+
+// The numbers of those clips' events, once for an event of several lines.
+fn Report.events(self, clips: [Size]) -> Text {
+  var numbers = clips.map(at => @cut.clips[at].event)
+  numbers.dedup()
+  numbers.join(" ")
+}
