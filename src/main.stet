@@ -1,4 +1,4 @@
-// take-tracer CUT.edl LOG.csv --rate FPS
+// take-tracer CUT.edl LOG.csv --rate FPS [--spare N] [--out RANGES.csv]
 import cli
 import io
 import system
@@ -15,9 +15,12 @@ data Options {
   log: cli.File,
   rate: Text,        // frames per second: 23.976, 24, 25, 29.97, 30, 50, 59.94 or 60
   spare: Size = 12,  // spare frames to keep at each end of a range
+  out: cli.File?,    // also write the ranges to this CSV file
 }
 
-Options is cli.Cli { cut as "EDL", log as "LOG", rate as "--rate FPS" }
+Options is cli.Cli {
+  cut as "EDL", log as "LOG", rate as "--rate FPS", out as "-o --out"
+}
 
 type Failure = bad_input(Text) | lost_output(Text)
 
@@ -39,12 +42,26 @@ fn read_report(options: Options, rate: Rate) -> Report {
   Report(cut, log, rate, options.spare) catch e { fail bad_input(options.cut, e) }
 }
 
+fn save_ranges(found: Report, out: cli.File, options: Options) {
+  {
+    if io.is_same_file(out.path(), options.cut.path())
+        or io.is_same_file(out.path(), options.log.path()) {
+      fail Failure.bad_input("--out would overwrite an input")
+    }
+
+    io.save_or_print(out.path(), add => add(found.ranges_csv()))
+  } catch io.Error(e) {
+    fail Failure.lost_output("the ranges weren't saved: {e.unquoted()}")
+  }
+}
+
 fn run(options: Options) -> u8 {
   rate = Rate.from_label(options.rate) else fail Failure.bad_input(
     "--rate has to be one of {Rate.all.map(known => known.label).join(", ")}"
   )
 
   found = read_report(options, rate)
+  if options.out is some(out) { save_ranges(found, out, options) }
   io.with_stdout(print => print(found.text())) catch e {
     fail Failure.lost_output("the report is incomplete: {e.text()}")
   }

@@ -1,9 +1,13 @@
 // These tests run the real main on a simulated machine.
-import server/scenarios { CommandResult, run_command, start_command, write_file }
+import server/scenarios {
+  CommandResult, check_all_or_nothing, check_concurrent, read_file, run_command, start_command,
+  write_file,
+}
 
 const example_cut: [u8] = embed "../example/cut.edl"
 const example_log: [u8] = embed "../example/log.csv"
 const example_report: [u8] = embed "../example/report.txt"
+const example_ranges: [u8] = embed "../example/ranges.csv"
 const example = "cut.edl log.csv --rate 29.97"
 
 fn with_example(scene: fn()) {
@@ -71,5 +75,55 @@ test "a reader that goes away ends the tool with 141" with scenarios {
     process = start_command(example)
     process.close_output()
     expect process.wait_for_exit(1m) == 141
+  })
+}
+
+test "--out writes the ranges" with scenarios {
+  with_example(() => {
+    expect run_command("{example} --out keep.csv").stdout == example_report.utf8_lossy()
+    expect read_file("keep.csv") == example_ranges.utf8_lossy()
+  })
+}
+
+test "--out doesn't overwrite an input" with scenarios {
+  with_example(() => {
+    expect run_command("{example} --out {each("cut.edl", "./log.csv")}")
+      == refusal("--out would overwrite an input")
+  })
+}
+
+test "no list is written from a cut that has a bad line" with scenarios {
+  with_example(() => {
+    write_file("cut.edl", concat([example_cut, "007 A001 V C 10:00:05:00"]))
+    expect run_command("{example} --out keep.csv").exit_code == 2
+    expect read_file("keep.csv") is none
+  })
+}
+
+test "a list that can't be saved is an error" with scenarios {
+  with_example(() => {
+    expect run_command("{example} --out nowhere/keep.csv") == CommandResult {
+      exit_code: 3,
+      stderr: "take-tracer: the ranges weren't saved: nowhere/keep.csv: no such file or folder\n",
+    }
+  })
+}
+
+// A run that exits with 0, as these helpers need.
+const saving = "cut.edl log.csv --rate 29.97 --out keep.csv"
+const sound_cut = "1 A001 V C 10:00:05:00 10:00:09:00 01:00:00:00 01:00:04:00"
+
+test "whatever fails, the list is the old one or the whole new one" with scenarios {
+  with_example(() => {
+    write_file("cut.edl", sound_cut)
+    write_file("keep.csv", example_ranges)
+    check_all_or_nothing(saving)
+  })
+}
+
+test "two runs that write one list leave one of their lists" with scenarios {
+  with_example(() => {
+    write_file("cut.edl", sound_cut)
+    check_concurrent(saving, "{saving} --spare 0")
   })
 }

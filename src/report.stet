@@ -1,4 +1,5 @@
 // Joins a cut with its log, and words the result.
+import csv
 import printf
 import unicode
 import ./edl { Cut }
@@ -55,6 +56,14 @@ pub fn Report.text(self) -> Text {
   ]
 
   sections.join("\n")
+}
+
+// The ranges as a CSV file. No cell of it can run as a formula in a spreadsheet.
+pub fn Report.ranges_csv(self) -> Text {
+  var writer = csv.Writer.for_people(',', line_ending: :lf)
+  writer.write_row(["card", "in", "out", "frames", "scene", "shot", "take"])
+  for row in @range_rows() { writer.write_row(row) }
+  writer.take_text()
 }
 
 fn section(title: Str, headings: Str, rows: [List<Text>]) -> Text {

@@ -14,8 +14,9 @@ expect_exit() {
   fi
 }
 
-expect_exit 1 "$PROGRAM" "$example/cut.edl" "$example/log.csv" --rate 29.97
+expect_exit 1 "$PROGRAM" "$example/cut.edl" "$example/log.csv" --rate 29.97 --out keep.csv
 diff "$example/report.txt" out
+diff "$example/ranges.csv" keep.csv
 
 expect_exit 2 "$PROGRAM" missing.edl "$example/log.csv" --rate 29.97
 grep -qF 'no such file or folder' err
