@@ -1,0 +1,30 @@
+#!/bin/sh
+# Runs the built program, $PROGRAM, on 10,000 events and 10,000 takes, which is several episodes'
+# worth: once on 200 cards that share their timecodes, and once on a single card.
+set -eu
+count=10000
+
+for cards in 200 1; do
+  # Each take is 4 seconds long, and an event plays its second second. Every tenth is faulty.
+  awk -v count=$count -v cards=$cards '
+    function time(s) { return sprintf("%02d:%02d:%02d:00", s / 3600, s / 60 % 60, s % 60) }
+    BEGIN {
+      print "scene,take,card,in,out,status" > "log.csv"
+      for (i = 0; i < count; i++) {
+        card = "A" i % cards
+        at = int(i / cards) * 5
+        print i ",1," card "," time(at) "," time(at + 4) "," (i % 10 ? "OK" : "NG") > "log.csv"
+        print i, card, "V C", time(at + 1), time(at + 2), time(i), time(i + 1) > "cut.edl"
+      }
+    }'
+
+  code=0
+  "$PROGRAM" cut.edl log.csv --rate 24 --spare 30 --out keep.csv > report || code=$?
+  [ "$code" = 1 ]
+  grep -qx "Uses of faulty takes: $((count / 10))" report
+  grep -qx "Scenes left out: none" report
+
+  # The take has room for 24 spare frames before the event, and for all 30 after it.
+  [ "$(grep -c ',78,[0-9]*,,1$' keep.csv)" = $count ]
+  [ "$(wc -l < keep.csv)" -eq $((count + 1)) ]
+done
