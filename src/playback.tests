@@ -139,3 +139,11 @@ test "a clip can't play more than a day of its source" {
   speed = each("9999999.0", "70000000000000.0")
   expect at_speed("00:00:12:00", speed) fails input.Mistake { line: some(1), .. }
 }
+
+test "a dissolve of any length is refused without a panic, if it's over a day" {
+  list = """
+    001 A V C 00:00:01:00 00:00:02:00 01:00:00:00 01:00:01:00
+    001 B V D {each(2_073_601, 1 << 56)} 00:00:10:00 00:00:11:00 01:00:02:00 01:00:03:00
+    """
+  expect plays(list) fails input.Mistake { .. }
+}

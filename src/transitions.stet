@@ -10,7 +10,7 @@ fn read_transition(words: [Str], line: Int) -> Size? {
     ["K" | "KB" | "KO", ..] => none
     [kind, frames] if kind == "D" or is_wipe(kind) => {
       length = frames.parse_digits(10) else fail mistake(line, "\"{frames}\" isn't a length")
-      Size.of(length) else fail mistake(line, "the transition is too long")
+      Size(u32.of(length) else fail mistake(line, "the transition is longer than a day"))
     }
     else => fail mistake(line, "the edit type has to be C, K, or D or W001 with a length")
   }
