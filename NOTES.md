@@ -17,3 +17,28 @@ The spec is a short brief. These are the choices that the owner is likeliest to 
 5. Every use of a faulty take is reported, even one frame under a dissolve.
 6. A scene is reported as left out exactly when no frame of any of its takes is used.
 7. A line that can't be understood stops the run. It's never skipped, and no list is written.
+
+## Other rules
+**Speed changes and transitions**
+- A speed change starts at its `M2` timecode, and uses its time on screen times its speed over the true frame rate, rounded up. So 060.0 at 29.97 fps is a little over double.
+- Its source out is ignored if it's only the source in plus the program length, with the `M2` timecode at the source in. The exception is normal speed, forward or back, where that may be the true out.
+- With no `M2` line, a clip whose source and program lengths differ uses the longer, and is reported as unclear.
+- Both sides of a dissolve or a wipe play until it ends, even if its event is shorter. One with no clip to come from is refused.
+- An outgoing line of no length may be at the speed of the clip before it, so it's read both ways.
+- A clip that would play more than 24 hours of its source is refused.
+
+**Cards and takes**
+- Cards match by their whole names, ignoring the case of Latin letters, and are printed in capitals. Scenes ignore case too.
+- BL, BLK and BLACK are black, and need no source. Each AX line is a source of its own, named by its line. The log can't use these names.
+- Two takes that overlap on one card are refused.
+- Ranges are never merged across the end of a take, even if the next take starts on the next frame.
+
+**Timecodes**
+- All sources run at the one `--rate`. 23.98 is accepted for 23.976.
+- On an event line with a semicolon, the punctuation says which times are drop-frame. Otherwise the latest `FCM` line does for the source, and the first does for the program. With neither, they're non-drop.
+- The log's times are counted as the cut counts that card. A card or a program that's given both ways is refused.
+- An out that's more than 12 hours before its in is on the next day. A card holds one day of timecodes, so a run of unlogged frames may be listed in two parts where that day ends.
+
+**Output**
+- `--out` can't name an input. A refused run leaves an earlier list as it was.
+- In the CSV file, a cell that a spreadsheet would run as a formula gets a `'` in front.
