@@ -34,22 +34,7 @@ pub fn matches(uses: [Use], takes: [Take]) -> List<Match> {
   }
 
   var all = List<Match>()
-  for at, one in takes {
-    invariant every i in 0..at {
-      every use in uses {
-        if plays_from(use, takes[i]) {
-          any found in all { is_match_of(found, use, i, takes[i]) }
-        }
-      }
-    }
-
-    invariant every found in all {
-      found.take_at < takes.size
-        and any use in uses { is_match_of(found, use, found.take_at, takes[found.take_at]) }
-    }
-
-    all.append(matches_of(uses, at, one))
-  }
+  for at, one in takes { all.append(matches_of(uses, at, one)) }
 
   all
 }

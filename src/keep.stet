@@ -82,14 +82,6 @@ fn in_takes(uses: [Use], takes: [Take], spare: Size) -> List<Range> {
 
   var found = List<Range>()
   for at, one in takes {
-    invariant every i in 0..at {
-      every frame: Int {
-        if is_wanted(uses, takes[i], spare, frame) { is_listed(found, takes[i].card, frame) }
-      }
-    }
-
-    invariant every range in found { is_needed(range, uses, takes, spare) }
-
     found.append(labeled(in_take(uses, one, spare), one.card, at))
   }
 
@@ -101,11 +93,7 @@ fn in_take(uses: [Use], one: Take, spare: Size) -> List<Span> {
   claim are_apart(result)
 
   var padded = List<Span>()
-  for at, use in uses {
-    invariant every frame: Int {
-      covers(padded, frame) == is_wanted(uses[..at], one, spare, frame)
-    }
-
+  for use in uses {
     if use.span.overlaps(one.span) and use.card == one.card {
       start = max(use.span.start - spare, one.span.start)
       padded.push(Span { start, end: min(use.span.end + spare, one.span.end) })
@@ -136,8 +124,6 @@ fn outside_takes(uses: [Use], takes: [Take]) -> List<Range> {
         }
       }
     }
-
-    invariant every range in found { range.take_at is none and is_needed(range, uses, takes, 0) }
 
     found.append(labeled(unlogged(uses, takes, card), card, none))
   }

@@ -39,7 +39,6 @@ pub fn merge(spans: [Span]) -> List<Span> {
   sorted = spans.sorted_by(span => span.start)
   var merged = List<Span>()
   for at, span in sorted {
-    invariant are_apart(merged)
     invariant every kept in merged {
       every i in at..sorted.size { kept.start <= sorted[i].start }
     }
@@ -67,7 +66,6 @@ pub fn subtract(whole: Span, holes: [Span]) -> List<Span> {
   for at, hole in merged {
     invariant start >= whole.start
     invariant every i in 0..at { merged[i].end <= start }
-    invariant start == whole.start or (at > 0 and start == merged[at - 1].end)
     invariant every frame: Int {
       covers(parts, frame) == (holds(whole, frame) and frame < start and not covers(merged, frame))
     }

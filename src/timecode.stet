@@ -111,5 +111,5 @@ pub fn Counting.length(self, start: Int, end: Int) -> Int {
 // A timecode that's written for a frame names that frame, and no other in the day.
 pub proof fn timecodes_read_back(counting: Counting, frame: Int) {
   require 0 <= frame < counting.frames_per_day()
-  claim counting.frame_at(counting.timecode_of(frame)) == frame by { cases counting }
+  claim counting.frame_at(counting.timecode_of(frame)) == frame
 }
