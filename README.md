@@ -37,7 +37,7 @@ Both inputs are UTF-8. Everywhere, an out timecode is the first frame *after* a 
 
 ## What's proved
 These are about the cut and the log once they've been read.
-- Given a clip's start, speed and time on screen, every frame that it shows is counted as used.
+- Given a clip's start, speed and time on screen, every frame that it shows is counted as used, unless the clip is refused. That only clips of over 24 hours are refused is tested.
 - Every frame that's counted as used is in a listed range on its own card.
 - Each use gets all the spare frames that its take has room for. Nothing else is listed, so no spare frame is past either end of a take, or is there because of another card.
 - Every overlap of a use with a take on the same card is found, and no others. The faulty uses are exactly those whose take is marked faulty.
