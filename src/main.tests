@@ -38,6 +38,32 @@ test "only a faulty take or unlogged frames make the exit code 1" with scenarios
   })
 }
 
+// Traces a cut against a card whose first take crosses midnight, and whose faulty third take starts
+// as the second ends. Returns the exit code, and the rows of the list.
+fn traced(cut: Str, rate: Str) -> (Int, List<Text>) {
+  log = """
+    scene,take,card,in,out,status
+    1,1,A001,23:59:50:00,00:00:10:00,OK
+    2,1,A001,10:00:40:00,10:00:50:00,OK
+    3,1,A001,10:00:50:00,10:01:00:00,NG
+    """
+  write_file("cut.edl", cut)
+  write_file("log.csv", log)
+  exit_code = run_command("cut.edl log.csv --rate {rate} --out keep.csv").exit_code
+  list = read_file("keep.csv") else ""
+  (exit_code, list.lines().map(row => row.replace("\"", "")).split_off(1))
+}
+
+test "two seconds backwards across midnight keep two seconds, and not the day" with scenarios {
+  cut = """
+    001 A001 V C 00:00:01:00 23:59:59:00 01:00:00:00 01:00:02:00
+    M2 A001 -024.0 00:00:01:00
+    """
+  with_example(() => {
+    expect traced(cut, "24") == (0, ["A001,23:59:58:12,00:00:01:13,73,1,,1"])
+  })
+}
+
 test "a mistake is reported with its file and line" with scenarios {
   with_example(() => {
     expect run_command("cut.edl log.csv --rate 24")

@@ -105,6 +105,33 @@ test "an M2 timecode may be across midnight from the source in" {
   expect plays(list) == ["A 2073576-2073624"]
 }
 
+test "a reversed clip's source out may be on the day before its in" {
+  (speed, out, frames) = each(
+    ("-024.0", "23:59:59:00", "A -24-25"),
+    ("-048.0", "23:59:57:00", "A -72-25"),
+    ("-018.0", "23:59:59:12", "A -12-25"),
+  )
+  list = "001 A V C 00:00:01:00 {out} 01:00:00:00 01:00:02:00\nM2 A {speed} 00:00:01:00"
+  expect plays(list) == [frames]
+}
+
+test "a clip that really plays over 12 hours of its source keeps them" {
+  line = "001 A V C 01:00:00:00 14:00:00:00 01:00:00:00 01:13:00:00"
+  expect plays("{line}\nM2 A 1440.0 01:00:00:00") == ["A 86400-1209600"]
+  expect plays("{line}\nM2 A -1440.0 13:59:59:23") == ["A -1987200--864000 86400-1209600?"]
+  expect plays(line) == ["A 86400-1209600?"]
+}
+
+test "a clip that's reversed across midnight doesn't take the other side's M2 line" {
+  list = """
+    001 A V C 00:00:01:00 23:59:59:00 01:00:00:00 01:00:02:00
+    001 A V D 012 00:00:10:00 00:00:11:00 01:00:02:00 01:00:03:00
+    M2 A -024.0 00:00:10:23
+    M2 A -024.0 00:00:01:00
+    """
+  expect plays(list) == ["A -36-25", "A 240-264"]
+}
+
 test "each side of a dissolve on one card gets its own speed" {
   list = """
     001 A V C 00:00:03:00 00:00:03:00 01:00:02:00 01:00:02:00

@@ -13,10 +13,11 @@ fn Reader.read_speed(edit self, words: [Str], line: Int) {
   reel = input.card_name(written_reel)
   var candidates = List<Candidate>()
   for at in event_start(@clips)..@clips.size {
-    clip = @clips[at]
-    if clip.reel != reel { continue }
+    if @clips[at].reel != reel { continue }
+    var clip = @clips[at]
     entry = clip.nearest(input.frame(clip.counting, written_entry, line))
-    candidates.push(Candidate { at, entry, distance: clip.distance_to(entry) })
+    clip.add_speed(Speed { entry, thousandths, is_reverse })
+    candidates.push(Candidate { at, distance: clip.distance_to(entry), clip })
   }
 
   // Both sides of a dissolve may be on one card, and then only the timecode tells them apart.
@@ -24,14 +25,36 @@ fn Reader.read_speed(edit self, words: [Str], line: Int) {
     else fail mistake(line, "the event above this M2 line doesn't use reel {reel}")
   candidates.retain(candidate => candidate.distance == least)
   for candidate in candidates {
-    edit clip = @clips[candidate.at]
-    clip.speeds.push_unique(Speed { entry: candidate.entry, thousandths, is_reverse })
-    if candidates.size > 1 { clip.is_speed_unsure = true }
+    @clips[candidate.at] = candidate.clip
+    if candidates.size > 1 { @clips[candidate.at].is_speed_unsure = true }
   }
 }
 
-// A clip that an M2 line may be about.
-type Candidate { at: Size, entry: Int, distance: Int }
+// A clip that an M2 line may be about, as it would be with that speed.
+type Candidate { at: Size, distance: Int, clip: Clip }
+
+// A reversed clip's source out may be before its in. If midnight lies between them, the out seems
+// to be most of a day later, and only the M2 line shows that it isn't.
+fn Clip.add_speed(edit self, speed: Speed) {
+  spec day_length = (old @counting).frames_per_day()
+  claim @source_length == old @source_length or @source_length == old @source_length - day_length
+  claim if speed.is_reverse and @is_under_half_a_day(speed) and old @source_length < day_length {
+    @source_length <= day_length / 2
+  }
+
+  @speeds.push_unique(speed)
+  day = @counting.frames_per_day()
+  if speed.is_reverse and @source_length > day / 2 and @is_under_half_a_day(speed) {
+    @source_length -= day
+  }
+}
+
+// Whether the clip takes at most 12 hours of both the program and, at that speed, its source.
+fn Clip.is_under_half_a_day(self, speed: Speed) -> Bool {
+  half = @counting.frames_per_day() / 2
+  @program_length <= half
+    and speed.thousandths <= half * 1000 * @counting.per_second / max(@program_length, 1)
+}
 
 fn read_thousandths(text: Str) -> Size? { Size.of((try FramesPerSecond.read(text)).units) }
 
