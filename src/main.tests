@@ -64,6 +64,16 @@ test "two seconds backwards across midnight keep two seconds, and not the day" w
   })
 }
 
+test "a fast clip that ends with its take doesn't use the faulty one after it" with scenarios {
+  cut = """
+    001 A001 V C 10:00:46:00 {each("10:00:50:00", "10:00:48:00")} 01:00:00:00 01:00:02:00
+    M2 A001 048.0 10:00:46:00
+    """
+  with_example(() => {
+    expect traced(cut, "23.976") == (0, ["A001,10:00:45:12,10:00:50:00,108,2,,1"])
+  })
+}
+
 test "a mistake is reported with its file and line" with scenarios {
   with_example(() => {
     expect run_command("cut.edl log.csv --rate 24")

@@ -55,16 +55,37 @@ fn too_long(clip: Clip) -> input.Mistake {
 }
 
 // The source frames that pass in that many program frames. A part of one counts.
+//
+// Editors set a speed as a percentage, which the M2 line rounds to a tenth of a frame each second.
+// So 048.0 at 23.976 fps stands for 200%, and what the rounding added doesn't start another frame.
 fn frames_passed(clip: Clip, steps: Int, speed: Speed, rate: Rate) -> Size {
-  scaled = steps.checked_mul(speed.thousandths)?.checked_mul(rate.seconds) else fail too_long(clip)
+  pace = speed.thousandths.checked_mul(rate.seconds) else fail too_long(clip)
+  over_percent = pace % (10 * rate.frames)
+  meant = if over_percent <= 50 * rate.seconds { pace - over_percent } else { pace }
+  scaled = steps.checked_mul(meant) else fail too_long(clip)
   scaled.ceil_div(1000 * rate.frames)
 }
 
-// The frames that follow from the M2 line and the clip's time in the program.
+// The source frames from the first that's shown in that many program frames to the last.
+fn frames_shown(clip: Clip, steps: Int, speed: Speed, rate: Rate) -> Size {
+  scaled =
+    (steps - 1).checked_mul(speed.thousandths)?.checked_mul(rate.seconds) else fail too_long(clip)
+  scaled / (1000 * rate.frames) + 1
+}
+
+// The frames that follow from the M2 line and the clip's time in the program. A fast clip passes
+// over more frames after the last that it shows, and those count only if its line doesn't say where
+// it stops.
 fn played(clip: Clip, speed: Speed, rate: Rate) -> Span? {
   steps = clip.program_length + clip.overrun
   if steps == 0 { return none }
-  run(speed, max(frames_passed(clip, steps, speed, rate), 1))
+
+  shown = frames_shown(clip, steps, speed, rate)
+  if not is_source_out_a_filler(clip, speed, rate) and agrees_with_line(clip, speed, rate) {
+    return run(speed, shown)
+  }
+
+  run(speed, max(shown, frames_passed(clip, steps, speed, rate)))
 }
 
 fn run(speed: Speed, frames: Int) -> Span {

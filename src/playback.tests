@@ -68,8 +68,9 @@ test "a sound line in the event doesn't hide the picture that a dissolve comes f
 }
 
 // Two seconds of program from 00:00:10:00, which is frame 240.
-fn at_speed(source_out: Str, speed: Str, entry: Str = "00:00:10:00") -> Text {
-  plays("001 A V C 00:00:10:00 {source_out} 01:00:00:00 01:00:02:00\nM2 A {speed} {entry}")[0]
+fn at_speed(source_out: Str, speed: Str, entry: Str = "00:00:10:00", rate: Rate = :fps_24) -> Text {
+  list = "001 A V C 00:00:10:00 {source_out} 01:00:00:00 01:00:02:00\nM2 A {speed} {entry}"
+  plays(list, rate)[0]
 }
 
 test "a speed change plays the same frames whether its source out is true or a filler" {
@@ -81,6 +82,36 @@ test "a speed change plays the same frames whether its source out is true or a f
 test "a part of a frame counts, and so does a true source out beyond a rounded speed" {
   expect at_speed("00:00:12:00", "030.1") == "A 240-301"
   expect at_speed("00:00:12:14", "030.1") == "A 240-302"
+}
+
+test "a part of a frame that's never shown doesn't count beyond a true source out" {
+  expect at_speed("00:00:12:12", "030.1") == "A 240-300"
+  expect at_speed("00:00:12:12", "-030.1", "00:00:12:11") == "A 240-300"
+}
+
+test "a frame that's shown counts, even beyond a true source out" {
+  expect at_speed("00:00:12:10", "030.1") == "A 240-299"
+  list = "001 A V C 00:00:00:00 00:02:00:00 01:00:00:00 01:01:00:00\nM2 A 048.0 00:00:00:00"
+  expect plays(list, :fps_23_976) == ["A 0-2881"]
+}
+
+test "a speed that was rounded up to a tenth adds no frame" {
+  (out, speed, frames) = each(
+    ("00:00:14:00", "048.0", "A 240-336"),
+    ("00:00:11:00", "012.0", "A 240-264"),
+    ("00:00:20:00", "119.9", "A 240-480"),
+  )
+  expect at_speed(each(out, "00:00:12:00"), speed, rate: :fps_23_976) == frames
+}
+
+test "nor does a rounded speed add a frame in reverse, or under a dissolve" {
+  expect at_speed("00:00:14:00", "-048.0", "00:00:13:23", :fps_23_976) == "A 240-336"
+  list = """
+    001 A V C 00:00:10:00 00:00:{each(12, 14)}:00 01:00:00:00 01:00:02:00
+    M2 A 048.0 00:00:10:00
+    002 B V D 012 00:00:10:00 00:00:11:00 01:00:02:00 01:00:03:00
+    """
+  expect plays(list, :fps_23_976)[0] == "A 240-360"
 }
 
 test "a reversed clip plays back from its M2 timecode" {
