@@ -1,4 +1,6 @@
 // Which source frames a clip plays.
+part readings
+
 import ./edl { Clip, Speed }
 import ./input
 import ./spans { Span, covers }
@@ -9,33 +11,83 @@ pub data Playback {
   is_in_doubt: Bool,  // The clip can be read in two ways, and these are the frames of both.
 }
 
-// The source frame that's shown `step` program frames into a speed change.
-pub spec fn frame_shown(speed: Speed, rate: Rate, step: Int) -> Int {
-  moved = step * speed.thousandths * rate.seconds / (1000 * rate.frames)
-  if speed.is_reverse { speed.entry - moved } else { speed.entry + moved }
-}
-
 pub fn of(clip: Clip, rate: Rate) -> Playback {
-  claim if succeeds and (clip.speeds.is_empty() or clip.is_speed_unsure) {
-    every step in 0..clip.program_length + clip.overrun {
-      covers(result.spans, clip.source_in + step)
-    }
+  // Every frame that's shown counts.
+  claim if succeeds and may_be_normal(clip) {
+    every step in 0..time_on_screen(clip) { covers(result.spans, clip.source_in + step) }
   }
 
   claim if succeeds {
     every speed in clip.speeds {
-      every step in 0..clip.program_length + clip.overrun {
-        covers(result.spans, frame_shown(speed, rate, step))
+      every step in 0..time_on_screen(clip) { covers(result.spans, frame_shown(speed, rate, step)) }
+    }
+  }
+
+  // No frame counts unless some reading reaches it.
+  claim if succeeds {
+    every frame: Int {
+      if covers(result.spans, frame) { may_play(clip, rate, frame) }
+    }
+  }
+
+  // The rest are about a clip that isn't reported as unclear. With no M2 line, it uses just the
+  // frames that it shows.
+  claim if succeeds and not result.is_in_doubt and clip.speeds.is_empty() {
+    every frame: Int {
+      covers(result.spans, frame) == (0 <= frame - clip.source_in < time_on_screen(clip))
+    }
+  }
+
+  // With one, it never uses a distant part of its card, whatever its source times say.
+  claim if succeeds and not result.is_in_doubt and not clip.speeds.is_empty() {
+    every frame: Int {
+      if covers(result.spans, frame) {
+        any speed in clip.speeds { is_near(clip, speed, rate, frame) }
+      }
+    }
+  }
+
+  // If its line says where it stops, no rounding carries it into the next take.
+  claim if succeeds and not result.is_in_doubt and ends_as_written(clip) {
+    every frame: Int {
+      if covers(result.spans, frame) {
+        any speed in clip.speeds { is_reached(clip, speed, rate, frame) }
       }
     }
   }
 
   var found = List<Span>(), is_in_doubt = clip.is_speed_unsure
-  for speed in clip.speeds {
-    if played(clip, speed, rate) is some(span) { found.push(span) }
-    if is_source_out_a_filler(clip, speed, rate) { continue }
-    if written(clip, speed, rate) is some(span) { found.push(span) }
-    if not agrees_with_line(clip, speed, rate) { is_in_doubt = true }
+  for at, speed in clip.speeds {
+    invariant if clip.is_speed_unsure { is_in_doubt }
+    invariant every i in 0..at {
+      every step in 0..time_on_screen(clip) {
+        covers(found, frame_shown(clip.speeds[i], rate, step))
+      }
+    }
+
+    invariant every frame: Int {
+      if covers(found, frame) { may_play(clip, rate, frame) }
+    }
+
+    invariant if not is_in_doubt {
+      every frame: Int {
+        if covers(found, frame) {
+          any one in clip.speeds { is_near(clip, one, rate, frame) }
+        }
+      }
+    }
+
+    invariant if not is_in_doubt and ends_as_written(clip) {
+      every frame: Int {
+        if covers(found, frame) {
+          any one in clip.speeds { is_reached(clip, one, rate, frame) }
+        }
+      }
+    }
+
+    reading = with_speed(clip, speed, rate)
+    found.append(reading.spans)
+    if reading.is_in_doubt { is_in_doubt = true }
   }
 
   if clip.speeds.is_empty() or clip.is_speed_unsure {
@@ -50,6 +102,43 @@ pub fn of(clip: Clip, rate: Rate) -> Playback {
   Playback { spans: merged, is_in_doubt }
 }
 
+// What the clip plays by one M2 line.
+fn with_speed(clip: Clip, speed: Speed, rate: Rate) -> Playback {
+  claim if succeeds {
+    every step in 0..time_on_screen(clip) { covers(result.spans, frame_shown(speed, rate, step)) }
+  }
+
+  claim if succeeds {
+    every frame: Int {
+      if covers(result.spans, frame) {
+        is_passed(clip, speed, rate, frame) or is_written(clip, speed, rate, frame)
+      }
+    }
+  }
+
+  claim if succeeds and not result.is_in_doubt {
+    every frame: Int {
+      if covers(result.spans, frame) { is_near(clip, speed, rate, frame) }
+    }
+  }
+
+  claim if succeeds and not result.is_in_doubt and ends_as_written(clip) {
+    every frame: Int {
+      if covers(result.spans, frame) { is_reached(clip, speed, rate, frame) }
+    }
+  }
+
+  has_source_out = not is_source_out_a_filler(clip, speed, rate)
+  is_in_doubt = has_source_out and not agrees_with_line(clip, speed, rate)
+  var found = List<Span>()
+  if played(clip, speed, rate, has_source_out and not is_in_doubt) is some(span) {
+    found.push(span)
+  }
+
+  if has_source_out and written(clip, speed, rate) is some(span) { found.push(span) }
+  Playback { spans: found, is_in_doubt }
+}
+
 fn too_long(clip: Clip) -> input.Mistake {
   input.mistake(clip.line, "this plays more than 24 hours of its source")
 }
@@ -59,6 +148,9 @@ fn too_long(clip: Clip) -> input.Mistake {
 // Editors set a speed as a percentage, which the M2 line rounds to a tenth of a frame each second.
 // So 048.0 at 23.976 fps stands for 200%, and what the rounding added doesn't start another frame.
 fn frames_passed(clip: Clip, steps: Int, speed: Speed, rate: Rate) -> Size {
+  proved require steps >= 0
+  claim if succeeds { passes(speed, rate, steps, result) }
+
   pace = speed.thousandths.checked_mul(rate.seconds) else fail too_long(clip)
   over_percent = pace % (10 * rate.frames)
   meant = if over_percent <= 50 * rate.seconds { pace - over_percent } else { pace }
@@ -68,6 +160,14 @@ fn frames_passed(clip: Clip, steps: Int, speed: Speed, rate: Rate) -> Size {
 
 // The source frames from the first that's shown in that many program frames to the last.
 fn frames_shown(clip: Clip, steps: Int, speed: Speed, rate: Rate) -> Size {
+  proved require steps > 0
+  claim if succeeds { result == moved(speed, rate, steps - 1) + 1 }
+  claim if succeeds {
+    every step in 0..steps { 0 <= moved(speed, rate, step) < result }
+  }
+
+  claim if succeeds { result == 1 or passes(speed, rate, steps, result) }
+
   scaled =
     (steps - 1).checked_mul(speed.thousandths)?.checked_mul(rate.seconds) else fail too_long(clip)
   scaled / (1000 * rate.frames) + 1
@@ -76,16 +176,12 @@ fn frames_shown(clip: Clip, steps: Int, speed: Speed, rate: Rate) -> Size {
 // The frames that follow from the M2 line and the clip's time in the program. A fast clip passes
 // over more frames after the last that it shows, and those count only if its line doesn't say where
 // it stops.
-fn played(clip: Clip, speed: Speed, rate: Rate) -> Span? {
+fn played(clip: Clip, speed: Speed, rate: Rate, is_end_known: Bool) -> Span? {
   steps = clip.program_length + clip.overrun
   if steps == 0 { return none }
 
   shown = frames_shown(clip, steps, speed, rate)
-  if not is_source_out_a_filler(clip, speed, rate) and agrees_with_line(clip, speed, rate) {
-    return run(speed, shown)
-  }
-
-  run(speed, max(shown, frames_passed(clip, steps, speed, rate)))
+  run(speed, if is_end_known { shown } else { max(shown, frames_passed(clip, steps, speed, rate)) })
 }
 
 fn run(speed: Speed, frames: Int) -> Span {

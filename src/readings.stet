@@ -1,0 +1,84 @@
+// What a clip's lines can mean, in the terms that the claims use. None of this runs.
+part of playback
+
+// The program frames for which the clip is on screen, or heard.
+pub spec fn time_on_screen(clip: Clip) -> Int { clip.program_length + clip.overrun }
+
+// The whole source frames that a speed change gets through in that many program frames.
+pub spec fn moved(speed: Speed, rate: Rate, steps: Int) -> Int {
+  steps * speed.thousandths * rate.seconds / (1000 * rate.frames)
+}
+
+// The source frame that's shown `step` program frames into a speed change.
+pub spec fn frame_shown(speed: Speed, rate: Rate, step: Int) -> Int {
+  if speed.is_reverse {
+    speed.entry - moved(speed, rate, step)
+  } else {
+    speed.entry + moved(speed, rate, step)
+  }
+}
+
+pub spec fn may_be_normal(clip: Clip) -> Bool { clip.speeds.is_empty() or clip.is_speed_unsure }
+
+// The clip shows this source frame `step` program frames after its start, at a speed that it may
+// have.
+pub spec fn shows(clip: Clip, rate: Rate, step: Int, frame: Int) -> Bool {
+  (may_be_normal(clip) and frame == clip.source_in + step)
+    or any speed in clip.speeds { frame == frame_shown(speed, rate, step) }
+}
+
+// How far a frame is from the start of a speed change, in the direction that it plays.
+pub spec fn ahead(speed: Speed, frame: Int) -> Int {
+  if speed.is_reverse { speed.entry - frame } else { frame - speed.entry }
+}
+
+// A speed change passes at least a part of that many frames in that many program frames.
+pub spec fn passes(speed: Speed, rate: Rate, steps: Int, frames: Int) -> Bool {
+  (frames - 1) * 1000 * rate.frames < steps * speed.thousandths * rate.seconds
+}
+
+pub spec fn low_of(clip: Clip) -> Int { clip.source_in + min(clip.source_length, 0) }
+
+pub spec fn high_of(clip: Clip) -> Int { clip.source_in + max(clip.source_length, 0) }
+
+// The frame is between the line's source times, or is passed after them under a transition.
+pub spec fn is_written(clip: Clip, speed: Speed, rate: Rate, frame: Int) -> Bool {
+  if speed.is_reverse {
+    frame < high_of(clip) and passes(speed, rate, clip.overrun, low_of(clip) - frame)
+  } else {
+    low_of(clip) <= frame and passes(speed, rate, clip.overrun, frame + 1 - high_of(clip))
+  }
+}
+
+// The clip starts on this frame, or passes it while it's on screen.
+pub spec fn is_passed(clip: Clip, speed: Speed, rate: Rate, frame: Int) -> Bool {
+  time_on_screen(clip) > 0
+    and ahead(speed, frame) >= 0
+    and (frame == speed.entry or passes(speed, rate, time_on_screen(clip), ahead(speed, frame) + 1))
+}
+
+// Some reading of the clip's lines reaches this frame.
+pub spec fn may_play(clip: Clip, rate: Rate, frame: Int) -> Bool {
+  end = max(high_of(clip), clip.source_in + clip.program_length) + clip.overrun
+  (may_be_normal(clip) and low_of(clip) <= frame < end) or any speed in clip.speeds {
+    is_passed(clip, speed, rate, frame) or is_written(clip, speed, rate, frame)
+  }
+}
+
+// The frame is between the line's source times, or between the first and last frames on screen.
+spec fn is_reached(clip: Clip, speed: Speed, rate: Rate, frame: Int) -> Bool {
+  low_of(clip) <= frame < high_of(clip)
+    or 0 <= ahead(speed, frame) <= moved(speed, rate, clip.program_length - 1)
+}
+
+// The frame is one that a speed change passes on screen, give or take its rounding: 4 frames, those
+// of one program frame, and 1 more for each 240 of the clip's.
+spec fn is_near(clip: Clip, speed: Speed, rate: Rate, frame: Int) -> Bool {
+  slack = 4 + moved(speed, rate, 1) + clip.program_length / 240
+  -slack <= ahead(speed, frame) <= moved(speed, rate, time_on_screen(clip)) + slack
+}
+
+// The line's source out isn't a filler, and no transition plays past it.
+spec fn ends_as_written(clip: Clip) -> Bool {
+  clip.source_length != clip.program_length and clip.overrun == 0
+}
