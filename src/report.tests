@@ -1,8 +1,30 @@
 // Compares whole reports with a model that plays a made-up cut one frame at a time. The model calls
-// none of the program's code. It counts frames at 24 fps from an origin that the test chooses.
+// none of the program's code. It numbers frames from a start that the test chooses, and finds their
+// timecodes by ticking a clock.
 import csv
 
-const day = 24 * 3600 * 24
+// The true rate is in thousandths of a frame each second.
+table Format  | label: Str | per_second: Int | thousandths: Int | skipped: Int {
+  film_pulled | "23.976"   | 24              | 23_976           | 0
+  film        | "24"       | 24              | 24_000           | 0
+  pal         | "25"       | 25              | 25_000           | 0
+  ntsc        | "29.97"    | 30              | 29_970           | 0
+  ntsc_drop   | "29.97"    | 30              | 29_970           | 2
+  thirty      | "30"       | 30              | 30_000           | 0
+  thirty_drop | "30"       | 30              | 30_000           | 2
+  fifty       | "50"       | 50              | 50_000           | 0
+  fast        | "59.94"    | 60              | 59_940           | 0
+  fast_drop   | "59.94"    | 60              | 59_940           | 4
+  sixty       | "60"       | 60              | 60_000           | 0
+  sixty_drop  | "60"       | 60              | 60_000           | 4
+}
+
+// The minute that starts while the cards are recording. Drop-frame skips numbers only at the first.
+table Turn     | minute: Int {
+  odd_minute   | 601
+  tenth_minute | 610
+  midnight     | 1440
+}
 
 type Card = a | b
 type Few = Int where 0 <= it <= 6
@@ -10,26 +32,45 @@ type Length = Int where 1 <= it <= 12
 type Place = Int where 0 <= it <= 60
 type SceneNumber = Int where 1 <= it <= 4
 
-table Pace | halves: Int | m2: Str? {
-  normal   | 2           | none
-  double   | 4           | "048.0"
-  half     | 1           | "012.0"
-  frozen   | 0           | "000.0"
-  rewound  | -4          | "-048.0"
+table Pace | percent: Int {
+  normal   | 100
+  double   | 200
+  half     | 50
+  quarter  | 25
+  brisk    | 150
+  frozen   | 0
+  rewound  | -200
+  drifting | -50
 }
 
 type DrawnTake { card: Card, gap: Few, length: Length, scene: SceneNumber, is_faulty: Bool }
 type Shot { card: Card, start: Place, length: Length, pace: Pace, dissolve: Few }
 type ModelTake { drawn: DrawnTake, start: Int, end: Int }
 
-fn written(frame: Int) -> Text {
-  n = frame.floor_mod(day)
-  [n / 86_400, n / 1440 % 60, n / 24 % 60, n % 24].map(part => part.zero_pad(2)).join(":")
+// The timecodes of a run of frames, from four seconds before a minute starts.
+fn tick(format: Format, before_minute: Int, count: Int) -> List<Text> {
+  var labels = List<Text>(), second = before_minute * 60 - 4
+  mark = if format.skipped > 0 { ";" } else { ":" }
+  while labels.size < count {
+    time = [second / 3600 % 24, second / 60 % 60, second % 60].map(n => n.zero_pad(2)).join(":")
+    first = if second % 60 == 0 and second % 600 != 0 { format.skipped } else { 0 }
+    for frame in first..format.per_second { labels.push("{time}{mark}{frame.zero_pad(2)}") }
+    second += 1
+  }
+
+  labels
 }
 
-fn frame_of(text: Str) -> Int {
-  parts = text.split(':').map(part => part.to_int() else panic("a timecode has numbers"))
-  ((parts[0] * 60 + parts[1]) * 60 + parts[2]) * 24 + parts[3]
+// The speed as an M2 line has it, in tenths of a frame each second.
+fn tenths(pace: Pace, format: Format) -> Int {
+  (pace.percent.abs() * format.thousandths + 5000) / 10_000
+}
+
+fn m2_line(card: Str, pace: Pace, format: Format, entry: Str) -> Text {
+  if pace is :normal { return "" }
+  sign = if pace.percent < 0 { "-" } else { "" }
+  speed = tenths(pace, format)
+  "M2 {card} {sign}{(speed / 10).zero_pad(3)}.{speed % 10} {entry}\n"
 }
 
 fn lay_out(drawn: [DrawnTake], origin: Int) -> List<ModelTake> {
@@ -43,11 +84,11 @@ fn lay_out(drawn: [DrawnTake], origin: Int) -> List<ModelTake> {
 }
 
 // A take's number is its position, so that it names one take.
-fn log_text(takes: [ModelTake]) -> Text {
+fn log_text(takes: [ModelTake], labels: [Text]) -> Text {
   var text = "scene,take,card,in,out,status\n1,,,,,\n2,,,,,\n3,,,,,\n4,,,,,\n"
   for at, one in takes {
     status = if one.drawn.is_faulty { "NG" } else { "OK" }
-    times = "{written(one.start)},{written(one.end)}"
+    times = "{labels[one.start]},{labels[one.end]}"
     text.add("{one.drawn.scene},{at},{one.drawn.card.name},{times},{status}\n")
   }
 
@@ -60,28 +101,28 @@ fn dissolve_into(shots: [Shot], at: Int) -> Int {
 }
 
 // Every source out is written as if the speed were normal, so it gives no help.
-fn edl_text(shots: [Shot], origin: Int) -> Text {
-  var text = "", now = 86_400
+fn edl_text(shots: [Shot], origin: Int, format: Format, labels: [Text]) -> Text {
+  var text = "", now = origin
   for at, shot in shots {
     dissolve = dissolve_into(shots, at)
     kind = if dissolve > 0 { "D {dissolve}" } else { "C" }
     start = origin + shot.start
-    times = [start, start + shot.length, now, now + shot.length].map(frame => written(frame))
+    times = [start, start + shot.length, now, now + shot.length].map(frame => labels[frame])
     text.add("{at} {shot.card.name} V {kind} {times.join(" ")}\n")
-    if shot.pace.m2 is some(speed) { text.add("M2 {shot.card.name} {speed} {written(start)}\n") }
+    text.add(m2_line(shot.card.name, shot.pace, format, labels[start]))
     now += shot.length
   }
 
   text
 }
 
-// The frames that pass while a shot is on screen, in steps of half a frame.
+// The frames that pass while a shot is on screen, in steps of a quarter of a frame.
 fn frames_of(shots: [Shot], at: Int, origin: Int) -> List<Int> {
   shot = shots[at]
   on_screen = max(shot.length + dissolve_into(shots, at + 1), dissolve_into(shots, at))
   var frames: List<Int> = [origin + shot.start]
-  for half in 0..on_screen * shot.pace.halves.abs() {
-    frames.push_unique(origin + shot.start + shot.pace.halves.sign() * (half / 2))
+  for quarter in 0..on_screen * shot.pace.percent.abs() / 25 {
+    frames.push_unique(origin + shot.start + shot.pace.percent.sign() * (quarter / 4))
   }
 
   frames
@@ -100,13 +141,16 @@ test "a report matches a frame-by-frame model" (
   first: Shot,
   rest: List<Shot>,
   spare: Few,
-  is_at_midnight: Bool,
+  format: Format,
+  turn: Turn,
+  has_semicolons: Bool,
 ) {
-  origin = if is_at_midnight { day - 20 } else { 864_000 }
+  origin = 4 * format.per_second - 20
   takes = lay_out(drawn, origin)
   shots = [first] + rest
+  labels = tick(format, turn.minute, origin + 150 + 18 * (drawn.size + shots.size))
 
-  var kept = Map<(Text, Int), Text>()  // from a card and a time of day to the take's number
+  var kept = Map<(Text, Int), Text>()  // from a card and a frame to the take's number
   var used = Set<(Int, Int)>()         // takes, each with an event that uses it
   for event, shot in shots {
     card = shot.card.name.upper_ascii()
@@ -115,31 +159,37 @@ test "a report matches a frame-by-frame model" (
       if found is some(at) {
         used.add((at, event))
         for near in max(frame - spare, takes[at].start)..min(frame + spare + 1, takes[at].end) {
-          kept[(card, near % day)] = "{at}"
+          kept[(card, near)] = "{at}"
         }
       } else {
-        kept[(card, frame % day)] = ""
+        kept[(card, frame)] = ""
       }
     }
   }
 
-  cut = edl.parse(edl_text(shots, origin), :fps_24)
-  report = Report(cut, shooting_log.parse(log_text(takes), :fps_24, cut.countings), :fps_24, spare)
+  var list = edl_text(shots, origin, format, labels), log = log_text(takes, labels)
+  if format.skipped > 0 and not has_semicolons {
+    list = "FCM: DROP FRAME\n{list.replace(";", ":")}"
+    log = log.replace(";", ":")
+  }
+
+  rate = Rate.from_label(format.label) else panic("the model has only known rates")
+  cut = edl.parse(list, rate)
+  report = Report(cut, shooting_log.parse(log, rate, cut.countings), rate, spare)
 
   var listed = Map<(Text, Int), Text>()
   for row in csv.rows(report.ranges_csv(), ',')[1..] {
-    start = frame_of(row[1])
+    start = labels.find(row[1]) else panic("{row[1]} is far from every shot")
     size = row[3].to_int() else panic("the length is a number")
-    expect written(start + size) == row[2]
+    expect labels[start + size] == row[2]
     for frame in start..start + size {
-      expect not listed.has((row[0], frame % day))
-      listed[(row[0], frame % day)] = row[6]
+      expect not listed.has((row[0], frame))
+      listed[(row[0], frame)] = row[6]
     }
 
     // The range couldn't have been joined to one before it, unless the card's day ends between
     // them.
-    expect kept.get((row[0], (start - 1).floor_mod(day))) != row[6]
-      or (is_at_midnight and row[6] == "")
+    expect kept.get((row[0], start - 1)) != row[6] or (turn is :midnight and row[6] == "")
   }
 
   expect listed == kept
