@@ -129,14 +129,11 @@ fn with_speed(clip: Clip, speed: Speed, rate: Rate) -> Playback {
   }
 
   has_source_out = not is_source_out_a_filler(clip, speed, rate)
-  is_in_doubt = has_source_out and not agrees_with_line(clip, speed, rate)
+  agrees = has_source_out and agrees_with_line(clip, speed, rate)
   var found = List<Span>()
-  if played(clip, speed, rate, has_source_out and not is_in_doubt) is some(span) {
-    found.push(span)
-  }
-
-  if has_source_out and written(clip, speed, rate) is some(span) { found.push(span) }
-  Playback { spans: found, is_in_doubt }
+  if played(clip, speed, rate, agrees and clip.overrun == 0) is some(span) { found.push(span) }
+  if has_source_out and written(clip, speed, rate, agrees) is some(span) { found.push(span) }
+  Playback { spans: found, is_in_doubt: has_source_out and not agrees }
 }
 
 fn too_long(clip: Clip) -> input.Mistake {
@@ -190,9 +187,17 @@ fn run(speed: Speed, frames: Int) -> Span {
 }
 
 // The frames between the line's source times, and those that follow them under a transition.
-fn written(clip: Clip, speed: Speed, rate: Rate) -> Span? {
+fn written(clip: Clip, speed: Speed, rate: Rate, agrees: Bool) -> Span? {
   (low, high) = clip.source_bounds()
-  more = frames_passed(clip, clip.overrun, speed, rate)
+  var more = frames_passed(clip, clip.overrun, speed, rate)
+
+  // A clip may be partway through a frame when the transition starts. Where the M2 line can be
+  // trusted to say so, the rest of that frame isn't counted as another.
+  before = frames_passed(clip, clip.program_length, speed, rate)
+  if agrees and high - low <= before {
+    more = min(more, frames_passed(clip, clip.program_length + clip.overrun, speed, rate) - before)
+  }
+
   if speed.is_reverse { spans.between(low - more, high) } else { spans.between(low, high + more) }
 }
 

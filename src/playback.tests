@@ -114,6 +114,24 @@ test "nor does a rounded speed add a frame in reverse, or under a dissolve" {
   expect plays(list, :fps_23_976)[0] == "A 240-360"
 }
 
+test "a frame that a dissolve starts partway through is counted once" {
+  list = """
+    001 A V C 00:00:10:00 00:00:10:{each("01", "02")} 01:00:00:00 01:00:00:03
+    M2 A 012.0 00:00:10:00
+    002 B V D 005 00:00:10:00 00:00:11:00 01:00:00:03 01:00:01:03
+    """
+  expect plays(list)[0] == "A 240-244"
+}
+
+test "a dissolve carries on from a true source out that's beyond a rounded speed" {
+  list = """
+    001 A V C 00:00:00:00 00:04:00:00 01:00:00:00 01:02:00:00
+    M2 A 059.9 00:00:00:00
+    002 B V D 012 00:00:10:00 00:00:11:00 01:02:00:00 01:02:01:00
+    """
+  expect plays(list, :fps_29_97)[0] == "A 0-7224"
+}
+
 test "a reversed clip plays back from its M2 timecode" {
   expect at_speed("00:00:12:00", "-048.0") == "A 145-241"
   expect at_speed("00:00:08:00", "-024.0") == "A 192-241"
