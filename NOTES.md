@@ -26,6 +26,7 @@ The spec is a short brief. These are the choices that the owner is likeliest to 
 - Its source out is ignored if it's only the source in plus the program length, with the `M2` timecode at the source in. The exception is normal speed, forward or back, where that may be the true out.
 - With no `M2` line, a clip whose source and program lengths differ uses the longer, and is reported as unclear.
 - Both sides of a dissolve or a wipe play until it ends, even if its event is shorter. One with no clip to come from is refused.
+- If both sides of a dissolve are on one card, an `M2` line is about the side that can start at its timecode, or else the nearer. One that fits both is tried on both, and they're reported as unclear.
 - An outgoing line of no length may be at the speed of the clip before it, so it's read both ways.
 - A clip that would play more than 24 hours of its source is refused.
 

@@ -200,6 +200,15 @@ test "an M2 line that fits both sides of a dissolve is tried on both" {
   expect plays(list) == ["A 240-252?", "A 240-264?"]
 }
 
+test "a dissolve into a rewind from the same frame keeps the frames that play on under it" {
+  list = """
+    001 A V C 00:00:10:23 00:00:10:23 01:00:02:00 01:00:02:00
+    001 A V D 012 00:00:10:00 00:00:11:00 01:00:02:00 01:00:03:00
+    M2 A -024.0 00:00:10:23
+    """
+  expect plays(list) == ["A 252-275?", "A 240-264?"]
+}
+
 test "a clip keeps its speed under a dissolve whose outgoing line doesn't repeat it" {
   list = """
     001 A V C 00:00:10:00 00:00:12:00 01:00:00:00 01:00:02:00

@@ -16,8 +16,9 @@ fn Reader.read_speed(edit self, words: [Str], line: Int) {
     if @clips[at].reel != reel { continue }
     var clip = @clips[at]
     entry = clip.nearest(input.frame(clip.counting, written_entry, line))
-    clip.add_speed(Speed { entry, thousandths, is_reverse })
-    candidates.push(Candidate { at, distance: clip.distance_to(entry), clip })
+    speed = Speed { entry, thousandths, is_reverse }
+    clip.add_speed(speed)
+    candidates.push(Candidate { at, distance: clip.distance_to(speed), clip })
   }
 
   // Both sides of a dissolve may be on one card, and then only the timecode tells them apart.
@@ -65,8 +66,11 @@ fn Clip.nearest(self, frame: Int) -> Int {
   @source_in + (frame - @source_in + day / 2).floor_mod(day) - day / 2
 }
 
-// This is 0 only at the source in, and 1 anywhere else between the source times.
-fn Clip.distance_to(self, frame: Int) -> Int {
+// This is 0 only where the clip could start at that speed, and 1 anywhere else between the source
+// times. A reversed clip may have them in rising order, and then it starts at its out.
+fn Clip.distance_to(self, speed: Speed) -> Int {
   (low, high) = @source_bounds()
-  if frame == @source_in { 0 } else { 1 + max(max(low - frame, frame - high), 0) }
+  frame = speed.entry
+  starts_at_out = speed.is_reverse and @source_length > 0 and high - 1 <= frame <= high
+  if frame == @source_in or starts_at_out { 0 } else { 1 + max(max(low - frame, frame - high), 0) }
 }
