@@ -209,6 +209,15 @@ test "a dissolve into a rewind from the same frame keeps the frames that play on
   expect plays(list) == ["A 252-275?", "A 240-264?"]
 }
 
+test "a slow rewind keeps its M2 line, even if its source length was rounded down to nothing" {
+  list = """
+    001 A V C 00:00:10:00 00:00:10:00 01:00:02:00 01:00:02:00
+    001 A V D 001 00:00:10:01 00:00:10:01 01:00:02:00 01:00:02:01
+    M2 A -012.0 00:00:10:00
+    """
+  expect plays(list) == ["A 240-241?", "A 240-242?"]
+}
+
 test "a clip keeps its speed under a dissolve whose outgoing line doesn't repeat it" {
   list = """
     001 A V C 00:00:10:00 00:00:12:00 01:00:00:00 01:00:02:00

@@ -71,6 +71,6 @@ fn Clip.nearest(self, frame: Int) -> Int {
 fn Clip.distance_to(self, speed: Speed) -> Int {
   (low, high) = @source_bounds()
   frame = speed.entry
-  starts_at_out = speed.is_reverse and @source_length > 0 and high - 1 <= frame <= high
+  starts_at_out = speed.is_reverse and @source_length >= 0 and high - 1 <= frame <= high
   if frame == @source_in or starts_at_out { 0 } else { 1 + max(max(low - frame, frame - high), 0) }
 }
