@@ -2,6 +2,7 @@
 // none of the program's code. It numbers frames from a start that the test chooses, and finds their
 // timecodes by ticking a clock.
 import csv
+import random
 
 // The true rate is in thousandths of a frame each second.
 table Format  | label: Str | per_second: Int | thousandths: Int | skipped: Int {
@@ -39,13 +40,45 @@ table Pace | percent: Int {
   quarter  | 25
   brisk    | 150
   frozen   | 0
+  backward | -100
   rewound  | -200
   drifting | -50
 }
 
 type DrawnTake { card: Card, gap: Few, length: Length, scene: SceneNumber, is_faulty: Bool }
-type Shot { card: Card, start: Place, length: Length, pace: Pace, dissolve: Few }
 type ModelTake { drawn: DrawnTake, start: Int, end: Int }
+
+type Track = v | a | a2
+type SourceOut = filler | rounded_up | rounded_down
+type OutgoingLine = absent | bare | with_m2
+
+type Shot {
+  card: Card?,  // or black
+  track: Track,
+  start: Place,
+  length: Length,
+  pace: Pace,
+  source_out: SourceOut,
+  is_ascending: Bool,  // A reversed shot's earlier source time is written first.
+  dissolve: Few,
+  outgoing: OutgoingLine,  // for the shot that it dissolves from
+}
+
+// One numbered line of the list.
+type Line {
+  event: Int,
+  card: Card?,
+  track: Track,
+  dissolve: Int = 0,
+  source_in: Int,
+  source_out: Int,
+  program_in: Int,
+  length: Int,
+  pace: Pace,
+  entry: Int,
+  on_screen: Int,
+  is_unclear: Bool = false,
+}
 
 // The timecodes of a run of frames, from four seconds before a minute starts.
 fn tick(format: Format, before_minute: Int, count: Int) -> List<Text> {
@@ -95,37 +128,143 @@ fn log_text(takes: [ModelTake], labels: [Text]) -> Text {
   text
 }
 
-// The dissolve into a shot. The first has nothing to come from.
-fn dissolve_into(shots: [Shot], at: Int) -> Int {
-  if 0 < at < shots.size { shots[at].dissolve } else { 0 }
+// The source frames that pass in that many program frames, in whole or in part.
+fn passed(pace: Pace, steps: Int) -> Int { (steps * pace.percent.abs() + 99) / 100 }
+
+// At normal speed in reverse, a filler can't be told from a true out, so that's left to examples.
+fn source_times(shot: Shot, entry: Int) -> (Int, Int) {
+  if shot.source_out is :filler and shot.pace is not :backward {
+    return (entry, entry + shot.length)
+  }
+
+  whole = shot.length * shot.pace.percent.abs() / 100
+  frames = if shot.source_out is :rounded_down { whole } else { passed(shot.pace, shot.length) }
+  if shot.pace.percent >= 0 { return (entry, entry + frames) }
+  if shot.is_ascending { (entry + 1 - frames, entry + 1) } else { (entry, entry - frames) }
 }
 
-// Every source out is written as if the speed were normal, so it gives no help.
-fn edl_text(shots: [Shot], origin: Int, format: Format, labels: [Text]) -> Text {
-  var text = "", now = origin
-  for at, shot in shots {
-    dissolve = dissolve_into(shots, at)
-    kind = if dissolve > 0 { "D {dissolve}" } else { "C" }
-    start = origin + shot.start
-    times = [start, start + shot.length, now, now + shot.length].map(frame => labels[frame])
-    text.add("{at} {shot.card.name} V {kind} {times.join(" ")}\n")
-    text.add(m2_line(shot.card.name, shot.pace, format, labels[start]))
-    now += shot.length
+// Each track has its own run of shots, and its first has nothing to dissolve from.
+fn lines_of(shots: [Shot], origin: Int) -> List<Line> {
+  var lines = List<Line>()
+  for event, shot in shots {
+    previous = lines.find_last_where(line => line.track == shot.track)
+    now = if previous is some(at) { lines[at].program_in + lines[at].length } else { origin }
+    dissolve = if previous is none { 0 } else { shot.dissolve }
+    if previous is some(at) and dissolve > 0 {
+      from = copy lines[at]
+      if shot.outgoing is :absent or from.pace is not :normal {
+        lines[at].on_screen = max(from.on_screen, from.length + dissolve)
+      }
+
+      if shot.outgoing is not :absent {
+        lines.push(outgoing_line(from, event, dissolve, shot.outgoing))
+      }
+    }
+
+    entry = origin + shot.start
+    (source_in, source_out) = source_times(shot, entry)
+    lines.push(Line {
+      event,
+      card: shot.card,
+      track: shot.track,
+      dissolve,
+      source_in,
+      source_out,
+      program_in: now,
+      length: shot.length,
+      pace: shot.pace,
+      entry,
+      on_screen: max(shot.length, dissolve),
+    })
+  }
+
+  lines
+}
+
+// A line of no length, at the frame that `from` has reached when the dissolve starts.
+fn outgoing_line(from: Line, event: Int, dissolve: Int, style: OutgoingLine) -> Line {
+  entry = from.entry + from.length * from.pace.percent / 100
+  Line {
+    event,
+    card: from.card,
+    track: from.track,
+    source_in: entry,
+    source_out: entry,
+    program_in: from.program_in + from.length,
+    length: 0,
+    pace: if style is :with_m2 { from.pace } else { :normal },
+    entry,
+    on_screen: dissolve,
+    is_unclear: style is :bare and from.pace is not :normal,
+  }
+}
+
+fn edl_text(lines: [Line], format: Format, labels: [Text]) -> Text {
+  var text = ""
+  for event in lines.chunks_by(line => line.event) {
+    for line in event {
+      kind = if line.dissolve > 0 { "D {line.dissolve}" } else { "C" }
+      times = [line.source_in, line.source_out, line.program_in, line.program_in + line.length]
+      text.add("{line.event} {reel(line)} {line.track.name.upper_ascii()} {kind} ")
+      text.add("{times.map(frame => labels[frame]).join(" ")}\n")
+    }
+
+    for line in event {
+      text.add(m2_line(reel(line), line.pace, format, labels[line.entry]))
+    }
   }
 
   text
 }
 
-// The frames that pass while a shot is on screen, in steps of a quarter of a frame.
-fn frames_of(shots: [Shot], at: Int, origin: Int) -> List<Int> {
-  shot = shots[at]
-  on_screen = max(shot.length + dissolve_into(shots, at + 1), dissolve_into(shots, at))
-  var frames: List<Int> = [origin + shot.start]
-  for quarter in 0..on_screen * shot.pace.percent.abs() / 25 {
-    frames.push_unique(origin + shot.start + shot.pace.percent.sign() * (quarter / 4))
+fn reel(line: Line) -> Text {
+  if line.card is some(card) { card.name.upper_ascii() } else { "BL" }
+}
+
+// The frames from the first that's on screen to the last, a program frame at a time.
+fn frames_shown(line: Line, format: Format) -> List<Int> {
+  speed = if line.pace is :normal { format.thousandths } else { 100 * tenths(line.pace, format) }
+  var frames: List<Int> = [line.entry]
+  for step in 1..line.on_screen {
+    while frames.size <= step * speed / format.thousandths {
+      frames.push(line.entry + line.pace.percent.sign() * frames.size)
+    }
   }
 
   frames
+}
+
+// The frames that a line uses, as NOTES.md defines them.
+fn frames_used(line: Line, format: Format) -> Set<Int> {
+  var frames = Set.of(frames_shown(line, format))
+  is_filler = line.source_in == line.entry and line.source_out == line.entry + line.length
+  all_passed = passed(line.pace, line.on_screen)
+  if is_filler or line.on_screen > line.length {
+    for n in 0..all_passed { frames.add(line.entry + line.pace.percent.sign() * n) }
+  }
+
+  if not is_filler {
+    more = all_passed - passed(line.pace, line.length)
+    (before, after) = if line.pace.percent < 0 { (more, 0) } else { (0, more) }
+    low = min(line.source_in, line.source_out)
+    for frame in low - before..max(line.source_in, line.source_out) + after { frames.add(frame) }
+  }
+
+  frames
+}
+
+// Whether an M2 line's reel and timecode also fit the other side of its dissolve. They can be a
+// frame outside their own line, if its length was rounded down to nothing.
+fn has_shared_m2(lines: [Line]) -> Bool {
+  lines.any(
+    line => line.pace is not :normal and lines.any(other => {
+      low = min(other.source_in, other.source_out)
+      other.event == line.event
+        and other.length != line.length
+        and other.card == line.card
+        and low - 1 <= line.entry <= max(other.source_in, other.source_out) + 1
+    })
+  )
 }
 
 // The words of each row in one section of the printed report.
@@ -136,48 +275,43 @@ fn rows_of(report: Str, title: Str) -> List<List<Text>> {
   lines[min(2, lines.size)..].map(line => line.words().map(word => "{word}"))
 }
 
-test "a report matches a frame-by-frame model" (
-  drawn: List<DrawnTake>,
+// What the list and the log are made from.
+type Episode {
+  takes: List<DrawnTake>,
   first: Shot,
   rest: List<Shot>,
   spare: Few,
   format: Format,
   turn: Turn,
   has_semicolons: Bool,
-) {
-  origin = 4 * format.per_second - 20
-  takes = lay_out(drawn, origin)
-  shots = [first] + rest
-  labels = tick(format, turn.minute, origin + 150 + 18 * (drawn.size + shots.size))
+}
 
-  var kept = Map<(Text, Int), Text>()  // from a card and a frame to the take's number
-  var used = Set<(Int, Int)>()         // takes, each with an event that uses it
-  for event, shot in shots {
-    card = shot.card.name.upper_ascii()
-    for frame in frames_of(shots, event, origin) {
-      found = takes.find_where(one => one.drawn.card == shot.card and one.start <= frame < one.end)
-      if found is some(at) {
-        used.add((at, event))
-        for near in max(frame - spare, takes[at].start)..min(frame + spare + 1, takes[at].end) {
-          kept[(card, near)] = "{at}"
-        }
-      } else {
-        kept[(card, frame)] = ""
-      }
-    }
-  }
-
-  var list = edl_text(shots, origin, format, labels), log = log_text(takes, labels)
-  if format.skipped > 0 and not has_semicolons {
+fn report_of(episode: Episode, lines: [Line], takes: [ModelTake], labels: [Text]) -> Report {
+  var list = edl_text(lines, episode.format, labels), log = log_text(takes, labels)
+  if episode.format.skipped > 0 and not episode.has_semicolons {
     list = "FCM: DROP FRAME\n{list.replace(";", ":")}"
     log = log.replace(";", ":")
   }
 
-  rate = Rate.from_label(format.label) else panic("the model has only known rates")
+  rate = Rate.from_label(episode.format.label) else panic("the model has only known rates")
   cut = edl.parse(list, rate)
-  report = Report(cut, shooting_log.parse(log, rate, cut.countings), rate, spare)
+  Report(cut, shooting_log.parse(log, rate, cut.countings), rate, episode.spare)
+}
 
-  var listed = Map<(Text, Int), Text>()
+fn take_with(takes: [ModelTake], card: Card, frame: Int) -> Size? {
+  takes.find_where(one => one.drawn.card == card and one.start <= frame < one.end)
+}
+
+fn check_against_model(episode: Episode) {
+  Episode { format, spare, .. } = episode
+  origin = 4 * format.per_second - 20
+  takes = lay_out(episode.takes, origin)
+  lines = lines_of([episode.first] + episode.rest, origin)
+  labels = tick(format, episode.turn.minute, origin + 150 + 18 * (takes.size + lines.size))
+  report = report_of(episode, lines, takes, labels)
+  text = report.text()
+
+  var listed = Map<(Text, Int), Text>()  // from a card and a frame to the take's number
   for row in csv.rows(report.ranges_csv(), ',')[1..] {
     start = labels.find(row[1]) else panic("{row[1]} is far from every shot")
     size = row[3].to_int() else panic("the length is a number")
@@ -186,24 +320,105 @@ test "a report matches a frame-by-frame model" (
       expect not listed.has((row[0], frame))
       listed[(row[0], frame)] = row[6]
     }
+  }
 
-    // The range couldn't have been joined to one before it, unless the card's day ends between
-    // them.
-    expect kept.get((row[0], start - 1)) != row[6] or (turn is :midnight and row[6] == "")
+  // However the list is read, no frame on screen is lost, and no faulty one goes unreported.
+  faulty_rows = rows_of(text, "Uses of faulty takes")
+  for line in lines {
+    card = line.card else continue
+    for frame in frames_shown(line, format) {
+      expect listed.has((reel(line), frame))
+      if take_with(takes, card, frame) is some(at) and takes[at].drawn.is_faulty {
+        expect faulty_rows.any(row => row[0] == "{line.event}" and row[4] == "{at}")
+      }
+    }
+  }
+
+  // Such a line may be tried on both sides, which examples cover.
+  if has_shared_m2(lines) { return }
+
+  var kept = Map<(Text, Int), Text>()
+  var used = Map<(Int, Int), List<Int>>()  // from a take and a line to the frames that they share
+  for line_at, line in lines {
+    card = line.card else continue
+    for frame in frames_used(line, format) {
+      if take_with(takes, card, frame) is some(at) {
+        used.get_or_insert((at, line_at), []).push(frame)
+        for near in max(frame - spare, takes[at].start)..min(frame + spare + 1, takes[at].end) {
+          kept[(reel(line), near)] = "{at}"
+        }
+      } else {
+        kept[(reel(line), frame)] = ""
+      }
+    }
   }
 
   expect listed == kept
 
-  text = report.text()
-  faulty = used.filter(((at, _)) => takes[at].drawn.is_faulty)
-  expect rows_of(text, "Uses of faulty takes").map(row => "{row[4]} {row[0]}").sorted()
-    == faulty.map(((at, event)) => "{at} {event}").sorted()
+  // No range could have been joined to one before it, unless the card's day ends between them.
+  for row in csv.rows(report.ranges_csv(), ',')[1..] {
+    start = labels.find(row[1]) else panic("it was found above")
+    expect kept.get((row[0], start - 1)) != row[6] or (episode.turn is :midnight and row[6] == "")
+  }
+
+  var faulty = List<Text>(), events = Set<Text>()
+  for (at, line_at), frames in used {
+    line = lines[line_at]
+    events.add("{at} {line.event}")
+    if not takes[at].drawn.is_faulty { continue }
+    sorted = frames.sorted()
+    place = "{reel(line)} {labels[sorted[0]]} {labels[sorted[sorted.size - 1] + 1]}"
+    event = "{line.event} {line.track.name.upper_ascii()} {labels[line.program_in]}"
+    faulty.push("{event} {takes[at].drawn.scene} {at} {place}")
+  }
+
+  expect faulty_rows.map(row => row.join(" ")).sorted() == faulty.sorted()
   expect rows_of(text, "Takes used")
       .flat_map(row => row[4..].map(event => "{row[1]} {event}"))
       .sorted()
-    == used.map(((at, event)) => "{at} {event}").sorted()
-  left_out = [1, 2, 3, 4].filter(scene => not used.any(((at, _)) => takes[at].drawn.scene == scene))
-  expect rows_of(text, "Scenes left out").map(row => row[0]) == left_out.map(scene => "{scene}")
-  expect rows_of(text, "Unclear").is_empty()
+    == events.keys().sorted()
+  scenes_used = used.keys().map(((at, _)) => takes[at].drawn.scene)
+  expect rows_of(text, "Scenes left out").map(row => row.join(" "))
+    == [1, 2, 3, 4]
+      .filter(scene => not scenes_used.has(scene))
+      .map(scene => "{scene} {takes.count(one => one.drawn.scene == scene)}")
+  expect rows_of(text, "Unclear").map(row => row[0])
+    == lines.filter(line => line.is_unclear and line.card is not none).map(line => "{line.event}")
   expect report.needs_attention() == (not faulty.is_empty() or kept.values().has(""))
+}
+
+test "a report matches a frame-by-frame model" (episode: Episode) { check_against_model(episode) }
+
+// Generated episodes are mostly short, so this one has enough shots to crowd every track and take.
+test "a busy episode matches the model" (seed: u32, format: Format, turn: Turn) {
+  var rng = random.new(seed)
+  takes = List.filled_by(12, _ => DrawnTake {
+    card: Card.all[rng.below(2)],
+    gap: rng.below(3),
+    length: 1 + rng.below(12),
+    scene: 1 + rng.below(4),
+    is_faulty: rng.below(2) == 0,
+  })
+
+  shots = List.filled_by(8, _ => Shot {
+    card: Card.all[rng.below(2)],
+    track: Track.all[rng.below(Track.all.size)],
+    start: rng.below(61),
+    length: 1 + rng.below(12),
+    pace: Pace.all[rng.below(Pace.all.size)],
+    source_out: SourceOut.all[rng.below(SourceOut.all.size)],
+    is_ascending: rng.below(2) == 0,
+    dissolve: rng.below(7),
+    outgoing: OutgoingLine.all[rng.below(OutgoingLine.all.size)],
+  })
+
+  check_against_model(Episode {
+    takes,
+    first: shots[0],
+    rest: shots[1..],
+    spare: rng.below(3),
+    format,
+    turn,
+    has_semicolons: rng.below(2) == 0,
+  })
 }
