@@ -14,7 +14,7 @@ pub data Take {
   span: Span,  // It starts within the day, and may end after midnight.
   is_faulty: Bool,
   note: Text,
-}
+} where span.start >= 0
 
 pub data ShootingLog {
   // from each scene's key to its name as first written, in the log's order
@@ -23,6 +23,28 @@ pub data ShootingLog {
 }
 
 pub fn scene_key(scene: Str) -> Text { unicode.name_key(scene) }
+
+pub spec fn are_separate(a: Take, b: Take) -> Bool {
+  a.card != b.card or a.span.end <= b.span.start or b.span.end <= a.span.start
+}
+
+// No frame of a card is in two takes.
+pub spec fn takes_are_apart(takes: [Take]) -> Bool {
+  every j in 0..takes.size {
+    every i in 0..j { are_separate(takes[i], takes[j]) }
+  }
+}
+
+// Each card's takes lie within 24 hours, so a timecode names at most one of their frames.
+pub spec fn fit_in_a_day(takes: [Take], rate: Rate, countings: Map<Text, Counting>) -> Bool {
+  every a in takes {
+    every b in takes {
+      if a.card == b.card {
+        b.span.end - a.span.start <= counting_of(a.card, rate, countings).frames_per_day()
+      }
+    }
+  }
+}
 
 table Column | is_required: Bool | headings: Str {
   scene      | true              | "scene, 씬, 신, 장면"
@@ -47,9 +69,17 @@ fn Row.cell(self, column: Column) -> Str {
 
 // `countings` says how the cut counts the frames of each card that it uses.
 pub fn parse(text: Str, rate: Rate, countings: Map<Text, Counting>) -> ShootingLog {
+  claim if succeeds { takes_are_apart(result.takes) }
+  claim if succeeds { fit_in_a_day(result.takes, rate, countings) }
+  claim if succeeds {
+    every one in result.takes { result.scenes.has(scene_key(one.scene)) }
+  }
+
   rows = read_rows(text) catch csv.ParseError(e) { fail mistake(e.line, "{e.kind.message()}") }
   var log = ShootingLog { scenes: Map(), takes: [] }
   for row in rows {
+    invariant every one in log.takes { log.scenes.has(scene_key(one.scene)) }
+
     scene = row.cell(:scene)
     if scene.is_empty() { fail mistake(row.line, "the scene is missing") }
     _ = log.scenes.get_or_insert(scene_key(scene), scene)
@@ -107,6 +137,8 @@ fn Row.is_scene_alone(self) -> Bool {
 }
 
 fn Row.read_take(self, rate: Rate, countings: Map<Text, Counting>) -> Take {
+  claim if succeeds { result.scene == @cell(:scene) }
+
   card = input.card_name(@cell(:card))
   if card.is_empty() { fail mistake(@line, "the card is missing") }
   if input.is_black(card) or input.is_auxiliary(card) {
@@ -148,16 +180,57 @@ fn counting_of(card: Str, rate: Rate, countings: Map<Text, Counting>) -> Countin
 
 // If two takes shared a frame, nothing would say which of them the cut uses.
 fn check_takes_are_apart(takes: [Take], rate: Rate, countings: Map<Text, Counting>) {
+  claim if succeeds {
+    takes_are_apart(takes) and fit_in_a_day(takes, rate, countings)
+  }
+
   sorted = takes.sorted_by(one => (one.card[..], one.span.start))
-  for on_card in sorted.chunks_by(one => one.card[..]) {
-    day = counting_of(on_card[0].card, rate, countings).frames_per_day()
-    for at, one in on_card {
-      // After a card's last take comes its first, on the next day.
-      next = on_card[(at + 1) % on_card.size]
-      next_start = next.span.start + if at + 1 == on_card.size { day } else { 0 }
-      if next_start < one.span.end {
-        fail mistake(next.line, "this take overlaps the one on line {one.line}, on card {one.card}")
-      }
+  prove every j in 0..sorted.size {
+    every i in 0..j { sorted[i].card <= sorted[j].card }
+  }
+
+  prove every j in 0..sorted.size {
+    every i in 0..j {
+      if sorted[i].card == sorted[j].card { sorted[i].span.start <= sorted[j].span.start }
     }
   }
+
+  var first = 0  // the first take on this card
+  for at, one in sorted {
+    invariant 0 <= first <= at
+    invariant at < sorted.size or first == at
+    invariant every i in first..min(at + 1, sorted.size) { sorted[i].card == sorted[first].card }
+    invariant every i in 0..first {
+      every j in first..sorted.size { sorted[i].card < sorted[j].card }
+    }
+
+    invariant every i in 0..at {
+      every j in i + 1..sorted.size {
+        if sorted[i].card == sorted[j].card { sorted[i].span.end <= sorted[j].span.start }
+      }
+    }
+
+    invariant every i in 0..first {
+      every j in 0..first {
+        if sorted[i].card == sorted[j].card {
+          sorted[j].span.end - sorted[i].span.start
+            <= counting_of(sorted[i].card, rate, countings).frames_per_day()
+        }
+      }
+    }
+
+    // After a card's last take comes its first, on the next day.
+    is_last = at + 1 == sorted.size or sorted[at + 1].card != one.card
+    next = sorted[if is_last { first } else { at + 1 }]
+    day = counting_of(one.card, rate, countings).frames_per_day()
+    next_start = next.span.start + if is_last { day } else { 0 }
+    if next_start < one.span.end {
+      fail mistake(next.line, "this take overlaps the one on line {one.line}, on card {one.card}")
+    }
+
+    if is_last { first = at + 1 }
+  }
+
+  prove takes_are_apart(sorted)
+  prove fit_in_a_day(sorted, rate, countings)
 }
