@@ -1,5 +1,5 @@
 // The source ranges that must be kept.
-import ./shooting_log { Take }
+import ./shooting_log { Take, takes_are_apart }
 import ./spans { Span, are_apart, covers, holds }
 import ./usage { Use }
 
@@ -46,6 +46,30 @@ pub spec fn is_needed(range: Range, uses: [Use], takes: [Take], spare: Int) -> B
   }
 }
 
+// The ranges share no frame, and only touch where a take ends or starts.
+spec fn are_separate(a: Range, b: Range) -> Bool {
+  gap = if a.take_at == b.take_at { 1 } else { 0 }
+  a.card != b.card or a.span.end + gap <= b.span.start or b.span.end + gap <= a.span.start
+}
+
+spec fn are_merged(ranges: [Range]) -> Bool {
+  every j in 0..ranges.size {
+    every i in 0..j { are_separate(ranges[i], ranges[j]) }
+  }
+}
+
+// The list is by card and then by frame, has no frame twice, and has no two ranges that could be
+// one.
+pub spec fn is_merged_in_order(ranges: [Range]) -> Bool {
+  every j in 0..ranges.size {
+    every i in 0..j {
+      ranges[i].card <= ranges[j].card
+        and (ranges[i].card != ranges[j].card or ranges[i].span.end <= ranges[j].span.start)
+        and are_separate(ranges[i], ranges[j])
+    }
+  }
+}
+
 // The ranges, by card and then by timecode. Two takes are two recordings, so ranges that touch
 // across the end of a take stay separate.
 pub fn ranges(uses: [Use], takes: [Take], spare: Size) -> List<Range> {
@@ -67,8 +91,38 @@ pub fn ranges(uses: [Use], takes: [Take], spare: Size) -> List<Range> {
   // use.
   claim every range in result { is_needed(range, uses, takes, spare) }
 
-  all = in_takes(uses, takes, spare) + outside_takes(uses, takes)
-  all.sorted_by(range => (range.card[..], range.span.start))
+  claim if takes_are_apart(takes) { is_merged_in_order(result) }
+
+  inside = in_takes(uses, takes, spare)
+  outside = outside_takes(uses, takes)
+  prove every a in inside {
+    every b in outside { are_separate(a, b) }
+  } by {
+    apart_from_unlogged(a, b, uses, takes, spare)
+  }
+
+  all = inside + outside
+  prove if takes_are_apart(takes) { are_merged(all) }
+  sorted = all.sorted_by(range => (range.card[..], range.span.start))
+  prove if takes_are_apart(takes) { are_merged(sorted) }
+  sorted
+}
+
+proof fn apart_from_unlogged(a: Range, b: Range, uses: [Use], takes: [Take], spare: Int) {
+  require is_in_its_take(a, takes), b.take_at is none, is_needed(b, uses, takes, 0)
+  claim are_separate(a, b)
+
+  frame = max(a.span.start, b.span.start)
+  prove if a.card == b.card and holds(a.span, frame) { is_logged(takes, b.card, frame) }
+  prove if holds(b.span, frame) { not is_logged(takes, b.card, frame) }
+}
+
+spec fn is_in_its_take(range: Range, takes: [Take]) -> Bool {
+  range.take_at is some(at)
+    and at < takes.size
+    and takes[at].card == range.card
+    and takes[at].span.start <= range.span.start
+    and range.span.end <= takes[at].span.end
 }
 
 fn in_takes(uses: [Use], takes: [Take], spare: Size) -> List<Range> {
@@ -80,8 +134,17 @@ fn in_takes(uses: [Use], takes: [Take], spare: Size) -> List<Range> {
 
   claim every range in result { is_needed(range, uses, takes, spare) }
 
+  claim every range in result { is_in_its_take(range, takes) }
+  claim if takes_are_apart(takes) { are_merged(result) }
+
   var found = List<Range>()
   for at, one in takes {
+    invariant every range in found {
+      is_in_its_take(range, takes) and range.take_at is some(i) and i < at
+    }
+
+    invariant if takes_are_apart(takes) { are_merged(found) }
+
     found.append(labeled(in_take(uses, one, spare), one.card, at))
   }
 
@@ -91,6 +154,10 @@ fn in_takes(uses: [Use], takes: [Take], spare: Size) -> List<Range> {
 fn in_take(uses: [Use], one: Take, spare: Size) -> List<Span> {
   claim every frame: Int { covers(result, frame) == is_wanted(uses, one, spare, frame) }
   claim are_apart(result)
+  claim every span in result { one.span.start <= span.start and span.end <= one.span.end } by {
+    prove holds(span, span.start) and holds(span, span.end - 1)
+    prove covers(result, span.start) and covers(result, span.end - 1)
+  }
 
   var padded = List<Span>()
   for use in uses {
@@ -113,10 +180,13 @@ fn outside_takes(uses: [Use], takes: [Take]) -> List<Range> {
   }
 
   claim every range in result { range.take_at is none and is_needed(range, uses, takes, 0) }
+  claim are_merged(result)
 
   cards = Set.of(uses.map(use => use.card)).keys()
   var found = List<Range>()
   for at, card in cards {
+    invariant every range in found { cards[..at].has(range.card) }
+    invariant are_merged(found)
     invariant every i in 0..at {
       every frame: Int {
         if is_used(uses, cards[i], frame) and not is_logged(takes, cards[i], frame) {
@@ -148,6 +218,8 @@ fn labeled(found: [Span], card: Text, take_at: Size?) -> List<Range> {
   claim every range in result {
     range.card == card and range.take_at == take_at and found.has(range.span)
   }
+
+  claim if are_apart(found) { are_merged(result) }
 
   found.map(span => Range { card, span, take_at })
 }
