@@ -67,8 +67,24 @@ pub fn faulty(all: [Match], takes: [Take]) -> List<Match> {
 
 pub data Scene { name: Text, take_count: Size }
 
+// One of the matches is of a take of the scene with that key.
+pub spec fn is_in_cut(all: [Match], takes: [Take], key: Text) -> Bool {
+  any found in all {
+    found.take_at < takes.size and scene_key(takes[found.take_at].scene) == key
+  }
+}
+
 // The scenes that have no take in the cut, in the log's order.
 pub fn scenes_left_out(all: [Match], log: shooting_log.ShootingLog) -> List<Scene> {
+  require every found in all { found.take_at < log.takes.size }
+  claim every key, name in log.scenes {
+    is_in_cut(all, log.takes, key) or any scene in result { scene.name == name }
+  }
+
+  claim every scene in result {
+    any key, name in log.scenes { scene.name == name and not is_in_cut(all, log.takes, key) }
+  }
+
   in_cut = Set.of(all.map(found => scene_key(log.takes[found.take_at].scene)))
   takes_by_scene = log.takes.group_by(one => scene_key(one.scene))
   log.scenes.filter_map((key, name) => {

@@ -46,6 +46,12 @@ pub spec fn fit_in_a_day(takes: [Take], rate: Rate, countings: Map<Text, Countin
   }
 }
 
+// Each take's scene is listed, and each scene is under its own key.
+pub spec fn has_its_scenes(log: ShootingLog) -> Bool {
+  (every one in log.takes { log.scenes.has(scene_key(one.scene)) })
+    and every key, name in log.scenes { key == scene_key(name) }
+}
+
 table Column | is_required: Bool | headings: Str {
   scene      | true              | "scene, 씬, 신, 장면"
   shot       | false             | "shot, cut, 컷"
@@ -71,14 +77,12 @@ fn Row.cell(self, column: Column) -> Str {
 pub fn parse(text: Str, rate: Rate, countings: Map<Text, Counting>) -> ShootingLog {
   claim if succeeds { takes_are_apart(result.takes) }
   claim if succeeds { fit_in_a_day(result.takes, rate, countings) }
-  claim if succeeds {
-    every one in result.takes { result.scenes.has(scene_key(one.scene)) }
-  }
+  claim if succeeds { has_its_scenes(result) }
 
   rows = read_rows(text) catch csv.ParseError(e) { fail mistake(e.line, "{e.kind.message()}") }
   var log = ShootingLog { scenes: Map(), takes: [] }
   for row in rows {
-    invariant every one in log.takes { log.scenes.has(scene_key(one.scene)) }
+    invariant has_its_scenes(log)
 
     scene = row.cell(:scene)
     if scene.is_empty() { fail mistake(row.line, "the scene is missing") }
