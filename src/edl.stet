@@ -1,8 +1,8 @@
 // Reads an edit decision list in the CMX 3600 format.
-part transitions, speeds
+part transitions, sides, speeds
 
 import ./input { Mistake, mistake }
-import ./timecode { Counting, Rate, is_written_as_drop_frame }
+import ./timecode { Counting, Rate, elapsed, is_written_as_drop_frame }
 
 // One numbered line. The format calls program times "record" times.
 pub data Clip {
@@ -39,11 +39,17 @@ pub fn Clip.card(self) -> Text {
 // frame each second. A freeze moves at 0.
 pub data Speed { entry: Int, thousandths: Size, is_reverse: Bool }
 
-pub data Cut {
-  title: Text,
-  program_counting: Counting,
-  clips: List<Clip>,
-  countings: Map<Text, Counting>,  // for each card that a clip names
+pub type Cut {
+  pub readonly title: Text,
+  pub readonly program_counting: Counting,
+  pub readonly clips: List<Clip>,
+  pub readonly countings: Map<Text, Counting>,  // for each card that a clip names
+}
+  claim has_right_overruns(@clips, @program_counting)
+  claim every clip in @clips { is_counted_as_its_card(clip, @countings) }
+
+pub spec fn is_counted_as_its_card(clip: Clip, countings: Map<Text, Counting>) -> Bool {
+  input.is_black(clip.reel) or countings.get(clip.card()) == clip.counting
 }
 
 // Lines that start like this name no frames beyond those of their event.
@@ -71,6 +77,12 @@ type Reader {
   clips: List<Clip> = [],
   countings: Map<Text, Counting> = Map(),
 }
+  claim every clip in @clips { is_fresh(clip, @countings) }
+
+// Transitions are only applied once the whole list has been read.
+spec fn is_fresh(clip: Clip, countings: Map<Text, Counting>) -> Bool {
+  clip.overrun == 0 and is_counted_as_its_card(clip, countings)
+}
 
 pub fn parse(text: Str, rate: Rate) -> Cut {
   var reader = Reader { rate }
@@ -78,9 +90,7 @@ pub fn parse(text: Str, rate: Rate) -> Cut {
 
   Reader { title, program_counting, clips, countings, .. } = take reader
   counting = program_counting else fail Mistake { line: none, message: "there are no events" }
-  var cut = Cut { title, program_counting: counting, clips, countings }
-  add_overruns(edit cut.clips, counting)
-  cut
+  Cut { title, program_counting: counting, clips: with_overruns(clips, counting), countings }
 }
 
 fn Reader.read_line(edit self, text: Str, line: Int) {

@@ -13,6 +13,8 @@ fn Reader.read_speed(edit self, words: [Str], line: Int) {
   reel = input.card_name(written_reel)
   var candidates = List<Candidate>()
   for at in event_start(@clips)..@clips.size {
+    invariant every candidate in candidates { is_fresh(candidate.clip, @countings) }
+
     if @clips[at].reel != reel { continue }
     var clip = @clips[at]
     entry = clip.nearest(input.frame(clip.counting, written_entry, line))
@@ -26,6 +28,8 @@ fn Reader.read_speed(edit self, words: [Str], line: Int) {
     else fail mistake(line, "the event above this M2 line doesn't use reel {reel}")
   candidates.retain(candidate => candidate.distance == least)
   for candidate in candidates {
+    invariant every clip in @clips { is_fresh(clip, @countings) }
+
     @clips[candidate.at] = candidate.clip
     if candidates.size > 1 { @clips[candidate.at].is_speed_unsure = true }
   }

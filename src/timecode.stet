@@ -101,9 +101,16 @@ pub fn Counting.parse(self, text: Str) -> Int {
   }
 }
 
+pub spec fn elapsed(counting: Counting, start: Int, end: Int) -> Int {
+  day = counting.frames_per_day()
+  if 2 * (start - end) > day { end - start + day } else { end - start }
+}
+
 // The frames from one time of day to another. An end that seems to be over 12 hours before its
 // start is on the next day. One that's less far before it gives a negative length.
 pub fn Counting.length(self, start: Int, end: Int) -> Int {
+  claim result == elapsed(self, start, end)
+
   day = @frames_per_day()
   if start - end > day / 2 { end + day - start } else { end - start }
 }

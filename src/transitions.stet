@@ -19,31 +19,61 @@ fn read_transition(words: [Str], line: Int) -> Size? {
 fn is_wipe(kind: Str) -> Bool { kind.strip_prefix("W")?.parse_digits(10) is not none }
 
 // Keeps both sides of each transition playing until it ends.
-fn add_overruns(edit clips: List<Clip>, program: Counting) {
+fn with_overruns(lines: [Clip], program: Counting) -> List<Clip> {
+  proved require every line in lines { line.overrun == 0 }
+  claim if succeeds { are_same_lines(result, lines) }
+  claim if succeeds { has_right_overruns(result, program) }
+
   day = program.frames_per_day()
+  var clips = copy lines
   var ending_at = Map<(Text, Int), Size>()  // by track and program frame
-  for at in 0..clips.size {
-    clip = copy clips[at]
+  for at, clip in lines {
+    invariant are_same_lines(clips, lines)
+    invariant every side in 0..lines.size {
+      lasts_through(lines, side, clips[side].overrun, at, program)
+    }
+
+    invariant every key, i in ending_at { i < at and ends_at(lines[i], key.0, key.1, program) }
+    invariant every i in 0..at {
+      if lines[i].program_length > 0 {
+        ending_at.get((lines[i].track, (lines[i].program_in + lines[i].program_length) % day))
+            is some(latest)
+          and i <= latest
+      }
+    }
+
     if clip.transition is some(length) {
-      outgoing = outgoing_clips(clips, at, ending_at.get((clip.track, clip.program_in)))
+      previous = ending_at.get((clip.track, clip.program_in))
+      prove every from in 0..at { is_previous(lines, from, at, program) == (previous == from) }
+      outgoing = outgoing_clips(lines, at, previous)
       if outgoing.is_empty() {
         fail mistake(clip.line, "no clip ends where this transition starts")
       }
 
-      for side in outgoing { clips[side].play_through(clip.program_in, length, program) }
-      clips[at].play_through(clip.program_in, length, program)
-      if outgoing is [partner, before] and clips[partner].carries_on_speed_of(clips[before]) {
-        if clips[partner].speeds.is_empty() { clips[partner].is_speed_unsure = true }
+      play_through(edit clips, outgoing + [at], clip.program_in, length, program)
+      if outgoing is [partner, before] and lines[partner].carries_on_speed_of(lines[before]) {
+        if lines[partner].speeds.is_empty() { clips[partner].is_speed_unsure = true }
       }
     }
 
     if clip.program_length > 0 { ending_at[(clip.track, clip.program_out() % day)] = at }
   }
+
+  proof same_overruns(clips, lines, program)
+  clips
 }
 
 // The clips that go out under the transition at `at`. `previous` is the clip that ends on its track
 // where it starts.
 fn outgoing_clips(clips: [Clip], at: Size, previous: Size?) -> List<Size> {
+  proved require at < clips.size
+  proved require if previous is some(from) { from < at }
+  claim every from in result { from < at }
+  claim every from in 0..at {
+    result.has(from)
+      == (is_partner(clips, from, at) or (previous == from and plays_on(clips, from, at)))
+  }
+
   partner = partner_in_event(clips, at) else return if previous is some(only) { [only] } else { [] }
   before = previous else return [partner]
   is_other_track = clips[partner].track != clips[at].track
@@ -61,7 +91,17 @@ fn Clip.carries_on_speed_of(self, before: Clip) -> Bool {
 
 // The earlier line of the same event. If there are several, it's the nearest on the same track.
 fn partner_in_event(clips: [Clip], at: Size) -> Size? {
+  proved require at < clips.size
+  claim if result is some(from) { is_partner(clips, from, at) }
+  claim every from in 0..at {
+    if is_partner(clips, from, at) { result == from }
+  }
+
+  claim has_outgoing_line(clips, at)
+    == (result is some(from) and clips[from].track == clips[at].track)
+
   first = event_start(clips[..=at])
+  prove every i in 0..=at { are_one_event(clips, i, at) == (first <= i) }
   if first == at { return none }
   same_track = clips[first..at].find_last_where(clip => clip.track == clips[at].track)
   if same_track is some(offset) { first + offset } else { at - 1 }
@@ -69,10 +109,39 @@ fn partner_in_event(clips: [Clip], at: Size) -> Size? {
 
 // Where the lines of the last event begin.
 fn event_start(clips: [Clip]) -> Size {
+  claim result <= max(clips.size - 1, 0)
+  claim every i in result..clips.size { clips[i].event == clips[clips.size - 1].event }
+  claim result == 0 or clips[result - 1].event != clips[clips.size - 1].event
+
   last = clips.last() else return 0
   if clips.find_last_where(clip => clip.event != last.event) is some(at) { at + 1 } else { 0 }
 }
 
-fn Clip.play_through(edit self, start: Int, length: Size, program: Counting) {
-  @overrun = max(@overrun, program.length(@program_in, start) + length - @program_length)
+// Keeps those clips on through a transition that starts at `start`.
+fn play_through(
+  edit clips: List<Clip>,
+  sides: [Size],
+  start: Int,
+  length: Size,
+  program: Counting,
+) {
+  proved require every side in sides { side < clips.size }
+  claim are_same_lines(clips, old clips)
+  claim every i, clip in old clips {
+    needed = elapsed(program, clip.program_in, start) + length - clip.program_length
+    clips[i].overrun == if sides.has(i) { max(clip.overrun, needed) } else { clip.overrun }
+  }
+
+  for done, side in sides {
+    invariant are_same_lines(clips, old clips)
+    invariant every i, clip in old clips {
+      needed = elapsed(program, clip.program_in, start) + length - clip.program_length
+      clips[i].overrun
+        == if sides[..done].has(i) { max(clip.overrun, needed) } else { clip.overrun }
+    }
+
+    edit clip = clips[side]
+    clip.overrun =
+      max(clip.overrun, program.length(clip.program_in, start) + length - clip.program_length)
+  }
 }

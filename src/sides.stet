@@ -1,0 +1,129 @@
+// Which clips play under each transition, in the terms that the claims use. None of this runs.
+part of edl
+
+// The lines from `from` to `at` are all of one event.
+spec fn are_one_event(clips: [Clip], from: Int, at: Int) -> Bool {
+  0 <= from <= at < clips.size and every i in from..at { clips[i].event == clips[at].event }
+}
+
+// The event has an earlier line on the same track.
+spec fn has_outgoing_line(clips: [Clip], at: Int) -> Bool {
+  any i in 0..at {
+    are_one_event(clips, i, at) and clips[i].track == clips[at].track
+  }
+}
+
+// The line at `from` is the event's nearest earlier one on the same track, or else on any.
+spec fn is_partner(clips: [Clip], from: Int, at: Int) -> Bool {
+  from < at
+    and are_one_event(clips, from, at)
+    and (every i in from + 1..at { clips[i].track != clips[at].track })
+    and (clips[from].track == clips[at].track
+      or (from == at - 1 and not has_outgoing_line(clips, at)))
+}
+
+spec fn ends_at(clip: Clip, track: Text, frame: Int, program: Counting) -> Bool {
+  clip.program_length > 0
+    and clip.track == track
+    and (clip.program_in + clip.program_length) % program.frames_per_day() == frame
+}
+
+// The clip at `from` is the latest to end where the one at `at` starts, on its track.
+spec fn is_previous(clips: [Clip], from: Int, at: Int, program: Counting) -> Bool {
+  0 <= from < at < clips.size
+    and ends_at(clips[from], clips[at].track, clips[at].program_in, program)
+    and every i in from + 1..at {
+      not ends_at(clips[i], clips[at].track, clips[at].program_in, program)
+    }
+}
+
+// No outgoing line takes over from the clip at `from`, or the one that does stands for its speed
+// change.
+spec fn plays_on(clips: [Clip], from: Int, at: Int) -> Bool {
+  not has_outgoing_line(clips, at)
+    or (0 <= from < clips.size and any i in 0..at {
+      is_partner(clips, i, at)
+        and clips[i].program_length == 0
+        and clips[i].reel == clips[from].reel
+        and not clips[from].speeds.is_empty()
+    })
+}
+
+// A transition at `at` would come from the clip at `from`.
+spec fn goes_out(clips: [Clip], from: Int, at: Int, program: Counting) -> Bool {
+  is_partner(clips, from, at)
+    or (is_previous(clips, from, at, program) and plays_on(clips, from, at))
+}
+
+// If the clip at `side` is one side of a transition at `at`, the program frames from its start to
+// the end of that transition. Otherwise 0.
+pub spec fn time_through(clips: [Clip], side: Int, at: Int, program: Counting) -> Int {
+  opaque
+  if not (0 <= side <= at < clips.size) { return 0 }
+  length = clips[at].transition else return 0
+  if side != at and not goes_out(clips, side, at, program) { return 0 }
+  elapsed(program, clips[side].program_in, clips[at].program_in) + length
+}
+
+// The clip at `side` stays on until the first `count` lines' transitions are over, and no longer.
+spec fn lasts_through(
+  lines: [Clip],
+  side: Int,
+  overrun: Int,
+  count: Int,
+  program: Counting,
+) -> Bool {
+  0 <= side < lines.size
+    and (every at in 0..count {
+      time_through(lines, side, at, program) <= lines[side].program_length + overrun
+    })
+    and (overrun == 0 or any at in 0..count {
+      time_through(lines, side, at, program) == lines[side].program_length + overrun
+    })
+}
+
+// Each clip's overrun is just what its transitions need.
+pub spec fn has_right_overruns(clips: [Clip], program: Counting) -> Bool {
+  every side in 0..clips.size {
+    lasts_through(clips, side, clips[side].overrun, clips.size, program)
+  }
+}
+
+// The clips differ only in what transitions do to them.
+spec fn are_same_lines(a: [Clip], b: [Clip]) -> Bool {
+  a.size == b.size and every i in 0..a.size {
+    identical(a[i], Clip { ..b[i], overrun: a[i].overrun, is_speed_unsure: a[i].is_speed_unsure })
+  }
+}
+
+// Overruns have no bearing on which clips a transition joins.
+proof fn same_overruns(a: [Clip], b: [Clip], program: Counting) {
+  require are_same_lines(a, b)
+  require every side in 0..a.size { lasts_through(b, side, a[side].overrun, a.size, program) }
+  claim has_right_overruns(a, program)
+
+  prove every at in 0..a.size {
+    every i in 0..at { are_one_event(a, i, at) == are_one_event(b, i, at) }
+  }
+
+  prove every at in 0..a.size { has_outgoing_line(a, at) == has_outgoing_line(b, at) }
+  prove every at in 0..a.size {
+    every i in 0..at { is_partner(a, i, at) == is_partner(b, i, at) }
+  }
+
+  prove every at in 0..a.size {
+    every i in 0..at {
+      is_previous(a, i, at, program) == is_previous(b, i, at, program)
+    }
+  }
+
+  prove every at in 0..a.size {
+    every i in 0..at { goes_out(a, i, at, program) == goes_out(b, i, at, program) }
+  }
+
+  prove every side in 0..a.size {
+    every at in 0..a.size {
+      time_through(a, side, at, program) == time_through(b, side, at, program)
+    }
+  }
+}
