@@ -23,37 +23,15 @@ pub fn of(clip: Clip, rate: Rate) -> Playback {
     }
   }
 
-  // No frame counts unless some reading reaches it.
+  // No frame counts that the clip's lines don't account for.
   claim if succeeds {
     every frame: Int {
-      if covers(result.spans, frame) { may_play(clip, rate, frame) }
+      if covers(result.spans, frame) { may_use(clip, rate, result.is_in_doubt, frame) }
     }
   }
 
-  // The rest are about a clip that isn't reported as unclear. With no M2 line, it uses just the
-  // frames that it shows.
-  claim if succeeds and not result.is_in_doubt and clip.speeds.is_empty() {
-    every frame: Int {
-      covers(result.spans, frame) == (0 <= frame - clip.source_in < time_on_screen(clip))
-    }
-  }
-
-  // With one, it never uses a distant part of its card, whatever its source times say.
-  claim if succeeds and not result.is_in_doubt and not clip.speeds.is_empty() {
-    every frame: Int {
-      if covers(result.spans, frame) {
-        any speed in clip.speeds { is_near(clip, speed, rate, frame) }
-      }
-    }
-  }
-
-  // If its line says where it stops, no rounding carries it into the next take.
-  claim if succeeds and not result.is_in_doubt and ends_as_written(clip) {
-    every frame: Int {
-      if covers(result.spans, frame) {
-        any speed in clip.speeds { is_reached(clip, speed, rate, frame) }
-      }
-    }
+  claim if succeeds {
+    every span in result.spans { span.end - span.start <= clip.counting.frames_per_day() }
   }
 
   var found = List<Span>(), is_in_doubt = clip.is_speed_unsure

@@ -82,3 +82,21 @@ spec fn is_near(clip: Clip, speed: Speed, rate: Rate, frame: Int) -> Bool {
 spec fn ends_as_written(clip: Clip) -> Bool {
   clip.source_length != clip.program_length and clip.overrun == 0
 }
+
+// All the limits on the frames that a clip counts as used.
+pub spec fn may_use(clip: Clip, rate: Rate, is_unclear: Bool, frame: Int) -> Bool {
+  opaque
+
+  // No frame counts unless some reading reaches it.
+  if not may_play(clip, rate, frame) { return false }
+  if is_unclear { return true }
+
+  // With no M2 line, a clip uses just the frames that it shows.
+  if clip.speeds.is_empty() { return 0 <= frame - clip.source_in < time_on_screen(clip) }
+
+  // With one, it never uses a distant part of its card, whatever its source times say. And if its
+  // line says where it stops, no rounding carries it into the next take.
+  (any speed in clip.speeds { is_near(clip, speed, rate, frame) })
+    and (not ends_as_written(clip)
+      or any speed in clip.speeds { is_reached(clip, speed, rate, frame) })
+}

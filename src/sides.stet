@@ -65,6 +65,15 @@ pub spec fn time_through(clips: [Clip], side: Int, at: Int, program: Counting) -
   elapsed(program, clips[side].program_in, clips[at].program_in) + length
 }
 
+// The clip at `side` is still on screen, or heard, `step` program frames after its start.
+pub spec fn is_on_screen(cut: Cut, side: Int, step: Int) -> Bool {
+  0 <= side < cut.clips.size
+    and step >= 0
+    and (step < cut.clips[side].program_length or any at in 0..cut.clips.size {
+      step < time_through(cut.clips, side, at, cut.program_counting)
+    })
+}
+
 // The clip at `side` stays on until the first `count` lines' transitions are over, and no longer.
 spec fn lasts_through(
   lines: [Clip],

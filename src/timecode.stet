@@ -120,3 +120,20 @@ pub proof fn timecodes_read_back(counting: Counting, frame: Int) {
   require 0 <= frame < counting.frames_per_day()
   claim counting.frame_at(counting.timecode_of(frame)) == frame
 }
+
+// The frames are a whole number of days apart.
+pub spec fn is_same_time(counting: Counting, a: Int, b: Int) -> Bool {
+  opaque
+  a.floor_mod(counting.frames_per_day()) == b.floor_mod(counting.frames_per_day())
+}
+
+pub proof fn same_time_is_same_timecode(counting: Counting, a: Int, b: Int) {
+  require Int.min_value() <= a <= Int.max_value(), Int.min_value() <= b <= Int.max_value()
+  claim is_same_time(counting, a, b) == (counting.timecode_of(a) == counting.timecode_of(b))
+
+  day = counting.frames_per_day()
+  timecodes_read_back(counting, a.floor_mod(day))
+  timecodes_read_back(counting, b.floor_mod(day))
+  prove counting.timecode_of(a) == counting.timecode_of(a.floor_mod(day))
+  prove counting.timecode_of(b) == counting.timecode_of(b.floor_mod(day))
+}
