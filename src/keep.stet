@@ -25,7 +25,7 @@ pub spec fn is_wanted(uses: [Use], one: Take, spare: Int, frame: Int) -> Bool {
   }
 }
 
-spec fn reaches(used: Span, bounds: Span, spare: Int, frame: Int) -> Bool {
+pub spec fn reaches(used: Span, bounds: Span, spare: Int, frame: Int) -> Bool {
   used.start < bounds.end
     and bounds.start < used.end
     and used.start - spare <= frame < used.end + spare

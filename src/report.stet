@@ -1,14 +1,17 @@
 // Joins a cut with its log, and words the result.
+part report_proofs
+
 import csv
 import printf
 import unicode
 import ./edl { Cut }
-import ./findings { Match }
+import ./findings { Match, Scene }
 import ./keep { Range }
+import ./rules
 import ./shooting_log { ShootingLog, Take }
-import ./spans { Span }
-import ./timecode { Rate }
-import ./usage { Usage }
+import ./spans { Span, holds }
+import ./timecode { Counting, Rate }
+import ./usage { Usage, Use }
 
 pub type Report {
   cut: Cut,
@@ -16,17 +19,70 @@ pub type Report {
   usage: Usage,
   matches: List<Match>,
   faulty: List<Match>,
+  left_out: List<Scene>,
   ranges: List<Range>,
   rate: Rate,
   spare: Size,
 }
+  claim rules.lists_all_shown(@ranges, @cut, @rate)
+  claim rules.lists_spare_frames(@ranges, @cut, @log.takes, @rate, @spare)
+  claim rules.lists_each_once(@ranges, @cut)
+  claim every range in @ranges {
+    every frame: Int {
+      if holds(range.span, frame) {
+        rules.is_used_or_spare(range, frame, @cut, @log.takes, @rate, @usage.clips_in_doubt, @spare)
+      }
+    }
+  }
+
+  // The takes that are reported as used, and as faulty, are those that are.
+  claim every at in 0..@log.takes.size { rules.reports_take(@matches, @cut, @log.takes, @rate, at) }
+  claim every at, one in @log.takes {
+    if one.is_faulty { rules.reports_take(@faulty, @cut, @log.takes, @rate, at) }
+  }
+  claim every found in @matches {
+    rules.is_true_use(found, @cut, @log.takes, @rate, @usage.clips_in_doubt)
+  }
+  claim every found in @faulty {
+    @matches.has(found) and found.take_at < @log.takes.size and @log.takes[found.take_at].is_faulty
+  }
+
+  // Each scene is either left out and never shown, or has a take that's reported as used.
+  claim every scene in @left_out { rules.is_never_shown(scene, @cut, @log.takes, @rate) }
+  claim every key, name in @log.scenes {
+    findings.is_in_cut(@matches, @log.takes, key) != any scene in @left_out { scene.name == name }
+  }
 
 pub fn Report.new(take cut: Cut, take log: ShootingLog, rate: Rate, spare: Size) -> Report {
+  proved require shooting_log.takes_are_apart(log.takes)
+  proved require shooting_log.fit_in_a_day(log.takes, rate, cut.countings)
+  proved require shooting_log.has_its_scenes(log)
+  claim if succeeds {
+    identical(result.cut, old cut)
+      and identical(result.log, old log)
+      and result.rate == rate
+      and result.spare == spare
+  }
+
   used = usage.of(cut, log.takes, rate)
+  proof shown_frames_are_used(cut, log.takes, rate, used)
+
   matches = findings.matches(used.uses, log.takes)
   faulty = findings.faulty(matches, log.takes)
+  left_out = findings.scenes_left_out(matches, log)
+  proof matches_are_right(cut, log.takes, rate, used, matches)
+  prove every scene in left_out {
+    not findings.is_in_cut(matches, log.takes, shooting_log.scene_key(scene.name))
+  }
+
+  prove every scene in left_out { rules.is_never_shown(scene, cut, log.takes, rate) } by {
+    never_shown(scene, cut, log.takes, rate, matches)
+  }
+
   ranges = keep.ranges(used.uses, log.takes, spare)
-  Report { cut, log, usage: used, matches, faulty, ranges, rate, spare }
+  proof ranges_are_enough(cut, log.takes, rate, used, ranges, spare)
+  proof ranges_are_needed(cut, log.takes, rate, used, ranges, spare)
+  Report { cut, log, usage: used, matches, faulty, left_out, ranges, rate, spare }
 }
 
 // Leaving a scene out is the editor's choice, so it doesn't count.
@@ -84,7 +140,7 @@ fn Report.faulty_rows(self) -> List<List<Text>> {
 }
 
 fn Report.left_out_rows(self) -> List<List<Text>> {
-  findings.scenes_left_out(@matches, @log).map(scene => [scene.name, "{scene.take_count}"])
+  @left_out.map(scene => [scene.name, "{scene.take_count}"])
 }
 
 fn Report.unlogged_rows(self) -> List<List<Text>> {
