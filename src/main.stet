@@ -35,6 +35,14 @@ fn read_text(file: cli.File) -> Text {
 }
 
 fn read_report(options: Options, rate: Rate) -> Report {
+  // The report is of the cut and the log that were read, with the options that were given.
+  claim if succeeds {
+    result.rate == rate
+      and result.spare == options.spare
+      and (last edl.parse returned cut and identical(result.cut, cut))
+      and (last shooting_log.parse returned log and identical(result.log, log))
+  }
+
   cut_text = read_text(options.cut)
   log_text = read_text(options.log)
   cut = edl.parse(cut_text, rate) catch e { fail bad_input(options.cut, e) }
@@ -55,17 +63,31 @@ fn save_ranges(found: Report, out: cli.File, options: Options) {
   }
 }
 
+fn print_report(found: Report) {
+  claim if succeeds { io.printed() == found.text().bytes }
+
+  io.with_stdout(print => print(found.text())) catch e {
+    fail Failure.lost_output("the report is incomplete: {e.text()}")
+  }
+}
+
 fn run(options: Options) -> u8 {
+  // Nothing is saved or printed unless both files were read in full, and then it's their report.
+  claim before save_ranges(saved, _, _) {
+    last read_report returned found and identical(saved, found)
+  }
+
+  claim before print_report(shown) { last read_report returned found and identical(shown, found) }
+  claim if succeeds { print_report returned _ }
+  claim never uses files except [read_text, save_ranges]
+
   rate = Rate.from_label(options.rate) else fail Failure.bad_input(
     "--rate has to be one of {Rate.all.map(known => known.label).join(", ")}"
   )
 
   found = read_report(options, rate)
   if options.out is some(out) { save_ranges(found, out, options) }
-  io.with_stdout(print => print(found.text())) catch e {
-    fail Failure.lost_output("the report is incomplete: {e.text()}")
-  }
-
+  print_report(found)
   if found.needs_attention() { 1 } else { 0 }
 }
 

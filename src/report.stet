@@ -14,15 +14,15 @@ import ./timecode { Counting, Rate }
 import ./usage { Usage, Use }
 
 pub type Report {
-  cut: Cut,
-  log: ShootingLog,
+  pub readonly cut: Cut,
+  pub readonly log: ShootingLog,
   usage: Usage,
   matches: List<Match>,
   faulty: List<Match>,
   left_out: List<Scene>,
   ranges: List<Range>,
-  rate: Rate,
-  spare: Size,
+  pub readonly rate: Rate,
+  pub readonly spare: Size,
 }
   claim rules.lists_all_shown(@ranges, @cut, @rate)
   claim rules.lists_spare_frames(@ranges, @cut, @log.takes, @rate, @spare)
@@ -130,7 +130,21 @@ fn section(title: Str, headings: Str, rows: [List<Text>]) -> Text {
   "{title}: {rows.size}\n{indented.join("")}"
 }
 
+// From `column` on, the row has the card, and the span's in and out as that card counts them.
+spec fn names_place(row: [Text], column: Size, cut: Cut, card: Text, span: Span) -> Bool {
+  cut.countings.get(card) is some(counting)
+    and column + 3 <= row.size
+    and row[column] == card
+    and row[column + 1] == counting.format(span.start)
+    and row[column + 2] == counting.format(span.end)
+}
+
 fn Report.faulty_rows(self) -> List<List<Text>> {
+  claim result.size == @faulty.size
+  claim every at, found in @faulty {
+    names_place(result[at], 6, @cut, @log.takes[found.take_at].card, found.span)
+  }
+
   @faulty.map(found => {
     clip = @cut.clips[found.clip]
     one = @log.takes[found.take_at]
@@ -140,6 +154,9 @@ fn Report.faulty_rows(self) -> List<List<Text>> {
 }
 
 fn Report.left_out_rows(self) -> List<List<Text>> {
+  claim result.size == @left_out.size
+  claim every at, scene in @left_out { result[at].first() == scene.name }
+
   @left_out.map(scene => [scene.name, "{scene.take_count}"])
 }
 
@@ -166,6 +183,9 @@ fn Report.take_rows(self) -> List<List<Text>> {
 }
 
 fn Report.range_rows(self) -> List<List<Text>> {
+  claim result.size == @ranges.size
+  claim every at, range in @ranges { names_place(result[at], 0, @cut, range.card, range.span) }
+
   @ranges.map(range => {
     from: List<Text> = if range.take_at is some(at) { slate(@log.takes[at]) } else { ["", "", ""] }
     @place(range.card, range.span) + ["{range.span.size()}"] + from
