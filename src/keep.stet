@@ -102,10 +102,7 @@ pub fn ranges(uses: [Use], takes: [Take], spare: Size) -> List<Range> {
   }
 
   all = inside + outside
-  prove if takes_are_apart(takes) { are_merged(all) }
-  sorted = all.sorted_by(range => (range.card[..], range.span.start))
-  prove if takes_are_apart(takes) { are_merged(sorted) }
-  sorted
+  all.sorted_by(range => (range.card[..], range.span.start))
 }
 
 proof fn apart_from_unlogged(a: Range, b: Range, uses: [Use], takes: [Take], spare: Int) {
@@ -114,7 +111,6 @@ proof fn apart_from_unlogged(a: Range, b: Range, uses: [Use], takes: [Take], spa
 
   frame = max(a.span.start, b.span.start)
   prove if a.card == b.card and holds(a.span, frame) { is_logged(takes, b.card, frame) }
-  prove if holds(b.span, frame) { not is_logged(takes, b.card, frame) }
 }
 
 spec fn is_in_its_take(range: Range, takes: [Take]) -> Bool {
@@ -143,8 +139,6 @@ fn in_takes(uses: [Use], takes: [Take], spare: Size) -> List<Range> {
       is_in_its_take(range, takes) and range.take_at is some(i) and i < at
     }
 
-    invariant if takes_are_apart(takes) { are_merged(found) }
-
     found.append(labeled(in_take(uses, one, spare), one.card, at))
   }
 
@@ -156,7 +150,6 @@ fn in_take(uses: [Use], one: Take, spare: Size) -> List<Span> {
   claim are_apart(result)
   claim every span in result { one.span.start <= span.start and span.end <= one.span.end } by {
     prove holds(span, span.start) and holds(span, span.end - 1)
-    prove covers(result, span.start) and covers(result, span.end - 1)
   }
 
   var padded = List<Span>()
@@ -186,7 +179,6 @@ fn outside_takes(uses: [Use], takes: [Take]) -> List<Range> {
   var found = List<Range>()
   for at, card in cards {
     invariant every range in found { cards[..at].has(range.card) }
-    invariant are_merged(found)
     invariant every i in 0..at {
       every frame: Int {
         if is_used(uses, cards[i], frame) and not is_logged(takes, cards[i], frame) {

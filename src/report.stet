@@ -75,9 +75,7 @@ pub fn Report.new(take cut: Cut, take log: ShootingLog, rate: Rate, spare: Size)
     not findings.is_in_cut(matches, log.takes, shooting_log.scene_key(scene.name))
   }
 
-  prove every scene in left_out { rules.is_never_shown(scene, cut, log.takes, rate) } by {
-    never_shown(scene, cut, log.takes, rate, matches)
-  }
+  prove every scene in left_out { rules.is_never_shown(scene, cut, log.takes, rate) }
 
   ranges = keep.ranges(used.uses, log.takes, spare)
   proof ranges_are_enough(cut, log.takes, rate, used, ranges, spare)

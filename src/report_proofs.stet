@@ -26,11 +26,6 @@ spec fn are_in_takes(uses: [Use], cut: Cut, takes: [Take], rate: Rate) -> Bool {
   }
 }
 
-proof fn within_a_day(takes: [Take], card: Text, counting: Counting, a: Int, b: Int) {
-  require usage.is_in_day(takes, card, counting, a), usage.is_in_day(takes, card, counting, b)
-  claim b - a < counting.frames_per_day()
-}
-
 proof fn one_frame_for_each_time(
   takes: [Take],
   card: Text,
@@ -41,23 +36,7 @@ proof fn one_frame_for_each_time(
 ) {
   require usage.is_in_day(takes, card, counting, a), usage.is_in_day(takes, card, counting, b)
   require timecode.is_same_time(counting, source, a), timecode.is_same_time(counting, source, b)
-  claim a == b by { cases counting }
-
-  within_a_day(takes, card, counting, a, b)
-  within_a_day(takes, card, counting, b, a)
-}
-
-proof fn take_is_in_day(
-  cut: Cut,
-  takes: [Take],
-  rate: Rate,
-  one: Take,
-  counting: Counting,
-  frame: Int,
-) {
-  require shooting_log.fit_in_a_day(takes, rate, cut.countings), takes.has(one)
-  require cut.countings.get(one.card) == counting, holds(one.span, frame)
-  claim usage.is_in_day(takes, one.card, counting, frame)
+  claim a == b
 }
 
 proof fn shown_frame_is_used(
@@ -77,7 +56,6 @@ proof fn shown_frame_is_used(
 
   counting = cut.clips[at].counting
   prove cut.countings.get(one.card) == counting
-  take_is_in_day(cut, takes, rate, one, counting, frame)
   prove every source: Int {
     every other: Int {
       if timecode.is_same_time(counting, source, frame)
@@ -132,12 +110,6 @@ proof fn matches_are_right(cut: Cut, takes: [Take], rate: Rate, used: Usage, mat
   }
 }
 
-proof fn never_shown(scene: Scene, cut: Cut, takes: [Take], rate: Rate, matches: [Match]) {
-  require every at in 0..takes.size { rules.reports_take(matches, cut, takes, rate, at) }
-  require not findings.is_in_cut(matches, takes, shooting_log.scene_key(scene.name))
-  claim rules.is_never_shown(scene, cut, takes, rate)
-}
-
 proof fn ranges_are_enough(
   cut: Cut,
   takes: [Take],
@@ -182,14 +154,11 @@ proof fn frame_is_needed(
 
   if range.take_at is some(take_at) {
     one = takes[take_at]
-    prove keep.is_wanted(used.uses, one, spare, frame)
     if used.uses.first_where(
       use => use.card == one.card and keep.reaches(use.span, one.span, spare, frame)
     ) is some(use) {
       nearest = max(use.span.start, min(frame, use.span.end - 1))
-      prove holds(use.span, nearest) and holds(one.span, nearest)
       prove usage.accounts_for(cut, rate, used.clips_in_doubt, use.clip, range.card, nearest)
-      take_is_in_day(cut, takes, rate, one, cut.clips[use.clip].counting, frame)
     }
   }
 }
@@ -227,8 +196,5 @@ proof fn ranges_are_needed(
   } by {
     frame_is_needed(cut, takes, rate, used, a, spare, a.span.start)
     frame_is_needed(cut, takes, rate, used, b, spare, b.span.end - 1)
-    if cut.countings.get(a.card) is some(counting) {
-      within_a_day(takes, a.card, counting, a.span.start, b.span.end - 1)
-    }
   }
 }

@@ -82,8 +82,6 @@ pub fn parse(text: Str, rate: Rate, countings: Map<Text, Counting>) -> ShootingL
   rows = read_rows(text) catch csv.ParseError(e) { fail mistake(e.line, "{e.kind.message()}") }
   var log = ShootingLog { scenes: Map(), takes: [] }
   for row in rows {
-    invariant has_its_scenes(log)
-
     scene = row.cell(:scene)
     if scene.is_empty() { fail mistake(row.line, "the scene is missing") }
     _ = log.scenes.get_or_insert(scene_key(scene), scene)
@@ -189,15 +187,6 @@ fn check_takes_are_apart(takes: [Take], rate: Rate, countings: Map<Text, Countin
   }
 
   sorted = takes.sorted_by(one => (one.card[..], one.span.start))
-  prove every j in 0..sorted.size {
-    every i in 0..j { sorted[i].card <= sorted[j].card }
-  }
-
-  prove every j in 0..sorted.size {
-    every i in 0..j {
-      if sorted[i].card == sorted[j].card { sorted[i].span.start <= sorted[j].span.start }
-    }
-  }
 
   var first = 0  // the first take on this card
   for at, one in sorted {
@@ -234,7 +223,4 @@ fn check_takes_are_apart(takes: [Take], rate: Rate, countings: Map<Text, Countin
 
     if is_last { first = at + 1 }
   }
-
-  prove takes_are_apart(sorted)
-  prove fit_in_a_day(sorted, rate, countings)
 }

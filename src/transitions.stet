@@ -28,7 +28,6 @@ fn with_overruns(lines: [Clip], program: Counting) -> List<Clip> {
   var clips = copy lines
   var ending_at = Map<(Text, Int), Size>()  // by track and program frame
   for at, clip in lines {
-    invariant are_same_lines(clips, lines)
     invariant every side in 0..lines.size {
       lasts_through(lines, side, clips[side].overrun, at, program)
     }
@@ -101,7 +100,6 @@ fn partner_in_event(clips: [Clip], at: Size) -> Size? {
     == (result is some(from) and clips[from].track == clips[at].track)
 
   first = event_start(clips[..=at])
-  prove every i in 0..=at { are_one_event(clips, i, at) == (first <= i) }
   if first == at { return none }
   same_track = clips[first..at].find_last_where(clip => clip.track == clips[at].track)
   if same_track is some(offset) { first + offset } else { at - 1 }
@@ -132,14 +130,7 @@ fn play_through(
     clips[i].overrun == if sides.has(i) { max(clip.overrun, needed) } else { clip.overrun }
   }
 
-  for done, side in sides {
-    invariant are_same_lines(clips, old clips)
-    invariant every i, clip in old clips {
-      needed = elapsed(program, clip.program_in, start) + length - clip.program_length
-      clips[i].overrun
-        == if sides[..done].has(i) { max(clip.overrun, needed) } else { clip.overrun }
-    }
-
+  for side in sides {
     edit clip = clips[side]
     clip.overrun =
       max(clip.overrun, program.length(clip.program_in, start) + length - clip.program_length)

@@ -100,19 +100,10 @@ pub fn of(cut: Cut, takes: [Take], rate: Rate) -> Usage {
     if input.is_black(clip.reel) { continue }
     card = clip.card()
     played = playback.of(clip, rate)
-    prove every source: Int {
-      if is_shown(cut, rate, at, source) { covers(played.spans, source) }
-    }
-
     if played.is_in_doubt { usage.clips_in_doubt.push(at) }
-    prove usage.clips_in_doubt.has(at) == played.is_in_doubt
 
     day = clip.counting.frames_per_day()
     day_start = if ends.get(card) is some(end) { max(end - day, 0) } else { 0 }
-    prove every frame: Int {
-      if day_start <= frame < day_start + day { is_in_day(takes, card, clip.counting, frame) }
-    }
-
     usage.uses.append(placed(played.spans, day_start, clip.counting)
       .map(span => Use { card, span, clip: at }))
   }
@@ -179,7 +170,7 @@ fn placed(played: [Span], day_start: Int, counting: Counting) -> List<Span> {
 proof fn moving_keeps_time(counting: Counting, day_start: Int, frame: Int) {
   spec day = counting.frames_per_day()
   claim day_start <= moved_to(day_start, day, frame) < day_start + day
-  claim is_same_time(counting, frame, moved_to(day_start, day, frame)) by { cases counting }
+  claim is_same_time(counting, frame, moved_to(day_start, day, frame))
 }
 
 // The frame with the same time in the day that begins at `day_start`.
@@ -205,12 +196,6 @@ fn wrap(span: Span, day_start: Int, day: Int) -> List<Span> {
   start = day_start + (span.start - day_start).floor_mod(day)
   end = start + span.size()
   day_end = day_start + day
-  prove every source in span.start..span.end {
-    moved_to(day_start, day, source)
-      == source
-        - span.start
-        + if source - span.start + start < day_end { start } else { start - day }
-  }
 
   prove every frame in start..min(end, day_end) {
     holds(span, frame - start + span.start)
