@@ -56,6 +56,11 @@ fn Clip.add_speed(edit self, speed: Speed) {
 
 // Whether the clip takes at most 12 hours of both the program and, at that speed, its source.
 fn Clip.is_under_half_a_day(self, speed: Speed) -> Bool {
+  claim result
+    == (2 * @program_length <= @counting.frames_per_day()
+      and 2 * max(@program_length, 1) * speed.thousandths
+        <= @counting.frames_per_day() * 1000 * @counting.per_second)
+
   half = @counting.frames_per_day() / 2
   @program_length <= half
     and speed.thousandths <= half * 1000 * @counting.per_second / max(@program_length, 1)

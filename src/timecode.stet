@@ -127,6 +127,7 @@ pub spec fn is_same_time(counting: Counting, a: Int, b: Int) -> Bool {
   a.floor_mod(counting.frames_per_day()) == b.floor_mod(counting.frames_per_day())
 }
 
+// So where a claim says that two frames have the same time, they're written alike.
 pub proof fn same_time_is_same_timecode(counting: Counting, a: Int, b: Int) {
   require Int.min_value() <= a <= Int.max_value(), Int.min_value() <= b <= Int.max_value()
   claim is_same_time(counting, a, b) == (counting.timecode_of(a) == counting.timecode_of(b))
@@ -136,4 +137,14 @@ pub proof fn same_time_is_same_timecode(counting: Counting, a: Int, b: Int) {
   timecodes_read_back(counting, b.floor_mod(day))
   prove counting.timecode_of(a) == counting.timecode_of(a.floor_mod(day))
   prove counting.timecode_of(b) == counting.timecode_of(b.floor_mod(day))
+}
+
+// The day ends just after the last frame of 23:59:59. Many claims share its length with the code.
+pub proof fn day_ends_at_midnight(counting: Counting) {
+  claim counting.frame_at(Timecode {
+    hours: 23,
+    minutes: 59,
+    seconds: 59,
+    frames: counting.per_second - 1,
+  }) == counting.frames_per_day() - 1
 }
