@@ -6,6 +6,7 @@ The spec is a short brief. These are the choices that the owner is likeliest to 
 - **Which formats?** The cut is read as a CMX 3600 list, and the log as CSV. No real sample of either was given.
 - **Is a take's out timecode its last frame?** It's read as the first frame after the take, as in the cut. If a log means the last frame, spare frames stop one frame early, which is the safe mistake.
 - **What if an event can be read in two ways?** Editing systems disagree about the source times of a speed change, most of all in reverse. The frames of both readings count as used, and the report says so. Keeping too much costs disk space, but keeping too little loses a shot.
+- **Does a fast clip use the frames that it skips after the last one it shows?** Only if its line doesn't say where it stops: its source out is a filler or disagrees with its `M2` line, or it's under a transition. An `M2` speed is rounded, so one of them may really be on screen. On a very long clip that rounding can add up to more, and then only the spare frames cover it.
 - **What if the cut uses frames that are in no logged take?** They're kept and reported. They get no spare frames, since nothing says where their take ends.
 - **Does sound count?** Yes. A take that's only heard is kept, is reported if it's faulty, and keeps its scene off the list of those left out.
 
@@ -27,7 +28,8 @@ The spec is a short brief. These are the choices that the owner is likeliest to 
 - With no `M2` line, a clip whose source and program lengths differ uses the longer, and is reported as unclear.
 - Both sides of a dissolve or a wipe play until it ends, even if its event is shorter. One with no clip to come from is refused.
 - If both sides of a dissolve are on one card, an `M2` line is about the side that can start at its timecode, or else the nearer. One that fits both is tried on both, and they're reported as unclear.
-- An outgoing line of no length may be at the speed of the clip before it, so it's read both ways.
+- An outgoing line of no length may be at the speed of the clip before it, so it's read both ways. It's reported as unclear unless it has an `M2` line of its own.
+- If a transition's event has no earlier line on its track, both the line above it in that event and the clip that ends there on its track play on under it.
 - A clip that would play more than 24 hours of its source is refused.
 
 **Cards and takes**

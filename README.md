@@ -36,17 +36,32 @@ Both inputs are UTF-8. Everywhere, an out timecode is the first frame *after* a 
 [NOTES.md](NOTES.md) has the finer rules, and the questions that the spec left open.
 
 ## What's proved
-These are about the cut and the log once they've been read.
-- Given a clip's start, speed and time on screen, every frame that it shows is counted as used, unless the clip is refused. That only clips of over 24 hours are refused is tested.
-- Every frame that's counted as used is in a listed range on its own card.
-- Each use gets all the spare frames that its take has room for. Nothing else is listed, so no spare frame is past either end of a take, or is there because of another card.
-- Every overlap of a use with a take on the same card is found, and no others. The faulty uses are exactly those whose take is marked faulty.
+These hold for every report that the command prints. They start from the lines and rows once they've been read, and end at the report's lists, before those are laid out as text. [src/rules.stet](src/rules.stet) has their exact wording.
+
+**Nothing that's shown is missed**
+- Each frame that a clip shows is in a listed range on that clip's card, with all the spare frames that its take has room for. That includes speed changes, both sides of a dissolve or a wipe, and clips and takes that cross midnight.
+- If that frame is in a take, the take is reported as used by that clip. If the take is faulty, the frame is among the uses of faulty takes.
+
+**Nothing else is counted**
+- A frame only counts as used if a clip on its card passes it while on screen, or has it between its source times, or runs on to it from them under a transition.
+- A clip that isn't reported as unclear has tighter limits. With no `M2` line, it uses just the frames that it shows. With one, it stays within a rounding error of the frames that it passes. If its source and program lengths also differ, and no transition plays past its out, it uses nothing beyond both its source times and its last frame on screen.
+- Each listed frame is used, or is a spare frame of a used one in the same take. So no spare frame is past either end of a take, or is there because of another card.
+- Each reported use of a take has only used frames of that take, and is only called faulty if the take is.
+
+**The lists**
+- The ranges are in order and merged, and no timecode is listed twice for a card. Each has a row with its card, its in and its out.
+- A scene is left out exactly when none of its takes is reported as used, and then no frame of it is shown.
+- A log is refused if two takes on a card share a timecode.
 - The hours, minutes, seconds and frames worked out for a frame name that frame, in drop-frame timecode too.
+- Nothing is saved or printed as a report unless both files were accepted, and then it's their report.
 
 ## What's only tested
-- Reading the two files. That includes how long a dissolve keeps a clip on screen, which clip an `M2` line is about, and which card a clip is on.
-- Carrying the used frames across midnight, and from one proved step to the next.
-- That the whole list is in order and has no frame twice.
-- Which scenes are left out, the text of the report and the CSV file, and that a failed save leaves the old file whole.
+- That valid input is accepted. The proofs say nothing of a run that's refused.
+- Reading the two files. That includes which clip an `M2` line is about, which card a clip is on, which names are one scene, and that a line that can't be understood stops the run. For a reversed clip, the step that moves its source out back across midnight is proved, but that the reader takes it is tested.
+- Which clips are reported as unclear, and just where a speed change stops when its line doesn't say.
+- The other cells of each row, the layout of the report and the CSV file, and the exit code.
+- That a failed save leaves the old file whole.
 
-Whole reports are compared with a model that plays made-up cuts one frame at a time. No list from a real editing system was at hand to try. 10,000 events and 10,000 takes run in about a second, and the time grows with their product.
+Whole reports are compared with a model that plays made-up cuts one frame at a time. It draws every rate, drop-frame and non-drop timecode, three tracks, filler and true source outs, and dissolves with and without an outgoing line. Its clips are at most 12 frames long, so long clips have only example tests, as do wipes, keys and lists that mix drop-frame with non-drop.
+
+A proof can't say that an editing system means what [NOTES.md](NOTES.md) takes it to mean, and no list from a real one was at hand to try. 10,000 events and 10,000 takes run in about a second, and the time grows with their product.
