@@ -106,6 +106,10 @@ fn with_speed(clip: Clip, speed: Speed, rate: Rate) -> Playback {
     }
   }
 
+  // Without this step, the proof about `is_near` needs a long search.
+  prove moved(speed, rate, clip.program_length) + moved(speed, rate, clip.overrun)
+    <= moved(speed, rate, time_on_screen(clip))
+
   has_source_out = not is_source_out_a_filler(clip, speed, rate)
   agrees = has_source_out and agrees_with_line(clip, speed, rate)
   var found = List<Span>()
@@ -125,6 +129,7 @@ fn too_long(clip: Clip) -> input.Mistake {
 fn frames_passed(clip: Clip, steps: Int, speed: Speed, rate: Rate) -> Size {
   proved require steps >= 0
   claim if succeeds { passes(speed, rate, steps, result) }
+  claim if succeeds { result <= moved(speed, rate, steps) + 1 }
 
   pace = speed.thousandths.checked_mul(rate.seconds) else fail too_long(clip)
   over_percent = pace % (10 * rate.frames)
