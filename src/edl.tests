@@ -95,3 +95,13 @@ test "an M2 line has to be whole, and about the event above it" {
 }
 
 expect parse("M2 A001 048.0 10:00:00:00\n{cut_line}", :fps_24) fails Mistake { line: some(1), .. }
+
+test "a transition is refused if its outgoing line ends before it starts, or starts after it" {
+  program = each("01:00:00:00 01:00:01:23", "00:50:00:00 00:50:00:00", "01:00:02:01 01:00:02:01")
+  list = """
+    {cut_line}
+    002 A001 V C 10:00:02:00 10:00:02:00 {program}
+    002 B001 V D 012 10:00:00:00 10:00:02:00 01:00:02:00 01:00:04:00
+    """
+  expect parse(list, :fps_24) fails Mistake { line: some(3), .. }
+}

@@ -67,6 +67,15 @@ test "a sound line in the event doesn't hide the picture that a dissolve comes f
   expect plays(list) == ["A 24-84", "S 24-72", "B 240-264"]
 }
 
+test "a sound line in the event doesn't play on to a dissolve that it doesn't reach" {
+  list = """
+    001 A V C 00:00:01:00 00:00:03:00 23:59:57:00 23:59:59:00
+    002 S A C 00:00:01:00 00:00:03:00 {each("23:59:50:00 23:59:52:00", "00:00:00:00 00:00:02:00")}
+    002 B V D 012 00:00:10:00 00:00:11:00 23:59:59:00 00:00:00:00
+    """
+  expect plays(list) == ["A 24-84", "S 24-72", "B 240-264"]
+}
+
 // Two seconds of program from 00:00:10:00, which is frame 240.
 fn at_speed(source_out: Str, speed: Str, entry: Str = "00:00:10:00", rate: Rate = :fps_24) -> Text {
   list = "001 A V C 00:00:10:00 {source_out} 01:00:00:00 01:00:02:00\nM2 A {speed} {entry}"
