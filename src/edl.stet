@@ -46,6 +46,7 @@ pub type Cut {
   pub readonly countings: Map<Text, Counting>,  // for each card that a clip names
 }
   claim has_right_overruns(@clips, @program_counting)
+  claim has_short_overruns(@clips)
   claim every clip in @clips { is_counted_as_its_card(clip, @countings) }
 
 pub spec fn is_counted_as_its_card(clip: Clip, countings: Map<Text, Counting>) -> Bool {

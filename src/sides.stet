@@ -13,11 +13,14 @@ spec fn has_outgoing_line(clips: [Clip], at: Int) -> Bool {
   }
 }
 
-// The line at `from` is the event's nearest earlier one on the same track, or else on any.
-spec fn is_partner(clips: [Clip], from: Int, at: Int) -> Bool {
+// The line at `from` is an earlier one of the event, and lasts until the one at `at` starts. It's
+// on the same track, or else just above it.
+spec fn is_partner(clips: [Clip], from: Int, at: Int, program: Counting) -> Bool {
   from < at
     and are_one_event(clips, from, at)
-    and (every i in from + 1..at { clips[i].track != clips[at].track })
+    and 0
+      <= elapsed(program, clips[from].program_in, clips[at].program_in)
+      <= clips[from].program_length
     and (clips[from].track == clips[at].track
       or (from == at - 1 and not has_outgoing_line(clips, at)))
 }
@@ -39,10 +42,10 @@ spec fn is_previous(clips: [Clip], from: Int, at: Int, program: Counting) -> Boo
 
 // No outgoing line takes over from the clip at `from`, or the one that does stands for its speed
 // change.
-spec fn plays_on(clips: [Clip], from: Int, at: Int) -> Bool {
+spec fn plays_on(clips: [Clip], from: Int, at: Int, program: Counting) -> Bool {
   not has_outgoing_line(clips, at)
     or (0 <= from < clips.size and any i in 0..at {
-      is_partner(clips, i, at)
+      is_partner(clips, i, at, program)
         and clips[i].program_length == 0
         and clips[i].reel == clips[from].reel
         and not clips[from].speeds.is_empty()
@@ -51,8 +54,8 @@ spec fn plays_on(clips: [Clip], from: Int, at: Int) -> Bool {
 
 // A transition at `at` would come from the clip at `from`.
 spec fn goes_out(clips: [Clip], from: Int, at: Int, program: Counting) -> Bool {
-  is_partner(clips, from, at)
-    or (is_previous(clips, from, at, program) and plays_on(clips, from, at))
+  is_partner(clips, from, at, program)
+    or (is_previous(clips, from, at, program) and plays_on(clips, from, at, program))
 }
 
 // If the clip at `side` is one side of a transition at `at`, the program frames from its start to
@@ -98,6 +101,14 @@ pub spec fn has_right_overruns(clips: [Clip], program: Counting) -> Bool {
   }
 }
 
+// No clip plays past its out for longer than a transition lasts.
+pub spec fn has_short_overruns(clips: [Clip]) -> Bool {
+  every clip in clips {
+    clip.overrun == 0
+      or any other in clips { other.transition is some(length) and clip.overrun <= length }
+  }
+}
+
 // The clips differ only in what transitions do to them.
 spec fn are_same_lines(a: [Clip], b: [Clip]) -> Bool {
   a.size == b.size and every i in 0..a.size {
@@ -117,7 +128,9 @@ proof fn same_overruns(a: [Clip], b: [Clip], program: Counting) {
 
   prove every at in 0..a.size { has_outgoing_line(a, at) == has_outgoing_line(b, at) }
   prove every at in 0..a.size {
-    every i in 0..at { is_partner(a, i, at) == is_partner(b, i, at) }
+    every i in 0..at {
+      is_partner(a, i, at, program) == is_partner(b, i, at, program)
+    }
   }
 
   prove every at in 0..a.size {

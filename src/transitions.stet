@@ -23,6 +23,7 @@ fn with_overruns(lines: [Clip], program: Counting) -> List<Clip> {
   proved require every line in lines { line.overrun == 0 }
   claim if succeeds { are_same_lines(result, lines) }
   claim if succeeds { has_right_overruns(result, program) }
+  claim if succeeds { has_short_overruns(result) }
 
   day = program.frames_per_day()
   var clips = copy lines
@@ -44,7 +45,7 @@ fn with_overruns(lines: [Clip], program: Counting) -> List<Clip> {
     if clip.transition is some(length) {
       previous = ending_at.get((clip.track, clip.program_in))
       prove every from in 0..at { is_previous(lines, from, at, program) == (previous == from) }
-      outgoing = outgoing_clips(lines, at, previous)
+      outgoing = outgoing_clips(lines, at, previous, program)
       if outgoing.is_empty() {
         fail mistake(clip.line, "no clip ends where this transition starts")
       }
@@ -64,16 +65,18 @@ fn with_overruns(lines: [Clip], program: Counting) -> List<Clip> {
 
 // The clips that go out under the transition at `at`. `previous` is the clip that ends on its track
 // where it starts.
-fn outgoing_clips(clips: [Clip], at: Size, previous: Size?) -> List<Size> {
+fn outgoing_clips(clips: [Clip], at: Size, previous: Size?, program: Counting) -> List<Size> {
   proved require at < clips.size
   proved require if previous is some(from) { from < at }
   claim every from in result { from < at }
   claim every from in 0..at {
     result.has(from)
-      == (is_partner(clips, from, at) or (previous == from and plays_on(clips, from, at)))
+      == (is_partner(clips, from, at, program)
+        or (previous == from and plays_on(clips, from, at, program)))
   }
 
-  partner = partner_in_event(clips, at) else return if previous is some(only) { [only] } else { [] }
+  partner = partner_in_event(clips, at, program)
+    else return if previous is some(only) { [only] } else { [] }
   before = previous else return [partner]
   is_other_track = clips[partner].track != clips[at].track
   if is_other_track or clips[partner].carries_on_speed_of(clips[before]) {
@@ -89,11 +92,11 @@ fn Clip.carries_on_speed_of(self, before: Clip) -> Bool {
 }
 
 // The earlier line of the same event. If there are several, it's the nearest on the same track.
-fn partner_in_event(clips: [Clip], at: Size) -> Size? {
+fn partner_in_event(clips: [Clip], at: Size, program: Counting) -> Size? {
   proved require at < clips.size
-  claim if result is some(from) { is_partner(clips, from, at) }
+  claim if result is some(from) { is_partner(clips, from, at, program) }
   claim every from in 0..at {
-    if is_partner(clips, from, at) { result == from }
+    if is_partner(clips, from, at, program) { result == from }
   }
 
   claim has_outgoing_line(clips, at)
