@@ -26,10 +26,10 @@ The spec is a short brief. These are the choices that the owner is likeliest to 
 - Where its line doesn't say where it stops, as under a dissolve, it also uses each frame that it passes over, even in part. For that count, a speed that's at most 0.05 above a whole percentage is read as that percentage, so 048.0 at 23.976 fps is double.
 - Its source out is ignored if it's only the source in plus the program length, with the `M2` timecode at the source in. The exception is normal speed, forward or back, where that may be the true out.
 - With no `M2` line, a clip whose source and program lengths differ uses the longer, and is reported as unclear.
-- Both sides of a dissolve or a wipe play until it ends, even if its event is shorter. One with no clip to come from is refused.
+- Both sides of a dissolve or a wipe play until it ends, even if its event is shorter. One with no clip to come from is refused, and so is one whose outgoing line ends before it or starts after it.
 - If both sides of a dissolve are on one card, an `M2` line is about the side that can start at its timecode, or else the nearer. One that fits both is tried on both, and they're reported as unclear.
 - An outgoing line of no length may be at the speed of the clip before it, so it's read both ways. It's reported as unclear unless it has an `M2` line of its own.
-- If a transition's event has no earlier line on its track, both the line above it in that event and the clip that ends there on its track play on under it.
+- If a transition's event has no earlier line on its track, the clip that ends there on its track plays on under it. So does the line above it in that event, if that lasts until the transition starts.
 - A clip that would play more than 24 hours of its source is refused.
 
 **Cards and takes**

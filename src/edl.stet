@@ -13,7 +13,7 @@ pub data Clip {
   counting: Counting,  // of the source's timecodes
   source_in: Int,
   source_length: Int,
-  program_in: Int,
+  program_in: Size,
   program_length: Size,
   transition: Size? = none,  // the length of the dissolve or wipe that brings this clip in
   overrun: Size = 0,  // program frames for which a transition keeps it playing after its out

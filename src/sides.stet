@@ -109,6 +109,11 @@ pub spec fn has_short_overruns(clips: [Clip]) -> Bool {
   }
 }
 
+proof fn right_overruns_are_short(clips: [Clip], program: Counting) {
+  require has_right_overruns(clips, program)
+  claim has_short_overruns(clips)
+}
+
 // The clips differ only in what transitions do to them.
 spec fn are_same_lines(a: [Clip], b: [Clip]) -> Bool {
   a.size == b.size and every i in 0..a.size {

@@ -46,13 +46,14 @@ fn with_overruns(lines: [Clip], program: Counting) -> List<Clip> {
       previous = ending_at.get((clip.track, clip.program_in))
       prove every from in 0..at { is_previous(lines, from, at, program) == (previous == from) }
       outgoing = outgoing_clips(lines, at, previous, program)
-      if outgoing.is_empty() {
-        fail mistake(clip.line, "no clip ends where this transition starts")
-      }
+      if outgoing.is_empty() { fail nothing_goes_out(lines, at) }
 
       play_through(edit clips, outgoing + [at], clip.program_in, length, program)
-      if outgoing is [partner, before] and lines[partner].carries_on_speed_of(lines[before]) {
-        if lines[partner].speeds.is_empty() { clips[partner].is_speed_unsure = true }
+      for from in outgoing {
+        if lines[from].speeds.is_empty()
+            and outgoing.any(before => lines[from].carries_on_speed_of(lines[before])) {
+          clips[from].is_speed_unsure = true
+        }
       }
     }
 
@@ -60,7 +61,18 @@ fn with_overruns(lines: [Clip], program: Counting) -> List<Clip> {
   }
 
   proof same_overruns(clips, lines, program)
+  proof right_overruns_are_short(clips, program)
   clips
+}
+
+fn nothing_goes_out(clips: [Clip], at: Size) -> Mistake {
+  message = if has_line_on_track(clips, at) {
+    "this transition's outgoing line doesn't end where it starts"
+  } else {
+    "no clip ends where this transition starts"
+  }
+
+  mistake(clips[at].line, message)
 }
 
 // The clips that go out under the transition at `at`. `previous` is the clip that ends on its track
@@ -75,14 +87,13 @@ fn outgoing_clips(clips: [Clip], at: Size, previous: Size?, program: Counting) -
         or (previous == from and plays_on(clips, from, at, program)))
   }
 
-  partner = partner_in_event(clips, at, program)
-    else return if previous is some(only) { [only] } else { [] }
-  before = previous else return [partner]
-  is_other_track = clips[partner].track != clips[at].track
-  if is_other_track or clips[partner].carries_on_speed_of(clips[before]) {
-    [partner, before]
+  partners = partners_in_event(clips, at, program)
+  before = previous else return partners
+  if not has_line_on_track(clips, at)
+      or partners.any(partner => clips[partner].carries_on_speed_of(clips[before])) {
+    partners + [before]
   } else {
-    [partner]
+    partners
   }
 }
 
@@ -91,21 +102,29 @@ fn Clip.carries_on_speed_of(self, before: Clip) -> Bool {
   @program_length == 0 and @reel == before.reel and not before.speeds.is_empty()
 }
 
-// The earlier line of the same event. If there are several, it's the nearest on the same track.
-fn partner_in_event(clips: [Clip], at: Size, program: Counting) -> Size? {
+// The earlier lines of the event that the transition at `at` comes from.
+fn partners_in_event(clips: [Clip], at: Size, program: Counting) -> List<Size> {
   proved require at < clips.size
-  claim if result is some(from) { is_partner(clips, from, at, program) }
-  claim every from in 0..at {
-    if is_partner(clips, from, at, program) { result == from }
+  claim every from in result { from < at }
+  claim every from in 0..at { result.has(from) == is_partner(clips, from, at, program) }
+
+  has_own_line = has_line_on_track(clips, at)
+  var partners = List<Size>()
+  for from in event_start(clips[..=at])..at {
+    is_on_track = clips[from].track == clips[at].track or (from == at - 1 and not has_own_line)
+    lead = program.length(clips[from].program_in, clips[at].program_in)
+    if is_on_track and 0 <= lead <= clips[from].program_length { partners.push(from) }
   }
 
-  claim has_outgoing_line(clips, at)
-    == (result is some(from) and clips[from].track == clips[at].track)
+  partners
+}
 
-  first = event_start(clips[..=at])
-  if first == at { return none }
-  same_track = clips[first..at].find_last_where(clip => clip.track == clips[at].track)
-  if same_track is some(offset) { first + offset } else { at - 1 }
+// Whether the event has an earlier line on the track of the one at `at`.
+fn has_line_on_track(clips: [Clip], at: Size) -> Bool {
+  require at < clips.size
+  claim result == has_outgoing_line(clips, at)
+
+  clips[event_start(clips[..=at])..at].any(clip => clip.track == clips[at].track)
 }
 
 // Where the lines of the last event begin.
