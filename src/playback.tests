@@ -238,6 +238,41 @@ test "a clip keeps its speed under a dissolve whose outgoing line doesn't repeat
   expect plays(list)[1] == "A 288-300?"
 }
 
+const fast_clip =
+  "001 A V C 00:00:10:00 00:00:14:00 01:00:00:00 01:00:02:00\nM2 A 048.0 00:00:10:00"
+
+const dissolve_from_it = """
+  002 A V C 00:00:14:00 00:00:14:00 01:00:02:00 01:00:02:00
+  002 B V D 024 00:00:10:00 00:00:11:00 01:00:02:00 01:00:03:00
+  """
+
+test "a clip keeps its speed under a dissolve that's listed above it" {
+  expect plays("{dissolve_from_it}\n{fast_clip}") == ["A 336-360?", "B 240-264", "A 240-384"]
+}
+
+test "a clip with picture and sound keeps its speed under a dissolve of the picture" {
+  clip = fast_clip.replace(" V ", " {each("B", "A/V", "A2/V", "AA/V", "v")} ")
+  expect plays("{clip}\n{dissolve_from_it}") == ["A 240-384", "A 336-360?", "B 240-264"]
+}
+
+test "both layers of a key play on under a dissolve with no outgoing line" {
+  list = """
+    001 A V K B 00:00:01:00 00:00:03:00 01:00:00:00 01:00:02:00
+    001 T V K 000 00:00:01:00 00:00:02:00 01:00:01:00 01:00:02:00
+    002 B V D 012 00:00:10:00 00:00:11:00 01:00:02:00 01:00:03:00
+    """
+  expect plays(list) == ["A 24-84", "T 24-60", "B 240-264"]
+}
+
+test "a dissolve of picture and sound comes from the outgoing lines of both" {
+  list = """
+    001 A V C 00:00:01:00 00:00:01:00 01:00:00:00 01:00:00:00
+    001 S AA C 00:00:01:00 00:00:01:00 01:00:00:00 01:00:00:00
+    001 B AA/V D 012 00:00:10:00 00:00:11:00 01:00:00:00 01:00:01:00
+    """
+  expect plays(list) == ["A 24-36", "S 24-36", "B 240-264"]
+}
+
 test "a clip can't play more than a day of its source" {
   speed = each("9999999.0", "70000000000000.0")
   expect at_speed("00:00:12:00", speed) fails input.Mistake { line: some(1), .. }
