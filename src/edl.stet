@@ -10,7 +10,8 @@ pub data Clip {
   event: Text,
   reel: Text,
   track: Text,
-  counting: Counting,  // of the source's timecodes
+  channels: List<Text>,  // what the track stands for
+  counting: Counting,    // of the source's timecodes
   source_in: Int,
   source_length: Int,
   program_in: Size,
@@ -139,6 +140,7 @@ fn Reader.read_clip(edit self, words: [Str], line: Int) {
     event: words[0],
     reel: input.card_name(words[1]),
     track: words[2],
+    channels: read_channels(words[2]),
     counting,
     source_in,
     source_length: counting.length(source_in, input.frame(counting, times[1], line)),
@@ -150,6 +152,22 @@ fn Reader.read_clip(edit self, words: [Str], line: Int) {
 
   @check_countings(clip, program_counting)
   @clips.push(clip)
+}
+
+// A track may stand for several channels. AA/V is the picture and the first two channels of sound.
+fn read_channels(track: Str) -> List<Text> {
+  var channels = List<Text>()
+  for part in track.upper_ascii().split('/') {
+    match part {
+      "B" => channels.extend(["A1", "V"])
+      "AA" => channels.extend(["A1", "A2"])
+      "A" => channels.push("A1")
+      "V1" => channels.push("V")
+      else => channels.push(part)
+    }
+  }
+
+  channels
 }
 
 // How the line's source and program times are counted. On a line that has a semicolon, the

@@ -20,6 +20,7 @@ test "a list's title and events are read, and its notes are passed over" {
       event: "001",
       reel: "A001",
       track: "AA/V",
+      channels: ["A1", "A2", "V"],
       counting: :plain_24,
       source_in: 24,
       source_length: 48,
@@ -27,6 +28,21 @@ test "a list's title and events are read, and its notes are passed over" {
       program_length: 48,
     },
   ]
+}
+
+test "a track is read as its channels" {
+  (track, channels) = each(
+    ("V", "V"),
+    ("v1", "V"),
+    ("A", "A1"),
+    ("A2", "A2"),
+    ("AA", "A1 A2"),
+    ("B", "A1 V"),
+    ("A/V", "A1 V"),
+    ("A2/V", "A2 V"),
+    ("NONE", "NONE"),
+  )
+  expect read_channels(track).join(" ") == channels
 }
 
 test "FCM lines say how each card is counted, and the first says how the program is" {

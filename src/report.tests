@@ -48,13 +48,20 @@ table Pace | percent: Int {
 type DrawnTake { card: Card, gap: Few, length: Length, scene: SceneNumber, is_faulty: Bool }
 type ModelTake { drawn: DrawnTake, start: Int, end: Int }
 
-type Track = v | a | a2
+// Either name has the track's own channel, and none of another track's.
+table Track | usual: Str | other: Str {
+  v         | "V"        | "A3/V"
+  a         | "A"        | "A1"
+  a2        | "A2"       | "A2/A4"
+}
+
 type SourceOut = filler | rounded_up | rounded_down
 type OutgoingLine = absent | bare | with_m2
 
 type Shot {
   card: Card?,  // or black
   track: Track,
+  has_other_name: Bool,  // for its track
   start: Place,
   length: Length,
   pace: Pace,
@@ -69,6 +76,7 @@ type Line {
   event: Int,
   card: Card?,
   track: Track,
+  track_name: Text,
   dissolve: Int = 0,
   source_in: Int,
   source_out: Int,
@@ -149,6 +157,7 @@ fn lines_of(shots: [Shot], origin: Int) -> List<Line> {
   for event, shot in shots {
     previous = lines.find_last_where(line => line.track == shot.track)
     now = if previous is some(at) { lines[at].program_in + lines[at].length } else { origin }
+    track_name = if shot.has_other_name { shot.track.other } else { shot.track.usual }
     dissolve = if previous is none { 0 } else { shot.dissolve }
     if previous is some(at) and dissolve > 0 {
       from = copy lines[at]
@@ -157,7 +166,7 @@ fn lines_of(shots: [Shot], origin: Int) -> List<Line> {
       }
 
       if shot.outgoing is not :absent {
-        lines.push(outgoing_line(from, event, dissolve, shot.outgoing))
+        lines.push(Line { ..outgoing_line(from, event, dissolve, shot.outgoing), track_name })
       }
     }
 
@@ -167,6 +176,7 @@ fn lines_of(shots: [Shot], origin: Int) -> List<Line> {
       event,
       card: shot.card,
       track: shot.track,
+      track_name,
       dissolve,
       source_in,
       source_out,
@@ -188,6 +198,7 @@ fn outgoing_line(from: Line, event: Int, dissolve: Int, style: OutgoingLine) -> 
     event,
     card: from.card,
     track: from.track,
+    track_name: from.track_name,
     source_in: entry,
     source_out: entry,
     program_in: from.program_in + from.length,
@@ -199,13 +210,24 @@ fn outgoing_line(from: Line, event: Int, dissolve: Int, style: OutgoingLine) -> 
   }
 }
 
+// A list needn't be in program order, but each event's lines stay together.
+fn listed_by(seed: u32?, lines: [Line]) -> List<Line> {
+  var events: List<List<Line>> = lines.chunks_by(line => line.event).map(event => copy event)
+  if seed is some(number) {
+    var rng = random.new(number)
+    rng.shuffle(edit events)
+  }
+
+  events.flat_map(event => event)
+}
+
 fn edl_text(lines: [Line], format: Format, labels: [Text]) -> Text {
   var text = ""
   for event in lines.chunks_by(line => line.event) {
     for line in event {
       kind = if line.dissolve > 0 { "D {line.dissolve}" } else { "C" }
       times = [line.source_in, line.source_out, line.program_in, line.program_in + line.length]
-      text.add("{line.event} {reel(line)} {line.track.name.upper_ascii()} {kind} ")
+      text.add("{line.event} {reel(line)} {line.track_name} {kind} ")
       text.add("{times.map(frame => labels[frame]).join(" ")}\n")
     }
 
@@ -284,6 +306,7 @@ type Episode {
   format: Format,
   turn: Turn,
   has_semicolons: Bool,
+  shuffle: u32?,
 }
 
 fn report_of(episode: Episode, lines: [Line], takes: [ModelTake], labels: [Text]) -> Report {
@@ -306,7 +329,7 @@ fn check_against_model(episode: Episode) {
   Episode { format, spare, .. } = episode
   origin = 4 * format.per_second - 20
   takes = lay_out(episode.takes, origin)
-  lines = lines_of([episode.first] + episode.rest, origin)
+  lines = listed_by(episode.shuffle, lines_of([episode.first] + episode.rest, origin))
   labels = tick(format, episode.turn.minute, origin + 150 + 18 * (takes.size + lines.size))
   report = report_of(episode, lines, takes, labels)
   text = report.text()
@@ -368,7 +391,7 @@ fn check_against_model(episode: Episode) {
     if not takes[at].drawn.is_faulty { continue }
     sorted = frames.sorted()
     place = "{reel(line)} {labels[sorted[0]]} {labels[sorted[sorted.size - 1] + 1]}"
-    event = "{line.event} {line.track.name.upper_ascii()} {labels[line.program_in]}"
+    event = "{line.event} {line.track_name} {labels[line.program_in]}"
     faulty.push("{event} {takes[at].drawn.scene} {at} {place}")
   }
 
@@ -403,6 +426,7 @@ test "a busy episode matches the model" (seed: u32, format: Format, turn: Turn) 
   shots = List.filled_by(8, _ => Shot {
     card: Card.all[rng.below(2)],
     track: Track.all[rng.below(Track.all.size)],
+    has_other_name: rng.below(2) == 0,
     start: rng.below(61),
     length: 1 + rng.below(12),
     pace: Pace.all[rng.below(Pace.all.size)],
@@ -420,5 +444,6 @@ test "a busy episode matches the model" (seed: u32, format: Format, turn: Turn) 
     format,
     turn,
     has_semicolons: rng.below(2) == 0,
+    shuffle: if rng.below(2) == 0 { seed } else { none },
   })
 }

@@ -13,15 +13,19 @@ spec fn has_outgoing_line(clips: [Clip], at: Int) -> Bool {
   }
 }
 
-// The line at `from` is an earlier one of the event, and lasts until the one at `at` starts. It's
-// on the same track, or else just above it.
+spec fn share_a_channel(a: Clip, b: Clip) -> Bool {
+  any channel in a.channels { b.channels.has(channel) }
+}
+
+// The line at `from` is an earlier one of the event, and lasts until the one at `at` starts. It
+// shares a channel with it, or else is just above it.
 spec fn is_partner(clips: [Clip], from: Int, at: Int, program: Counting) -> Bool {
   from < at
     and are_one_event(clips, from, at)
     and 0
       <= elapsed(program, clips[from].program_in, clips[at].program_in)
       <= clips[from].program_length
-    and (clips[from].track == clips[at].track
+    and (share_a_channel(clips[from], clips[at])
       or (from == at - 1 and not has_outgoing_line(clips, at)))
 }
 
@@ -31,13 +35,14 @@ spec fn ends_at(clip: Clip, track: Text, frame: Int, program: Counting) -> Bool 
     and (clip.program_in + clip.program_length) % program.frames_per_day() == frame
 }
 
-// The clip at `from` is the latest to end where the one at `at` starts, on its track.
+// The clip at `from` is on screen, or heard, right up to the start of the one at `at`, on one of
+// its channels. It may be anywhere in the list.
 spec fn is_previous(clips: [Clip], from: Int, at: Int, program: Counting) -> Bool {
-  0 <= from < at < clips.size
-    and ends_at(clips[from], clips[at].track, clips[at].program_in, program)
-    and every i in from + 1..at {
-      not ends_at(clips[i], clips[at].track, clips[at].program_in, program)
-    }
+  0 <= from < clips.size
+    and 0 <= at < clips.size
+    and clips[from].program_length > 0
+    and elapsed(program, clips[from].program_in, clips[at].program_in) == clips[from].program_length
+    and share_a_channel(clips[from], clips[at])
 }
 
 // No outgoing line takes over from the clip at `from`, or the one that does stands for its speed
@@ -62,7 +67,7 @@ spec fn goes_out(clips: [Clip], from: Int, at: Int, program: Counting) -> Bool {
 // the end of that transition. Otherwise 0.
 pub spec fn time_through(clips: [Clip], side: Int, at: Int, program: Counting) -> Int {
   opaque
-  if not (0 <= side <= at < clips.size) { return 0 }
+  if not (0 <= side < clips.size and 0 <= at < clips.size) { return 0 }
   length = clips[at].transition else return 0
   if side != at and not goes_out(clips, side, at, program) { return 0 }
   elapsed(program, clips[side].program_in, clips[at].program_in) + length
@@ -139,13 +144,13 @@ proof fn same_overruns(a: [Clip], b: [Clip], program: Counting) {
   }
 
   prove every at in 0..a.size {
-    every i in 0..at {
+    every i in 0..a.size {
       is_previous(a, i, at, program) == is_previous(b, i, at, program)
     }
   }
 
   prove every at in 0..a.size {
-    every i in 0..at { goes_out(a, i, at, program) == goes_out(b, i, at, program) }
+    every i in 0..a.size { goes_out(a, i, at, program) == goes_out(b, i, at, program) }
   }
 
   prove every side in 0..a.size {
