@@ -29,7 +29,9 @@ The spec is a short brief. These are the choices that the owner is likeliest to 
 - Both sides of a dissolve or a wipe play until it ends, even if its event is shorter. One with no clip to come from is refused, and so is one whose outgoing line ends before it or starts after it.
 - If both sides of a dissolve are on one card, an `M2` line is about the side that can start at its timecode, or else the nearer. One that fits both is tried on both, and they're reported as unclear.
 - An outgoing line of no length may be at the speed of the clip before it, so it's read both ways. It's reported as unclear unless it has an `M2` line of its own.
-- If a transition's event has no earlier line on its track, the clip that ends there on its track plays on under it. So does the line above it in that event, if that lasts until the transition starts.
+- A transition comes from each earlier line of its event that lasts until it starts and shares a channel with it. A is A1, AA is A1 and A2, B is A1 and V, and a name such as AA/V has both its parts.
+- If its event has no earlier line with the same track name, it also comes from each clip that ends there on one of its channels, and from the line above it in that event, if that lasts until it starts.
+- Events may be listed in any order, such as by reel.
 - A clip that would play more than 24 hours of its source is refused.
 
 **Cards and takes**

@@ -22,8 +22,6 @@ pub data Clip {
   is_speed_unsure: Bool = false,  // The list doesn't settle which speed this clip has.
 }
 
-fn Clip.program_out(self) -> Int { @program_in + @program_length }
-
 // The line's source times, with the earlier first. A reversed clip may have them the other way.
 pub fn Clip.source_bounds(self) -> (Int, Int) {
   source_out = @source_in + @source_length

@@ -29,12 +29,6 @@ spec fn is_partner(clips: [Clip], from: Int, at: Int, program: Counting) -> Bool
       or (from == at - 1 and not has_outgoing_line(clips, at)))
 }
 
-spec fn ends_at(clip: Clip, track: Text, frame: Int, program: Counting) -> Bool {
-  clip.program_length > 0
-    and clip.track == track
-    and (clip.program_in + clip.program_length) % program.frames_per_day() == frame
-}
-
 // The clip at `from` is on screen, or heard, right up to the start of the one at `at`, on one of
 // its channels. It may be anywhere in the list.
 spec fn is_previous(clips: [Clip], from: Int, at: Int, program: Counting) -> Bool {

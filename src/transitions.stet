@@ -25,39 +25,23 @@ fn with_overruns(lines: [Clip], program: Counting) -> List<Clip> {
   claim if succeeds { has_right_overruns(result, program) }
   claim if succeeds { has_short_overruns(result) }
 
-  day = program.frames_per_day()
   var clips = copy lines
-  var ending_at = Map<(Text, Int), Size>()  // by track and program frame
   for at, clip in lines {
     invariant every side in 0..lines.size {
       lasts_through(lines, side, clips[side].overrun, at, program)
     }
 
-    invariant every key, i in ending_at { i < at and ends_at(lines[i], key.0, key.1, program) }
-    invariant every i in 0..at {
-      if lines[i].program_length > 0 {
-        ending_at.get((lines[i].track, (lines[i].program_in + lines[i].program_length) % day))
-            is some(latest)
-          and i <= latest
+    length = clip.transition else continue
+    outgoing = outgoing_clips(lines, at, program)
+    if outgoing.is_empty() { fail nothing_goes_out(lines, at) }
+
+    play_through(edit clips, outgoing + [at], clip.program_in, length, program)
+    for from in outgoing {
+      if lines[from].speeds.is_empty()
+          and outgoing.any(before => lines[from].carries_on_speed_of(lines[before])) {
+        clips[from].is_speed_unsure = true
       }
     }
-
-    if clip.transition is some(length) {
-      previous = ending_at.get((clip.track, clip.program_in))
-      prove every from in 0..at { is_previous(lines, from, at, program) == (previous == from) }
-      outgoing = outgoing_clips(lines, at, previous, program)
-      if outgoing.is_empty() { fail nothing_goes_out(lines, at) }
-
-      play_through(edit clips, outgoing + [at], clip.program_in, length, program)
-      for from in outgoing {
-        if lines[from].speeds.is_empty()
-            and outgoing.any(before => lines[from].carries_on_speed_of(lines[before])) {
-          clips[from].is_speed_unsure = true
-        }
-      }
-    }
-
-    if clip.program_length > 0 { ending_at[(clip.track, clip.program_out() % day)] = at }
   }
 
   proof same_overruns(clips, lines, program)
@@ -75,26 +59,36 @@ fn nothing_goes_out(clips: [Clip], at: Size) -> Mistake {
   mistake(clips[at].line, message)
 }
 
-// The clips that go out under the transition at `at`. `previous` is the clip that ends on its track
-// where it starts.
-fn outgoing_clips(clips: [Clip], at: Size, previous: Size?, program: Counting) -> List<Size> {
+// The clips that go out under the transition at `at`. A list may be sorted by reel, so they can be
+// anywhere in it.
+fn outgoing_clips(clips: [Clip], at: Size, program: Counting) -> List<Size> {
   proved require at < clips.size
-  proved require if previous is some(from) { from < at }
-  claim every from in result { from < at }
-  claim every from in 0..at {
-    result.has(from)
-      == (is_partner(clips, from, at, program)
-        or (previous == from and plays_on(clips, from, at, program)))
+  claim every from in result { from < clips.size }
+  claim every from in 0..clips.size { result.has(from) == goes_out(clips, from, at, program) }
+
+  incoming = clips[at]
+  has_own_line = has_line_on_track(clips, at)
+  partners = partners_in_event(clips, at, program)
+  var others = List<Size>()
+  for from, clip in clips {
+    invariant every i in others { i < from }
+    invariant every i in 0..from {
+      others.has(i) == (is_previous(clips, i, at, program) and plays_on(clips, i, at, program))
+    }
+
+    if program.length(clip.program_in, incoming.program_in) == clip.program_length
+        and clip.program_length > 0
+        and clip.shares_a_channel_with(incoming)
+        and (not has_own_line or partners.any(line => clips[line].carries_on_speed_of(clip))) {
+      others.push(from)
+    }
   }
 
-  partners = partners_in_event(clips, at, program)
-  before = previous else return partners
-  if not has_line_on_track(clips, at)
-      or partners.any(partner => clips[partner].carries_on_speed_of(clips[before])) {
-    partners + [before]
-  } else {
-    partners
-  }
+  partners + others
+}
+
+fn Clip.shares_a_channel_with(self, other: Clip) -> Bool {
+  @channels.any(channel => other.channels.has(channel))
 }
 
 // An outgoing line of no length stands for the clip before it, and may not repeat its M2 line.
@@ -111,7 +105,8 @@ fn partners_in_event(clips: [Clip], at: Size, program: Counting) -> List<Size> {
   has_own_line = has_line_on_track(clips, at)
   var partners = List<Size>()
   for from in event_start(clips[..=at])..at {
-    is_on_track = clips[from].track == clips[at].track or (from == at - 1 and not has_own_line)
+    is_on_track =
+      clips[from].shares_a_channel_with(clips[at]) or (from == at - 1 and not has_own_line)
     lead = program.length(clips[from].program_in, clips[at].program_in)
     if is_on_track and 0 <= lead <= clips[from].program_length { partners.push(from) }
   }

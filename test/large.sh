@@ -5,7 +5,7 @@ set -eu
 count=10000
 
 for cards in 200 1; do
-  # Each take is 4 seconds long, and an event plays its second second. Every tenth is faulty.
+  # Each take is 4 seconds long, and every tenth is faulty. An event dissolves to its second second.
   awk -v count=$count -v cards=$cards '
     function time(s) { return sprintf("%02d:%02d:%02d:00", s / 3600, s / 60 % 60, s % 60) }
     BEGIN {
@@ -14,7 +14,7 @@ for cards in 200 1; do
         card = "A" i % cards
         at = int(i / cards) * 5
         print i ",1," card "," time(at) "," time(at + 4) "," (i % 10 ? "OK" : "NG") > "log.csv"
-        print i, card, "V C", time(at + 1), time(at + 2), time(i), time(i + 1) > "cut.edl"
+        print i, card, "V", (i ? "D 012" : "C"), time(at + 1), time(at + 2), time(i), time(i + 1) > "cut.edl"
       }
     }'
 
@@ -24,7 +24,9 @@ for cards in 200 1; do
   grep -qx "Uses of faulty takes: $((count / 10))" report
   grep -qx "Scenes left out: none" report
 
-  # The take has room for 24 spare frames before the event, and for all 30 after it.
-  [ "$(grep -c ',78,[0-9]*,,1$' keep.csv)" = $count ]
+  # The take has room for 24 spare frames before the event, and for all 30 after it. Each event but
+  # the last plays 12 more under the next one's dissolve.
+  [ "$(grep -c ',90,[0-9]*,,1$' keep.csv)" = $((count - 1)) ]
+  [ "$(grep -c ',78,[0-9]*,,1$' keep.csv)" = 1 ]
   [ "$(wc -l < keep.csv)" -eq $((count + 1)) ]
 done
