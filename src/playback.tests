@@ -113,7 +113,16 @@ test "a speed that was rounded up to a tenth adds no frame" {
   expect at_speed(each(out, "00:00:12:00"), speed, rate: :fps_23_976) == frames
 }
 
-test "nor does a rounded speed add a frame in reverse, or under a dissolve" {
+test "a speed that was rounded down to a tenth loses no frame" {
+  double = "001 A V C 00:00:00:00 00:10:00:00 01:00:00:00 01:10:00:00\nM2 A 059.9 00:00:00:00"
+  expect plays(double, :fps_29_97) == ["A 0-36000"]
+
+  // The fifth frame on screen is the source's second, and the source out was rounded down too.
+  quarter = "001 A V C 00:00:00:00 00:00:00:01 01:00:00:00 01:00:00:05\nM2 A 006.2 00:00:00:00"
+  expect plays(quarter, :fps_25) == ["A 0-2"]
+}
+
+test "a rounded speed adds no frame in reverse, or under a dissolve" {
   expect at_speed("00:00:14:00", "-048.0", "00:00:13:23", :fps_23_976) == "A 240-336"
   list = """
     001 A V C 00:00:10:00 00:00:{each(12, 14)}:00 01:00:00:00 01:00:02:00
