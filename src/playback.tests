@@ -122,6 +122,44 @@ test "a speed that was rounded down to a tenth loses no frame" {
   expect plays(quarter, :fps_25) == ["A 0-2"]
 }
 
+type Percent = Int where 1 <= it <= 800
+type Steps = Int where 1 <= it <= 40_000
+type Fade = Int where 0 <= it <= 100
+type SourceOut = filler | rounded_up | rounded_down
+
+// How an editor set up a speed change, and how the editing system writes it.
+type Edit {
+  rate: Rate,
+  percent: Percent,
+  is_reverse: Bool,
+  length: Steps,
+  dissolve: Fade,
+  source_out: SourceOut,
+  rounds_halves_up: Bool,
+}
+
+test "a speed change keeps what the editor saw, however it's rounded" (set: Edit) {
+  Edit { rate, percent, length, dissolve, .. } = set
+  (entry, sign) = (500_000, if set.is_reverse { -1 } else { 1 })
+  out = entry + match set.source_out {
+    :filler => length
+    :rounded_up => sign * (length * percent).ceil_div(100)
+    :rounded_down => sign * (length * percent / 100)
+  }
+
+  tenths = (percent * rate.frames + 5 * rate.seconds - if set.rounds_halves_up { 0 } else { 1 })
+    / (10 * rate.seconds)
+  times = [entry, out, 0, length].map(frame => rate.plain.format(frame))
+  list = """
+    001 A V C {times.join(" ")}
+    M2 A {if set.is_reverse { "-" } else { "" }}{tenths / 10}.{tenths % 10} {times[0]}
+    002 BL V D {dissolve} {times[2]} {times[2]} {times[3]} {times[3]}
+    """
+  kept = of(edl.parse(list, rate).clips[0], rate).spans
+  last = entry + sign * ((length + dissolve - 1) * percent / 100)
+  expect kept.any(span => span.start <= min(entry, last) and max(entry, last) < span.end)
+}
+
 test "a rounded speed adds no frame in reverse, or under a dissolve" {
   expect at_speed("00:00:14:00", "-048.0", "00:00:13:23", :fps_23_976) == "A 240-336"
   list = """
