@@ -22,6 +22,7 @@ The spec is a short brief. These are the choices that the owner is likeliest to 
 ## Other rules
 **Speed changes and transitions**
 - A speed change starts at its `M2` timecode, and moves at its speed over the true frame rate. So 060.0 at 29.97 fps is a little over double.
+- A speed that's at most 0.05 below a whole percentage is read as that percentage, so 059.9 at 29.97 fps is double.
 - It uses the frames from the first that it shows to the last, and those between its source times.
 - Where its line doesn't say where it stops, as under a dissolve, it also uses each frame that it passes over, even in part. For that count, a speed that's at most 0.05 above a whole percentage is read as that percentage, so 048.0 at 23.976 fps is double.
 - Its source out is ignored if it's only the source in plus the program length, with the `M2` timecode at the source in. The exception is normal speed, forward or back, where that may be the true out.

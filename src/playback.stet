@@ -19,7 +19,11 @@ pub fn of(clip: Clip, rate: Rate) -> Playback {
 
   claim if succeeds {
     every speed in clip.speeds {
-      every step in 0..time_on_screen(clip) { covers(result.spans, frame_shown(speed, rate, step)) }
+      every step in 0..time_on_screen(clip) {
+        every frame: Int {
+          if has_come_to(speed, rate, step, frame) { covers(result.spans, frame) }
+        }
+      }
     }
   }
 
@@ -39,7 +43,9 @@ pub fn of(clip: Clip, rate: Rate) -> Playback {
     invariant if clip.is_speed_unsure { is_in_doubt }
     invariant every i in 0..at {
       every step in 0..time_on_screen(clip) {
-        covers(found, frame_shown(clip.speeds[i], rate, step))
+        every frame: Int {
+          if has_come_to(clip.speeds[i], rate, step, frame) { covers(found, frame) }
+        }
       }
     }
 
@@ -83,7 +89,11 @@ pub fn of(clip: Clip, rate: Rate) -> Playback {
 // What the clip plays by one M2 line.
 fn with_speed(clip: Clip, speed: Speed, rate: Rate) -> Playback {
   claim if succeeds {
-    every step in 0..time_on_screen(clip) { covers(result.spans, frame_shown(speed, rate, step)) }
+    every step in 0..time_on_screen(clip) {
+      every frame: Int {
+        if has_come_to(speed, rate, step, frame) { covers(result.spans, frame) }
+      }
+    }
   }
 
   claim if succeeds {

@@ -9,22 +9,19 @@ pub spec fn moved(speed: Speed, rate: Rate, steps: Int) -> Int {
   steps * speed.thousandths * rate.seconds / (1000 * rate.frames)
 }
 
-// The source frame that's shown `step` program frames into a speed change.
-pub spec fn frame_shown(speed: Speed, rate: Rate, step: Int) -> Int {
-  if speed.is_reverse {
-    speed.entry - moved(speed, rate, step)
-  } else {
-    speed.entry + moved(speed, rate, step)
-  }
+// A speed change has come to this source frame, or gone past it, `step` program frames in. So this
+// has the frames of any slower speed too.
+pub spec fn has_come_to(speed: Speed, rate: Rate, step: Int, frame: Int) -> Bool {
+  0 <= ahead(speed, frame) <= moved(speed, rate, step)
 }
 
 pub spec fn may_be_normal(clip: Clip) -> Bool { clip.speeds.is_empty() or clip.is_speed_unsure }
 
 // The clip shows this source frame `step` program frames after its start, at a speed that it may
-// have.
+// have, or has passed it by then.
 pub spec fn shows(clip: Clip, rate: Rate, step: Int, frame: Int) -> Bool {
   (may_be_normal(clip) and frame == clip.source_in + step)
-    or any speed in clip.speeds { frame == frame_shown(speed, rate, step) }
+    or any speed in clip.speeds { has_come_to(speed, rate, step, frame) }
 }
 
 // How far a frame is from the start of a speed change, in the direction that it plays.

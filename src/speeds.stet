@@ -6,7 +6,7 @@ type FramesPerSecond = Decimal(3)
 fn Reader.read_speed(edit self, words: [Str], line: Int) {
   [_, written_reel, written_speed, written_entry] =
     words else fail mistake(line, "an M2 line needs a reel, a speed and a timecode")
-  thousandths = read_thousandths(written_speed.trim_prefix("-"))
+  thousandths = read_thousandths(written_speed.trim_prefix("-"), @rate)
     else fail mistake(line, "\"{written_speed}\" isn't a speed such as 048.0")
   is_reverse = written_speed.starts_with("-")
 
@@ -66,7 +66,15 @@ fn Clip.is_under_half_a_day(self, speed: Speed) -> Bool {
     and speed.thousandths <= half * 1000 * @counting.per_second / max(@program_length, 1)
 }
 
-fn read_thousandths(text: Str) -> Size? { Size.of((try FramesPerSecond.read(text)).units) }
+// Editors set a speed as a percentage, which the M2 line rounds to a tenth of a frame each second.
+// If that may have slowed it, as 059.9 does 200% at 29.97 fps, this is the editor's speed, since a
+// faster clip passes every frame that a slower one would.
+fn read_thousandths(text: Str, rate: Rate) -> Size? {
+  written = try Size.of((try FramesPerSecond.read(text)).units)
+  percent = try written.mul_div(rate.seconds, 10 * rate.frames, :ceiling)
+  meant = try percent.mul_div(10 * rate.frames, rate.seconds, :ceiling)
+  if meant - written <= 50 { Size.of(meant) } else { written }
+}
 
 // The frame with that time of day that's nearest the clip's source in, which may be across
 // midnight.
