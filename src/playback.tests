@@ -220,6 +220,11 @@ test "a reversed clip's source out may be on the day before its in" {
   expect plays(list) == [frames]
 }
 
+test "source times that run backwards across midnight are kept, even with no reversing M2 line" {
+  line = "001 A V C 00:00:01:00 23:59:59:00 01:00:00:00 01:00:02:00"
+  expect plays("{line}{each("", "\nM2 A 024.0 00:00:01:00")}") == ["A -24-72?"]
+}
+
 test "a clip that really plays over 12 hours of its source keeps them" {
   line = "001 A V C 01:00:00:00 14:00:00:00 01:00:00:00 01:13:00:00"
   expect plays("{line}\nM2 A 1440.0 01:00:00:00") == ["A 86400-1209600"]
