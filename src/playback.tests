@@ -225,6 +225,24 @@ test "source times that run backwards across midnight are kept, even with no rev
   expect plays("{line}{each("", "\nM2 A 024.0 00:00:01:00")}") == ["A -24-72?"]
 }
 
+type Nearby = Int where -100 <= it <= 100
+
+// A line's source times and its M2 line, in frames from any time of day.
+type Around { source_in: Nearby, source_out: Nearby, length: Fade, m2: (Nearby, Nearby)? }
+
+fn plays_around(line: Around, time: Int) -> List<Int> {
+  counting = Rate.fps_24.plain
+  times = [time + line.source_in, time + line.source_out, 0, line.length]
+  var list = "001 A V C {times.map(frame => counting.format(frame)).join(" ")}"
+  if line.m2 is some((speed, entry)) { list.add("\nM2 A {speed} {counting.format(time + entry)}") }
+  clip = edl.parse(list, :fps_24).clips[0]
+  of(clip, :fps_24).spans.flat_map(span => [span.start - clip.source_in, span.end - clip.source_in])
+}
+
+test "a clip plays the same around midnight as around noon" (line: Around) {
+  expect plays_around(line, 0) == plays_around(line, 12 * 3600 * 24)
+}
+
 test "a clip that really plays over 12 hours of its source keeps them" {
   line = "001 A V C 01:00:00:00 14:00:00:00 01:00:00:00 01:13:00:00"
   expect plays("{line}\nM2 A 1440.0 01:00:00:00") == ["A 86400-1209600"]
