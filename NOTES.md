@@ -45,7 +45,7 @@ The spec is a short brief. These are the choices that the owner is likeliest to 
 - All sources run at the one `--rate`. 23.98 is accepted for 23.976.
 - On an event line with a semicolon, the punctuation says which times are drop-frame. Otherwise the latest `FCM` line does for the source, and the first does for the program. With neither, they're non-drop.
 - The log's times are counted as the cut counts that card. A card or a program that's given both ways is refused.
-- A reversed clip's source out that's more than 12 hours after its in is on the day before, unless the clip really lasts or plays that long. Without an `M2` line that reverses the clip, such an out is taken as written.
+- A reversed clip's source out that's more than 12 hours after its in is on the day before, unless the clip really lasts or plays that long. Without an `M2` line that reverses the clip, that's only so from 23 hours on, and the clip is reported as unclear.
 - An out that's more than 12 hours before its in is on the next day. A card holds one day of timecodes, so a run of unlogged frames may be listed in two parts where that day ends.
 
 **Output**

@@ -141,7 +141,12 @@ fn Reader.read_clip(edit self, words: [Str], line: Int) {
     channels: read_channels(words[2]),
     counting,
     source_in,
-    source_length: counting.length(source_in, input.frame(counting, times[1], line)),
+    source_length: source_length(
+      counting,
+      source_in,
+      input.frame(counting, times[1], line),
+      program_length,
+    ),
     program_in,
     program_length: Size.of(program_length)
       else fail mistake(line, "the program's out is before its in"),
@@ -150,6 +155,14 @@ fn Reader.read_clip(edit self, words: [Str], line: Int) {
 
   @check_countings(clip, program_counting)
   @clips.push(clip)
+}
+
+// An out that seems to be 23 hours or more after its in is just before it, across midnight, unless
+// the clip itself lasts most of a day. Further back than that, it takes an M2 line to say so.
+fn source_length(counting: Counting, start: Int, end: Int, program_length: Int) -> Int {
+  length = counting.length(start, end)
+  day = counting.frames_per_day()
+  if length >= day / 24 * 23 and program_length <= day / 2 { length - day } else { length }
 }
 
 // A track may stand for several channels. AA/V is the picture and the first two channels of sound.

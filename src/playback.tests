@@ -243,11 +243,17 @@ test "a clip plays the same around midnight as around noon" (line: Around) {
   expect plays_around(line, 0) == plays_around(line, 12 * 3600 * 24)
 }
 
+test "an M2 line can reverse a clip across midnight by more than an hour" {
+  list = "001 A V C 01:00:00:00 23:00:00:00 01:00:00:00 03:00:00:00\nM2 A -024.0 01:00:00:00"
+  expect plays(list) == ["A -86400-86401"]
+}
+
 test "a clip that really plays over 12 hours of its source keeps them" {
   line = "001 A V C 01:00:00:00 14:00:00:00 01:00:00:00 01:13:00:00"
   expect plays("{line}\nM2 A 1440.0 01:00:00:00") == ["A 86400-1209600"]
   expect plays("{line}\nM2 A -1440.0 13:59:59:23") == ["A -1987200--864000 86400-1209600?"]
   expect plays(line) == ["A 86400-1209600?"]
+  expect plays("001 A V C 00:00:00:00 23:30:00:00 00:00:00:00 23:30:00:00") == ["A 0-2030400"]
 }
 
 test "a clip that's reversed across midnight doesn't take the other side's M2 line" {
