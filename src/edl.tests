@@ -121,3 +121,9 @@ test "a transition is refused if its outgoing line ends before it starts, or sta
     """
   expect parse(list, :fps_24) fails Mistake { line: some(3), .. }
 }
+
+test "a key's line that has run into the next is refused" {
+  background = "002 B001 V K B 10:00:50:00 10:00:52:00 01:00:02:00 01:00:04:00"
+  foreground = "002 C001 V K 000 10:00:10:00 10:00:12:00 01:00:02:00 01:00:04:00"
+  expect parse("{cut_line}\n{background} {foreground}", :fps_24) fails Mistake { line: some(2), .. }
+}
