@@ -127,3 +127,18 @@ test "a key's line that has run into the next is refused" {
   foreground = "002 C001 V K 000 10:00:10:00 10:00:12:00 01:00:02:00 01:00:04:00"
   expect parse("{cut_line}\n{background} {foreground}", :fps_24) fails Mistake { line: some(2), .. }
 }
+
+test "each kind of line is accepted, but not with a stray word anywhere in it" {
+  kind =
+    each("C", "D 012", "W001 012", "K", "K 030", "K B", "KB", "K B (F)", "K O 030", "KO 030", "M2")
+  line = if kind == "M2" {
+    "M2 A001 048.0 10:00:00:00"
+  } else {
+    "002 B001 V {kind} 10:00:00:00 10:00:02:00 01:00:02:00 01:00:04:00"
+  }
+
+  _ = parse("{cut_line}\n{line}", :fps_24)
+  var words = line.words().map(word => "{word}")
+  words.insert(each(0..=words.size), each("C001", "V", "10:00:01:00"))
+  expect parse("{cut_line}\n{words.join(" ")}", :fps_24) fails Mistake { line: some(2), .. }
+}
