@@ -7,13 +7,19 @@ part of edl
 fn read_transition(words: [Str], line: Int) -> Size? {
   match words {
     ["C"] => none
-    ["K" | "KB" | "KO", ..] => none
+    ["K" | "KB" | "KO", ..] if words[1..].all(word => is_key_detail(word)) => none
     [kind, frames] if kind == "D" or is_wipe(kind) => {
       length = frames.parse_digits(10) else fail mistake(line, "\"{frames}\" isn't a length")
       Size(u32.of(length) else fail mistake(line, "the transition is longer than a day"))
     }
     else => fail mistake(line, "the edit type has to be C, K, or D or W001 with a length")
   }
+}
+
+// A key's K may be followed by B for its background, O if it goes out, (F) for a fade, and a
+// length.
+fn is_key_detail(word: Str) -> Bool {
+  word is "B" | "O" | "F" | "(F)" or word.parse_digits(10) is not none
 }
 
 fn is_wipe(kind: Str) -> Bool { kind.strip_prefix("W")?.parse_digits(10) is not none }
