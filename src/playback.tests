@@ -200,6 +200,12 @@ test "where the event and its M2 line disagree, the frames of both are used" {
   expect at_speed("00:00:14:00", "048.0", "00:00:20:00") == "A 240-336 480-576?"
 }
 
+test "a clip with two different M2 lines is kept both ways, and is unclear" {
+  list = "001 A V C 00:00:10:00 00:00:12:00 01:00:00:00 01:00:02:00\nM2 A 012.0 00:00:10:00"
+  expect plays("{list}\nM2 A 096.0 00:00:10:00") == ["A 240-432?"]
+  expect plays("{list}\nM2 A 012.0 00:00:10:00") == ["A 240-264"]
+}
+
 test "a speed is measured against the true frame rate" {
   list = "001 A V C 00:00:00:00 00:01:00:00 01:00:00:00 01:01:00:00\nM2 A 059.94 00:00:00:00"
   expect plays(list, :fps_29_97) == ["A 0-3600"]
