@@ -88,6 +88,9 @@ pub spec fn may_use(clip: Clip, rate: Rate, is_unclear: Bool, frame: Int) -> Boo
   if not may_play(clip, rate, frame) { return false }
   if is_unclear { return true }
 
+  // A clip that may have two speeds is always unclear.
+  if clip.speeds.size > 1 or clip.is_speed_unsure { return false }
+
   // With no M2 line, a clip uses just the frames that it shows.
   if clip.speeds.is_empty() { return 0 <= frame - clip.source_in < time_on_screen(clip) }
 
