@@ -28,6 +28,7 @@ The spec is a short brief. These are the choices that the owner is likeliest to 
 - Its source out is ignored if it's only the source in plus the program length, with the `M2` timecode at the source in. The exception is normal speed, forward or back, where that may be the true out.
 - With no `M2` line, a clip whose source and program lengths differ uses the longer, and is reported as unclear.
 - Both sides of a dissolve or a wipe play until it ends, even if its event is shorter. One with no clip to come from is refused, and so is one whose outgoing line ends before it or starts after it.
+- A clip with two different `M2` lines uses the frames of both, and is reported as unclear.
 - If both sides of a dissolve are on one card, an `M2` line is about the side that can start at its timecode, or else the nearer. One that fits both is tried on both, and they're reported as unclear.
 - An outgoing line of no length may be at the speed of the clip before it, so it's read both ways. It's reported as unclear unless it has an `M2` line of its own.
 - A transition comes from each earlier line of its event that lasts until it starts and shares a channel with it. A is A1, AA is A1 and A2, B is A1 and V, and a name such as AA/V has both its parts.

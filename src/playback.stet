@@ -38,9 +38,9 @@ pub fn of(clip: Clip, rate: Rate) -> Playback {
     every span in result.spans { span.end - span.start <= clip.counting.frames_per_day() }
   }
 
-  var found = List<Span>(), is_in_doubt = clip.is_speed_unsure
+  var found = List<Span>(), is_in_doubt = clip.is_speed_unsure or clip.speeds.size > 1
   for at, speed in clip.speeds {
-    invariant if clip.is_speed_unsure { is_in_doubt }
+    invariant if clip.is_speed_unsure or clip.speeds.size > 1 { is_in_doubt }
     invariant every i in 0..at {
       every step in 0..time_on_screen(clip) {
         every frame: Int {
