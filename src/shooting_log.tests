@@ -80,3 +80,17 @@ test "a log needs its headings, once each, and a row" {
   text = each("", heading, "scene,take,card,in,out\n1,,,,", "reel,{heading}A,1,,,,,")
   expect read(text) fails Mistake { .. }
 }
+
+test "other columns are ignored even if two have one name, and so is a line of spaces" {
+  text = each(
+    "scene,take,card,in,out,status,lens,lens\n1,1,A,00:00:01:00,00:00:02:00,NG,35,50",
+    "{heading}1,1,A,00:00:01:00,00:00:02:00,NG\n \n",
+  )
+  expect read(text).takes.map(one => one.is_faulty) == [true]
+}
+
+test "a column that's read can't be there twice, and a row can't have a cell too many" {
+  row = "1,1,A,00:00:01:00,00:00:02:00,OK,NG"
+  expect read("status,{heading}{row}") fails Mistake { line: none, .. }
+  expect read("{heading}{row}") fails Mistake { line: some(2), .. }
+}
