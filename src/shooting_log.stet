@@ -94,11 +94,17 @@ pub fn parse(text: Str, rate: Rate, countings: Map<Text, Counting>) -> ShootingL
 }
 
 fn read_rows(text: Str) -> List<Row> {
-  var reader = csv.named_reader(text, csv.guess_separator(text))
-  positions = find_columns(reader.names)
+  // A named reader would refuse two columns of one name, even if neither is read.
+  var reader = csv.reader(text, csv.guess_separator(text))
+  names: List<Text> = if reader.next() { copy reader.row } else { [] }
+  positions = find_columns(names)
   var rows = List<Row>()
   while reader.next() {
     if reader.row.all(cell => unicode.trim(cell).is_empty()) { continue }
+    if reader.row.size != names.size {
+      fail mistake(reader.line, "a row has a different number of cells than the header")
+    }
+
     var cells = Map<Column, Text>()
     for column, at in positions { cells[column] = unicode.trim(reader.row[at]) }
     rows.push(Row { line: reader.line, cells })
