@@ -43,6 +43,16 @@ fn read_report(options: Options, rate: Rate) -> Report {
       and (last shooting_log.parse returned log and identical(result.log, log))
   }
 
+  // Each is parsed from the whole text of its own file.
+  claim before edl.parse(text, parsed_at) {
+    parsed_at == rate
+      and any read_text(file) returned whole { identical(file, options.cut) and whole == text }
+  }
+
+  claim before shooting_log.parse(text, _, _) {
+    any read_text(file) returned whole { identical(file, options.log) and whole == text }
+  }
+
   cut_text = read_text(options.cut)
   log_text = read_text(options.log)
   cut = edl.parse(cut_text, rate) catch e { fail bad_input(options.cut, e) }
@@ -79,6 +89,7 @@ fn run(options: Options) -> u8 {
 
   claim before print_report(shown) { last read_report returned found and identical(shown, found) }
   claim if succeeds { print_report returned _ }
+  claim if succeeds and options.out is not none { save_ranges returned _ }
   claim never uses files except [read_text, save_ranges]
 
   rate = Rate.from_label(options.rate) else fail Failure.bad_input(
