@@ -5,8 +5,16 @@ The spec is a short brief. These are the choices that the owner is likeliest to 
 
 - **Which formats?** The cut is read as a CMX 3600 list, and the log as CSV. No real sample of either was given.
 - **Is a take's out timecode its last frame?** It's read as the first frame after the take, as in the cut. If a log means the last frame, spare frames stop one frame early, which is the safe mistake.
-- **What if an event can be read in two ways?** Editing systems disagree about the source times of a speed change, most of all in reverse. The frames of both readings count as used, and the report says so. Keeping too much costs disk space, but keeping too little loses a shot.
-- **Does a fast clip use the frames that it skips after the last one it shows?** Only if its line doesn't say where it stops: its source out is a filler or disagrees with its `M2` line, or it's under a transition. An `M2` speed is rounded, so one of them may really be on screen. On a very long clip that rounding can add up to more, and then only the spare frames cover it.
+- **What if an event can be read in two ways?** Editing systems disagree about the source times of a speed change, most of all in reverse. The frames of both readings count as used, and the report says so unless they differ by no more than rounding. Keeping too much costs disk space, but keeping too little loses a shot.
+- **Should a frame that may not be on screen count as a use of its take?** It does, and isn't marked as a guess. So a speed change that stops at the very edge of a take can report a frame or so of the next take as used, and as faulty. The alternative is to keep such frames but report them apart. There are three kinds:
+  - The frames that a fast clip skips after the last one it shows, if its line doesn't say where it stops: its source out is a filler or disagrees with its `M2` line, or it's under a transition.
+  - The one frame by which a reversed clip's source times and its `M2` line differ, as when its source out is the earlier time.
+  - Those that a speed that was rounded up reaches beyond a true source out. For 024.0 at 23.976 fps, that's one for every 42 seconds.
+- **Are speeds whole percentages?** They're taken to be, where that makes them faster. Any other speed may be up to 0.05 frames a second faster than its `M2` line says. With a filler source out, up to one frame for every 20 seconds on screen is then covered only by the spare frames, and 12 of those cover 4 minutes. A true source out that was rounded down can leave one frame so. The alternative is to count those frames for every speed change, with more of the false uses above.
+- **In a split edit, is one `M2` line about both picture and sound?** If they start on different source frames, it's only about the one that starts at its timecode. The other is read at normal speed, and if its source out is a filler, nothing says that it may be short. The alternative is to keep it both ways.
+- **How fast does a clip with no `M2` line play on under a dissolve?** At normal speed, even if its source is longer than its program time. It's reported as unclear, but the frames that a faster speed would reach there aren't kept.
+- **Does a key play on while it fades?** No. Each layer uses the frames on its own line, whatever length follows its K.
+- **Is a lone `"` in the log a ditto mark?** No, it opens a quoted cell, as in any CSV file. Two of them in a log that was typed by hand make the rows between them part of one note, and those takes count as never logged. The alternative is to refuse any cell with a line break in it.
 - **What if the cut uses frames that are in no logged take?** They're kept and reported. They get no spare frames, since nothing says where their take ends.
 - **Does sound count?** Yes. A take that's only heard is kept, is reported if it's faulty, and keeps its scene off the list of those left out.
 
@@ -51,4 +59,5 @@ The spec is a short brief. These are the choices that the owner is likeliest to 
 
 **Output**
 - `--out` can't name an input. A refused run leaves an earlier list as it was.
+- The CSV file is UTF-8 with no byte-order mark, so Excel has to be told that, or it garbles Korean.
 - In the CSV file, a cell that a spreadsheet would run as a formula gets a `'` in front.

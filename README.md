@@ -13,7 +13,7 @@ That prints [example/report.txt](example/report.txt), and writes the same file a
 | `--spare N` | Spare frames at each end of a range. The default is 12. |
 | `--out FILE` | Also writes the ranges as CSV. The report has them either way. |
 
-It exits with 1 if the cut uses a faulty take or frames that are in no logged take, as the example does, and otherwise with 0. Either way the list is complete. It exits with 2 for input that it refuses, and with 3 if output couldn't be written.
+It exits with 1 if the cut uses a faulty take or frames that are in no logged take, as the example does, and otherwise with 0. Either way the list is complete. It exits with 2 for input that it refuses, and with 3 if output couldn't be written, or 141 if that's because a pipe was closed.
 
 ## The files
 Both inputs are UTF-8. Everywhere, an out timecode is the first frame *after* a range.
@@ -39,12 +39,13 @@ Both inputs are UTF-8. Everywhere, an out timecode is the first frame *after* a 
 These hold for every report that the command prints. They start from the lines and rows once they've been read, and end at the report's lists, before those are laid out as text. [src/rules.stet](src/rules.stet) has their exact wording.
 
 **Nothing that's shown is missed**
-- Each frame that a clip shows is in a listed range on that clip's card, with all the spare frames that its take has room for. That includes speed changes, both sides of a dissolve or a wipe, and clips and takes that cross midnight.
+- Each frame that a clip shows is in a listed range on that clip's card, with all the spare frames that its take has room for. That includes speed changes, up to the speed that was read, and clips and takes that cross midnight. It includes both sides of a dissolve or a wipe, where [NOTES.md](NOTES.md) says which clips those are, in whatever order they're listed.
 - If that frame is in a take, the take is reported as used by that clip. If the take is faulty, the frame is among the uses of faulty takes.
 
 **Nothing else is counted**
 - A frame only counts as used if a clip on its card passes it while on screen, or has it between its source times, or runs on to it from them under a transition.
-- A clip that isn't reported as unclear has tighter limits. With no `M2` line, it uses just the frames that it shows. With one, it stays within a rounding error of the frames that it passes. If its source and program lengths also differ, and no transition plays past its out, it uses nothing beyond both its source times and its last frame on screen.
+- No clip stays on screen past its out for longer than the list's longest transition.
+- A clip that isn't reported as unclear has only one speed, and tighter limits. With no `M2` line, it uses just the frames that it shows. With one, it stays within a rounding error of the frames that it passes. If its source and program lengths also differ, and no transition plays past its out, it uses nothing beyond both its source times and its last frame on screen.
 - Each listed frame is used, or is a spare frame of a used one in the same take. So no spare frame is past either end of a take, or is there because of another card.
 - Each reported use of a take has only used frames of that take, and is only called faulty if the take is.
 
@@ -53,15 +54,15 @@ These hold for every report that the command prints. They start from the lines a
 - A scene is left out exactly when none of its takes is reported as used, and then no frame of it is shown.
 - A log is refused if two takes on a card share a timecode.
 - The hours, minutes, seconds and frames worked out for a frame name that frame, in drop-frame timecode too.
-- Nothing is saved or printed as a report unless both files were accepted, and then it's their report.
+- Nothing is saved or printed as a report unless both files were accepted, each in full. What's printed is then their report, and that's the report that `--out` is saved from.
 
 ## What's only tested
 - That valid input is accepted. The proofs say nothing of a run that's refused.
-- Reading the two files. That includes which clip an `M2` line is about, which card a clip is on, which names are one scene, and that a line that can't be understood stops the run. For a reversed clip, the step that moves its source out back across midnight is proved, but that the reader takes it is tested.
-- Which clips are reported as unclear, and just where a speed change stops when its line doesn't say.
-- The other cells of each row, the layout of the report and the CSV file, and the exit code.
+- Reading the two files. That includes which clip an `M2` line is about, the speed that a rounded one stands for, which channels a track has, which card a clip is on, which names are one scene, when a source out is on the day before its in, and that a line that can't be understood stops the run.
+- Which other clips are reported as unclear, and just where a speed change stops when its line doesn't say.
+- The other cells of each row, the layout of the report, that the CSV file has the list's rows, and the exit code.
 - That a failed save leaves the old file whole.
 
-Whole reports are compared with a model that plays made-up cuts one frame at a time. It draws every rate, drop-frame and non-drop timecode, three tracks, filler and true source outs, and dissolves with and without an outgoing line. Its clips are at most 12 frames long, so long clips have only example tests, as do wipes, keys and lists that mix drop-frame with non-drop.
+Whole reports are compared with a model that plays made-up cuts one frame at a time. It draws every rate, drop-frame and non-drop timecode, three tracks with two names each, filler and true source outs, dissolves with and without an outgoing line, and events in any order. Its clips are at most 12 frames long. Another test draws speed changes of up to 40,000 frames at whole percentages, and checks only that no frame is lost. Wipes, keys and lists that mix drop-frame with non-drop have only example tests.
 
-A proof can't say that an editing system means what [NOTES.md](NOTES.md) takes it to mean, and no list from a real one was at hand to try. 10,000 events and 10,000 takes run in about a second, and the time grows with their product.
+A proof can't say that an editing system means what [NOTES.md](NOTES.md) takes it to mean, and no list from a real one was at hand to try. Its open questions include the cases in which another meaning would lose frames. 10,000 events and 10,000 takes run in about a second, and the time grows with their product, and with that of the events and the transitions.
