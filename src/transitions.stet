@@ -109,8 +109,14 @@ fn partners_in_event(clips: [Clip], at: Size, program: Counting) -> List<Size> {
   claim every from in 0..at { result.has(from) == is_partner(clips, from, at, program) }
 
   has_own_line = has_line_on_track(clips, at)
+  first = event_start(clips[..=at])
+  prove every i in 0..at { are_one_event(clips, i, at) == (i >= first) }
+
   var partners = List<Size>()
-  for from in event_start(clips[..=at])..at {
+  for from in first..at {
+    invariant every i in partners { first <= i < from }
+    invariant every i in first..from { partners.has(i) == is_partner(clips, i, at, program) }
+
     is_on_track =
       clips[from].shares_a_channel_with(clips[at]) or (from == at - 1 and not has_own_line)
     lead = program.length(clips[from].program_in, clips[at].program_in)
