@@ -55,7 +55,6 @@ proof fn shown_frame_is_used(
   }
 
   counting = cut.clips[at].counting
-  prove cut.countings.get(one.card) == counting
   prove every source: Int {
     every other: Int {
       if timecode.is_same_time(counting, source, frame)

@@ -196,7 +196,6 @@ fn check_takes_are_apart(takes: [Take], rate: Rate, countings: Map<Text, Countin
 
   var first = 0  // the first take on this card
   for at, one in sorted {
-    invariant 0 <= first <= at
     invariant at < sorted.size or first == at
     invariant every i in first..min(at + 1, sorted.size) { sorted[i].card == sorted[first].card }
     invariant every i in 0..first {

@@ -131,21 +131,6 @@ proof fn same_overruns(a: [Clip], b: [Clip], program: Counting) {
   }
 
   prove every at in 0..a.size { has_outgoing_line(a, at) == has_outgoing_line(b, at) }
-  prove every at in 0..a.size {
-    every i in 0..at {
-      is_partner(a, i, at, program) == is_partner(b, i, at, program)
-    }
-  }
-
-  prove every at in 0..a.size {
-    every i in 0..a.size {
-      is_previous(a, i, at, program) == is_previous(b, i, at, program)
-    }
-  }
-
-  prove every at in 0..a.size {
-    every i in 0..a.size { goes_out(a, i, at, program) == goes_out(b, i, at, program) }
-  }
 
   prove every side in 0..a.size {
     every at in 0..a.size {

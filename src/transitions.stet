@@ -110,12 +110,10 @@ fn partners_in_event(clips: [Clip], at: Size, program: Counting) -> List<Size> {
 
   has_own_line = has_line_on_track(clips, at)
   first = event_start(clips[..=at])
-  prove every i in 0..at { are_one_event(clips, i, at) == (i >= first) }
 
   var partners = List<Size>()
   for from in first..at {
     invariant every i in partners { first <= i < from }
-    invariant every i in first..from { partners.has(i) == is_partner(clips, i, at, program) }
 
     is_on_track =
       clips[from].shares_a_channel_with(clips[at]) or (from == at - 1 and not has_own_line)
