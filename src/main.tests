@@ -74,6 +74,55 @@ test "a fast clip that ends with its take doesn't use the faulty one after it" w
   })
 }
 
+const one_take = "scene,take,card,in,out,status\n1,1,A001,10:00:00:00,10:01:00:00,OK\n"
+
+// Runs the command at 24 fps, with no spare frames.
+fn run_on(cut: Str, log: Str = one_take) -> CommandResult {
+  write_file("cut.edl", cut)
+  write_file("log.csv", log)
+  run_command("cut.edl log.csv --rate 24 --spare 0 --out keep.csv")
+}
+
+// What a cut gets if it keeps one range of `one_take`.
+fn one_range(unclear: [Str], events: Str, range: Str) -> CommandResult {
+  rows = unclear.map(row => "\n  {row}     A001").join("")
+  doubts = if unclear.is_empty() { "none" } else { "{unclear.size}\n  Event  Line  Card{rows}" }
+  stdout = """
+    Untitled cut (24 fps, 0 spare frames)
+
+    Uses of faulty takes: none
+
+    Scenes left out: none
+
+    Used, but in no logged take: none
+
+    Unclear lengths or speeds, kept both ways: {doubts}
+
+    Takes used: 1
+      Scene  Shot  Take  Card  Status  Events
+      1            1     A001  ok      {events}
+
+    Ranges to keep: 1
+      Card  In           Out          Frames  Scene  Shot  Take
+      A001  {range}     1            1
+
+    """
+  CommandResult { exit_code: 0, stdout }
+}
+
+test "a split edit's sound is kept at the picture's speed, unless it has its own" with scenarios {
+  cut = """
+    001 A001 V C 10:00:10:00 10:00:14:00 01:00:00:00 01:00:04:00
+    001 A001 A C 10:00:12:00 10:00:17:00 01:00:01:00 01:00:06:00
+    M2 A001 048.0 10:00:10:00
+    """
+  with_example(() => {
+    expect run_on(cut) == one_range(["001    2"], "001", "10:00:10:00  10:00:22:00  288")
+    expect run_on("{cut}\nM2 A001 024.0 10:00:12:00")
+      == one_range([], "001", "10:00:10:00  10:00:18:00  192")
+  })
+}
+
 test "a mistake is reported with its file and line" with scenarios {
   with_example(() => {
     expect run_command("cut.edl log.csv --rate 24")
