@@ -69,6 +69,7 @@ type Shot {
   is_ascending: Bool,  // A reversed shot's earlier source time is written first.
   dissolve: Few,
   outgoing: OutgoingLine,  // for the shot that it dissolves from
+  is_split: Bool = false,  // It joins the event above it, unless that has its track already.
 }
 
 // One numbered line of the list.
@@ -153,20 +154,26 @@ fn source_times(shot: Shot, entry: Int) -> (Int, Int) {
 
 // Each track has its own run of shots, and its first has nothing to dissolve from.
 fn lines_of(shots: [Shot], origin: Int) -> List<Line> {
-  var lines = List<Line>()
-  for event, shot in shots {
+  var lines = List<Line>(), event = 0
+  for shot in shots {
+    if not shot.is_split or lines.any(line => line.event == event and line.track == shot.track) {
+      event += 1
+    }
+
     previous = lines.find_last_where(line => line.track == shot.track)
     now = if previous is some(at) { lines[at].program_in + lines[at].length } else { origin }
     track_name = if shot.has_other_name { shot.track.other } else { shot.track.usual }
     dissolve = if previous is none { 0 } else { shot.dissolve }
     if previous is some(at) and dissolve > 0 {
       from = copy lines[at]
-      if shot.outgoing is :absent or from.pace is not :normal {
+      has_speed = readings(lines, from).any(reading => reading.pace is not :normal)
+      if shot.outgoing is :absent or has_speed {
         lines[at].on_screen = max(from.on_screen, from.length + dissolve)
       }
 
       if shot.outgoing is not :absent {
-        lines.push(Line { ..outgoing_line(from, event, dissolve, shot.outgoing), track_name })
+        line = outgoing_line(from, event, dissolve, shot.outgoing)
+        lines.push(Line { ..line, track_name, is_unclear: has_speed and line.pace is :normal })
       }
     }
 
@@ -206,8 +213,20 @@ fn outgoing_line(from: Line, event: Int, dissolve: Int, style: OutgoingLine) -> 
     pace: if style is :with_m2 { from.pace } else { :normal },
     entry,
     on_screen: dissolve,
-    is_unclear: style is :bare and from.pace is not :normal,
   }
+}
+
+// The line as it's written. If it has no M2 line, it may also have the pace of any line of its
+// event that's on its card and on another track.
+fn readings(lines: [Line], line: Line) -> List<Line> {
+  if line.pace is not :normal { return [line] }
+  others = lines.filter(
+    other => other.event == line.event
+      and other.card == line.card
+      and other.track != line.track
+      and other.pace is not :normal
+  )
+  [line] + others.map(other => Line { ..line, pace: other.pace })
 }
 
 // A list needn't be in program order, but each event's lines stay together.
@@ -221,17 +240,19 @@ fn listed_by(seed: u32?, lines: [Line]) -> List<Line> {
   events.flat_map(event => event)
 }
 
-fn edl_text(lines: [Line], format: Format, labels: [Text]) -> Text {
+fn edl_text(lines: [Line], format: Format, labels: [Text], has_early_m2: Bool) -> Text {
   var text = ""
-  for event in lines.chunks_by(line => line.event) {
-    for line in event {
+  for group in lines.chunks_by(
+    line => (line.event, if has_early_m2 { Int(line.track) } else { 0 })
+  ) {
+    for line in group {
       kind = if line.dissolve > 0 { "D {line.dissolve}" } else { "C" }
       times = [line.source_in, line.source_out, line.program_in, line.program_in + line.length]
       text.add("{line.event} {reel(line)} {line.track_name} {kind} ")
       text.add("{times.map(frame => labels[frame]).join(" ")}\n")
     }
 
-    for line in event {
+    for line in group {
       text.add(m2_line(reel(line), line.pace, format, labels[line.entry]))
     }
   }
@@ -275,14 +296,14 @@ fn frames_used(line: Line, format: Format) -> Set<Int> {
   frames
 }
 
-// Whether an M2 line's reel and timecode also fit the other side of its dissolve. They can be a
-// frame outside their own line, if its length was rounded down to nothing.
+// Whether an M2 line's reel and timecode also fit another line of its event. They can be a frame
+// outside their own line, if its length was rounded down to nothing.
 fn has_shared_m2(lines: [Line]) -> Bool {
   lines.any(
     line => line.pace is not :normal and lines.any(other => {
       low = min(other.source_in, other.source_out)
       other.event == line.event
-        and other.length != line.length
+        and other != line
         and other.card == line.card
         and low - 1 <= line.entry <= max(other.source_in, other.source_out) + 1
     })
@@ -307,10 +328,12 @@ type Episode {
   turn: Turn,
   has_semicolons: Bool,
   shuffle: u32?,
+  has_early_m2: Bool,  // M2 lines follow their own track's lines, and not the whole event.
 }
 
 fn report_of(episode: Episode, lines: [Line], takes: [ModelTake], labels: [Text]) -> Report {
-  var list = edl_text(lines, episode.format, labels), log = log_text(takes, labels)
+  var list = edl_text(lines, episode.format, labels, episode.has_early_m2)
+  var log = log_text(takes, labels)
   if episode.format.skipped > 0 and not episode.has_semicolons {
     list = "FCM: DROP FRAME\n{list.replace(";", ":")}"
     log = log.replace(";", ":")
@@ -357,14 +380,14 @@ fn check_against_model(episode: Episode) {
     }
   }
 
-  // Such a line may be tried on both sides, which examples cover.
+  // Such a line may be tried on both, which examples cover.
   if has_shared_m2(lines) { return }
 
   var kept = Map<(Text, Int), Text>()
   var used = Map<(Int, Int), List<Int>>()  // from a take and a line to the frames that they share
   for line_at, line in lines {
     card = line.card else continue
-    for frame in frames_used(line, format) {
+    for frame in readings(lines, line).flat_map(reading => frames_used(reading, format).keys()) {
       if take_with(takes, card, frame) is some(at) {
         used.get_or_insert((at, line_at), []).push(frame)
         for near in max(frame - spare, takes[at].start)..min(frame + spare + 1, takes[at].end) {
@@ -405,15 +428,16 @@ fn check_against_model(episode: Episode) {
     == [1, 2, 3, 4]
       .filter(scene => not scenes_used.has(scene))
       .map(scene => "{scene} {takes.count(one => one.drawn.scene == scene)}")
+  unclear = lines.filter(line => line.is_unclear or readings(lines, line).size > 1)
   expect rows_of(text, "Unclear").map(row => row[0])
-    == lines.filter(line => line.is_unclear and line.card is not none).map(line => "{line.event}")
+    == unclear.filter(line => line.card is not none).map(line => "{line.event}")
   expect report.needs_attention() == (not faulty.is_empty() or kept.values().has(""))
 }
 
 test "a report matches a frame-by-frame model" (episode: Episode) { check_against_model(episode) }
 
 // Generated episodes are mostly short, so this one has enough shots to crowd every track and take.
-test "a busy episode matches the model" (seed: u32, format: Format, turn: Turn) {
+fn busy_episode(seed: u32, format: Format, turn: Turn) -> Episode {
   var rng = random.new(seed)
   takes = List.filled_by(12, _ => DrawnTake {
     card: Card.all[rng.below(2)],
@@ -436,7 +460,7 @@ test "a busy episode matches the model" (seed: u32, format: Format, turn: Turn) 
     outgoing: OutgoingLine.all[rng.below(OutgoingLine.all.size)],
   })
 
-  check_against_model(Episode {
+  Episode {
     takes,
     first: shots[0],
     rest: shots[1..],
@@ -445,5 +469,20 @@ test "a busy episode matches the model" (seed: u32, format: Format, turn: Turn) 
     turn,
     has_semicolons: rng.below(2) == 0,
     shuffle: if rng.below(2) == 0 { seed } else { none },
-  })
+    has_early_m2: rng.below(2) == 0,
+  }
+}
+
+test "a busy episode matches the model" (seed: u32, format: Format, turn: Turn) {
+  check_against_model(busy_episode(seed, format, turn))
+}
+
+test "so does one that leaves speeds unsaid" (seed: u32, format: Format, turn: Turn) {
+  var episode = busy_episode(seed, format, turn), rng = random.new(~seed)
+  for edit shot in episode.rest {
+    shot.is_split = rng.below(3) > 0
+    if rng.below(2) == 0 { shot.pace = :normal }
+  }
+
+  check_against_model(episode)
 }
