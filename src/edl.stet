@@ -20,6 +20,7 @@ pub data Clip {
   overrun: Size = 0,  // program frames for which a transition keeps it playing after its out
   speeds: List<Speed> = [],  // from the M2 lines that may be about this clip
   is_speed_unsure: Bool = false,  // The list doesn't settle which speed this clip has.
+  is_speed_borrowed: Bool = false,  // Its speeds are those of other lines of a split edit.
 }
 
 // The line's source times, with the earlier first. A reversed clip may have them the other way.
@@ -90,7 +91,8 @@ pub fn parse(text: Str, rate: Rate) -> Cut {
 
   Reader { title, program_counting, clips, countings, .. } = take reader
   counting = program_counting else fail Mistake { line: none, message: "there are no events" }
-  Cut { title, program_counting: counting, clips: with_overruns(clips, counting), countings }
+  lines = with_borrowed_speeds(clips)
+  Cut { title, program_counting: counting, clips: with_overruns(lines, counting), countings }
 }
 
 fn Reader.read_line(edit self, text: Str, line: Int) {

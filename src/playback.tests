@@ -320,6 +320,32 @@ test "a clip keeps its speed under a dissolve whose outgoing line doesn't repeat
   expect plays(list)[1] == "A 288-300?"
 }
 
+const picture = "001 A V C 00:00:10:00 00:00:12:00 01:00:00:00 01:00:02:00"
+const sound = "001 A A C 00:00:20:00 00:00:21:00 01:00:01:00 01:00:02:00"
+const double_speed = "M2 A 048.0 00:00:10:00"
+
+test "a split edit's other line is kept both ways from its own source in, wherever it's listed" {
+  expect plays("{sound}\n{picture}\n{double_speed}") == ["A 480-528?", "A 240-336"]
+  expect plays("{picture}\n{double_speed}\n{sound}") == ["A 240-336", "A 480-528?"]
+  (speed, frames) = each(("-048.0", "A 433-504?"), ("012.0", "A 480-504?"), ("0", "A 480-504?"))
+  expect plays("{picture}\n{sound}\nM2 A {speed} 00:00:10:00")[1] == frames
+}
+
+test "a line borrows no speed from another event, another reel or its own channel" {
+  other = sound.replace("001 A A", each("002 A A", "001 B A", "001 A V", "001 A AA/V"))
+  expect plays("{other}\n{picture}\n{double_speed}")[0].ends_with(" 480-504")
+}
+
+test "a borrowed speed isn't lent on" {
+  lines = [picture.replace(" V ", " B "), sound.replace("A A", "A A2"), sound, double_speed]
+  expect plays(lines.join("\n")) == ["A 240-336", "A 480-528?", "A 480-504"]
+}
+
+test "a borrowed reverse doesn't move a source out to the day before" {
+  long = sound.replace("00:00:21:00", "13:00:00:00")
+  expect plays("{picture}\n{long}\nM2 A -048.0 00:00:10:00")[1] == "A 433-1123200?"
+}
+
 const fast_clip =
   "001 A V C 00:00:10:00 00:00:14:00 01:00:00:00 01:00:02:00\nM2 A 048.0 00:00:10:00"
 

@@ -174,6 +174,11 @@ fn lines_of(shots: [Shot], origin: Int) -> List<Line> {
       if shot.outgoing is not :absent {
         line = outgoing_line(from, event, dissolve, shot.outgoing)
         lines.push(Line { ..line, track_name, is_unclear: has_speed and line.pace is :normal })
+      } else {
+        edit above = lines[lines.size - 1]
+        if above.event == event and above.program_in <= now <= above.program_in + above.length {
+          above.on_screen = max(above.on_screen, now - above.program_in + dissolve)
+        }
       }
     }
 
