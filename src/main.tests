@@ -123,6 +123,68 @@ test "a split edit's sound is kept at the picture's speed, unless it has its own
   })
 }
 
+const fade_out = "002 BL V D 024 00:00:00:00 00:00:01:00 01:00:02:00 01:00:03:00"
+
+test "a fast clip with no M2 line keeps its speed under a dissolve" with scenarios {
+  cut = """
+    001 A001 V C 10:00:10:00 10:00:14:00 01:00:00:00 01:00:02:00
+    002 A001 V C 10:00:14:00 10:00:14:00 01:00:02:00 01:00:02:00
+    {fade_out}
+    """
+  with_example(() => {
+    expect run_on(cut)
+      == one_range(["001    1", "002    2"], "001 002", "10:00:10:00  10:00:16:00  144")
+  })
+}
+
+test "a reversed clip with no M2 line goes on backwards under a dissolve" with scenarios {
+  cut = "001 A001 V C 10:00:14:00 10:00:12:00 01:00:00:00 01:00:02:00\n{fade_out}"
+  with_example(() => {
+    expect run_on(cut) == one_range(["001    1"], "001", "10:00:11:00  10:00:17:00  144")
+  })
+}
+
+test "a faulty take that a fast clip reaches under a wipe is reported" with scenarios {
+  cut = """
+    001 A001 V C 10:00:10:00 10:00:13:00 01:00:00:00 01:00:02:00
+    002 BL V W001 015 00:00:00:00 00:00:01:00 01:00:02:00 01:00:03:00
+    """
+  log = """
+    scene,take,card,in,out,status,note
+    1,1,A001,10:00:00:00,10:00:13:20,OK,
+    2,1,A001,10:00:13:20,10:00:30:00,NG,soft
+    """
+  stdout = """
+    Untitled cut (24 fps, 0 spare frames)
+
+    Uses of faulty takes: 1
+      Event  Track  Program      Scene  Shot  Take  Card  In           Out          Note
+      001    V      01:00:00:00  2            1     A001  10:00:13:20  10:00:13:23  soft
+
+    Scenes left out: none
+
+    Used, but in no logged take: none
+
+    Unclear lengths or speeds, kept both ways: 1
+      Event  Line  Card
+      001    1     A001
+
+    Takes used: 2
+      Scene  Shot  Take  Card  Status  Events
+      1            1     A001  ok      001
+      2            1     A001  faulty  001
+
+    Ranges to keep: 2
+      Card  In           Out          Frames  Scene  Shot  Take
+      A001  10:00:10:00  10:00:13:20  92      1            1
+      A001  10:00:13:20  10:00:13:23  3       2            1
+
+    """
+  with_example(() => {
+    expect run_on(cut, log) == CommandResult { exit_code: 1, stdout }
+  })
+}
+
 test "a mistake is reported with its file and line" with scenarios {
   with_example(() => {
     expect run_command("cut.edl log.csv --rate 24")
