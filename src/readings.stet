@@ -24,6 +24,18 @@ pub spec fn shows(clip: Clip, rate: Rate, step: Int, frame: Int) -> Bool {
     or any speed in clip.speeds { has_come_to(speed, rate, step, frame) }
 }
 
+// The clip has no M2 line of its own, and its lengths differ. At the speed that they imply, it
+// passes at least a part of this frame in that many program frames after its out.
+pub spec fn runs_on_to(clip: Clip, steps: Int, frame: Int) -> Bool {
+  source_out = clip.source_in + clip.source_length
+  beyond = if clip.source_length < 0 { source_out - 1 - frame } else { frame - source_out }
+  (clip.speeds.is_empty() or clip.is_speed_borrowed)
+    and clip.program_length > 0
+    and clip.source_length != clip.program_length
+    and beyond >= 0
+    and beyond * clip.program_length < steps * (high_of(clip) - low_of(clip))
+}
+
 // How far a frame is from the start of a speed change, in the direction that it plays.
 pub spec fn ahead(speed: Speed, frame: Int) -> Int {
   if speed.is_reverse { speed.entry - frame } else { frame - speed.entry }

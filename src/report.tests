@@ -70,6 +70,7 @@ type Shot {
   dissolve: Few,
   outgoing: OutgoingLine,  // for the shot that it dissolves from
   is_split: Bool = false,  // It joins the event above it, unless that has its track already.
+  lacks_m2: Bool = false,  // Only its source times show its pace.
 }
 
 // One numbered line of the list.
@@ -86,6 +87,7 @@ type Line {
   pace: Pace,
   entry: Int,
   on_screen: Int,
+  fade: Int = 0,  // the length of the dissolve that follows it on its track
   is_unclear: Bool = false,
 }
 
@@ -165,6 +167,7 @@ fn lines_of(shots: [Shot], origin: Int) -> List<Line> {
     track_name = if shot.has_other_name { shot.track.other } else { shot.track.usual }
     dissolve = if previous is none { 0 } else { shot.dissolve }
     if previous is some(at) and dissolve > 0 {
+      lines[at].fade = dissolve
       from = copy lines[at]
       has_speed = readings(lines, from).any(reading => reading.pace is not :normal)
       if shot.outgoing is :absent or has_speed {
@@ -173,7 +176,8 @@ fn lines_of(shots: [Shot], origin: Int) -> List<Line> {
 
       if shot.outgoing is not :absent {
         line = outgoing_line(from, event, dissolve, shot.outgoing)
-        lines.push(Line { ..line, track_name, is_unclear: has_speed and line.pace is :normal })
+        is_unclear = (has_speed or is_uneven(from)) and line.pace is :normal
+        lines.push(Line { ..line, track_name, is_unclear })
       } else {
         edit above = lines[lines.size - 1]
         if above.event == event and above.program_in <= now <= above.program_in + above.length {
@@ -194,8 +198,8 @@ fn lines_of(shots: [Shot], origin: Int) -> List<Line> {
       source_out,
       program_in: now,
       length: shot.length,
-      pace: shot.pace,
-      entry,
+      pace: if shot.lacks_m2 { :normal } else { shot.pace },
+      entry: if shot.lacks_m2 { source_in } else { entry },
       on_screen: max(shot.length, dissolve),
     })
   }
@@ -203,9 +207,19 @@ fn lines_of(shots: [Shot], origin: Int) -> List<Line> {
   lines
 }
 
+// The line has no M2 line, and yet its source and program lengths differ.
+fn is_uneven(line: Line) -> Bool {
+  line.pace is :normal and line.source_out - line.source_in != line.length
+}
+
 // A line of no length, at the frame that `from` has reached when the dissolve starts.
 fn outgoing_line(from: Line, event: Int, dissolve: Int, style: OutgoingLine) -> Line {
-  entry = from.entry + from.length * from.pace.percent / 100
+  entry = if is_uneven(from) {
+    from.source_out
+  } else {
+    from.entry + from.length * from.pace.percent / 100
+  }
+
   Line {
     event,
     card: from.card,
@@ -276,6 +290,19 @@ fn frames_shown(line: Line, format: Format) -> List<Int> {
   for step in 1..line.on_screen {
     while frames.size <= step * speed / format.thousandths {
       frames.push(line.entry + line.pace.percent.sign() * frames.size)
+    }
+  }
+
+  if is_uneven(line) { frames + frames_past_out(line) } else { frames }
+}
+
+// What an uneven line plays under a dissolve, going on as it did between its source times.
+fn frames_past_out(line: Line) -> List<Int> {
+  distance = line.source_out - line.source_in
+  var frames = List<Int>()
+  for steps in 1..=max(line.fade, line.on_screen - line.length) {
+    while frames.size * line.length < steps * distance.abs() {
+      frames.push(line.source_out + if distance < 0 { -1 - frames.size } else { frames.size })
     }
   }
 
@@ -388,6 +415,9 @@ fn check_against_model(episode: Episode) {
   // Such a line may be tried on both, which examples cover.
   if has_shared_m2(lines) { return }
 
+  // They also cover a borrowed pace that may disagree with the line's source times.
+  if lines.any(line => is_uneven(line) and readings(lines, line).size > 1) { return }
+
   var kept = Map<(Text, Int), Text>()
   var used = Map<(Int, Int), List<Int>>()  // from a take and a line to the frames that they share
   for line_at, line in lines {
@@ -433,7 +463,8 @@ fn check_against_model(episode: Episode) {
     == [1, 2, 3, 4]
       .filter(scene => not scenes_used.has(scene))
       .map(scene => "{scene} {takes.count(one => one.drawn.scene == scene)}")
-  unclear = lines.filter(line => line.is_unclear or readings(lines, line).size > 1)
+  unclear =
+    lines.filter(line => line.is_unclear or is_uneven(line) or readings(lines, line).size > 1)
   expect rows_of(text, "Unclear").map(row => row[0])
     == unclear.filter(line => line.card is not none).map(line => "{line.event}")
   expect report.needs_attention() == (not faulty.is_empty() or kept.values().has(""))
@@ -482,12 +513,18 @@ test "a busy episode matches the model" (seed: u32, format: Format, turn: Turn) 
   check_against_model(busy_episode(seed, format, turn))
 }
 
-test "so does one that leaves speeds unsaid" (seed: u32, format: Format, turn: Turn) {
+test "so does one with split edits" (seed: u32, format: Format, turn: Turn) {
   var episode = busy_episode(seed, format, turn), rng = random.new(~seed)
   for edit shot in episode.rest {
     shot.is_split = rng.below(3) > 0
     if rng.below(2) == 0 { shot.pace = :normal }
   }
 
+  check_against_model(episode)
+}
+
+test "so does one that leaves out M2 lines" (seed: u32, format: Format, turn: Turn) {
+  var episode = busy_episode(seed, format, turn), rng = random.new(~seed)
+  for edit shot in episode.rest { shot.lacks_m2 = rng.below(3) > 0 }
   check_against_model(episode)
 }

@@ -39,16 +39,20 @@ spec fn is_previous(clips: [Clip], from: Int, at: Int, program: Counting) -> Boo
     and share_a_channel(clips[from], clips[at])
 }
 
+// The transition at `at` has an outgoing line of no length on the reel of the clip at `from`.
+spec fn has_stand_in(clips: [Clip], from: Int, at: Int, program: Counting) -> Bool {
+  0 <= from < clips.size and any i in 0..at {
+    is_partner(clips, i, at, program)
+      and clips[i].program_length == 0
+      and clips[i].reel == clips[from].reel
+  }
+}
+
 // No outgoing line takes over from the clip at `from`, or the one that does stands for its speed
 // change.
 spec fn plays_on(clips: [Clip], from: Int, at: Int, program: Counting) -> Bool {
   not has_outgoing_line(clips, at)
-    or (0 <= from < clips.size and any i in 0..at {
-      is_partner(clips, i, at, program)
-        and clips[i].program_length == 0
-        and clips[i].reel == clips[from].reel
-        and not clips[from].speeds.is_empty()
-    })
+    or (has_stand_in(clips, from, at, program) and not clips[from].speeds.is_empty())
 }
 
 // A transition at `at` would come from the clip at `from`.
@@ -74,6 +78,27 @@ pub spec fn is_on_screen(cut: Cut, side: Int, step: Int) -> Bool {
     and (step < cut.clips[side].program_length or any at in 0..cut.clips.size {
       step < time_through(cut.clips, side, at, cut.program_counting)
     })
+}
+
+// The length of a transition at `at` whose outgoing line stands in for the clip at `side`, which
+// ends there. Otherwise 0.
+pub spec fn time_stood_in(clips: [Clip], side: Int, at: Int, program: Counting) -> Int {
+  opaque
+  if not (is_previous(clips, side, at, program) and has_stand_in(clips, side, at, program)) {
+    return 0
+  }
+
+  clips[at].transition else 0
+}
+
+// A transition keeps the clip at `side`, or a line that stands in for it, playing for at least that
+// many program frames after its out.
+pub spec fn lasts_past_out(cut: Cut, side: Int, steps: Int) -> Bool {
+  0 <= side < cut.clips.size and any at in 0..cut.clips.size {
+    cut.clips[side].program_length + steps
+        <= time_through(cut.clips, side, at, cut.program_counting)
+      or steps <= time_stood_in(cut.clips, side, at, cut.program_counting)
+  }
 }
 
 // The clip at `side` stays on until the first `count` lines' transitions are over, and no longer.

@@ -1,7 +1,7 @@
 // Puts the frames that the cut plays where they can be compared with the log's takes.
-import ./edl { Clip, Cut, is_on_screen }
+import ./edl { Clip, Cut, is_on_screen, lasts_past_out }
 import ./input
-import ./playback { may_use, shows, time_on_screen }
+import ./playback { may_use, runs_on_to, shows, time_on_screen }
 import ./shooting_log { Take }
 import ./spans { Span, covers, holds }
 import ./timecode { Counting, Rate, is_same_time }
@@ -15,7 +15,8 @@ pub data Usage { uses: List<Use>, clips_in_doubt: List<Size> }
 pub spec fn is_shown(cut: Cut, rate: Rate, at: Int, frame: Int) -> Bool {
   opaque
   0 <= at < cut.clips.size and not input.is_black(cut.clips[at].reel) and any step: Int {
-    is_on_screen(cut, at, step) and shows(cut.clips[at], rate, step, frame)
+    (is_on_screen(cut, at, step) and shows(cut.clips[at], rate, step, frame))
+      or (lasts_past_out(cut, at, step) and runs_on_to(cut.clips[at], step, frame))
   }
 }
 
