@@ -11,7 +11,6 @@ The spec is a short brief. These are the choices that the owner is likeliest to 
   - The one frame by which a reversed clip's source times and its `M2` line differ, as when its source out is the earlier time.
   - Those that a speed that was rounded up reaches beyond a true source out. For 024.0 at 23.976 fps, that's one for every 42 seconds.
 - **Are speeds whole percentages?** They're taken to be, where that makes them faster. Any other speed may be up to 0.05 frames a second faster than its `M2` line says. With a filler source out, up to one frame for every 20 seconds on screen is then covered only by the spare frames, and 12 of those cover 4 minutes. A true source out that was rounded down can leave one frame so. The alternative is to count those frames for every speed change, with more of the false uses above.
-- **How fast does a clip with no `M2` line play on under a dissolve?** At normal speed, even if its source is longer than its program time. It's reported as unclear, but the frames that a faster speed would reach there aren't kept.
 - **Does a key play on while it fades?** No. Each layer uses the frames on its own line, whatever length follows its K.
 - **Is a lone `"` in the log a ditto mark?** No, it opens a quoted cell, as in any CSV file. Two of them in a log that was typed by hand make the rows between them part of one note, and those takes count as never logged. The alternative is to refuse any cell with a line break in it.
 - **What if the cut uses frames that are in no logged take?** They're kept and reported. They get no spare frames, since nothing says where their take ends.
@@ -34,11 +33,12 @@ The spec is a short brief. These are the choices that the owner is likeliest to 
 - Where its line doesn't say where it stops, as under a dissolve, it also uses each frame that it passes over, even in part. For that count, a speed that's at most 0.05 above a whole percentage is read as that percentage, so 048.0 at 23.976 fps is double.
 - Its source out is ignored if it's only the source in plus the program length, with the `M2` timecode at the source in. The exception is normal speed, forward or back, where that may be the true out.
 - With no `M2` line, a clip whose source and program lengths differ uses the longer, and is reported as unclear.
+- Under a dissolve or a wipe, such a clip plays on at normal speed, or its outgoing line does. It also plays on from its source out at its source length over its program length, rounded up to a whole frame, and backwards if that out is before its in. So does one that only borrows a speed, or whose `M2` line may be another line's. A line with no program length has no such speed.
 - Both sides of a dissolve or a wipe play until it ends, even if its event is shorter. One with no clip to come from is refused, and so is one whose outgoing line ends before it or starts after it.
 - A clip with two different `M2` lines uses the frames of both, and is reported as unclear.
 - If both sides of a dissolve are on one card, an `M2` line is about the side that can start at its timecode, or else the nearer. One that fits both is tried on both, and they're reported as unclear.
 - In a split edit, a line with no `M2` line of its own borrows the speed of each line of its event that has one, is on the same reel and shares no channel with it. It's kept at normal speed, and as if that `M2` line, forward or back, started at its own source in. It's reported as unclear.
-- An outgoing line of no length may be at the speed of the clip before it, so it's read both ways. It's reported as unclear unless it has an `M2` line of its own.
+- An outgoing line of no length may be at the speed of the clip before it, whether that comes from an `M2` line or from its lengths, so it's read both ways. It's reported as unclear unless it has an `M2` line of its own.
 - A transition comes from each earlier line of its event that lasts until it starts and shares a channel with it. A is A1, AA is A1 and A2, B is A1 and V, and a name such as AA/V has both its parts.
 - If its event has no earlier line with the same track name, it also comes from each clip that ends there on one of its channels, and from the line above it in that event, if that lasts until it starts.
 - Events may be listed in any order, such as by reel.

@@ -17,10 +17,11 @@ pub data Clip {
   program_in: Size,
   program_length: Size,
   transition: Size? = none,  // the length of the dissolve or wipe that brings this clip in
-  overrun: Size = 0,  // program frames for which a transition keeps it playing after its out
-  speeds: List<Speed> = [],  // from the M2 lines that may be about this clip
+  overrun: Size = 0,         // program frames for which a transition keeps it playing after its out
+  // and those for which a transition's outgoing line of no length stands for it
+  stand_in: Size = 0,
+  speeds: List<Speed> = [],       // from the M2 lines that may be about this clip
   is_speed_unsure: Bool = false,  // The list doesn't settle which speed this clip has.
-  is_speed_borrowed: Bool = false,  // Its speeds are those of other lines of a split edit.
 }
 
 // The line's source times, with the earlier first. A reversed clip may have them the other way.
@@ -46,6 +47,7 @@ pub type Cut {
   pub readonly countings: Map<Text, Counting>,  // for each card that a clip names
 }
   claim has_right_overruns(@clips, @program_counting)
+  claim has_right_stand_ins(@clips, @program_counting)
   claim has_short_overruns(@clips)
   claim every clip in @clips { is_counted_as_its_card(clip, @countings) }
 
@@ -82,7 +84,7 @@ type Reader {
 
 // Transitions are only applied once the whole list has been read.
 spec fn is_fresh(clip: Clip, countings: Map<Text, Counting>) -> Bool {
-  clip.overrun == 0 and is_counted_as_its_card(clip, countings)
+  clip.overrun == 0 and clip.stand_in == 0 and is_counted_as_its_card(clip, countings)
 }
 
 pub fn parse(text: Str, rate: Rate) -> Cut {

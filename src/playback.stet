@@ -27,6 +27,14 @@ pub fn of(clip: Clip, rate: Rate) -> Playback {
     }
   }
 
+  claim if succeeds {
+    every steps in 0..=time_past_out(clip) {
+      every frame: Int {
+        if runs_on_to(clip, steps, frame) { covers(result.spans, frame) }
+      }
+    }
+  }
+
   // No frame counts that the clip's lines don't account for.
   claim if succeeds {
     every frame: Int {
@@ -81,9 +89,27 @@ pub fn of(clip: Clip, rate: Rate) -> Playback {
     if clip.source_length != clip.program_length { is_in_doubt = true }
   }
 
+  if clip.has_implied_speed() and run_on(clip) is some(span) { found.push(span) }
+
   merged = spans.merge(found)
   if merged.any(span => span.size() > clip.counting.frames_per_day()) { fail too_long(clip) }
   Playback { spans: merged, is_in_doubt }
+}
+
+// What the clip plays under a transition, at the speed that its lengths imply. A part of a frame
+// counts.
+fn run_on(clip: Clip) -> Span? {
+  proved require clip.has_implied_speed()
+  claim every frame: Int {
+    (result is some(span) and spans.holds(span, frame))
+      == runs_on_to(clip, time_past_out(clip), frame)
+  }
+
+  steps = max(clip.overrun, clip.stand_in)
+  frames = (steps * clip.source_length.abs()).ceil_div(clip.program_length)
+  source_out = clip.source_in + clip.source_length
+  start = if clip.source_length < 0 { source_out - frames } else { source_out }
+  spans.between(start, start + frames)
 }
 
 // What the clip plays by one M2 line.

@@ -363,6 +363,49 @@ test "a clip with picture and sound keeps its speed under a dissolve of the pict
   expect plays("{clip}\n{dissolve_from_it}") == ["A 240-384", "A 336-360?", "B 240-264"]
 }
 
+// Two seconds of program from frame 240, with no M2 line.
+fn uneven(source_out: Str) -> Text { "001 A V C 00:00:10:00 {source_out} 01:00:00:00 01:00:02:00" }
+
+const bare_dissolve = "002 B V D 024 00:00:10:00 00:00:11:00 01:00:02:00 01:00:03:00"
+
+test "a clip whose lengths differ plays on at their speed, and at normal speed only once" {
+  (out, alone, replaced, outgoing) = each(
+    ("00:00:14:00", "A 240-384?", "A 240-384?", "A 336-360?"),
+    ("00:00:12:01", "A 240-314?", "A 240-314?", "A 289-313?"),
+    ("00:00:11:00", "A 240-312?", "A 240-288?", "A 264-288?"),
+    ("00:00:10:00", "A 240-312?", "A 240-288?", "A 240-264?"),
+    ("00:00:08:00", "A 168-312?", "A 168-288?", "A 192-216?"),
+  )
+  expect plays("{uneven(out)}\n{bare_dissolve}") == [alone, "B 240-264"]
+  expect plays("{dissolve_from_it.replace("00:00:14:00", out)}\n{uneven(out)}")
+    == [outgoing, "B 240-264", replaced]
+}
+
+test "an incoming clip keeps that speed too, but a line with no program length has none" {
+  list = """
+    001 A V C 00:00:01:00 00:00:03:00 01:00:00:00 01:00:00:00
+    001 B V D 048 00:00:10:00 00:00:12:00 01:00:00:00 01:00:01:00
+    """
+  expect plays(list) == ["A 24-120?", "B 240-336?"]
+}
+
+test "a borrowed speed doesn't displace the one that a line's lengths imply, but its own does" {
+  slow = "{sound}\nM2 A 012.0 00:00:20:00"
+  expect plays("{uneven("00:00:16:00")}\n{slow}\n{bare_dissolve}")[0] == "A 240-456?"
+  own = "M2 A 012.0 00:00:10:00"
+  expect plays("{uneven("00:00:16:00")}\n{own}\n{bare_dissolve}")[0] == "A 240-396?"
+}
+
+test "an M2 line that may be another line's doesn't displace it" {
+  slow = "001 A A C 00:00:10:00 00:00:10:12 01:00:00:00 01:00:01:00\nM2 A 012.0 00:00:10:00"
+  expect plays("{uneven("00:00:16:00")}\n{slow}\n{bare_dissolve}")[0] == "A 240-456?"
+}
+
+test "a clip can't run on for more than a day of its source" {
+  list = "{uneven("12:00:00:00")}\n{bare_dissolve.replace("024", each("100", "4294967295"))}"
+  expect plays(list) fails input.Mistake { line: some(1), .. }
+}
+
 test "both layers of a key play on under a dissolve with no outgoing line" {
   list = """
     001 A V K B 00:00:01:00 00:00:03:00 01:00:00:00 01:00:02:00

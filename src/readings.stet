@@ -4,6 +4,9 @@ part of playback
 // The program frames for which the clip is on screen, or heard.
 pub spec fn time_on_screen(clip: Clip) -> Int { clip.program_length + clip.overrun }
 
+// The program frames for which it, or a line that stands in for it, plays on under a transition.
+spec fn time_past_out(clip: Clip) -> Int { max(clip.overrun, clip.stand_in) }
+
 // The whole source frames that a speed change gets through in that many program frames.
 pub spec fn moved(speed: Speed, rate: Rate, steps: Int) -> Int {
   steps * speed.thousandths * rate.seconds / (1000 * rate.frames)
@@ -24,12 +27,12 @@ pub spec fn shows(clip: Clip, rate: Rate, step: Int, frame: Int) -> Bool {
     or any speed in clip.speeds { has_come_to(speed, rate, step, frame) }
 }
 
-// The clip has no M2 line of its own, and its lengths differ. At the speed that they imply, it
+// The clip may have no M2 line of its own, and its lengths differ. At the speed that they imply, it
 // passes at least a part of this frame in that many program frames after its out.
 pub spec fn runs_on_to(clip: Clip, steps: Int, frame: Int) -> Bool {
   source_out = clip.source_in + clip.source_length
   beyond = if clip.source_length < 0 { source_out - 1 - frame } else { frame - source_out }
-  (clip.speeds.is_empty() or clip.is_speed_borrowed)
+  may_be_normal(clip)
     and clip.program_length > 0
     and clip.source_length != clip.program_length
     and beyond >= 0
@@ -69,9 +72,11 @@ pub spec fn is_passed(clip: Clip, speed: Speed, rate: Rate, frame: Int) -> Bool 
 // Some reading of the clip's lines reaches this frame.
 pub spec fn may_play(clip: Clip, rate: Rate, frame: Int) -> Bool {
   end = max(high_of(clip), clip.source_in + clip.program_length) + clip.overrun
-  (may_be_normal(clip) and low_of(clip) <= frame < end) or any speed in clip.speeds {
-    is_passed(clip, speed, rate, frame) or is_written(clip, speed, rate, frame)
-  }
+  (may_be_normal(clip) and low_of(clip) <= frame < end)
+    or runs_on_to(clip, time_past_out(clip), frame)
+    or any speed in clip.speeds {
+      is_passed(clip, speed, rate, frame) or is_written(clip, speed, rate, frame)
+    }
 }
 
 // The frame is between the line's source times, or between the first and last frames on screen.

@@ -80,15 +80,17 @@ pub spec fn is_on_screen(cut: Cut, side: Int, step: Int) -> Bool {
     })
 }
 
-// The length of a transition at `at` whose outgoing line stands in for the clip at `side`, which
-// ends there. Otherwise 0.
+// The clip at `from` ends where the transition at `at` starts, and an outgoing line stands in for
+// it.
+spec fn is_replaced(clips: [Clip], from: Int, at: Int, program: Counting) -> Bool {
+  is_previous(clips, from, at, program) and has_stand_in(clips, from, at, program)
+}
+
+// The length of a transition at `at` whose outgoing line stands in for the clip at `side`.
+// Otherwise 0.
 pub spec fn time_stood_in(clips: [Clip], side: Int, at: Int, program: Counting) -> Int {
   opaque
-  if not (is_previous(clips, side, at, program) and has_stand_in(clips, side, at, program)) {
-    return 0
-  }
-
-  clips[at].transition else 0
+  if is_replaced(clips, side, at, program) { clips[at].transition else 0 } else { 0 }
 }
 
 // A transition keeps the clip at `side`, or a line that stands in for it, playing for at least that
@@ -125,23 +127,48 @@ pub spec fn has_right_overruns(clips: [Clip], program: Counting) -> Bool {
   }
 }
 
+// A line stands in for the clip at `side` until the first `count` lines' transitions are over, and
+// no longer.
+spec fn is_stood_in_through(
+  lines: [Clip],
+  side: Int,
+  stand_in: Int,
+  count: Int,
+  program: Counting,
+) -> Bool {
+  (every at in 0..count { time_stood_in(lines, side, at, program) <= stand_in })
+    and (stand_in == 0
+      or any at in 0..count { time_stood_in(lines, side, at, program) == stand_in })
+}
+
+pub spec fn has_right_stand_ins(clips: [Clip], program: Counting) -> Bool {
+  every side in 0..clips.size {
+    is_stood_in_through(clips, side, clips[side].stand_in, clips.size, program)
+  }
+}
+
 // No clip plays past its out for longer than a transition lasts.
 pub spec fn has_short_overruns(clips: [Clip]) -> Bool {
   every clip in clips {
-    clip.overrun == 0
-      or any other in clips { other.transition is some(length) and clip.overrun <= length }
+    past_out = max(clip.overrun, clip.stand_in)
+    past_out == 0 or any other in clips { other.transition is some(length) and past_out <= length }
   }
 }
 
 proof fn right_overruns_are_short(clips: [Clip], program: Counting) {
-  require has_right_overruns(clips, program)
+  require has_right_overruns(clips, program), has_right_stand_ins(clips, program)
   claim has_short_overruns(clips)
 }
 
 // The clips differ only in what transitions do to them.
 spec fn are_same_lines(a: [Clip], b: [Clip]) -> Bool {
   a.size == b.size and every i in 0..a.size {
-    identical(a[i], Clip { ..b[i], overrun: a[i].overrun, is_speed_unsure: a[i].is_speed_unsure })
+    identical(a[i], Clip {
+      ..b[i],
+      overrun: a[i].overrun,
+      stand_in: a[i].stand_in,
+      is_speed_unsure: a[i].is_speed_unsure,
+    })
   }
 }
 
@@ -149,7 +176,12 @@ spec fn are_same_lines(a: [Clip], b: [Clip]) -> Bool {
 proof fn same_overruns(a: [Clip], b: [Clip], program: Counting) {
   require are_same_lines(a, b)
   require every side in 0..a.size { lasts_through(b, side, a[side].overrun, a.size, program) }
+  require every side in 0..a.size {
+    is_stood_in_through(b, side, a[side].stand_in, a.size, program)
+  }
+
   claim has_right_overruns(a, program)
+  claim has_right_stand_ins(a, program)
 
   prove every at in 0..a.size {
     every i in 0..at { are_one_event(a, i, at) == are_one_event(b, i, at) }
@@ -160,6 +192,12 @@ proof fn same_overruns(a: [Clip], b: [Clip], program: Counting) {
   prove every side in 0..a.size {
     every at in 0..a.size {
       time_through(a, side, at, program) == time_through(b, side, at, program)
+    }
+  }
+
+  prove every side in 0..a.size {
+    every at in 0..a.size {
+      time_stood_in(a, side, at, program) == time_stood_in(b, side, at, program)
     }
   }
 }

@@ -38,19 +38,24 @@ fn Reader.read_speed(edit self, words: [Str], line: Int) {
 // A clip that an M2 line may be about, as it would be with that speed.
 type Candidate { at: Size, distance: Int, clip: Clip }
 
-fn Clip.has_own_speed(self) -> Bool { not @speeds.is_empty() and not @is_speed_borrowed }
+// Unless an M2 line is surely the clip's own, lengths that differ may be what gives its speed.
+pub fn Clip.has_implied_speed(self) -> Bool {
+  (@speeds.is_empty() or @is_speed_unsure)
+    and @program_length > 0
+    and @source_length != @program_length
+}
 
 // A split edit may have one M2 line for both its picture and its sound. Which lines have none of
 // their own is only known once the whole event has been read.
 fn with_borrowed_speeds(lines: [Clip]) -> List<Clip> {
   lines.chunks_by(line => line.event[..]).flat_map(event => {
-    lenders = event.filter(line => line.has_own_speed())
+    lenders = event.filter(line => not line.speeds.is_empty())
     event.map(line => line.with_speeds_of(lenders))
   })
 }
 
 fn Clip.with_speeds_of(self, lenders: [Clip]) -> Clip {
-  if @has_own_speed() { return self }
+  if not @speeds.is_empty() { return self }
 
   var borrowed = Set<Speed>()
   for lender in lenders {
@@ -60,7 +65,7 @@ fn Clip.with_speeds_of(self, lenders: [Clip]) -> Clip {
 
   // Unlike `add_speed`, this leaves the source times as they are, since the speed may be normal.
   if borrowed.is_empty() { return self }
-  Clip { ..self, speeds: borrowed.keys(), is_speed_unsure: true, is_speed_borrowed: true }
+  Clip { ..self, speeds: borrowed.keys(), is_speed_unsure: true }
 }
 
 // A reversed clip's source out may be before its in. If midnight lies between them, the out seems

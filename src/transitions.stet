@@ -26,9 +26,10 @@ fn is_wipe(kind: Str) -> Bool { kind.strip_prefix("W")?.parse_digits(10) is not 
 
 // Keeps both sides of each transition playing until it ends.
 fn with_overruns(lines: [Clip], program: Counting) -> List<Clip> {
-  proved require every line in lines { line.overrun == 0 }
+  proved require every line in lines { line.overrun == 0 and line.stand_in == 0 }
   claim if succeeds { are_same_lines(result, lines) }
   claim if succeeds { has_right_overruns(result, program) }
+  claim if succeeds { has_right_stand_ins(result, program) }
   claim if succeeds { has_short_overruns(result) }
 
   var clips = copy lines
@@ -37,14 +38,21 @@ fn with_overruns(lines: [Clip], program: Counting) -> List<Clip> {
       lasts_through(lines, side, clips[side].overrun, at, program)
     }
 
+    invariant every side in 0..lines.size {
+      is_stood_in_through(lines, side, clips[side].stand_in, at, program)
+    }
+
     length = clip.transition else continue
-    outgoing = outgoing_clips(lines, at, program)
+    (outgoing, replaced) = outgoing_clips(lines, at, program)
     if outgoing.is_empty() { fail nothing_goes_out(lines, at) }
 
     play_through(edit clips, outgoing + [at], clip.program_in, length, program)
+    stand_in_for(edit clips, replaced, length)
+
+    earlier = outgoing + replaced
     for from in outgoing {
       if lines[from].speeds.is_empty()
-          and outgoing.any(before => lines[from].carries_on_speed_of(lines[before])) {
+          and earlier.any(before => lines[from].carries_on_speed_of(lines[before])) {
         clips[from].is_speed_unsure = true
       }
     }
@@ -65,41 +73,50 @@ fn nothing_goes_out(clips: [Clip], at: Size) -> Mistake {
   mistake(clips[at].line, message)
 }
 
-// The clips that go out under the transition at `at`. A list may be sorted by reel, so they can be
-// anywhere in it.
-fn outgoing_clips(clips: [Clip], at: Size, program: Counting) -> List<Size> {
+// The clips that go out under the transition at `at`, and those that its outgoing lines of no
+// length stand in for. A list may be sorted by reel, so they can be anywhere in it.
+fn outgoing_clips(clips: [Clip], at: Size, program: Counting) -> (List<Size>, List<Size>) {
   proved require at < clips.size
-  claim every from in result { from < clips.size }
-  claim every from in 0..clips.size { result.has(from) == goes_out(clips, from, at, program) }
+  claim every from in result.0 { from < clips.size }
+  claim every from in 0..clips.size { result.0.has(from) == goes_out(clips, from, at, program) }
+  claim every from in result.1 { from < clips.size }
+  claim every from in 0..clips.size { result.1.has(from) == is_replaced(clips, from, at, program) }
 
   incoming = clips[at]
   has_own_line = has_line_on_track(clips, at)
   partners = partners_in_event(clips, at, program)
-  var others = List<Size>()
+  var others = List<Size>(), replaced = List<Size>()
   for from, clip in clips {
     invariant every i in others { i < from }
     invariant every i in 0..from {
       others.has(i) == (is_previous(clips, i, at, program) and plays_on(clips, i, at, program))
     }
 
+    invariant every i in replaced { i < from }
+    invariant every i in 0..from { replaced.has(i) == is_replaced(clips, i, at, program) }
+
     if program.length(clip.program_in, incoming.program_in) == clip.program_length
         and clip.program_length > 0
-        and clip.shares_a_channel_with(incoming)
-        and (not has_own_line or partners.any(line => clips[line].carries_on_speed_of(clip))) {
-      others.push(from)
+        and clip.shares_a_channel_with(incoming) {
+      is_stood_for = partners.any(line => clips[line].stands_for(clip))
+      if is_stood_for { replaced.push(from) }
+      if not has_own_line or (is_stood_for and not clip.speeds.is_empty()) { others.push(from) }
     }
   }
 
-  partners + others
+  (partners + others, replaced)
 }
 
 fn Clip.shares_a_channel_with(self, other: Clip) -> Bool {
   @channels.any(channel => other.channels.has(channel))
 }
 
-// An outgoing line of no length stands for the clip before it, and may not repeat its M2 line.
+// An outgoing line of no length stands for the clip before it.
+fn Clip.stands_for(self, before: Clip) -> Bool { @program_length == 0 and @reel == before.reel }
+
+// Such a line may not repeat that clip's speed.
 fn Clip.carries_on_speed_of(self, before: Clip) -> Bool {
-  @program_length == 0 and @reel == before.reel and not before.speeds.is_empty()
+  @stands_for(before) and (not before.speeds.is_empty() or before.has_implied_speed())
 }
 
 // The earlier lines of the event that the transition at `at` comes from.
@@ -152,6 +169,7 @@ fn play_through(
 ) {
   proved require every side in sides { side < clips.size }
   claim are_same_lines(clips, old clips)
+  claim every i, clip in old clips { clips[i].stand_in == clip.stand_in }
   claim every i, clip in old clips {
     needed = elapsed(program, clip.program_in, start) + length - clip.program_length
     clips[i].overrun == if sides.has(i) { max(clip.overrun, needed) } else { clip.overrun }
@@ -162,4 +180,17 @@ fn play_through(
     clip.overrun =
       max(clip.overrun, program.length(clip.program_in, start) + length - clip.program_length)
   }
+}
+
+// Unlike an overrun, this doesn't play those clips on at normal speed. Their outgoing line does
+// that, from its own source in.
+fn stand_in_for(edit clips: List<Clip>, sides: [Size], length: Size) {
+  proved require every side in sides { side < clips.size }
+  claim are_same_lines(clips, old clips)
+  claim every i, clip in old clips { clips[i].overrun == clip.overrun }
+  claim every i, clip in old clips {
+    clips[i].stand_in == if sides.has(i) { max(clip.stand_in, length) } else { clip.stand_in }
+  }
+
+  for side in sides { clips[side].stand_in = max(clips[side].stand_in, length) }
 }
