@@ -185,6 +185,30 @@ test "a faulty take that a fast clip reaches under a wipe is reported" with scen
   })
 }
 
+const cut_of_scene_3 = "001 A001 V C 10:03:05:00 10:03:07:00 01:00:00:00 01:00:02:00"
+
+test "a log whose stray quotes would swallow rows is refused" with scenarios {
+  dittos = """
+    scene,take,card,in,out,status,note
+    1,1,A001,10:00:00:00,10:00:20:00,NG,boom
+    1,2,A001,10:01:00:00,10:01:20:00,NG,"
+    2,1,A001,10:02:00:00,10:02:20:00,OK,
+    3,1,A001,10:03:00:00,10:03:20:00,NG,"
+    """
+  inches = """
+    scene,take,lens,card,in,out,status
+    2,1,"wide,A001,10:02:00:00,10:02:20:00,OK
+    3,1,2/3",A001,10:03:00:00,10:03:20:00,NG
+    """
+  (log, line) = each((dittos, 3), (inches.replace(",", "\t"), 2))
+  with_example(() => {
+    expect run_on(cut_of_scene_3, log) == refusal(
+      "log.csv:{line}: a quote may be unclosed, since a quoted cell runs into another row"
+    )
+    expect read_file("keep.csv") is none
+  })
+}
+
 test "a mistake is reported with its file and line" with scenarios {
   with_example(() => {
     expect run_command("cut.edl log.csv --rate 24")
