@@ -94,3 +94,43 @@ test "a column that's read can't be there twice, and a row can't have a cell too
   expect read("status,{heading}{row}") fails Mistake { line: none, .. }
   expect read("{heading}{row}") fails Mistake { line: some(2), .. }
 }
+
+// One quote opens a cell, and another ends one on a later line. Either of those lines may have lost
+// cells on the side that faces the other, and then it isn't a complete row.
+test "wherever two stray quotes are, each complete row is read or the log is refused" {
+  var lines: List<List<Text>> = [
+    ["scene", "take", "card", "in", "out", "status"],
+    ["1", "1", "A", "00:00:01:00", "00:00:02:00", "NG"],
+    ["2", "", "", "", "", ""],
+    ["3", "1", "B", "00:00:01:00", "00:00:02:00", "OK"],
+    ["4", "1", "B", "00:00:03:00", "00:00:04:00", "NG"],
+  ]
+  truth = read(lines.map(line => line.join(",")).join("\n"))
+  (free, name, separator) =
+    each((0, "lens", ","), (2, "note", "\t"), (5, "lens", ";"), (6, "note", ","))
+  for at in 0..lines.size {
+    lines[at].insert(free, if at == 0 { name } else { "" })
+  }
+
+  first = each(0..4)
+  second = each(first + 1..5)
+  opens = each(0..7)
+  for closes in 0..7 {
+    for (lost_after, lost_before) in [(0, 0), (1, 0), (0, 1), (6 - opens, 0), (0, closes)] {
+      var damaged = copy lines
+      damaged[first][opens].insert(0, "\"")
+      damaged[second][closes].add("\"")
+      damaged[first].truncate(7 - lost_after)
+      damaged[second].remove_range(0, lost_before)
+      log = read(damaged.map(line => line.join(separator)).join("\n")) catch _ { continue }
+      for one in truth.takes {
+        if damaged[one.line - 1].size < 7 { continue }
+        expect log.takes.any(found => found.card == one.card and found.span == one.span)
+      }
+
+      if lost_after == 0 and damaged[2].size == 7 {
+        expect log.scenes.values().any(scene => scene.starts_with("2"))
+      }
+    }
+  }
+}
