@@ -12,7 +12,6 @@ The spec is a short brief. These are the choices that the owner is likeliest to 
   - Those that a speed that was rounded up reaches beyond a true source out. For 024.0 at 23.976 fps, that's one for every 42 seconds.
 - **Are speeds whole percentages?** They're taken to be, where that makes them faster. Any other speed may be up to 0.05 frames a second faster than its `M2` line says. With a filler source out, up to one frame for every 20 seconds on screen is then covered only by the spare frames, and 12 of those cover 4 minutes. A true source out that was rounded down can leave one frame so. The alternative is to count those frames for every speed change, with more of the false uses above.
 - **Does a key play on while it fades?** No. Each layer uses the frames on its own line, whatever length follows its K.
-- **Is a lone `"` in the log a ditto mark?** No, it opens a quoted cell, as in any CSV file. Two of them in a log that was typed by hand make the rows between them part of one note, and those takes count as never logged. The alternative is to refuse any cell with a line break in it.
 - **What if the cut uses frames that are in no logged take?** They're kept and reported. They get no spare frames, since nothing says where their take ends.
 - **Does sound count?** Yes. A take that's only heard is kept, is reported if it's faulty, and keeps its scene off the list of those left out.
 
@@ -24,6 +23,7 @@ The spec is a short brief. These are the choices that the owner is likeliest to 
 5. Every use of a faulty take is reported, even one frame under a dissolve.
 6. A scene is reported as left out exactly when no frame of any of its takes is used.
 7. A line that can't be understood stops the run. It's never skipped, and no list is written.
+8. A stray quote never makes a complete row of the log vanish: the row is read, or the run is refused.
 
 ## Other rules
 **Speed changes and transitions**

@@ -3,7 +3,7 @@ import csv
 import unicode
 import ./input { Mistake, mistake }
 import ./spans { Span }
-import ./timecode { Counting, Rate, is_written_as_drop_frame }
+import ./timecode { Counting, Rate, Timecode, is_written_as_drop_frame }
 
 pub data Take {
   line: Int,
@@ -69,6 +69,15 @@ const faulty_words: List<Text> = ["ng", "n.g.", "n/g", "faulty", "bad", "엔지"
 
 type Row { line: Int, cells: Map<Column, Text> }
 
+fn Row.new(line: Int, written: [Text], positions: Map<Column, Size>) -> Row {
+  var cells = Map<Column, Text>()
+  for column, at in positions {
+    if written.get(at) is some(cell) { cells[column] = unicode.trim(cell) }
+  }
+
+  Row { line, cells }
+}
+
 fn Row.cell(self, column: Column) -> Str {
   if @cells.get(column) is some(text) { text } else { "" }
 }
@@ -94,23 +103,79 @@ pub fn parse(text: Str, rate: Rate, countings: Map<Text, Counting>) -> ShootingL
 }
 
 fn read_rows(text: Str) -> List<Row> {
+  separator = csv.guess_separator(text)
+
   // A named reader would refuse two columns of one name, even if neither is read.
-  var reader = csv.reader(text, csv.guess_separator(text))
+  var reader = csv.reader(text, separator)
   names: List<Text> = if reader.next() { copy reader.row } else { [] }
+  check_quotes(names, reader.line, separator, names.size)
   positions = find_columns(names)
   var rows = List<Row>()
   while reader.next() {
+    check_quotes(reader.row, reader.line, separator, names.size)
     if reader.row.all(cell => unicode.trim(cell).is_empty()) { continue }
     if reader.row.size != names.size {
       fail mistake(reader.line, "a row has a different number of cells than the header")
     }
 
-    var cells = Map<Column, Text>()
-    for column, at in positions { cells[column] = unicode.trim(reader.row[at]) }
-    rows.push(Row { line: reader.line, cells })
+    if hides_a_row(reader.row, reader.line, separator, positions) {
+      fail mistake(reader.line, stray_quote)
+    }
+
+    rows.push(Row(reader.line, reader.row, positions))
   }
 
   rows
+}
+
+const stray_quote = "a quote may be unclosed, since a quoted cell runs into another row"
+
+// Two stray quotes in one column, such as ditto marks, make one cell of all that's between them,
+// which has a whole row's separators. Only a quoted cell can have a line break.
+fn check_quotes(cells: [Text], line: Int, separator: csv.Separator, width: Size) {
+  if cells.any(
+    cell => cell.has('\n') and cell.bytes.count(byte => byte == separator) >= width - 1
+  ) {
+    fail mistake(line, stray_quote)
+  }
+}
+
+// If one of the two quotes is on a row that lacks cells, there are fewer separators between them.
+// So this reads each of the row's lines as if it had no quotes, and looks for a complete one that's
+// lost.
+fn hides_a_row(
+  written: [Text],
+  line: Int,
+  separator: csv.Separator,
+  positions: Map<Column, Size>,
+) -> Bool {
+  if not written.any(cell => cell.has('\n')) { return false }
+
+  // A cell of one line stays one cell, since its quotes can't have come from two rows.
+  mark = "{Char(separator)}"
+  unquoted = written.map(cell => if cell.has('\n') { cell } else { cell.replace(mark, " ") })
+  lines = unquoted.join(mark).lines().map(text => text.split(separator).map(cell => "{cell}"))
+  read = Row(line, unquoted, positions)
+  has_two_takes = lines.count(cells => Row(line, cells, positions).has_timecodes()) > 1
+  complete = lines.filter(cells => cells.size == written.size)
+  complete.any(cells => Row(line, cells, positions).is_lost_from(read, has_two_takes))
+}
+
+// Whether this is a take, or a scene alone, and the row that was read isn't that one.
+fn Row.is_lost_from(self, read: Row, has_two_takes: Bool) -> Bool {
+  if @is_scene_alone() {
+    scene = @cell(:scene)
+    return scene != "" and not read.cell(:scene).lines().any(part => unicode.trim(part) == scene)
+  }
+
+  // Beside a lone take's timecodes, what seems to be a scene or a status may be a piece of a note.
+  var columns: List<Column> = [:card, :start, :end]
+  if has_two_takes { columns.extend([:scene, :status]) }
+  @has_timecodes() and columns.any(column => @cell(column) != read.cell(column))
+}
+
+fn Row.has_timecodes(self) -> Bool {
+  [Column.start, :end].all(column => Timecode.read(@cell(column)) is not none)
 }
 
 fn find_columns(names: [Text]) -> Map<Column, Size> {

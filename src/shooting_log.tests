@@ -134,3 +134,44 @@ test "wherever two stray quotes are, each complete row is read or the log is ref
     }
   }
 }
+
+const times = "00:00:01:00,00:00:02:00"
+
+test "a cell of several lines is refused just if it has a row's separators" {
+  (before, after) = (each(0..=6), each(0..=6))
+  note = "a{",x".repeat(before)}\n{"y,".repeat(after)}b"
+  text = each(
+    "note,{heading}\"{note}\",1,1,A,{times},NG",
+    "scene,take,note,card,in,out,status\n1,1,\"{note}\",A,{times},NG",
+    "scene,take,card,in,out,note,status\n1,1,A,{times},\"{note}\",NG",
+    "scene,take,card,in,out,status,note\n1,1,A,{times},NG,\"{note}\"",
+  )
+  if before + after < 6 {
+    expect read(text).takes.map(one => one.note) == [note]
+  } else {
+    expect read(text) fails Mistake { line: some(2), .. }
+  }
+}
+
+test "a cell of one line may have any number of separators, and a heading may have two lines" {
+  text = "\"lens\n(mm)\",{heading}\"a,b,c,d,e,f,g,h\",1,1,A,{times},NG"
+  expect read(text).takes.size == 1
+}
+
+test "stray quotes are refused among the headings, and in a row that seems blank" {
+  row = "1,1,A,{times},NG"
+  expect read("{heading.trim()},\"\n{row},\"\n2,,,,,,") fails Mistake { line: some(1), .. }
+  expect read("{heading}{row}\n\",,,,,\n\",,,,,".replace(",", "\t")) fails Mistake {
+    line: some(3),
+    ..,
+  }
+}
+
+test "a complete row isn't lost to a stray quote on a row that lacks a cell" {
+  rows = each(
+    "1,1,\",A,{times},NG\n2,\",B,{times},OK",
+    "\"1,2\",1,\",A,{times},NG\n2,\",B,{times},OK",
+    "1,1,\",A,{times}\n2,1,\",B,{times},NG",
+  )
+  expect read("scene,take,note,card,in,out,status\n{rows}") fails Mistake { line: some(2), .. }
+}
