@@ -33,7 +33,7 @@ Both inputs are UTF-8. Everywhere, an out timecode is the first frame *after* a 
 | `status` | 판정, 상태 | Faulty: NG, N.G., N/G, faulty, bad, 엔지, 불량. Not faulty: OK, good, keep, hold, 오케이, 킵, or blank. |
 | `note` | notes, 비고, 메모 | Optional. It's shown with each use of a faulty take. |
 
-A `"` opens a quoted cell, so it can't be a ditto mark. A quoted cell may have several lines, but then it must have fewer separators than there are between the headings: with seven columns, at most five commas. Otherwise the log is refused, since a quote may be unclosed. That goes for ignored columns too. It's also refused if one of those lines is a complete row whose take or scene would be lost.
+A `"` opens a quoted cell, so it can't be a ditto mark. A quoted cell may have several lines, but then it must have fewer separators than there are between the headings: with seven columns, at most five commas. Otherwise the log is refused, since a quote may be unclosed. That goes for ignored columns too. It's also refused if one of those lines is a complete row whose take or scene would be lost. The report shows each line break in a cell as one space.
 
 [NOTES.md](NOTES.md) has the finer rules, and the questions that the spec left open.
 

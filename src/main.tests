@@ -209,6 +209,50 @@ test "a log whose stray quotes would swallow rows is refused" with scenarios {
   })
 }
 
+test "the report shows each line break in a note as one space" with scenarios {
+  log = """
+    scene,take,card,in,out,status,note
+    3,1,A001,10:03:00:00,10:03:20:00,NG,"boom in shot,
+    and soft focus"
+
+    """
+  stdout = """
+    Untitled cut (24 fps, 0 spare frames)
+
+    Uses of faulty takes: 1
+      Event  Track  Program      Scene  Shot  Take  Card  In           Out          Note
+      001    V      01:00:00:00  3            1     A001  10:03:05:00  10:03:07:00  boom in shot, and soft focus
+
+    Scenes left out: none
+
+    Used, but in no logged take: none
+
+    Unclear lengths or speeds, kept both ways: none
+
+    Takes used: 1
+      Scene  Shot  Take  Card  Status  Events
+      3            1     A001  faulty  001
+
+    Ranges to keep: 1
+      Card  In           Out          Frames  Scene  Shot  Take
+      A001  10:03:05:00  10:03:07:00  48      3            1
+
+    """
+  with_example(() => {
+    expect run_on(cut_of_scene_3, log.replace("\n", each("\r\n", "\n", "\r")))
+      == CommandResult { exit_code: 1, stdout }
+  })
+}
+
+test "that goes for any cell of the report, but not for the ranges file" with scenarios {
+  log = "scene,take,card,in,out,status\n\"3\n\nnight\",1,A001,10:03:00:00,10:03:20:00,OK\n\"4\nday\",,,,,"
+  with_example(() => {
+    report = run_on(cut_of_scene_3, log).stdout
+    expect report.count("3  night") == 2 and report.count("4 day") == 1
+    expect read_file("keep.csv") is some(list) and list.contains("\"3\n\nnight\"")
+  })
+}
+
 test "a mistake is reported with its file and line" with scenarios {
   with_example(() => {
     expect run_command("cut.edl log.csv --rate 24")

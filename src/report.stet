@@ -123,7 +123,7 @@ pub fn Report.ranges_csv(self) -> Text {
 fn section(title: Str, headings: Str, rows: [List<Text>]) -> Text {
   if rows.is_empty() { return "{title}: none\n" }
   var cells: List<List<Text>> = [headings.split(',').map(heading => "{heading}")]
-  cells.extend(rows)
+  for row in rows { cells.push(row.map(cell => cell.replace("\n", " "))) }
   indented = unicode.format_table(cells, []).lines().map(line => "  {line.trim_end()}\n")
   "{title}: {rows.size}\n{indented.join("")}"
 }
