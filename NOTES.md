@@ -59,5 +59,4 @@ The spec is a short brief. These are the choices that the owner is likeliest to 
 
 **Output**
 - `--out` can't name an input. A refused run leaves an earlier list as it was.
-- The CSV file is UTF-8 with no byte-order mark, so Excel has to be told that, or it garbles Korean.
 - In the CSV file, a cell that a spreadsheet would run as a formula gets a `'` in front.

@@ -11,7 +11,7 @@ That prints [example/report.txt](example/report.txt), and writes the same file a
 |-|-|
 | `--rate FPS` | 23.976, 24, 25, 29.97, 30, 50, 59.94 or 60. It's required, since an edit list doesn't give it. |
 | `--spare N` | Spare frames at each end of a range. The default is 12. |
-| `--out FILE` | Also writes the ranges as CSV. The report has them either way. |
+| `--out FILE` | Also writes the ranges as CSV, in UTF-8 with a byte-order mark, which Excel needs to read Korean. The report has them either way. |
 
 It exits with 1 if the cut uses a faulty take or frames that are in no logged take, as the example does, and otherwise with 0. Either way the list is complete. It exits with 2 for input that it refuses, and with 3 if output couldn't be written, or 141 if that's because a pipe was closed.
 

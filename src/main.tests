@@ -300,6 +300,17 @@ test "--out writes the ranges" with scenarios {
   })
 }
 
+test "the ranges file begins with one byte-order mark, and the report has none" with scenarios {
+  mark = each("", "\u{feff}")
+  with_example(() => {
+    write_file("keep.csv", example_ranges)
+    expect not run_on("{mark}{cut_of_scene_3}", "{mark}{one_take}").stdout.contains("\u{feff}")
+    saved = scenarios.read_file_bytes("keep.csv") else panic("it was written above")
+    expect saved.starts_with([0xef, 0xbb, 0xbf])
+    expect saved[3..] == "card,in,out,frames,scene,shot,take\nA001,10:03:05:00,10:03:07:00,48,,,\n"
+  })
+}
+
 test "--out doesn't overwrite an input" with scenarios {
   with_example(() => {
     expect run_command("{example} --out {each("cut.edl", "./log.csv")}")

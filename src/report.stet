@@ -117,7 +117,7 @@ pub fn Report.ranges_csv(self) -> Text {
   var writer = csv.Writer.for_people(',', line_ending: :lf)
   writer.write_row(["card", "in", "out", "frames", "scene", "shot", "take"])
   for row in @range_rows() { writer.write_row(row) }
-  writer.take_text()
+  "\u{feff}{writer.take_text()}"  // Without the byte-order mark, Excel garbles Korean.
 }
 
 fn section(title: Str, headings: Str, rows: [List<Text>]) -> Text {
