@@ -48,13 +48,37 @@ pub fn Clip.has_implied_speed(self) -> Bool {
 // A split edit may have one M2 line for both its picture and its sound. Which lines have none of
 // their own is only known once the whole event has been read.
 fn with_borrowed_speeds(lines: [Clip]) -> List<Clip> {
-  lines.chunks_by(line => line.event[..]).flat_map(event => {
-    lenders = event.filter(line => not line.speeds.is_empty())
-    event.map(line => line.with_speeds_of(lenders))
-  })
+  claim result.size == lines.size
+  claim every i, line in lines { only_gains_speeds(line, result[i]) }
+
+  var clips = copy lines, end = lines.size
+  while end > 0 {
+    invariant every i, line in lines { only_gains_speeds(line, clips[i]) }
+
+    start = event_start(lines[..end])
+    lenders = lines[start..end].filter(line => not line.speeds.is_empty())
+    for at in start..end {
+      invariant every i, line in lines { only_gains_speeds(line, clips[i]) }
+
+      clips[at] = lines[at].with_speeds_of(lenders)
+    }
+
+    end = start
+  }
+
+  clips
+}
+
+// The clip is that line. If the line has no speeds, the clip may have some besides normal speed.
+spec fn only_gains_speeds(line: Clip, clip: Clip) -> Bool {
+  identical(clip, line)
+    or (line.speeds.is_empty()
+      and identical(clip, Clip { ..line, speeds: clip.speeds, is_speed_unsure: true }))
 }
 
 fn Clip.with_speeds_of(self, lenders: [Clip]) -> Clip {
+  claim only_gains_speeds(self, result)
+
   if not @speeds.is_empty() { return self }
 
   var borrowed = Set<Speed>()
