@@ -16,11 +16,10 @@ pub data Clip {
   source_length: Int,
   program_in: Size,
   program_length: Size,
-  transition: Size? = none,  // the length of the dissolve or wipe that brings this clip in
-  overrun: Size = 0,         // program frames for which a transition keeps it playing after its out
-  // and those for which a transition's outgoing line of no length stands for it
-  stand_in: Size = 0,
-  speeds: List<Speed> = [],       // from the M2 lines that may be about this clip
+  transition: u32? = none,  // the length of the dissolve or wipe that brings this clip in
+  overrun: Size = 0,  // program frames for which a transition keeps it playing after its out
+  stand_in: Size = 0,  // and those for which an outgoing line stands in for it
+  speeds: List<Speed> = [],  // from the M2 lines that may be about this clip
   is_speed_unsure: Bool = false,  // The list doesn't settle which speed this clip has.
 }
 

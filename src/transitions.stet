@@ -4,13 +4,13 @@ part of edl
 
 // Reads an event's edit type, and returns the length of its dissolve or wipe. The layers of a key
 // have none, since each plays just the frames on its own line.
-fn read_transition(words: [Str], line: Int) -> Size? {
+fn read_transition(words: [Str], line: Int) -> u32? {
   match words {
     ["C"] => none
     ["K" | "KB" | "KO", ..] if words[1..].all(word => is_key_detail(word)) => none
     [kind, frames] if kind == "D" or is_wipe(kind) => {
       length = frames.parse_digits(10) else fail mistake(line, "\"{frames}\" isn't a length")
-      Size(u32.of(length) else fail mistake(line, "the transition is longer than a day"))
+      u32.of(length) else fail mistake(line, "the transition is longer than a day")
     }
     else => fail mistake(line, "the edit type has to be C, K, or D or W001 with a length")
   }
