@@ -13,6 +13,8 @@ That prints [example/report.txt](example/report.txt), and writes the same file a
 | `--spare N` | Spare frames at each end of a range. The default is 12. |
 | `--out FILE` | Also writes the ranges as CSV, in UTF-8 with a byte-order mark, which Excel needs to read Korean. The report has them either way. |
 
+An `M2` line rounds its speed to a tenth of a frame each second. If the editor set a speed that isn't a whole percentage, as fit-to-fill does, it's read as written, and the clip may really run a little further. To cover that, **allow one spare frame for every 20 seconds, or part of that, for which such a clip plays,** including its dissolves. The default of 12 covers 4 minutes. Only frames in a logged take get spare frames.
+
 It exits with 1 if the cut uses a faulty take or frames that are in no logged take, as the example does, and otherwise with 0. Either way the list is complete. It exits with 2 for input that it refuses, and with 3 if output couldn't be written, or 141 if that's because a pipe was closed.
 
 ## The files

@@ -138,6 +138,16 @@ type Edit {
   rounds_halves_up: Bool,
 }
 
+fn kept_of(set: Edit, entry: Int, out: Int, tenths: Int) -> List<Span> {
+  times = [entry, out, 0, set.length].map(frame => set.rate.plain.format(frame))
+  list = """
+    001 A V C {times.join(" ")}
+    M2 A {if set.is_reverse { "-" } else { "" }}{tenths / 10}.{tenths % 10} {times[0]}
+    002 BL V D {set.dissolve} {times[2]} {times[2]} {times[3]} {times[3]}
+    """
+  of(edl.parse(list, set.rate).clips[0], set.rate).spans
+}
+
 test "a speed change keeps what the editor saw, however it's rounded" (set: Edit) {
   Edit { rate, percent, length, dissolve, .. } = set
   (entry, sign) = (500_000, if set.is_reverse { -1 } else { 1 })
@@ -149,15 +159,32 @@ test "a speed change keeps what the editor saw, however it's rounded" (set: Edit
 
   tenths = (percent * rate.frames + 5 * rate.seconds - if set.rounds_halves_up { 0 } else { 1 })
     / (10 * rate.seconds)
-  times = [entry, out, 0, length].map(frame => rate.plain.format(frame))
-  list = """
-    001 A V C {times.join(" ")}
-    M2 A {if set.is_reverse { "-" } else { "" }}{tenths / 10}.{tenths % 10} {times[0]}
-    002 BL V D {dissolve} {times[2]} {times[2]} {times[3]} {times[3]}
-    """
-  kept = of(edl.parse(list, rate).clips[0], rate).spans
+  kept = kept_of(set, entry, out, tenths)
   last = entry + sign * ((length + dissolve - 1) * percent / 100)
   expect kept.any(span => span.start <= min(entry, last) and max(entry, last) < span.end)
+}
+
+type Thousandths = Int where 1 <= it <= 200_000
+
+// README.md gives this advice.
+test "a spare frame for each 20 seconds covers any speed's rounding" (
+  set: Edit,
+  speed: Thousandths,
+) {
+  Edit { rate, length, dissolve, .. } = set
+  (entry, sign) = (500_000, if set.is_reverse { -1 } else { 1 })
+  (pace, unit) = (speed * rate.seconds, 1000 * rate.frames)
+  out = entry + match set.source_out {
+    :filler => length
+    :rounded_up => sign * (length * pace).ceil_div(unit)
+    :rounded_down => sign * (length * pace / unit)
+  }
+
+  tenths = (speed + if set.rounds_halves_up { 50 } else { 49 }) / 100
+  spare = ((length + dissolve) * rate.seconds).ceil_div(20 * rate.frames)
+  last = entry + sign * ((length + dissolve - 1) * pace / unit)
+  expect kept_of(set, entry, out, tenths)
+    .any(span => span.start - spare <= min(entry, last) and max(entry, last) < span.end + spare)
 }
 
 test "a rounded speed adds no frame in reverse, or under a dissolve" {
