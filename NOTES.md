@@ -1,19 +1,8 @@
 # Notes
 
 ## Open questions about the spec
-The spec is a short brief. These are the choices that the owner is likeliest to want changed.
-
-- **Which formats?** The cut is read as a CMX 3600 list, and the log as CSV. No real sample of either was given.
-- **Is a take's out timecode its last frame?** It's read as the first frame after the take, as in the cut. If a log means the last frame, spare frames stop one frame early, which is the safe mistake.
-- **What if an event can be read in two ways?** Editing systems disagree about the source times of a speed change, most of all in reverse. The frames of both readings count as used, and the report says so unless they differ by no more than rounding. Keeping too much costs disk space, but keeping too little loses a shot.
-- **Should a frame that may not be on screen count as a use of its take?** It does, and isn't marked as a guess. So a speed change that stops at the very edge of a take can report a frame or so of the next take as used, and as faulty. The alternative is to keep such frames but report them apart. There are three kinds:
-  - The frames that a fast clip skips after the last one it shows, if its line doesn't say where it stops: its source out is a filler or disagrees with its `M2` line, or it's under a transition.
-  - The one frame by which a reversed clip's source times and its `M2` line differ, as when its source out is the earlier time.
-  - Those that a speed that was rounded up reaches beyond a true source out. For 024.0 at 23.976 fps, that's one for every 42 seconds.
-- **Are speeds whole percentages?** They're taken to be, where that makes them faster. Any other speed may be up to 0.05 frames a second faster than its `M2` line says. With a filler source out, up to one frame for every 20 seconds on screen is then covered only by the spare frames, and 12 of those cover 4 minutes. A true source out that was rounded down can leave one frame so. The alternative is to count those frames for every speed change, with more of the false uses above.
-- **Does a key play on while it fades?** No. Each layer uses the frames on its own line, whatever length follows its K.
-- **What if the cut uses frames that are in no logged take?** They're kept and reported. They get no spare frames, since nothing says where their take ends.
-- **Does sound count?** Yes. A take that's only heard is kept, is reported if it's faulty, and keeps its scene off the list of those left out.
+- **If one `M2` line fits two lines of an event, does each have "an `M2` line of its own"?** Neither borrows it as in a split edit, since it's already tried on both, from its own timecode. But either may really have none, so under a transition each also plays on at the speed that its lengths imply. Otherwise rule 1 could be broken.
+- **Is a cell of several lines always accepted if it has less than a row's separators?** Not where that would break rule 8, as when one stray quote is on a row that lacks a cell. The log is refused if one of the row's lines, read without its quotes, has a cell for each heading and is a take or an unshot scene that would be lost. If the other lines have no timecodes, they can't be told from a note, so the take is read, though perhaps with their scene or status.
 
 ## Rules that must always hold
 1. Every source frame that the cut uses is inside a listed range, including those under dissolves and speed changes.
@@ -24,11 +13,22 @@ The spec is a short brief. These are the choices that the owner is likeliest to 
 6. A scene is reported as left out exactly when no frame of any of its takes is used.
 7. A line that can't be understood stops the run. It's never skipped, and no list is written.
 8. A stray quote never makes a complete row of the log vanish: the row is read, or the run is refused.
+9. Where a clip has two readings, the frames of both are listed, and a faulty take that either reaches is reported.
 
 ## Other rules
+**What counts as used**
+- Sound counts. A take that's only heard is kept, is reported if it's faulty, and keeps its scene off the list of those left out.
+- Frames that are in no logged take are kept and reported. They get no spare frames, since nothing says where their take ends.
+- A key doesn't play on while it fades. Each layer uses the frames on its own line, whatever length follows its K.
+- Editing systems disagree about the source times of a speed change, most of all in reverse. A clip with two such readings is reported as unclear, unless they differ by no more than rounding.
+- A frame that may not be on screen counts as a use of its take, and isn't marked as a guess. So a speed change that stops at the very edge of a take can report a frame or so of the next take as used, and as faulty. There are three kinds:
+  - The frames that a fast clip skips after the last one it shows, if its line doesn't say where it stops: its source out is a filler or disagrees with its `M2` line, or it's under a transition.
+  - The one frame by which a reversed clip's source times and its `M2` line differ, as when its source out is the earlier time.
+  - Those that a speed that was rounded up reaches beyond a true source out. For 024.0 at 23.976 fps, that's one for every 42 seconds.
+
 **Speed changes and transitions**
 - A speed change starts at its `M2` timecode, and moves at its speed over the true frame rate. So 060.0 at 29.97 fps is a little over double.
-- A speed that's at most 0.05 below a whole percentage is read as that percentage, so 059.9 at 29.97 fps is double.
+- A speed that's at most 0.05 below a whole percentage is read as that percentage, so 059.9 at 29.97 fps is double. Any other is read as written, and its rounding is left to the spare frames.
 - It uses the frames from the first that it shows to the last, and those between its source times.
 - Where its line doesn't say where it stops, as under a dissolve, it also uses each frame that it passes over, even in part. For that count, a speed that's at most 0.05 above a whole percentage is read as that percentage, so 048.0 at 23.976 fps is double.
 - Its source out is ignored if it's only the source in plus the program length, with the `M2` timecode at the source in. The exception is normal speed, forward or back, where that may be the true out.

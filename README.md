@@ -43,7 +43,7 @@ A `"` opens a quoted cell, so it can't be a ditto mark. A quoted cell may have s
 These hold for every report that the command prints. They start from the lines and rows once they've been read, and end at the report's lists, before those are laid out as text. [src/rules.stet](src/rules.stet) has their exact wording.
 
 **Nothing that's shown is missed**
-- Each frame that a clip shows is in a listed range on that clip's card, with all the spare frames that its take has room for. That includes speed changes, up to the speed that was read, and clips and takes that cross midnight. It includes both sides of a dissolve or a wipe, where [NOTES.md](NOTES.md) says which clips those are, in whatever order they're listed.
+- Each frame that a clip shows is in a listed range on that clip's card, with all the spare frames that its take has room for. That includes speed changes, up to the speed that was read, and clips and takes that cross midnight. It includes both sides of a dissolve or a wipe, where [NOTES.md](NOTES.md) says which clips those are, in whatever order they're listed. A clip that may have several speeds shows the frames of each, and under a transition that includes the speed that its lengths imply.
 - If that frame is in a take, the take is reported as used by that clip. If the take is faulty, the frame is among the uses of faulty takes.
 
 **Nothing else is counted**
@@ -62,11 +62,11 @@ These hold for every report that the command prints. They start from the lines a
 
 ## What's only tested
 - That valid input is accepted. The proofs say nothing of a run that's refused.
-- Reading the two files. That includes which clip an `M2` line is about, the speed that a rounded one stands for, which channels a track has, which card a clip is on, which names are one scene, when a source out is on the day before its in, and that a line that can't be understood stops the run.
+- Reading the two files. That includes which clip an `M2` line is about, which lines of a split edit borrow its speed, the speed that a rounded one stands for, which channels a track has, which card a clip is on, which names are one scene, when a source out is on the day before its in, that a stray quote loses no row, and that a line that can't be understood stops the run.
 - Which other clips are reported as unclear, and just where a speed change stops when its line doesn't say.
-- The other cells of each row, the layout of the report, that the CSV file has the list's rows, and the exit code.
+- The other cells of each row, the layout of the report, that the CSV file has its byte-order mark and the list's rows, and the exit code.
 - That a failed save leaves the old file whole.
 
-Whole reports are compared with a model that plays made-up cuts one frame at a time. It draws every rate, drop-frame and non-drop timecode, three tracks with two names each, filler and true source outs, dissolves with and without an outgoing line, and events in any order. Its clips are at most 12 frames long. Another test draws speed changes of up to 40,000 frames at whole percentages, and checks only that no frame is lost. Wipes, keys and lists that mix drop-frame with non-drop have only example tests.
+Whole reports are compared with a model that plays made-up cuts one frame at a time. It draws every rate, drop-frame and non-drop timecode, three tracks with two names each, filler and true source outs, dissolves with and without an outgoing line, split edits, speed changes with no `M2` line, and events in any order. Its clips are at most 12 frames long. Two more tests draw speed changes of up to 40,000 frames, and check only that no frame is lost at a whole percentage, or beyond the advised spare frames at any other speed. Wipes, keys and lists that mix drop-frame with non-drop have only example tests. So do the exact frames where an `M2` line fits two lines, or where a line whose lengths differ borrows a speed.
 
-A proof can't say that an editing system means what [NOTES.md](NOTES.md) takes it to mean, and no list from a real one was at hand to try. Its open questions include the cases in which another meaning would lose frames. 10,000 events and 10,000 takes run in about a second, and the time grows with their product, and with that of the events and the transitions.
+A proof can't say that an editing system means what [NOTES.md](NOTES.md) takes it to mean, and no list from a real one was at hand to try. 10,000 events and 10,000 takes run in about a second, and the time grows with their product, and with that of the events and the transitions.
