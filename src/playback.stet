@@ -49,6 +49,8 @@ pub fn of(clip: Clip, rate: Rate) -> Playback {
   var found = List<Span>(), is_in_doubt = clip.is_speed_unsure or clip.speeds.size > 1
   for at, speed in clip.speeds {
     invariant if clip.is_speed_unsure or clip.speeds.size > 1 { is_in_doubt }
+
+    // Each speed so far has all its frames.
     invariant every i in 0..at {
       every step in 0..time_on_screen(clip) {
         every frame: Int {

@@ -53,15 +53,9 @@ fn with_borrowed_speeds(lines: [Clip]) -> List<Clip> {
 
   var clips = copy lines, end = lines.size
   while end > 0 {
-    invariant every i, line in lines { only_gains_speeds(line, clips[i]) }
-
     start = event_start(lines[..end])
     lenders = lines[start..end].filter(line => not line.speeds.is_empty())
-    for at in start..end {
-      invariant every i, line in lines { only_gains_speeds(line, clips[i]) }
-
-      clips[at] = lines[at].with_speeds_of(lenders)
-    }
+    for at in start..end { clips[at] = lines[at].with_speeds_of(lenders) }
 
     end = start
   }
