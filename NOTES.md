@@ -1,8 +1,8 @@
 # Notes
 
 ## Open questions about the spec
-- **If one `M2` line fits two lines of an event, does each have "an `M2` line of its own"?** Neither borrows it as in a split edit, since it's already tried on both, from its own timecode. But either may really have none, so under a transition each also plays on at the speed that its lengths imply. Otherwise rule 1 could be broken.
-- **Is a cell of several lines always accepted if it has less than a row's separators?** Not where that would break rule 8, as when one stray quote is on a row that lacks a cell. The log is refused if one of the row's lines, read without its quotes, has a cell for each heading and is a take or an unshot scene that would be lost. If the other lines have no timecodes, they can't be told from a note, so the take is read, though perhaps with their scene or status.
+- **Are `A001C001.mov` and `a001c001.wav` "two different names" for a line?** No. They're compared as names are when cards are fitted, without case or extension, so the line has one name.
+- **May one reel be both drop-frame and non-drop, if its lines are traced to different cards?** Yes. The rule is about each card, so it's applied after tracing.
 
 ## Rules that must always hold
 1. Every source frame that the cut uses is inside a listed range, including those under dissolves and speed changes.
@@ -14,6 +14,9 @@
 7. A line that can't be understood stops the run. It's never skipped, and no list is written.
 8. A stray quote never makes a complete row of the log vanish: the row is read, or the run is refused.
 9. Where a clip has two readings, the frames of both are listed, and a faulty take that either reaches is reported.
+10. A line is moved to a card only if its name fits that card and no other. Timecodes alone never choose a card.
+11. Tracing changes only a line's card. Every timecode that it would use untraced is still listed, under the card that it's now on.
+12. If a list's reels are all black or logged cards, and its log has no clip column, tracing changes nothing in the answer.
 
 ## Other rules
 **What counts as used**
@@ -36,7 +39,7 @@
 - Under a dissolve or a wipe, such a clip plays on at normal speed, or its outgoing line does. It also plays on from its source out at its source length over its program length, rounded up to a whole frame, and backwards if that out is before its in. So does one that only borrows a speed, or whose `M2` line may be another line's. A line with no program length has no such speed.
 - Both sides of a dissolve or a wipe play until it ends, even if its event is shorter. One with no clip to come from is refused, and so is one whose outgoing line ends before it or starts after it.
 - A clip with two different `M2` lines uses the frames of both, and is reported as unclear.
-- If both sides of a dissolve are on one card, an `M2` line is about the side that can start at its timecode, or else the nearer. One that fits both is tried on both, and they're reported as unclear.
+- If both sides of a dissolve are on one reel, an `M2` line is about the side that can start at its timecode, or else the nearer. One that fits both is tried on both, from its own timecode, and they're reported as unclear. Neither borrows it as in a split edit. Either may really have none, so under a transition each also plays on at the speed that its lengths imply.
 - In a split edit, a line with no `M2` line of its own borrows the speed of each line of its event that has one, is on the same reel and shares no channel with it. It's kept at normal speed, and as if that `M2` line, forward or back, started at its own source in. It's reported as unclear.
 - An outgoing line of no length may be at the speed of the clip before it, whether that comes from an `M2` line or from its lengths, so it's read both ways. It's reported as unclear unless it has an `M2` line of its own.
 - A transition comes from each earlier line of its event that lasts until it starts and shares a channel with it. A is A1, AA is A1 and A2, B is A1 and V, and a name such as AA/V has both its parts.
@@ -46,14 +49,21 @@
 
 **Cards and takes**
 - Cards match by their whole names, ignoring the case of Latin letters, and are printed in capitals. Scenes ignore case too.
-- BL, BLK and BLACK are black, and need no source. Each AX line is a source of its own, named by its line. The log can't use these names.
+- BL, BLK and BLACK are black, and need no source. Each AX line that isn't traced is a source of its own, named by its line. The log can't use these names.
 - Two takes that overlap on one card are refused.
 - Ranges are never merged across the end of a take, even if the next take starts on the next frame.
+- A row with a quoted cell of several lines is refused if one of its lines, read without its quotes, has a cell for each heading and is a take or an unshot scene that would be lost. If the other lines have no timecodes, they can't be told from a note, so the take is read, though perhaps with their scene, status or clip.
+
+**Tracing**
+- An event's comments are those from its first line to the next event's first line. Each names lines both above and below it. One that's above every event names nothing.
+- A dissolve or a wipe with no `TO CLIP NAME:` has no name, and nor has a key's foreground with no `KEY CLIP NAME:`. Neither falls back on `FROM CLIP NAME:`.
+- A take holds a line's frame if it has that timecode, whether or not either is drop-frame. Frames that a line only reaches by its speed or under a transition don't help to trace it.
+- Only one extension is left out, and a blank clip cell fits no name.
 
 **Timecodes**
 - All sources run at the one `--rate`. 23.98 is accepted for 23.976.
 - On an event line with a semicolon, the punctuation says which times are drop-frame. Otherwise the latest `FCM` line does for the source, and the first does for the program. With neither, they're non-drop.
-- The log's times are counted as the cut counts that card. A card or a program that's given both ways is refused.
+- The log's times are counted as the cut counts that card. A card or a program that's given both ways is refused. A traced line counts for the card that it's traced to, and not for its reel.
 - A reversed clip's source out that's more than 12 hours after its in is on the day before, unless the clip really lasts or plays that long. Without an `M2` line that reverses the clip, that's only so from 23 hours on, and the clip is reported as unclear.
 - An out that's more than 12 hours before its in is on the next day. A card holds one day of timecodes, so a run of unlogged frames may be listed in two parts where that day ends.
 
