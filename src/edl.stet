@@ -1,6 +1,7 @@
 // Reads an edit decision list in the CMX 3600 format.
-part transitions, sides, speeds
+part transitions, sides, speeds, names
 
+import unicode
 import ./input { Mistake, mistake }
 import ./timecode { Counting, Rate, elapsed, is_written_as_drop_frame }
 
@@ -9,6 +10,8 @@ pub data Clip {
   line: Int,
   event: Text,
   reel: Text,
+  name: Name? = none,
+  role: Role = :plain,
   track: Text,
   channels: List<Text>,  // what the track stands for
   counting: Counting,    // of the source's timecodes
@@ -62,11 +65,15 @@ const remarks: List<Text> = [
   "SPLIT:",
   "EFFECTS NAME IS",
   "EFFECT NAME:",
-  "FROM CLIP NAME:",
-  "TO CLIP NAME:",
   "SOURCE FILE:",
   "COMMENT:",
 ]
+
+fn is_remark(text: Str) -> Bool {
+  text.is_empty()
+    or remarks.any(remark => text.starts_with(remark))
+    or text.words().list() is ["REEL", _, "IS", "CLIP", ..]
+}
 
 type Reader {
   rate: Rate,
@@ -78,6 +85,7 @@ type Reader {
   program_counting: Counting? = none,
   clips: List<Clip> = [],
   countings: Map<Text, Counting> = Map(),
+  names: Map<Role, Name> = Map(),  // from the comments of the event that's being read
 }
   claim every clip in @clips { is_fresh(clip, @countings) }
 
@@ -89,6 +97,7 @@ spec fn is_fresh(clip: Clip, countings: Map<Text, Counting>) -> Bool {
 pub fn parse(text: Str, rate: Rate) -> Cut {
   var reader = Reader { rate }
   for index, line in text.lines() { reader.read_line(line.trim(), index + 1) }
+  reader.end_event()
 
   Reader { title, program_counting, clips, countings, .. } = take reader
   counting = program_counting else fail Mistake { line: none, message: "there are no events" }
@@ -97,9 +106,11 @@ pub fn parse(text: Str, rate: Rate) -> Cut {
 }
 
 fn Reader.read_line(edit self, text: Str, line: Int) {
-  if text.is_empty() or remarks.any(remark => text.starts_with(remark)) { return }
-
-  if text.strip_prefix("TITLE:") is some(title) {
+  if read_name(text) is some((role, name)) {
+    @add_name(role, name)
+  } else if is_remark(text) {
+    return
+  } else if text.strip_prefix("TITLE:") is some(title) {
     @title = title.trim()
   } else if text.strip_prefix("FCM:") is some(mode) {
     @read_mode(mode, line)
@@ -128,7 +139,8 @@ fn Reader.read_clip(edit self, words: [Str], line: Int) {
     fail mistake(line, "an event needs a number, a reel, a track, an edit type and four timecodes")
   }
 
-  transition = read_transition(words[3..words.size - 4], line)
+  edit_type = words[3..words.size - 4]
+  transition = read_transition(edit_type, line)
   times = words.last_items(4)
   (counting, program_counting) = @countings_for(times, line)
   source_in = input.frame(counting, times[0], line)
@@ -140,6 +152,8 @@ fn Reader.read_clip(edit self, words: [Str], line: Int) {
     line,
     event: words[0],
     reel: input.card_name(words[1]),
+    name: name_from_reel(words[1]),
+    role: read_role(edit_type),
     track: words[2],
     channels: read_channels(words[2]),
     counting,
@@ -157,6 +171,7 @@ fn Reader.read_clip(edit self, words: [Str], line: Int) {
   }
 
   @check_countings(clip, program_counting)
+  if @clips.last()?.event != clip.event { @end_event() }
   @clips.push(clip)
 }
 

@@ -19,6 +19,7 @@ test "a list's title and events are read, and its notes are passed over" {
       line: 4,
       event: "001",
       reel: "A001",
+      name: Name { written: "a001" },
       track: "AA/V",
       channels: ["A1", "A2", "V"],
       counting: :plain_24,
@@ -141,4 +142,71 @@ test "each kind of line is accepted, but not with a stray word anywhere in it" {
   var words = line.words().map(word => "{word}")
   words.insert(each(0..=words.size), each("C001", "V", "10:00:01:00"))
   expect parse("{cut_line}\n{words.join(" ")}", :fps_24) fails Mistake { line: some(2), .. }
+}
+
+const times = "10:00:00:00 10:00:02:00 01:00:00:00 01:00:02:00"
+
+// Each line's first name, with a ? if it has another, or - if it has none.
+fn names_in(lines: [Str]) -> Text {
+  parse(lines.join("\n"), :fps_24).clips
+    .map(clip => match clip.name {
+      some(name) => "{name.written}{if name.has_rival { "?" } else { "" }}"
+      none => "-"
+    })
+    .join(" ")
+}
+
+test "comments name only AX lines, and any other reel but black is its line's name" {
+  (reel, name) = each(("ax", "한강 2.mov"), ("a001c002", "a001c002"), ("BL", "-"))
+  star = each("", "*", "* ", " *\t ")
+  expect names_in(["1 {reel} V C {times}", "{star}FROM CLIP NAME:  한강 2.mov\u{3000}"]) == name
+}
+
+test "the edit type says which comment names a line" {
+  (kind, name) = each(
+    ("C", "from"),
+    ("D 012", "to"),
+    ("W001 012", "to"),
+    ("K", "key"),
+    ("K 030", "key"),
+    ("K O 030", "key"),
+    ("KO 030", "key"),
+    ("K B", "from"),
+    ("KB", "from"),
+    ("K B (F)", "from"),
+  )
+  event = "1 BL V C {times}\n1 AX V {kind} {times}"
+  comments: List<Text> = ["FROM CLIP NAME: from", "TO CLIP NAME: to", "KEY CLIP NAME: key"]
+  expect names_in([event, comments.join("\n")]) == "- {name}"
+  expect names_in([event, comments.filter(one => not one.ends_with(name)).join("\n")]) == "- -"
+}
+
+test "a comment names lines above and below it, but only in its own event" {
+  expect names_in([
+    "* FROM CLIP NAME: above all",
+    "1 AX V C {times}",
+    "2 AX V C {times}",
+    "* FROM CLIP NAME: b",
+    "2 AX A C {times}",
+    "3 AX V C {times}",
+    "2 AX V C {times}",
+  ]) == "- b b - -"
+}
+
+test "a second name is a rival, unless it's blank or the same" {
+  (first, second, name) = each(
+    ("a.mov", "b.mov", "a.mov?"),
+    ("a.mov", "A.wav", "a.mov"),
+    ("a.mov", "", "a.mov"),
+    ("", "b.mov", "b.mov"),
+    ("", "\u{3000}", "-"),
+  )
+  comments = [first, second, first].map(one => "* FROM CLIP NAME: {one}").join("\n")
+  expect names_in(["1 AX V C {times}", comments]) == name
+}
+
+test "REEL x IS CLIP y is ignored, but other lines that start with REEL are refused" {
+  expect names_in(["1 AX V C {times}", "REEL AX IS CLIP my clip.mov"]) == "-"
+  line = each("REEL AX", "REEL AX IS a.mov", "REELS AX IS CLIP a.mov", "REEL 2 AX V C {times}")
+  expect parse("{cut_line}\n{line}", :fps_24) fails Mistake { line: some(2), .. }
 }

@@ -22,6 +22,19 @@ pub fn decode(bytes: [u8]) -> Text {
 // syllables, so this composes them.
 pub fn card_name(written: Str) -> Text { unicode.nfc(unicode.trim(written)).upper_ascii() }
 
+// How names, clips and cards are compared in tracing: as cards are, but without an extension.
+pub fn file_key(written: Str) -> Text {
+  name = card_name(written)
+  (stem, ending) = name.cut_last('.')
+  if ending is some(text) and is_extension(text) { stem } else { name }
+}
+
+fn is_extension(text: Str) -> Bool {
+  1 <= text.size <= 4
+    and text[0].is_letter()
+    and text.bytes.all(byte => byte.is_letter() or byte.is_digit())
+}
+
 // Whether an edit list uses this reel name for black, which has no source.
 pub fn is_black(name: Str) -> Bool { name is "BL" | "BLK" | "BLACK" }
 
@@ -36,3 +49,12 @@ expect decode("\u{feff}a\r\nb\rc\n\u{1a}") == "a\nb\nc\n"
 expect decode([0xbe, 0xc0]) fails Mistake { .. }
 expect card_name(" a001\u{3000}") == "A001"
 expect card_name("\u{1100}\u{1161}1") == "가1"
+
+test "an extension is a final dot, a Latin letter, and up to three more letters or digits" {
+  expect file_key(" c1{each("", ".a", ".mov", ".R3D", ".braw", ".m2ts")} ") == "C1"
+  kept = each("C1.", "C1.2", "C1.3GP", "C1.MOVIE", "C1.A-B", "C1.가", "C1.A가", "C1.MOV 2", "MOV")
+  expect file_key(kept) == kept
+  expect file_key("{kept}.mov") == kept
+}
+
+expect file_key("c1.mov.mxf") == "C1.MOV"
