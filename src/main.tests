@@ -353,3 +353,40 @@ test "two runs that write one list leave one of their lists" with scenarios {
     check_concurrent(saving, "{saving} --spare 0")
   })
 }
+
+test "a log's clip column is the last one of the ranges, and can't hold a formula" with scenarios {
+  log = """
+    clip,scene,take,card,in,out,status
+    c0001.Mov,3,1,A001,10:03:05:00,10:03:05:10,OK
+    =1+1,3,2,A001,10:03:05:10,10:03:05:20,OK
+    ,3,3,A001,10:03:05:20,10:03:06:00,OK
+    """
+  section = """
+    Ranges to keep: 4
+      Card  In           Out          Frames  Scene  Shot  Take  Clip
+      A001  10:03:05:00  10:03:05:10  10      3            1     c0001.Mov
+      A001  10:03:05:10  10:03:05:20  10      3            2     =1+1
+      A001  10:03:05:20  10:03:06:00  4       3            3
+      A001  10:03:06:00  10:03:07:00  24
+
+    """
+  list = """
+    \u{feff}card,in,out,frames,scene,shot,take,clip
+    A001,10:03:05:00,10:03:05:10,10,3,,1,c0001.Mov
+    A001,10:03:05:10,10:03:05:20,10,3,,2,'=1+1
+    A001,10:03:05:20,10:03:06:00,4,3,,3,
+    A001,10:03:06:00,10:03:07:00,24,,,,
+
+    """
+  with_example(() => {
+    expect run_on(cut_of_scene_3, log).stdout.ends_with(section)
+    expect read_file("keep.csv")?.replace("\"", "") == list
+  })
+}
+
+test "the column is there even if no take has a clip" with scenarios {
+  with_example(() => {
+    report = run_on(cut_of_scene_3, "scene,take,card,in,out,status,clip\n1,,,,,,").stdout
+    expect report.contains("Shot  Take  Clip\n")
+  })
+}

@@ -106,7 +106,7 @@ pub fn Report.text(self) -> Text {
     section("Used, but in no logged take", "Card,In,Out,Events", @unlogged_rows()),
     section("Unclear lengths or speeds, kept both ways", "Event,Line,Card", @doubt_rows()),
     section("Takes used", "Scene,Shot,Take,Card,Status,Events", @take_rows()),
-    section("Ranges to keep", "Card,In,Out,Frames,Scene,Shot,Take", @range_rows()),
+    section("Ranges to keep", @range_headings(), @range_rows()),
   ]
 
   sections.join("\n")
@@ -115,7 +115,7 @@ pub fn Report.text(self) -> Text {
 // The ranges as a CSV file. No cell of it can run as a formula in a spreadsheet.
 pub fn Report.ranges_csv(self) -> Text {
   var writer = csv.Writer.for_people(',', line_ending: :lf)
-  writer.write_row(["card", "in", "out", "frames", "scene", "shot", "take"])
+  writer.write_row(@range_headings().split(',').map(heading => heading.lower_ascii()))
   for row in @range_rows() { writer.write_row(row) }
   "\u{feff}{writer.take_text()}"  // Without the byte-order mark, Excel garbles Korean.
 }
@@ -180,13 +180,22 @@ fn Report.take_rows(self) -> List<List<Text>> {
   })
 }
 
+fn Report.range_headings(self) -> Text {
+  "Card,In,Out,Frames,Scene,Shot,Take{if @log.has_clip_column { ",Clip" } else { "" }}"
+}
+
 fn Report.range_rows(self) -> List<List<Text>> {
   claim result.size == @ranges.size
   claim every at, range in @ranges { names_place(result[at], 0, @cut, range.card, range.span) }
 
   @ranges.map(range => {
     from: List<Text> = if range.take_at is some(at) { slate(@log.takes[at]) } else { ["", "", ""] }
-    @place(range.card, range.span) + ["{range.span.size()}"] + from
+    var row = @place(range.card, range.span) + ["{range.span.size()}"] + from
+    if @log.has_clip_column {
+      row.push(if range.take_at is some(at) { @log.takes[at].file } else { "" })
+    }
+
+    row
   })
 }
 

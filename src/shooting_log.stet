@@ -14,12 +14,14 @@ pub data Take {
   span: Span,  // It starts within the day, and may end after midnight.
   is_faulty: Bool,
   note: Text,
+  file: Text = "",  // its cell in the clip column
 } where span.start >= 0
 
 pub data ShootingLog {
   // from each scene's key to its name as first written, in the log's order
   scenes: Map<Text, Text>,
   takes: List<Take>,
+  has_clip_column: Bool,
 }
 
 pub fn scene_key(scene: Str) -> Text { unicode.name_key(scene) }
@@ -61,6 +63,7 @@ table Column | is_required: Bool | headings: Str {
   end        | true              | "out, tc out, end, 끝, 종료"
   status     | true              | "status, 판정, 상태"
   note       | false             | "note, notes, 비고, 메모"
+  file       | false             | "clip, clip name, 클립"
 }
 
 // Any other word is refused, since it might mean that the take is faulty.
@@ -88,8 +91,11 @@ pub fn parse(text: Str, rate: Rate, countings: Map<Text, Counting>) -> ShootingL
   claim if succeeds { fit_in_a_day(result.takes, rate, countings) }
   claim if succeeds { has_its_scenes(result) }
 
-  rows = read_rows(text) catch csv.ParseError(e) { fail mistake(e.line, "{e.kind.message()}") }
-  var log = ShootingLog { scenes: Map(), takes: [] }
+  (rows, has_clip_column) = read_rows(text) catch csv.ParseError(e) {
+    fail mistake(e.line, "{e.kind.message()}")
+  }
+
+  var log = ShootingLog { scenes: Map(), takes: [], has_clip_column }
   for row in rows {
     scene = row.cell(:scene)
     if scene.is_empty() { fail mistake(row.line, "the scene is missing") }
@@ -102,7 +108,8 @@ pub fn parse(text: Str, rate: Rate, countings: Map<Text, Counting>) -> ShootingL
   log
 }
 
-fn read_rows(text: Str) -> List<Row> {
+// Also returns whether there's a clip column.
+fn read_rows(text: Str) -> (List<Row>, Bool) {
   separator = csv.guess_separator(text)
 
   // A named reader would refuse two columns of one name, even if neither is read.
@@ -125,7 +132,7 @@ fn read_rows(text: Str) -> List<Row> {
     rows.push(Row(reader.line, reader.row, positions))
   }
 
-  rows
+  (rows, positions.has(:file))
 }
 
 const stray_quote = "a quote may be unclosed, since a quoted cell runs into another row"
@@ -235,6 +242,7 @@ fn Row.read_take(self, rate: Rate, countings: Map<Text, Counting>) -> Take {
     span: spans.between(start, end) else fail mistake(@line, "the take's out isn't after its in"),
     is_faulty: @is_faulty(),
     note: @cell(:note),
+    file: @cell(:file),
   }
 }
 

@@ -175,3 +175,10 @@ test "a complete row isn't lost to a stray quote on a row that lacks a cell" {
   )
   expect read("scene,take,note,card,in,out,status\n{rows}") fails Mistake { line: some(2), .. }
 }
+
+test "a clip column names each take's file, which may be blank or shared" {
+  name = each("clip", "Clip Name", "CLIP_NAME", "클립")
+  log = read("{name},{heading} c1.mov ,1,1,A,{times},\n,1,1,B,{times},\nc1.mov,1,1,C,{times},")
+  expect log.has_clip_column
+  expect log.takes.map(one => one.file) == ["c1.mov", "", "c1.mov"]
+}
