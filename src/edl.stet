@@ -42,6 +42,17 @@ pub fn Clip.card(self) -> Text {
 // frame each second. A freeze moves at 0.
 pub data Speed { entry: Int, thousandths: Size, is_reverse: Bool }
 
+// The list as it's written, before the log has had a say in which card each line is on.
+pub type EditList {
+  pub readonly title: Text,
+  pub readonly program_counting: Counting,
+  pub readonly clips: List<Clip>,
+}
+  claim has_right_overruns(@clips, @program_counting)
+  claim has_right_stand_ins(@clips, @program_counting)
+  claim has_short_overruns(@clips)
+
+// The list with each line on its card.
 pub type Cut {
   pub readonly title: Text,
   pub readonly program_counting: Counting,
@@ -55,6 +66,29 @@ pub type Cut {
 
 pub spec fn is_counted_as_its_card(clip: Clip, countings: Map<Text, Counting>) -> Bool {
   input.is_black(clip.reel) or countings.get(clip.card()) == clip.counting
+}
+
+pub fn Cut.new(take list: EditList) -> Cut {
+  EditList { title, program_counting, clips } = take list
+  countings = countings_of(clips)
+  Cut { title, program_counting, clips, countings }
+}
+
+// A card's frames can only be compared if they're counted in the same way.
+fn countings_of(clips: [Clip]) -> Map<Text, Counting> {
+  claim if succeeds {
+    every clip in clips { is_counted_as_its_card(clip, result) }
+  }
+
+  var countings = Map<Text, Counting>()
+  for clip in clips {
+    if input.is_black(clip.reel) { continue }
+    if countings.get_or_insert(clip.card(), clip.counting) != clip.counting {
+      fail mistake(clip.line, "card {clip.card()} has both drop-frame and non-drop timecodes")
+    }
+  }
+
+  countings
 }
 
 // Lines that start like this name no frames beyond those of their event.
@@ -84,25 +118,22 @@ type Reader {
   program_is_drop: Bool? = none,
   program_counting: Counting? = none,
   clips: List<Clip> = [],
-  countings: Map<Text, Counting> = Map(),
   names: Map<Role, Name> = Map(),  // from the comments of the event that's being read
 }
-  claim every clip in @clips { is_fresh(clip, @countings) }
+  claim every clip in @clips { is_fresh(clip) }
 
 // Transitions are only applied once the whole list has been read.
-spec fn is_fresh(clip: Clip, countings: Map<Text, Counting>) -> Bool {
-  clip.overrun == 0 and clip.stand_in == 0 and is_counted_as_its_card(clip, countings)
-}
+spec fn is_fresh(clip: Clip) -> Bool { clip.overrun == 0 and clip.stand_in == 0 }
 
-pub fn parse(text: Str, rate: Rate) -> Cut {
+pub fn parse(text: Str, rate: Rate) -> EditList {
   var reader = Reader { rate }
   for index, line in text.lines() { reader.read_line(line.trim(), index + 1) }
   reader.end_event()
 
-  Reader { title, program_counting, clips, countings, .. } = take reader
+  Reader { title, program_counting, clips, .. } = take reader
   counting = program_counting else fail Mistake { line: none, message: "there are no events" }
   lines = with_borrowed_speeds(clips)
-  Cut { title, program_counting: counting, clips: with_overruns(lines, counting), countings }
+  EditList { title, program_counting: counting, clips: with_overruns(lines, counting) }
 }
 
 fn Reader.read_line(edit self, text: Str, line: Int) {
@@ -170,7 +201,7 @@ fn Reader.read_clip(edit self, words: [Str], line: Int) {
     transition,
   }
 
-  @check_countings(clip, program_counting)
+  @check_program_counting(program_counting, line)
   if @clips.last()?.event != clip.event { @end_event() }
   @clips.push(clip)
 }
@@ -217,14 +248,10 @@ fn Reader.counting(self, is_drop: Bool, line: Int) -> Counting {
 }
 
 // Frames can only be compared if they're counted in the same way.
-fn Reader.check_countings(edit self, clip: Clip, program_counting: Counting) {
+fn Reader.check_program_counting(edit self, program_counting: Counting, line: Int) {
   if @program_counting is some(earlier) and earlier != program_counting {
-    fail mistake(clip.line, "the program has both drop-frame and non-drop timecodes")
+    fail mistake(line, "the program has both drop-frame and non-drop timecodes")
   }
 
   @program_counting = program_counting
-  if input.is_black(clip.reel) { return }
-  if @countings.get_or_insert(clip.card(), clip.counting) != clip.counting {
-    fail mistake(clip.line, "card {clip.reel} has both drop-frame and non-drop timecodes")
-  }
 }

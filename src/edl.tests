@@ -1,5 +1,7 @@
 const cut_line = "001 A001 V C 10:00:00:00 10:00:02:00 01:00:00:00 01:00:02:00"
 
+fn read_cut(text: Str, rate: Rate) -> Cut { Cut(parse(text, rate)) }
+
 test "a list's title and events are read, and its notes are passed over" {
   cut = parse(
     """
@@ -61,14 +63,14 @@ test "FCM lines say how each card is counted, and the first says how the program
 }
 
 test "semicolons say which of a line's times are drop-frame" {
-  cut = parse("001 A001 V C 00:00:59:00 00:01:01:00 00:00:59;00 00:01:01;02", :fps_29_97)
+  cut = read_cut("001 A001 V C 00:00:59:00 00:01:01:00 00:00:59;00 00:01:01;02", :fps_29_97)
   expect cut.countings.get("A001") == :plain_30
   expect cut.program_counting == :drop_30
 }
 
 test "each AX line is a card of its own" {
   line = cut_line.replace("A001", "AX")
-  expect parse("{line}\n{line}", :fps_24).countings.keys() == ["AX (line 1)", "AX (line 2)"]
+  expect read_cut("{line}\n{line}", :fps_24).countings.keys() == ["AX (line 1)", "AX (line 2)"]
 }
 
 test "a line that can't be understood is refused by its number" {
@@ -84,7 +86,7 @@ test "a line that can't be understood is refused by its number" {
     "002 B001 V C 10:00:00:00 10:00:02:00 01:00:02;00 01:00:04;00",
     "FCM: SOMETIMES",
   )
-  expect parse("{cut_line}\n{line}", :fps_29_97) fails Mistake { line: some(2), .. }
+  expect read_cut("{cut_line}\n{line}", :fps_29_97) fails Mistake { line: some(2), .. }
 }
 
 expect parse("FCM: DROP FRAME\n{cut_line}", :fps_24) fails Mistake { line: some(2), .. }

@@ -39,7 +39,7 @@ fn read_report(options: Options, rate: Rate) -> Report {
   claim if succeeds {
     result.rate == rate
       and result.spare == options.spare
-      and (last edl.parse returned cut and identical(result.cut, cut))
+      and (last edl.Cut.new returned cut and identical(result.cut, cut))
       and (last shooting_log.parse returned log and identical(result.log, log))
   }
 
@@ -55,7 +55,7 @@ fn read_report(options: Options, rate: Rate) -> Report {
 
   cut_text = read_text(options.cut)
   log_text = read_text(options.log)
-  cut = edl.parse(cut_text, rate) catch e { fail bad_input(options.cut, e) }
+  cut = edl.Cut(edl.parse(cut_text, rate)) catch e { fail bad_input(options.cut, e) }
   log = shooting_log.parse(log_text, rate, cut.countings) catch e { fail bad_input(options.log, e) }
   Report(cut, log, rate, options.spare) catch e { fail bad_input(options.cut, e) }
 }

@@ -372,7 +372,7 @@ fn report_of(episode: Episode, lines: [Line], takes: [ModelTake], labels: [Text]
   }
 
   rate = Rate.from_label(episode.format.label) else panic("the model has only known rates")
-  cut = edl.parse(list, rate)
+  cut = Cut(edl.parse(list, rate))
   Report(cut, shooting_log.parse(log, rate, cut.countings), rate, episode.spare)
 }
 

@@ -13,7 +13,7 @@ fn Reader.read_speed(edit self, words: [Str], line: Int) {
   reel = input.card_name(written_reel)
   var candidates = List<Candidate>()
   for at in event_start(@clips)..@clips.size {
-    invariant every candidate in candidates { is_fresh(candidate.clip, @countings) }
+    invariant every candidate in candidates { is_fresh(candidate.clip) }
 
     if @clips[at].reel != reel { continue }
     var clip = @clips[at]
@@ -28,7 +28,7 @@ fn Reader.read_speed(edit self, words: [Str], line: Int) {
     else fail mistake(line, "the event above this M2 line doesn't use reel {reel}")
   candidates.retain(candidate => candidate.distance == least)
   for candidate in candidates {
-    invariant every clip in @clips { is_fresh(clip, @countings) }
+    invariant every clip in @clips { is_fresh(clip) }
 
     @clips[candidate.at] = candidate.clip
     if candidates.size > 1 { @clips[candidate.at].is_speed_unsure = true }
