@@ -12,6 +12,7 @@ pub data Clip {
   reel: Text,
   name: Name? = none,
   role: Role = :plain,
+  cards_that_fit: List<Text> = [],  // by its name, once it's in a Cut
   track: Text,
   channels: List<Text>,  // what the track stands for
   counting: Counting,    // of the source's timecodes
@@ -32,9 +33,12 @@ pub fn Clip.source_bounds(self) -> (Int, Int) {
   (min(@source_in, source_out), max(@source_in, source_out))
 }
 
-// Two AX lines may be different files with the same timecodes, so each is a card of its own. No
-// reel can have such a name, since it has a space.
+pub fn Clip.is_traced(self) -> Bool { @cards_that_fit.size == 1 }
+
+// Two AX lines may be different files with the same timecodes, so each that isn't traced is a card
+// of its own. No reel can have such a name, since it has a space.
 pub fn Clip.card(self) -> Text {
+  if @is_traced() { return @cards_that_fit[0] }
   if input.is_auxiliary(@reel) { "AX (line {@line})" } else { @reel }
 }
 
@@ -68,10 +72,13 @@ pub spec fn is_counted_as_its_card(clip: Clip, countings: Map<Text, Counting>) -
   input.is_black(clip.reel) or countings.get(clip.card()) == clip.counting
 }
 
-pub fn Cut.new(take list: EditList) -> Cut {
-  EditList { title, program_counting, clips } = take list
+// `cards` has those that fit each line.
+pub fn Cut.new(list: EditList, cards: [List<Text>]) -> Cut {
+  require cards.size == list.clips.size
+
+  clips = List.filled_by(cards.size, at => Clip { ..list.clips[at], cards_that_fit: cards[at] })
   countings = countings_of(clips)
-  Cut { title, program_counting, clips, countings }
+  Cut { title: list.title, program_counting: list.program_counting, clips, countings }
 }
 
 // A card's frames can only be compared if they're counted in the same way.

@@ -1,6 +1,9 @@
 const cut_line = "001 A001 V C 10:00:00:00 10:00:02:00 01:00:00:00 01:00:02:00"
 
-fn read_cut(text: Str, rate: Rate) -> Cut { Cut(parse(text, rate)) }
+fn read_cut(text: Str, rate: Rate) -> Cut {
+  list = parse(text, rate)
+  Cut(list, list.clips.map(_ => []))
+}
 
 test "a list's title and events are read, and its notes are passed over" {
   cut = parse(

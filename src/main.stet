@@ -7,6 +7,7 @@ import ./input { Mistake }
 import ./report { Report }
 import ./shooting_log
 import ./timecode { Rate }
+import ./tracing
 
 // Reads an edit decision list against the script supervisor's log. It reports the takes that were
 // used, the faulty ones, the scenes left out, and the source ranges that must be kept.
@@ -39,7 +40,7 @@ fn read_report(options: Options, rate: Rate) -> Report {
   claim if succeeds {
     result.rate == rate
       and result.spare == options.spare
-      and (last edl.Cut.new returned cut and identical(result.cut, cut))
+      and (last tracing.trace returned cut and identical(result.cut, cut))
       and (last shooting_log.parse returned log and identical(result.log, log))
   }
 
@@ -55,7 +56,12 @@ fn read_report(options: Options, rate: Rate) -> Report {
 
   cut_text = read_text(options.cut)
   log_text = read_text(options.log)
-  cut = edl.Cut(edl.parse(cut_text, rate)) catch e { fail bad_input(options.cut, e) }
+  list = edl.parse(cut_text, rate) catch e { fail bad_input(options.cut, e) }
+
+  // The cut says how each card's frames are counted, but only once its lines have been traced. So
+  // the log is first read as non-drop, which has every timecode.
+  non_drop = shooting_log.parse(log_text, rate, Map()) catch e { fail bad_input(options.log, e) }
+  cut = tracing.trace(list, non_drop.takes) catch e { fail bad_input(options.cut, e) }
   log = shooting_log.parse(log_text, rate, cut.countings) catch e { fail bad_input(options.log, e) }
   Report(cut, log, rate, options.spare) catch e { fail bad_input(options.cut, e) }
 }

@@ -76,11 +76,10 @@ test "a fast clip that ends with its take doesn't use the faulty one after it" w
 
 const one_take = "scene,take,card,in,out,status\n1,1,A001,10:00:00:00,10:01:00:00,OK\n"
 
-// Runs the command at 24 fps, with no spare frames.
-fn run_on(cut: Str, log: Str = one_take) -> CommandResult {
+fn run_on(cut: Str, log: Str = one_take, options: Str = "--rate 24 --spare 0") -> CommandResult {
   write_file("cut.edl", cut)
   write_file("log.csv", log)
-  run_command("cut.edl log.csv --rate 24 --spare 0 --out keep.csv")
+  run_command("cut.edl log.csv {options} --out keep.csv")
 }
 
 // What a cut gets if it keeps one range of `one_take`.
@@ -388,5 +387,159 @@ test "the column is there even if no take has a clip" with scenarios {
   with_example(() => {
     report = run_on(cut_of_scene_3, "scene,take,card,in,out,status,clip\n1,,,,,,").stdout
     expect report.contains("Shot  Take  Clip\n")
+  })
+}
+
+const three_takes = """
+  scene,take,card,in,out,status
+  1,1,A001,10:00:00:00,10:00:20:00,OK
+  1,1,B001,10:00:00:00,10:00:20:00,NG
+  2,1,A001,10:01:00:00,10:01:20:00,OK
+  """
+
+test "lines are traced by a comment or by their reel, and merged on their card" with scenarios {
+  cut = """
+    001 AX V C 10:00:00:05 10:00:04:05 01:00:00:00 01:00:04:00
+    * FROM CLIP NAME: A001C001_270105_R1AB.mov
+    REEL AX IS CLIP A001C001_270105_R1AB.mov
+    002 AX V C 10:00:04:05 10:00:06:05 01:00:04:00 01:00:06:00
+    FROM CLIP NAME: b001_c001_0105xy.R3D
+    003 A001C001 V C 10:00:05:00 10:00:08:00 01:00:06:00 01:00:09:00
+    """
+  stdout = """
+    Untitled cut (24 fps, 12 spare frames)
+
+    Uses of faulty takes: 1
+      Event  Track  Program      Scene  Shot  Take  Card  In           Out          Note
+      002    V      01:00:04:00  1            1     B001  10:00:04:05  10:00:06:05
+
+    Scenes left out: 1
+      Scene  Takes logged
+      2      1
+
+    Used, but in no logged take: none
+
+    Unclear lengths or speeds, kept both ways: none
+
+    Takes used: 2
+      Scene  Shot  Take  Card  Status  Events
+      1            1     A001  ok      001 003
+      1            1     B001  faulty  002
+
+    Ranges to keep: 2
+      Card  In           Out          Frames  Scene  Shot  Take
+      A001  10:00:00:00  10:00:08:12  204     1            1
+      B001  10:00:03:17  10:00:06:17  72      1            1
+
+    """
+  with_example(() => {
+    expect run_on(cut, three_takes, "--rate 24 --spare 12")
+      == CommandResult { exit_code: 1, stdout }
+  })
+}
+
+test "each side of a dissolve is traced by its own comment" with scenarios {
+  cut = """
+    001 AX V C 10:00:02:00 10:00:06:00 01:00:00:00 01:00:04:00
+    * FROM CLIP NAME: B001C001.mov
+    002 AX V C 10:00:06:00 10:00:06:00 01:00:04:00 01:00:04:00
+    002 AX V D 024 10:01:05:00 10:01:11:00 01:00:04:00 01:00:07:00
+    M2 AX 048.0 10:01:05:00
+    * FROM CLIP NAME: B001C001.mov
+    * TO CLIP NAME: A001C002.mov
+    """
+  stdout = """
+    Untitled cut (24 fps, 0 spare frames)
+
+    Uses of faulty takes: 2
+      Event  Track  Program      Scene  Shot  Take  Card  In           Out          Note
+      001    V      01:00:00:00  1            1     B001  10:00:02:00  10:00:06:00
+      002    V      01:00:04:00  1            1     B001  10:00:06:00  10:00:07:00
+
+    Scenes left out: none
+
+    Used, but in no logged take: none
+
+    Unclear lengths or speeds, kept both ways: none
+
+    Takes used: 2
+      Scene  Shot  Take  Card  Status  Events
+      1            1     B001  faulty  001 002
+      2            1     A001  ok      002
+
+    Ranges to keep: 2
+      Card  In           Out          Frames  Scene  Shot  Take
+      A001  10:01:05:00  10:01:11:00  144     2            1
+      B001  10:00:02:00  10:00:07:00  120     1            1
+
+    """
+  with_example(() => {
+    expect run_on(cut, three_takes) == CommandResult { exit_code: 1, stdout }
+  })
+}
+
+test "a traced line makes its card drop-frame" with scenarios {
+  cut = """
+    FCM: DROP FRAME
+    001 AX V C 10:00:59:00 10:01:01:02 01:00:00:00 01:00:02:00
+    * FROM CLIP NAME: dji_0007.MOV
+    """
+  log = """
+    scene,take,card,in,out,status
+    1,1,DJI_0007,10:00:58:20,10:01:01:10,OK
+    """
+  stdout = """
+    Untitled cut (29.97 fps, 12 spare frames)
+
+    Uses of faulty takes: none
+
+    Scenes left out: none
+
+    Used, but in no logged take: none
+
+    Unclear lengths or speeds, kept both ways: none
+
+    Takes used: 1
+      Scene  Shot  Take  Card      Status  Events
+      1            1     DJI_0007  ok      001
+
+    Ranges to keep: 1
+      Card      In           Out          Frames  Scene  Shot  Take
+      DJI_0007  10:00:58;20  10:01:01;10  78      1            1
+
+    """
+  with_example(() => {
+    expect run_on(cut, log, "--rate 29.97 --spare 12") == CommandResult { exit_code: 0, stdout }
+  })
+}
+
+test "a traced line can't be drop-frame on a card that isn't" with scenarios {
+  cut = """
+    001 A001 V C 10:00:01:00 10:00:02:00 01:00:00:00 01:00:01:00
+    002 AX V C 10:00:05;00 10:00:06;00 01:00:01:00 01:00:02:00
+    * FROM CLIP NAME: A001C001.mov
+    """
+  with_example(() => {
+    expect run_on(cut, three_takes, "--rate 29.97 --spare 0")
+      == refusal("cut.edl:2: card A001 has both drop-frame and non-drop timecodes")
+  })
+}
+
+test "nor can the log be drop-frame on a card that a non-drop line is traced to" with scenarios {
+  cut = "001 A001C001 V C 10:00:01:00 10:00:02:00 01:00:00:00 01:00:01:00"
+  with_example(() => {
+    expect run_on(cut, one_take.replace(":00,", ";02,"), "--rate 29.97")
+      == refusal("log.csv:2: card A001 is drop-frame here, but non-drop in the edit list")
+  })
+}
+
+test "an unclear line is shown on its card if it's traced, and else by its reel" with scenarios {
+  cut = """
+    001 AX V C 10:00:01:00 10:00:03:00 01:00:00:00 01:00:01:00
+    * FROM CLIP NAME: A001C001.mov
+    002 AX V C 10:00:01:00 10:00:03:00 01:00:01:00 01:00:02:00
+    """
+  with_example(() => {
+    expect run_on(cut).stdout.contains("Card\n  001    1     A001\n  002    3     AX\n")
   })
 }

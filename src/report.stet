@@ -168,7 +168,7 @@ fn Report.unlogged_rows(self) -> List<List<Text>> {
 fn Report.doubt_rows(self) -> List<List<Text>> {
   @usage.clips_in_doubt.map(at => {
     clip = @cut.clips[at]
-    [clip.event, "{clip.line}", clip.reel]
+    [clip.event, "{clip.line}", if clip.is_traced() { clip.card() } else { clip.reel }]
   })
 }
 

@@ -3,6 +3,7 @@
 // timecodes by ticking a clock.
 import csv
 import random
+import ./tracing
 
 // The true rate is in thousandths of a frame each second.
 table Format  | label: Str | per_second: Int | thousandths: Int | skipped: Int {
@@ -372,7 +373,7 @@ fn report_of(episode: Episode, lines: [Line], takes: [ModelTake], labels: [Text]
   }
 
   rate = Rate.from_label(episode.format.label) else panic("the model has only known rates")
-  cut = Cut(edl.parse(list, rate))
+  cut = tracing.trace(edl.parse(list, rate), shooting_log.parse(log, rate, Map()).takes)
   Report(cut, shooting_log.parse(log, rate, cut.countings), rate, episode.spare)
 }
 
