@@ -61,7 +61,7 @@ fn read_report(options: Options, rate: Rate) -> Report {
   // The cut says how each card's frames are counted, but only once its lines have been traced. So
   // the log is first read as non-drop, which has every timecode.
   non_drop = shooting_log.parse(log_text, rate, Map()) catch e { fail bad_input(options.log, e) }
-  cut = tracing.trace(list, non_drop.takes) catch e { fail bad_input(options.cut, e) }
+  cut = tracing.trace(list, non_drop.takes, rate) catch e { fail bad_input(options.cut, e) }
   log = shooting_log.parse(log_text, rate, cut.countings) catch e { fail bad_input(options.log, e) }
   Report(cut, log, rate, options.spare) catch e { fail bad_input(options.cut, e) }
 }

@@ -543,3 +543,49 @@ test "an unclear line is shown on its card if it's traced, and else by its reel"
     expect run_on(cut).stdout.contains("Card\n  001    1     A001\n  002    3     AX\n")
   })
 }
+
+test "the log's clips trace lines whose names have no card in them" with scenarios {
+  cut = """
+    001 AX V C 14:00:05:00 14:00:07:00 01:00:00:00 01:00:02:00
+    * FROM CLIP NAME: C0001.MP4
+    002 C0001 V C 09:59:59:00 10:00:02:00 01:00:02:00 01:00:05:00
+    003 AX V C 10:01:01:00 10:01:02:00 01:00:05:00 01:00:06:00
+    * FROM CLIP NAME: 한강 2-1
+    """
+  log = """
+    씬,테이크,카드,시작,끝,판정,클립
+    1,1,A001,10:00:00:00,10:00:20:00,OK,C0001
+    2,1,A001,10:01:00:00,10:01:20:00,OK,한강 2-1.mov
+    3,1,A002,14:00:00:00,14:00:20:00,OK,c0001.mp4
+    """
+  stdout = """
+    Untitled cut (24 fps, 0 spare frames)
+
+    Uses of faulty takes: none
+
+    Scenes left out: none
+
+    Used, but in no logged take: 1
+      Card  In           Out          Events
+      A001  09:59:59:00  10:00:00:00  002
+
+    Unclear lengths or speeds, kept both ways: none
+
+    Takes used: 3
+      Scene  Shot  Take  Card  Status  Events
+      1            1     A001  ok      002
+      2            1     A001  ok      003
+      3            1     A002  ok      001
+
+    Ranges to keep: 4
+      Card  In           Out          Frames  Scene  Shot  Take  Clip
+      A001  09:59:59:00  10:00:00:00  24
+      A001  10:00:00:00  10:00:02:00  48      1            1     C0001
+      A001  10:01:01:00  10:01:02:00  24      2            1     한강 2-1.mov
+      A002  14:00:05:00  14:00:07:00  48      3            1     c0001.mp4
+
+    """
+  with_example(() => {
+    expect run_on(cut, log) == CommandResult { exit_code: 1, stdout }
+  })
+}

@@ -373,7 +373,7 @@ fn report_of(episode: Episode, lines: [Line], takes: [ModelTake], labels: [Text]
   }
 
   rate = Rate.from_label(episode.format.label) else panic("the model has only known rates")
-  cut = tracing.trace(edl.parse(list, rate), shooting_log.parse(log, rate, Map()).takes)
+  cut = tracing.trace(edl.parse(list, rate), shooting_log.parse(log, rate, Map()).takes, rate)
   Report(cut, shooting_log.parse(log, rate, cut.countings), rate, episode.spare)
 }
 

@@ -84,6 +84,13 @@ pub fn Counting.timecode_of(self, frame: Int) -> Timecode {
   }
 }
 
+// The frame that would have this one's day and timecode if no numbers were skipped.
+pub fn Counting.as_non_drop(self, frame: Int) -> Int {
+  Timecode { hours, minutes, seconds, frames } = @timecode_of(frame)
+  days = frame.floor_div(@frames_per_day())
+  (((days * 24 + hours) * 60 + minutes) * 60 + seconds) * @per_second + frames
+}
+
 pub fn Counting.format(self, frame: Int) -> Text {
   Timecode { hours, minutes, seconds, frames } = @timecode_of(frame)
   mark = if @is_drop_frame() { ";" } else { ":" }

@@ -2,7 +2,7 @@ import ./tracing
 
 // The uses in a list at 24 fps, as "CARD IN-OUT" in seconds.
 fn uses_in(list: Str, rows: Str) -> List<Text> {
-  cut = tracing.trace(edl.parse(list, :fps_24), [])
+  cut = tracing.trace(edl.parse(list, :fps_24), [], :fps_24)
   log = shooting_log.parse("scene,take,card,in,out,status\n{rows}", :fps_24, cut.countings)
   of(cut, log.takes, :fps_24).uses
     .map(use => "{use.card} {use.span.start / 24}-{use.span.end / 24}")
