@@ -589,3 +589,176 @@ test "the log's clips trace lines whose names have no card in them" with scenari
     expect run_on(cut, log) == CommandResult { exit_code: 1, stdout }
   })
 }
+
+test "a name that fits two cards, or none, is reported as not traced" with scenarios {
+  cut = """
+    001 AX V C 10:00:05:00 10:00:07:00 01:00:00:00 01:00:02:00
+    * FROM CLIP NAME: C0001.MP4
+    002 C0001 V C 10:00:08:00 10:00:09:00 01:00:02:00 01:00:03:00
+    003 AX V C 10:01:05:00 10:01:06:00 01:00:03:00 01:00:04:00
+    * FROM CLIP NAME: C0001.MP4
+    004 AX A C 00:00:00:00 00:00:04:00 01:00:00:00 01:00:04:00
+    * FROM CLIP NAME: Main Theme.wav
+    """
+  log = """
+    scene,take,card,in,out,status,clip
+    1,1,B001,10:00:00:00,10:00:20:00,OK,C0001
+    1,1,A001,10:00:00:00,10:00:20:00,OK,C0001
+    2,1,A001,10:01:00:00,10:01:20:00,OK,C0002
+    """
+  stdout = """
+    Untitled cut (24 fps, 0 spare frames)
+
+    Uses of faulty takes: none
+
+    Scenes left out: 2
+      Scene  Takes logged
+      1      2
+      2      1
+
+    Used, but in no logged take: 4
+      Card         In           Out          Events
+      AX (line 1)  10:00:05:00  10:00:07:00  001
+      AX (line 4)  10:01:05:00  10:01:06:00  003
+      AX (line 6)  00:00:00:00  00:00:04:00  004
+      C0001        10:00:08:00  10:00:09:00  002
+
+    Not traced to a card: 4
+      Event  Line  Name            Cards
+      001    1     C0001.MP4       A001 B001
+      002    3     C0001           A001 B001
+      003    4     C0001.MP4
+      004    6     Main Theme.wav
+
+    Unclear lengths or speeds, kept both ways: none
+
+    Takes used: none
+
+    Ranges to keep: 4
+      Card         In           Out          Frames  Scene  Shot  Take  Clip
+      AX (line 1)  10:00:05:00  10:00:07:00  48
+      AX (line 4)  10:01:05:00  10:01:06:00  24
+      AX (line 6)  00:00:00:00  00:00:04:00  96
+      C0001        10:00:08:00  10:00:09:00  24
+
+    """
+  with_example(() => {
+    expect run_on(cut, log) == CommandResult { exit_code: 1, stdout }
+  })
+}
+
+test "comments don't move a line that has a reel of its own" with scenarios {
+  cut = """
+    001 A001 V C 10:00:01:00 10:00:02:00 01:00:00:00 01:00:01:00
+    * FROM CLIP NAME: B001C001.mov
+    002 A003 V C 10:00:03:00 10:00:04:00 01:00:01:00 01:00:02:00
+    * FROM CLIP NAME: B001C001.mov
+    003 AX V C 10:00:05:00 10:00:06:00 01:00:02:00 01:00:03:00
+    * FROM CLIP NAME: B0012C001.mov
+    004 AX V C 10:00:07:00 10:00:08:00 01:00:03:00 01:00:04:00
+    """
+  stdout = """
+    Untitled cut (24 fps, 0 spare frames)
+
+    Uses of faulty takes: none
+
+    Scenes left out: 1
+      Scene  Takes logged
+      2      1
+
+    Used, but in no logged take: 3
+      Card         In           Out          Events
+      A003         10:00:03:00  10:00:04:00  002
+      AX (line 5)  10:00:05:00  10:00:06:00  003
+      AX (line 7)  10:00:07:00  10:00:08:00  004
+
+    Not traced to a card: 1
+      Event  Line  Name           Cards
+      003    5     B0012C001.mov
+
+    Unclear lengths or speeds, kept both ways: none
+
+    Takes used: 1
+      Scene  Shot  Take  Card  Status  Events
+      1            1     A001  ok      001
+
+    Ranges to keep: 4
+      Card         In           Out          Frames  Scene  Shot  Take
+      A001         10:00:01:00  10:00:02:00  24      1            1
+      A003         10:00:03:00  10:00:04:00  24
+      AX (line 5)  10:00:05:00  10:00:06:00  24
+      AX (line 7)  10:00:07:00  10:00:08:00  24
+
+    """
+  with_example(() => {
+    expect run_on(cut, three_takes) == CommandResult { exit_code: 1, stdout }
+  })
+}
+
+test "a key's layers are traced apart, and a line with two names isn't traced" with scenarios {
+  cut = """
+    001 AX V K B 10:00:01:00 10:00:03:00 01:00:00:00 01:00:02:00
+    001 AX V K 000 10:00:01:00 10:00:02:00 01:00:00:00 01:00:01:00
+    * FROM CLIP NAME: A001C001.mov
+    * KEY CLIP NAME: B001C001.mov
+    002 AX V C 10:01:01:00 10:01:02:00 01:00:02:00 01:00:03:00
+    * FROM CLIP NAME: A001C002.mov
+    * FROM CLIP NAME: B001C002.mov
+    """
+  stdout = """
+    Untitled cut (24 fps, 0 spare frames)
+
+    Uses of faulty takes: 1
+      Event  Track  Program      Scene  Shot  Take  Card  In           Out          Note
+      001    V      01:00:00:00  1            1     B001  10:00:01:00  10:00:02:00
+
+    Scenes left out: 1
+      Scene  Takes logged
+      2      1
+
+    Used, but in no logged take: 1
+      Card         In           Out          Events
+      AX (line 5)  10:01:01:00  10:01:02:00  002
+
+    Not traced to a card: 1
+      Event  Line  Name          Cards
+      002    5     A001C002.mov
+
+    Unclear lengths or speeds, kept both ways: none
+
+    Takes used: 2
+      Scene  Shot  Take  Card  Status  Events
+      1            1     A001  ok      001
+      1            1     B001  faulty  001
+
+    Ranges to keep: 3
+      Card         In           Out          Frames  Scene  Shot  Take
+      A001         10:00:01:00  10:00:03:00  48      1            1
+      AX (line 5)  10:01:01:00  10:01:02:00  24
+      B001         10:00:01:00  10:00:02:00  24      1            1
+
+    """
+  with_example(() => {
+    expect run_on(cut, three_takes) == CommandResult { exit_code: 1, stdout }
+  })
+}
+
+test "a line that isn't traced is named as written, and doesn't make the exit code 1"
+    with scenarios {
+  cut = """
+    001 A001 V C 10:00:01:00 10:00:02:00 01:00:00:00 01:00:01:00
+    002 c1.mov V C 10:00:02:00 10:00:02:00 01:00:01:00 01:00:01:00
+    """
+  log = """
+    scene,take,card,in,out,status,clip
+    1,1,A001,10:00:00:00,10:00:20:00,OK,C1
+    1,1,B001,10:00:00:00,10:00:20:00,OK,C1
+    """
+  with_example(() => {
+    ran = run_on(cut, log)
+    expect ran.stdout.contains(
+      "card: 1\n  Event  Line  Name    Cards\n  002    2     c1.mov  A001 B001\n"
+    )
+    expect ran.exit_code == 0
+  })
+}

@@ -6,6 +6,7 @@ import printf
 import unicode
 import ./edl { Cut }
 import ./findings { Match, Scene }
+import ./input
 import ./keep { Range }
 import ./rules
 import ./shooting_log { ShootingLog, Take }
@@ -95,7 +96,7 @@ pub fn Report.text(self) -> Text {
     printf.replace_control_chars(@cut.title)
   }
 
-  sections: List<Text> = [
+  var sections: List<Text> = [
     "{title} ({@rate.label} fps, {@spare.with_noun("spare frame", "spare frames")})\n",
     section(
       "Uses of faulty takes",
@@ -104,10 +105,18 @@ pub fn Report.text(self) -> Text {
     ),
     section("Scenes left out", "Scene,Takes logged", @left_out_rows()),
     section("Used, but in no logged take", "Card,In,Out,Events", @unlogged_rows()),
+  ]
+
+  untraced = @untraced_rows()
+  if not untraced.is_empty() {
+    sections.push(section("Not traced to a card", "Event,Line,Name,Cards", untraced))
+  }
+
+  sections.extend([
     section("Unclear lengths or speeds, kept both ways", "Event,Line,Card", @doubt_rows()),
     section("Takes used", "Scene,Shot,Take,Card,Status,Events", @take_rows()),
     section("Ranges to keep", @range_headings(), @range_rows()),
-  ]
+  ])
 
   sections.join("\n")
 }
@@ -163,6 +172,19 @@ fn Report.unlogged_rows(self) -> List<List<Text>> {
     uses = @usage.uses.filter(use => use.span.overlaps(range.span) and use.card == range.card)
     @place(range.card, range.span) + [@events(uses.map(use => use.clip))]
   })
+}
+
+// A reel that no card fits is still a card of its own, so it isn't listed.
+fn Report.untraced_rows(self) -> List<List<Text>> {
+  var rows = List<List<Text>>()
+  for clip in @cut.clips {
+    name = clip.name else continue
+    if clip.cards_that_fit.size > 1 or (input.is_auxiliary(clip.reel) and not clip.is_traced()) {
+      rows.push([clip.event, "{clip.line}", name.written, clip.cards_that_fit.join(" ")])
+    }
+  }
+
+  rows
 }
 
 fn Report.doubt_rows(self) -> List<List<Text>> {
