@@ -260,7 +260,13 @@ fn listed_by(seed: u32?, lines: [Line]) -> List<Line> {
   events.flat_map(event => event)
 }
 
-fn edl_text(lines: [Line], format: Format, labels: [Text], has_early_m2: Bool) -> Text {
+fn edl_text(
+  lines: [Line],
+  format: Format,
+  labels: [Text],
+  has_early_m2: Bool,
+  suffix: Str,
+) -> Text {
   var text = ""
   for group in lines.chunks_by(
     line => (line.event, if has_early_m2 { Int(line.track) } else { 0 })
@@ -268,12 +274,12 @@ fn edl_text(lines: [Line], format: Format, labels: [Text], has_early_m2: Bool) -
     for line in group {
       kind = if line.dissolve > 0 { "D {line.dissolve}" } else { "C" }
       times = [line.source_in, line.source_out, line.program_in, line.program_in + line.length]
-      text.add("{line.event} {reel(line)} {line.track_name} {kind} ")
+      text.add("{line.event} {written_reel(line, suffix)} {line.track_name} {kind} ")
       text.add("{times.map(frame => labels[frame]).join(" ")}\n")
     }
 
     for line in group {
-      text.add(m2_line(reel(line), line.pace, format, labels[line.entry]))
+      text.add(m2_line(written_reel(line, suffix), line.pace, format, labels[line.entry]))
     }
   }
 
@@ -282,6 +288,10 @@ fn edl_text(lines: [Line], format: Format, labels: [Text], has_early_m2: Bool) -
 
 fn reel(line: Line) -> Text {
   if line.card is some(card) { card.name.upper_ascii() } else { "BL" }
+}
+
+fn written_reel(line: Line, suffix: Str) -> Text {
+  if line.card is none { reel(line) } else { "{reel(line)}{suffix}" }
 }
 
 // The frames from the first that's on screen to the last, a program frame at a time.
@@ -362,10 +372,13 @@ type Episode {
   has_semicolons: Bool,
   shuffle: u32?,
   has_early_m2: Bool,  // M2 lines follow their own track's lines, and not the whole event.
+  has_file_reels: Bool = false,  // Reels name a file on the card, and have to be traced.
 }
 
 fn report_of(episode: Episode, lines: [Line], takes: [ModelTake], labels: [Text]) -> Report {
-  var list = edl_text(lines, episode.format, labels, episode.has_early_m2)
+  is_traceable = Card.all.all(card => takes.any(one => one.drawn.card == card))
+  suffix = if episode.has_file_reels and is_traceable { "_C001.mov" } else { "" }
+  var list = edl_text(lines, episode.format, labels, episode.has_early_m2, suffix)
   var log = log_text(takes, labels)
   if episode.format.skipped > 0 and not episode.has_semicolons {
     list = "FCM: DROP FRAME\n{list.replace(";", ":")}"
@@ -528,4 +541,10 @@ test "so does one that leaves out M2 lines" (seed: u32, format: Format, turn: Tu
   var episode = busy_episode(seed, format, turn), rng = random.new(~seed)
   for edit shot in episode.rest { shot.lacks_m2 = rng.below(3) > 0 }
   check_against_model(episode)
+}
+
+test "so does one whose reels name files" (seed: u32, format: Format, turn: Turn) {
+  var episode = busy_episode(seed, format, turn), rng = random.new(~seed)
+  for edit shot in episode.rest { shot.is_split = rng.below(3) == 0 }
+  check_against_model(Episode { ..episode, has_file_reels: true })
 }

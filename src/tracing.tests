@@ -1,8 +1,14 @@
-// The card of each line of a list at 29.97 fps. The log's rows are "CARD,IN,OUT,CLIP".
-fn cards_in(list: Str, rows: [Text]) -> List<Text> {
+import random
+
+// Traces a list at 29.97 fps. The log's rows are "CARD,IN,OUT,CLIP".
+fn cut_of(list: Str, rows: [Text]) -> Cut {
   log = "scene,take,status,card,in,out,clip\n{rows.map(row => "1,1,OK,{row}\n").join("")}"
   takes = shooting_log.parse(log, :fps_29_97, Map()).takes
-  trace(edl.parse(list, :fps_29_97), takes, :fps_29_97).clips.map(clip => clip.card())
+  trace(edl.parse(list, :fps_29_97), takes, :fps_29_97)
+}
+
+fn cards_in(list: Str, rows: [Text]) -> List<Text> {
+  cut_of(list, rows).clips.map(clip => clip.card())
 }
 
 const times = "10:00:01:00 10:00:02:00 01:00:00:00 01:00:01:00"
@@ -94,4 +100,87 @@ test "one reel may be drop-frame on one card, and non-drop on another" {
   list = "1 C1 V C {times}\n2 C1 V C 11:00:01;00 11:00:02;00 01:00:01:00 01:00:02:00"
   expect cards_in(list, ["A,10:00:00:00,10:00:09:00,C1", "B,11:00:00;00,11:00:09;00,C1"])
     == ["A", "B"]
+}
+
+// The rest of this file is a model, which calls none of the code that it checks. Names that are
+// compared alike have one `file`, and `named_after` has the cards that they are or begin with.
+table Spelling | written: Str | file: Int | named_after: Str {
+  card         | "A1"         | 1         | "A1"
+  card_file    | "a1.mov"     | 1         | "A1"
+  nested       | "A1C2"       | 2         | "A1 A1C2"
+  nested_file  | "a1c2.R3D"   | 2         | "A1 A1C2"
+  camera       | "B1_C1.braw" | 3         | "B1"
+  counter      | "C1"         | 4         | ""
+  counter_file | "c1.mp4"     | 4         | ""
+}
+
+const model_cards: List<Text> = ["A1", "A1C2", "B1"]
+
+// Times are in whole seconds, and may be past midnight.
+type ModelTake { card: Text, clip: Spelling?, start: Int, end: Int }
+type ModelLine { reel: Spelling?, comments: List<Spelling>, source_in: Int, source_out: Int }
+
+// Drop-frame has frame 2 of every second.
+fn label(second: Int) -> Text {
+  [second / 3600 % 24, second / 60 % 60, second % 60, 2].map(n => n.zero_pad(2)).join(":")
+}
+
+fn model_fits(line: ModelLine, takes: [ModelTake]) -> List<Text> {
+  logged = model_cards.filter(card => takes.any(one => one.card == card))
+  if line.reel is some(reel) and logged.has(reel.written) { return [] }
+  names: List<Spelling> = if line.reel is some(reel) { [reel] } else { line.comments }
+  name = names.first() else return []
+  if names.any(other => other.file != name.file) { return [] }
+
+  var seconds: List<Int> = [line.source_in]
+  for second in min(line.source_in, line.source_out)..max(line.source_in, line.source_out) {
+    seconds.push(second)
+  }
+
+  holders = takes.filter(
+    one => one.clip?.file == name.file and seconds.any(second => one.start <= second < one.end)
+  )
+  if holders.is_empty() {
+    return logged.filter(card => name.named_after.words().has(card))
+  }
+
+  logged.filter(card => holders.any(one => one.card == card))
+}
+
+fn draw_spelling(edit rng: random.Rng) -> Spelling { Spelling.all[rng.below(Spelling.all.size)] }
+
+fn draw_takes(edit rng: random.Rng, origin: Int) -> List<ModelTake> {
+  var takes = List<ModelTake>()
+  for _ in 0..1 + rng.below(8) {
+    card = model_cards[rng.below(3)]
+    start = (takes.last_where(one => one.card == card)?.end else origin) + rng.below(2)
+    clip: Spelling? = if rng.below(4) == 0 { none } else { draw_spelling(edit rng) }
+    takes.push(ModelTake { card, clip, start, end: start + 1 + rng.below(4) })
+  }
+
+  takes
+}
+
+test "the cards that fit each line match a model" (seed: u32, is_drop: Bool, is_midnight: Bool) {
+  var rng = random.new(seed)
+  origin = (if is_midnight { 1440 } else { 601 }) * 60 - 4
+  takes = draw_takes(edit rng, origin)
+  lines = List.filled_by(20, _ => ModelLine {
+    reel: if rng.below(2) == 0 { none } else { draw_spelling(edit rng) },
+    comments: List.filled_by(rng.below(3), _ => draw_spelling(edit rng)),
+    source_in: origin + rng.below(10),
+    source_out: origin + rng.below(10),
+  })
+
+  var list = if is_drop { "FCM: DROP FRAME\n" } else { "" }
+  for at, line in lines {
+    source = "{label(line.source_in)} {label(line.source_out)}"
+    list.add("{at} {line.reel?.written else "AX"} V C {source} {label(at)} {label(at + 1)}\n")
+    for name in line.comments { list.add("* FROM CLIP NAME: {name.written}\n") }
+  }
+
+  rows =
+    takes.map(one => "{one.card},{label(one.start)},{label(one.end)},{one.clip?.written else ""}")
+  expect cut_of(list, rows).clips.map(clip => clip.cards_that_fit)
+    == lines.map(line => model_fits(line, takes))
 }
