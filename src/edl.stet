@@ -55,6 +55,7 @@ pub type EditList {
   claim has_right_overruns(@clips, @program_counting)
   claim has_right_stand_ins(@clips, @program_counting)
   claim has_short_overruns(@clips)
+  claim every clip in @clips { clip.cards_that_fit.is_empty() }
 
 // The list with each line on its card.
 pub type Cut {
@@ -72,11 +73,23 @@ pub spec fn is_counted_as_its_card(clip: Clip, countings: Map<Text, Counting>) -
   input.is_black(clip.reel) or countings.get(clip.card()) == clip.counting
 }
 
+// The cut is that list, apart from the cards that fit its lines.
+pub spec fn is_cut_of(cut: Cut, list: EditList) -> Bool {
+  cut.title == list.title
+    and cut.program_counting == list.program_counting
+    and differ_only_in_cards(cut.clips, list.clips)
+}
+
 // `cards` has those that fit each line.
 pub fn Cut.new(list: EditList, cards: [List<Text>]) -> Cut {
   require cards.size == list.clips.size
+  claim if succeeds { is_cut_of(result, list) }
+  claim if succeeds {
+    every at, clip in result.clips { clip.cards_that_fit == cards[at] }
+  }
 
   clips = List.filled_by(cards.size, at => Clip { ..list.clips[at], cards_that_fit: cards[at] })
+  proof same_overruns(clips, list.clips, list.program_counting)
   countings = countings_of(clips)
   Cut { title: list.title, program_counting: list.program_counting, clips, countings }
 }
@@ -129,8 +142,10 @@ type Reader {
 }
   claim every clip in @clips { is_fresh(clip) }
 
-// Transitions are only applied once the whole list has been read.
-spec fn is_fresh(clip: Clip) -> Bool { clip.overrun == 0 and clip.stand_in == 0 }
+// Transitions and tracing are only applied once the whole list has been read.
+spec fn is_fresh(clip: Clip) -> Bool {
+  clip.overrun == 0 and clip.stand_in == 0 and clip.cards_that_fit.is_empty()
+}
 
 pub fn parse(text: Str, rate: Rate) -> EditList {
   var reader = Reader { rate }

@@ -54,6 +54,13 @@ fn read_report(options: Options, rate: Rate) -> Report {
     any read_text(file) returned whole { identical(file, options.log) and whole == text }
   }
 
+  // The list that was read is the one that's traced, by the takes that were read.
+  claim before tracing.trace(traced, takes, traced_at) {
+    traced_at == rate
+      and (last edl.parse returned list and identical(traced, list))
+      and (last shooting_log.parse returned log and identical(takes, log.takes))
+  }
+
   cut_text = read_text(options.cut)
   log_text = read_text(options.log)
   list = edl.parse(cut_text, rate) catch e { fail bad_input(options.cut, e) }

@@ -172,9 +172,36 @@ spec fn are_same_lines(a: [Clip], b: [Clip]) -> Bool {
   }
 }
 
-// Overruns have no bearing on which clips a transition joins.
+pub spec fn differ_only_in_cards(a: [Clip], b: [Clip]) -> Bool {
+  a.size == b.size and every i in 0..a.size {
+    identical(a[i], Clip { ..b[i], cards_that_fit: a[i].cards_that_fit })
+  }
+}
+
+// Neither overruns nor tracing have any bearing on which clips a transition joins.
+pub proof fn same_transitions(a: [Clip], b: [Clip], program: Counting) {
+  require are_same_lines(a, b) or differ_only_in_cards(a, b)
+  claim every side in 0..a.size {
+    every at in 0..a.size {
+      time_through(a, side, at, program) == time_through(b, side, at, program)
+    }
+  }
+
+  claim every side in 0..a.size {
+    every at in 0..a.size {
+      time_stood_in(a, side, at, program) == time_stood_in(b, side, at, program)
+    }
+  }
+
+  prove every at in 0..a.size {
+    every i in 0..at { are_one_event(a, i, at) == are_one_event(b, i, at) }
+  }
+
+  prove every at in 0..a.size { has_outgoing_line(a, at) == has_outgoing_line(b, at) }
+}
+
 proof fn same_overruns(a: [Clip], b: [Clip], program: Counting) {
-  require are_same_lines(a, b)
+  require are_same_lines(a, b) or differ_only_in_cards(a, b)
   require every side in 0..a.size { lasts_through(b, side, a[side].overrun, a.size, program) }
   require every side in 0..a.size {
     is_stood_in_through(b, side, a[side].stand_in, a.size, program)
@@ -183,21 +210,5 @@ proof fn same_overruns(a: [Clip], b: [Clip], program: Counting) {
   claim has_right_overruns(a, program)
   claim has_right_stand_ins(a, program)
 
-  prove every at in 0..a.size {
-    every i in 0..at { are_one_event(a, i, at) == are_one_event(b, i, at) }
-  }
-
-  prove every at in 0..a.size { has_outgoing_line(a, at) == has_outgoing_line(b, at) }
-
-  prove every side in 0..a.size {
-    every at in 0..a.size {
-      time_through(a, side, at, program) == time_through(b, side, at, program)
-    }
-  }
-
-  prove every side in 0..a.size {
-    every at in 0..a.size {
-      time_stood_in(a, side, at, program) == time_stood_in(b, side, at, program)
-    }
-  }
+  same_transitions(a, b, program)
 }

@@ -86,6 +86,8 @@ pub fn Counting.timecode_of(self, frame: Int) -> Timecode {
 
 // The frame that would have this one's day and timecode if no numbers were skipped.
 pub fn Counting.as_non_drop(self, frame: Int) -> Int {
+  claim if not @is_drop_frame() { result == frame }
+
   Timecode { hours, minutes, seconds, frames } = @timecode_of(frame)
   days = frame.floor_div(@frames_per_day())
   (((days * 24 + hours) * 60 + minutes) * 60 + seconds) * @per_second + frames
