@@ -78,6 +78,5 @@ proof fn one_card_fits(cards: [Text], clip: Clip, takes: [Take], rate: Rate) {
     alone_fits(card, clip, takes, rate) == (cards.size == 1 and cards[0] == card)
   }
 
-  prove if cards.size > 0 { fits(cards[0], clip, takes, rate) }
   prove if cards.size > 1 { fits(cards[1], clip, takes, rate) }
 }

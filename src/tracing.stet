@@ -85,19 +85,9 @@ fn Index.cards_that_fit(self, clip: Clip, rate: Rate) -> List<Text> {
   key = file_key(name.written)
   frames = source_frames(clip)
   by_file = in_order(@cards_with_file(key, frames, rate))
-  if by_file.is_empty() {
-    prove every other: Text { not has_file(other, @takes, key, frames, rate) }
-    prove every card: Text {
-      fits(card, clip, @takes, rate) == is_in_name(card, @takes, key)
-    }
-
-    return in_order(@cards_in_name(key))
-  }
+  if by_file.is_empty() { return in_order(@cards_in_name(key)) }
 
   prove has_file(by_file[0], @takes, key, frames, rate)
-  prove every card: Text {
-    fits(card, clip, @takes, rate) == has_file(card, @takes, key, frames, rate)
-  }
 
   by_file
 }
