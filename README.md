@@ -20,7 +20,7 @@ It exits with 1 if the cut uses a faulty take or frames that are in no logged ta
 ## The files
 Both inputs are UTF-8. Everywhere, an out timecode is the first frame *after* a range.
 
-**The edit list** is CMX 3600: cuts, dissolves, wipes and keys, `M2` lines for speed changes, freezes and reversed clips, and drop-frame or non-drop timecode. An event's reel is its camera card.
+**The edit list** is CMX 3600: cuts, dissolves, wipes and keys, `M2` lines for speed changes, freezes and reversed clips, and drop-frame or non-drop timecode. An event's reel is its camera card, or else the line is traced to one, as below.
 
 **The log** is CSV or tab-separated, with a row for each take on each card. Its first row names the columns, in any order. Other columns are ignored.
 
@@ -29,18 +29,37 @@ Both inputs are UTF-8. Everywhere, an out timecode is the first frame *after* a 
 | `scene` | 씬, 신, 장면 | A row with no take, card or timecodes lists a scene that wasn't shot. |
 | `shot` | cut, 컷 | Optional |
 | `take` | 테이크 | |
-| `card` | reel, roll, 카드, 롤 | The reel's name in the edit list |
+| `card` | reel, roll, 카드, 롤 | The card's name |
 | `in` | tc in, start, 시작 | A timecode, such as 10:04:30:12 |
 | `out` | tc out, end, 끝, 종료 | It may be after midnight. |
 | `status` | 판정, 상태 | Faulty: NG, N.G., N/G, faulty, bad, 엔지, 불량. Not faulty: OK, good, keep, hold, 오케이, 킵, or blank. |
 | `note` | notes, 비고, 메모 | Optional. It's shown with each use of a faulty take. |
+| `clip` | clip name, 클립 | Optional. It names the take's file. A cell may be blank, and takes may share a file. The ranges then have it as their last column, in the report and the CSV file. |
 
 A `"` opens a quoted cell, so it can't be a ditto mark. A quoted cell may have several lines, but then it must have fewer separators than there are between the headings: with seven columns, at most five commas. Otherwise the log is refused, since a quote may be unclosed. That goes for ignored columns too. It's also refused if one of those lines is a complete row whose take or scene would be lost. The report shows each line break in a cell as one space.
+
+## Tracing lines to their cards
+A list often gives `AX` as the reel, with `* FROM CLIP NAME: A001C002_270105.mov` below, or gives `A001C002` as the reel. Such a line is traced to its card by its name.
+
+**A line's name**
+- Black, or a reel that's a card in the log, stays as it is, whatever the comments say.
+- Any other reel but AX is its line's name.
+- An AX line is named by its event's comments, with or without their `*`. `TO CLIP NAME:` names dissolve and wipe lines, `KEY CLIP NAME:` key lines other than the background, and `FROM CLIP NAME:` the rest. A blank name is none, and a line with two different names fits no card. `REEL x IS CLIP y` is ignored.
+
+**Which cards fit a name**
+1. Each card with a take whose clip is that name, and which holds the line's source in, or any frame between its source times.
+2. If there are none, each logged card that's the whole name, or begins it and is followed by `C` or `_C` and a digit.
+
+Names, clips and cards are compared here without the case of Latin letters, and without any extension: a final dot, a Latin letter, and up to three more letters or digits.
+
+A line that exactly one card fits is on that card in the whole report, and its timecodes alone say which of the card's takes it uses. `M2` lines, split edits and outgoing lines still go by the reel as written. A line that has no such card, and whose reel isn't black or logged, stays under its reel, or under a name such as `AX (line 5)`, so its frames are kept, but are in no logged take. The section "Not traced to a card" lists each such AX line that has a name, and each other line that several cards fit, with those cards. It's only printed if it has rows, and doesn't itself change the exit code.
+
+**A render or a sound file that's named like a camera's file is taken for that file.** So `A001C002_graded.mov` and `A001C002.wav` are both traced to card A001, and are listed as its frames.
 
 [NOTES.md](NOTES.md) has the finer rules, and the questions that the spec left open.
 
 ## What's proved
-These hold for every report that the command prints. They start from the lines and rows once they've been read, and end at the report's lists, before those are laid out as text. [src/rules.stet](src/rules.stet) has their exact wording.
+These hold for every report that the command prints. They start from the lines and rows once they've been read, and end at the report's lists, before those are laid out as text. [src/rules.stet](src/rules.stet) and [src/tracing.stet](src/tracing.stet) have their exact wording.
 
 **Nothing that's shown is missed**
 - Each frame that a clip shows is in a listed range on that clip's card, with all the spare frames that its take has room for. That includes speed changes, up to the speed that was read, and clips and takes that cross midnight. It includes both sides of a dissolve or a wipe, where [NOTES.md](NOTES.md) says which clips those are, in whatever order they're listed. A clip that may have several speeds shows the frames of each, and under a transition that includes the speed that its lengths imply.
@@ -53,6 +72,10 @@ These hold for every report that the command prints. They start from the lines a
 - Each listed frame is used, or is a spare frame of a used one in the same take. So no spare frame is past either end of a take, or is there because of another card.
 - Each reported use of a take has only used frames of that take, and is only called faulty if the take is.
 
+**Tracing**
+- A line is moved to a card just if that card fits its name and no other does. So timecodes alone never choose a card, and a line never leaves a logged card.
+- Tracing changes nothing else about a line. It shows the same frames, so they're all listed, under the card that it's now on.
+
 **The lists**
 - The ranges are in order and merged, and no timecode is listed twice for a card. Each has a row with its card, its in and its out.
 - A scene is left out exactly when none of its takes is reported as used, and then no frame of it is shown.
@@ -62,11 +85,12 @@ These hold for every report that the command prints. They start from the lines a
 
 ## What's only tested
 - That valid input is accepted. The proofs say nothing of a run that's refused.
-- Reading the two files. That includes which clip an `M2` line is about, which lines of a split edit borrow its speed, the speed that a rounded one stands for, which channels a track has, which card a clip is on, which names are one scene, when a source out is on the day before its in, that a stray quote loses no row, and that a line that can't be understood stops the run.
+- Reading the two files. That includes which clip an `M2` line is about, which lines of a split edit borrow its speed, the speed that a rounded one stands for, which channels a track has, each line's name, which names are one scene, when a source out is on the day before its in, that a stray quote loses no row, and that a line that can't be understood stops the run.
+- How tracing compares names, without their case or extension, how it compares a drop-frame line's timecodes with a take's, and which lines are reported as not traced.
 - Which other clips are reported as unclear, and just where a speed change stops when its line doesn't say.
 - The other cells of each row, the layout of the report, that the CSV file has its byte-order mark and the list's rows, and the exit code.
 - That a failed save leaves the old file whole.
 
-Whole reports are compared with a model that plays made-up cuts one frame at a time. It draws every rate, drop-frame and non-drop timecode, three tracks with two names each, filler and true source outs, dissolves with and without an outgoing line, split edits, speed changes with no `M2` line, and events in any order. Its clips are at most 12 frames long. Two more tests draw speed changes of up to 40,000 frames, and check only that no frame is lost at a whole percentage, or beyond the advised spare frames at any other speed. Wipes, keys and lists that mix drop-frame with non-drop have only example tests. So do the exact frames where an `M2` line fits two lines, or where a line whose lengths differ borrows a speed.
+Whole reports are compared with a model that plays made-up cuts one frame at a time. It draws every rate, drop-frame and non-drop timecode, three tracks with two names each, filler and true source outs, dissolves with and without an outgoing line, split edits, speed changes with no `M2` line, reels that name a file, and events in any order. Its clips are at most 12 frames long. Two more tests draw speed changes of up to 40,000 frames, and check only that no frame is lost at a whole percentage, or beyond the advised spare frames at any other speed. Wipes, keys and lists that mix drop-frame with non-drop have only example tests. So do the exact frames where an `M2` line fits two lines, or where a line whose lengths differ borrows a speed. A second model checks which cards fit each line of made-up lists, with AX lines and a clip column.
 
-A proof can't say that an editing system means what [NOTES.md](NOTES.md) takes it to mean, and no list from a real one was at hand to try. 10,000 events and 10,000 takes run in about a second, and the time grows with their product, and with that of the events and the transitions.
+A proof can't say that an editing system means what [NOTES.md](NOTES.md) takes it to mean, and no list from a real one was at hand to try. 10,000 events and 10,000 takes run in about a second, traced or not, and the time grows with their product, and with that of the events and the transitions.

@@ -1,5 +1,5 @@
 // The rules in NOTES.md, said of a whole report in terms of the cut's lines and the log's takes.
-// None of this runs.
+// Those about tracing are in tracing.stet and fits.stet. None of this runs.
 import ./edl { Cut }
 import ./findings { Match, Scene }
 import ./keep { Range, is_listed, is_logged }
