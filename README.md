@@ -85,7 +85,7 @@ These hold for every report that the command prints. They start from the lines a
 
 ## What's only tested
 - That valid input is accepted. The proofs say nothing of a run that's refused.
-- Reading the two files. That includes which clip an `M2` line is about, which lines of a split edit borrow its speed, the speed that a rounded one stands for, which channels a track has, each line's name, which names are one scene, when a source out is on the day before its in, that a stray quote loses no row, and that a line that can't be understood stops the run.
+- Reading the two files. That includes which clip an `M2` line is about, which lines of a split edit borrow its speed, the speed that a rounded one stands for, which channels a track has, each line's reel and name, which card it's on if it isn't traced, which names are one scene, when a source out is on the day before its in, that a stray quote loses no row, and that a line that can't be understood stops the run.
 - How tracing compares names, without their case or extension, how it compares a drop-frame line's timecodes with a take's, and which lines are reported as not traced.
 - Which other clips are reported as unclear, and just where a speed change stops when its line doesn't say.
 - The other cells of each row, the layout of the report, that the CSV file has its byte-order mark and the list's rows, and the exit code.
