@@ -1,8 +1,8 @@
 # Notes
 
 ## Open questions about the spec
-- **Are `A001C001.mov` and `a001c001.wav` "two different names" for a line?** No. They're compared as names are when cards are fitted, without case or extension, so the line has one name.
-- **May one reel be both drop-frame and non-drop, if its lines are traced to different cards?** Yes. The rule is about each card, so it's applied after tracing.
+- **May `--stock` hide a use of a faulty take?** No. `*.wav` also matches `A001C002.wav`, which is traced to card A001. The ticket has the report say nothing of a stock line, but rule 5 outranks it. So that use is reported as it is without the option: under "Uses of faulty takes" and "Takes used", and with exit code 1.
+- **Is a scene left out if only stock lines use its takes?** No, by rule 6. Those takes aren't under "Takes used" unless they're faulty, so the scene may only be named in the ranges.
 
 ## Rules that must always hold
 1. Every source frame that the cut uses is inside a listed range, including those under dissolves and speed changes.
@@ -17,6 +17,8 @@
 10. A line is moved to a card only if its name fits that card and no other. Timecodes alone never choose a card.
 11. Tracing changes only a line's card. Every timecode that it would use untraced is still listed, under the card that it's now on.
 12. If a list's reels are all black or logged cards, and its log has no clip column, tracing changes nothing in the answer.
+13. `--stock` never changes the ranges, in the report or in the CSV file.
+14. Without `--stock`, no line is stock, and nothing is passed over.
 
 ## Other rules
 **What counts as used**
@@ -57,13 +59,20 @@
 **Tracing**
 - An event's comments are those from its first line to the next event's first line. Each names lines both above and below it. One that's above every event names nothing.
 - A dissolve or a wipe with no `TO CLIP NAME:` has no name, and nor has a key's foreground with no `KEY CLIP NAME:`. Neither falls back on `FROM CLIP NAME:`.
+- Names that differ only in case or extension, such as `A001C001.mov` and `a001c001.wav`, aren't "two different names". The line has the one that was written first.
 - A take holds a line's frame if it has that timecode, whether or not either is drop-frame. Frames that a line only reaches by its speed or under a transition don't help to trace it.
 - Only one extension is left out, and a blank clip cell fits no name.
+
+**Stock**
+- Tracing has no say in which lines are stock. A line goes by its own name or reel, and not by the card that it's traced to.
+- An entry is compared as a card is: A to Z match a to z, and Hangul matches whether or not it's composed.
+- Where stock lines and others share a card, "Used, but in no logged take" has just the others' frames and events. So its rows may be shorter than the ranges, and one range may have several.
+- A stock line still acts on other lines. A dissolve to it keeps the clip before it playing, and that clip's frames are reported.
 
 **Timecodes**
 - All sources run at the one `--rate`. 23.98 is accepted for 23.976.
 - On an event line with a semicolon, the punctuation says which times are drop-frame. Otherwise the latest `FCM` line does for the source, and the first does for the program. With neither, they're non-drop.
-- The log's times are counted as the cut counts that card. A card or a program that's given both ways is refused. A traced line counts for the card that it's traced to, and not for its reel.
+- The log's times are counted as the cut counts that card. A card or a program that's given both ways is refused. A traced line counts for the card that it's traced to, and not for its reel. So one reel may be both, if its lines are traced to different cards.
 - A reversed clip's source out that's more than 12 hours after its in is on the day before, unless the clip really lasts or plays that long. Without an `M2` line that reverses the clip, that's only so from 23 hours on, and the clip is reported as unclear.
 - An out that's more than 12 hours before its in is on the next day. A card holds one day of timecodes, so a run of unlogged frames may be listed in two parts where that day ends.
 
