@@ -1,4 +1,6 @@
-// Which takes the cut uses, which of those are faulty, and which scenes it leaves out.
+// Which takes the cut uses, which of those are faulty, what it uses outside them, and which scenes
+// it leaves out.
+import ./keep { Range }
 import ./shooting_log { Take, scene_key }
 import ./spans { Span }
 import ./usage { Use }
@@ -63,6 +65,24 @@ pub fn faulty(all: [Match], takes: [Take]) -> List<Match> {
   claim every found in result { all.has(found) }
 
   all.filter(found => takes[found.take_at].is_faulty).sorted_by(found => found.clip)
+}
+
+// A run of frames that are in no logged take, and the clips that use them.
+pub data Unlogged { card: Text, span: Span, clips: List<Size> }
+
+// The parts of the range that those uses have, unless it's in a take.
+pub fn unlogged_in(range: Range, uses: [Use]) -> List<Unlogged> {
+  if range.take_at is not none { return [] }
+  inside = uses.filter(use => use.span.overlaps(range.span) and use.card == range.card)
+  parts = inside.map(use => Span {
+    start: max(use.span.start, range.span.start),
+    end: min(use.span.end, range.span.end),
+  })
+
+  spans.merge(parts).map(span => {
+    clips = inside.filter(use => use.span.overlaps(span)).map(use => use.clip)
+    Unlogged { card: range.card, span, clips }
+  })
 }
 
 pub data Scene { name: Text, take_count: Size }

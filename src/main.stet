@@ -1,4 +1,4 @@
-// take-tracer CUT.edl LOG.csv --rate FPS [--spare N] [--out RANGES.csv]
+// take-tracer CUT.edl LOG.csv --rate FPS [--spare N] [--stock LIST] [--out RANGES.csv]
 import cli
 import io
 import system
@@ -6,6 +6,7 @@ import ./edl
 import ./input { Mistake }
 import ./report { Report }
 import ./shooting_log
+import ./stock { Stock }
 import ./timecode { Rate }
 import ./tracing
 
@@ -16,11 +17,12 @@ data Options {
   log: cli.File,
   rate: Text,        // frames per second: 23.976, 24, 25, 29.97, 30, 50, 59.94 or 60
   spare: Size = 12,  // spare frames to keep at each end of a range
+  stock: Text?,      // names or reels to pass over, such as MUSIC,SFX*,*.wav
   out: cli.File?,    // also write the ranges to this CSV file
 }
 
 Options is cli.Cli {
-  cut as "EDL", log as "LOG", rate as "--rate FPS", out as "-o --out"
+  cut as "EDL", log as "LOG", rate as "--rate FPS", stock as "--stock LIST", out as "-o --out"
 }
 
 type Failure = bad_input(Text) | lost_output(Text)
@@ -33,6 +35,11 @@ fn bad_input(file: cli.File, mistake: Mistake) -> Failure {
 fn read_text(file: cli.File) -> Text {
   bytes = io.read(file.path()) catch e { fail Failure.bad_input("{e.unquoted()}") }
   input.decode(bytes) catch e { fail bad_input(file, e) }
+}
+
+fn read_stock(options: Options) -> Stock {
+  list = options.stock else return Stock.empty()
+  Stock.parse(list) else fail Failure.bad_input("--stock has an empty entry")
 }
 
 fn read_report(options: Options, rate: Rate) -> Report {
@@ -86,10 +93,10 @@ fn save_ranges(found: Report, out: cli.File, options: Options) {
   }
 }
 
-fn print_report(found: Report) {
-  claim if succeeds { io.printed() == found.text().bytes }
+fn print_report(found: Report, stock: Stock) {
+  claim if succeeds { io.printed() == found.text(stock).bytes }
 
-  io.with_stdout(print => print(found.text())) catch e {
+  io.with_stdout(print => print(found.text(stock))) catch e {
     fail Failure.lost_output("the report is incomplete: {e.text()}")
   }
 }
@@ -100,7 +107,10 @@ fn run(options: Options) -> u8 {
     last read_report returned found and identical(saved, found)
   }
 
-  claim before print_report(shown) { last read_report returned found and identical(shown, found) }
+  claim before print_report(shown, _) {
+    last read_report returned found and identical(shown, found)
+  }
+
   claim if succeeds { print_report returned _ }
   claim if succeeds and options.out is not none { save_ranges returned _ }
   claim never uses files except [read_text, save_ranges]
@@ -109,10 +119,11 @@ fn run(options: Options) -> u8 {
     "--rate has to be one of {Rate.all.map(known => known.label).join(", ")}"
   )
 
+  stock = read_stock(options)
   found = read_report(options, rate)
   if options.out is some(out) { save_ranges(found, out, options) }
-  print_report(found)
-  if found.needs_attention() { 1 } else { 0 }
+  print_report(found, stock)
+  if found.needs_attention(stock) { 1 } else { 0 }
 }
 
 fn complain(exit_code: u8, message: Str) -> u8 {

@@ -762,3 +762,254 @@ test "a line that isn't traced is named as written, and doesn't make the exit co
     expect ran.exit_code == 0
   })
 }
+
+const short_take = "scene,shot,take,card,in,out,status\n1,1,1,A001,10:00:00:00,10:00:20:00,OK\n"
+
+// Also checks that the CSV file is the same without --stock.
+fn run_with_stock(list: Str, cut: Str, log: Str = short_take) -> CommandResult {
+  ran = run_on(cut, log, "--rate 24 --spare 0 --stock '{list}'")
+  saved = read_file("keep.csv")
+  _ = run_on(cut, log)
+  expect saved == read_file("keep.csv")
+  ran
+}
+
+test "a stock reel is kept, but isn't reported" with scenarios {
+  cut = """
+    001 A001 V C 10:00:05:00 10:00:09:00 01:00:00:00 01:00:04:00
+    002 MUSIC A C 00:00:00:00 00:00:02:00 01:00:00:00 01:00:02:00
+    003 MUSIC A C 00:00:01:00 00:00:03:00 01:00:02:00 01:00:04:00
+    """
+  stdout = """
+    Untitled cut (24 fps, 0 spare frames)
+
+    Uses of faulty takes: none
+
+    Scenes left out: none
+
+    Used, but in no logged take: none
+
+    Unclear lengths or speeds, kept both ways: none
+
+    Takes used: 1
+      Scene  Shot  Take  Card  Status  Events
+      1      1     1     A001  ok      001
+
+    Ranges to keep: 2
+      Card   In           Out          Frames  Scene  Shot  Take
+      A001   10:00:05:00  10:00:09:00  96      1      1     1
+      MUSIC  00:00:00:00  00:00:03:00  72
+
+    """
+  with_example(() => {
+    expect run_with_stock("music", cut) == CommandResult { exit_code: 0, stdout }
+  })
+}
+
+test "a stock AX line goes by its name, and isn't reported as not traced" with scenarios {
+  cut = """
+    001 A001 V C 10:00:05:00 10:00:09:00 01:00:00:00 01:00:04:00
+    002 AX A C 00:00:00:00 00:00:02:00 01:00:00:00 01:00:02:00
+    * FROM CLIP NAME: OST Main.WAV
+    003 AX V2 C 00:00:00:00 00:00:02:00 01:00:00:00 01:00:02:00
+    * FROM CLIP NAME: 자막 5회 끝.png
+    """
+  stdout = """
+    Untitled cut (24 fps, 0 spare frames)
+
+    Uses of faulty takes: none
+
+    Scenes left out: none
+
+    Used, but in no logged take: none
+
+    Unclear lengths or speeds, kept both ways: none
+
+    Takes used: 1
+      Scene  Shot  Take  Card  Status  Events
+      1      1     1     A001  ok      001
+
+    Ranges to keep: 3
+      Card         In           Out          Frames  Scene  Shot  Take
+      A001         10:00:05:00  10:00:09:00  96      1      1     1
+      AX (line 2)  00:00:00:00  00:00:02:00  48
+      AX (line 4)  00:00:00:00  00:00:02:00  48
+
+    """
+  with_example(() => {
+    expect run_with_stock("*.wav, 자막*끝*.png ,NOTHING", cut)
+      == CommandResult { exit_code: 0, stdout }
+  })
+}
+
+test "an entry has to match the whole name or reel" with scenarios {
+  cut = """
+    001 A001 V C 10:00:05:00 10:00:09:00 01:00:00:00 01:00:04:00
+    002 MUSIC2 A C 00:00:00:00 00:00:02:00 01:00:00:00 01:00:02:00
+    003 SFX A2 C 00:00:00:00 00:00:02:00 01:00:00:00 01:00:02:00
+    004 SFX01 A3 C 00:00:00:00 00:00:02:00 01:00:00:00 01:00:02:00
+    005 AX A4 C 00:00:00:00 00:00:02:00 01:00:00:00 01:00:02:00
+    * FROM CLIP NAME: MUSIC.wav
+    """
+  stdout = """
+    Untitled cut (24 fps, 0 spare frames)
+
+    Uses of faulty takes: none
+
+    Scenes left out: none
+
+    Used, but in no logged take: 2
+      Card         In           Out          Events
+      AX (line 5)  00:00:00:00  00:00:02:00  005
+      MUSIC2       00:00:00:00  00:00:02:00  002
+
+    Not traced to a card: 1
+      Event  Line  Name       Cards
+      005    5     MUSIC.wav
+
+    Unclear lengths or speeds, kept both ways: none
+
+    Takes used: 1
+      Scene  Shot  Take  Card  Status  Events
+      1      1     1     A001  ok      001
+
+    Ranges to keep: 5
+      Card         In           Out          Frames  Scene  Shot  Take
+      A001         10:00:05:00  10:00:09:00  96      1      1     1
+      AX (line 5)  00:00:00:00  00:00:02:00  48
+      MUSIC2       00:00:00:00  00:00:02:00  48
+      SFX          00:00:00:00  00:00:02:00  48
+      SFX01        00:00:00:00  00:00:02:00  48
+
+    """
+  with_example(() => {
+    expect run_with_stock("MUSIC,SFX*", cut) == CommandResult { exit_code: 1, stdout }
+  })
+}
+
+test "a line with no name, with two, or with a reel of its own isn't stock by a comment"
+    with scenarios {
+  cut = """
+    001 A001 V C 10:00:05:00 10:00:09:00 01:00:00:00 01:00:04:00
+    002 AX A C 00:00:00:00 00:00:02:00 01:00:00:00 01:00:02:00
+    003 AX A2 C 00:00:00:00 00:00:02:00 01:00:00:00 01:00:02:00
+    * FROM CLIP NAME: rain.wav
+    * FROM CLIP NAME: wind.wav
+    004 C009 A3 C 00:00:00:00 00:00:02:00 01:00:00:00 01:00:02:00
+    * FROM CLIP NAME: door.wav
+    """
+  stdout = """
+    Untitled cut (24 fps, 0 spare frames)
+
+    Uses of faulty takes: none
+
+    Scenes left out: none
+
+    Used, but in no logged take: 3
+      Card         In           Out          Events
+      AX (line 2)  00:00:00:00  00:00:02:00  002
+      AX (line 3)  00:00:00:00  00:00:02:00  003
+      C009         00:00:00:00  00:00:02:00  004
+
+    Not traced to a card: 1
+      Event  Line  Name      Cards
+      003    3     rain.wav
+
+    Unclear lengths or speeds, kept both ways: none
+
+    Takes used: 1
+      Scene  Shot  Take  Card  Status  Events
+      1      1     1     A001  ok      001
+
+    Ranges to keep: 4
+      Card         In           Out          Frames  Scene  Shot  Take
+      A001         10:00:05:00  10:00:09:00  96      1      1     1
+      AX (line 2)  00:00:00:00  00:00:02:00  48
+      AX (line 3)  00:00:00:00  00:00:02:00  48
+      C009         00:00:00:00  00:00:02:00  48
+
+    """
+  with_example(() => {
+    expect run_with_stock("AX,*.wav", cut) == CommandResult { exit_code: 1, stdout }
+  })
+}
+
+test "a stock line is kept both ways, but isn't reported as unclear" with scenarios {
+  cut = """
+    001 A001 V C 10:00:05:00 10:00:09:00 01:00:00:00 01:00:04:00
+    002 MUSIC A C 00:00:00:00 00:00:03:00 01:00:00:00 01:00:02:00
+    """
+  stdout = """
+    Untitled cut (24 fps, 0 spare frames)
+
+    Uses of faulty takes: none
+
+    Scenes left out: none
+
+    Used, but in no logged take: none
+
+    Unclear lengths or speeds, kept both ways: none
+
+    Takes used: 1
+      Scene  Shot  Take  Card  Status  Events
+      1      1     1     A001  ok      001
+
+    Ranges to keep: 2
+      Card   In           Out          Frames  Scene  Shot  Take
+      A001   10:00:05:00  10:00:09:00  96      1      1     1
+      MUSIC  00:00:00:00  00:00:03:00  72
+
+    """
+  with_example(() => {
+    expect run_with_stock("MUSIC", cut) == CommandResult { exit_code: 0, stdout }
+  })
+}
+
+test "an empty entry of --stock is refused, and no list is written" with scenarios {
+  with_example(() => {
+    expect run_command("{saving} --stock '{each("MUSIC, ,SFX", "MUSIC,", "")}'")
+      == refusal("--stock has an empty entry")
+    expect read_file("keep.csv") is none
+  })
+}
+
+test "unlogged frames that a stock line shares are reported for the other lines" with scenarios {
+  cut = """
+    001 A001 V C 11:00:01:00 11:00:02:00 01:00:00:00 01:00:01:00
+    002 A001 V C 11:00:04:00 11:00:05:00 01:00:01:00 01:00:02:00
+    003 AX A C 11:00:00:00 11:00:06:00 01:00:00:00 01:00:06:00
+    * FROM CLIP NAME: A001C002.wav
+    """
+  section = """
+    Used, but in no logged take: 2
+      Card  In           Out          Events
+      A001  11:00:01:00  11:00:02:00  001
+      A001  11:00:04:00  11:00:05:00  002
+
+    """
+  with_example(() => {
+    ran = run_with_stock("*.wav", cut)
+    expect ran.exit_code == 1 and ran.stdout.contains(section)
+    expect ran.stdout.ends_with("Take\n  A001  11:00:00:00  11:00:06:00  144\n")
+  })
+}
+
+test "a clip that plays on under a dissolve to a stock line is still reported" with scenarios {
+  cut = """
+    001 A001 V C 10:00:18:00 10:00:20:00 01:00:00:00 01:00:02:00
+    002 TITLE V D 024 00:00:00:00 00:00:02:00 01:00:02:00 01:00:04:00
+    """
+  with_example(() => {
+    ran = run_with_stock("TITLE", cut)
+    expect ran.exit_code == 1
+    expect rows_under(ran, "Used, but") == ["A001 10:00:20:00 10:00:21:00 001"]
+  })
+}
+
+// The rows of one section of the report, with one space between their words.
+fn rows_under(ran: CommandResult, title: Str) -> List<Text> {
+  part = ran.stdout.split_text("\n\n").first_where(one => one.starts_with(title))
+    else panic("no {title}")
+  lines = part.lines()
+  lines[min(2, lines.size)..].map(line => line.words().list().join(" "))
+}

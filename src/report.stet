@@ -5,15 +5,17 @@ import csv
 import printf
 import unicode
 import ./edl { Cut }
-import ./findings { Match, Scene }
+import ./findings { Match, Scene, Unlogged }
 import ./input
 import ./keep { Range }
 import ./rules
 import ./shooting_log { ShootingLog, Take }
 import ./spans { Span, holds }
+import ./stock { Stock }
 import ./timecode { Counting, Rate }
 import ./usage { Usage, Use }
 
+// A report is made without knowing which lines are stock, so that can't change its ranges.
 pub type Report {
   pub readonly cut: Cut,
   pub readonly log: ShootingLog,
@@ -85,11 +87,21 @@ pub fn Report.new(take cut: Cut, take log: ShootingLog, rate: Rate, spare: Size)
 }
 
 // Leaving a scene out is the editor's choice, so it doesn't count.
-pub fn Report.needs_attention(self) -> Bool {
-  not @faulty.is_empty() or @ranges.any(range => range.take_at is none)
+pub fn Report.needs_attention(self, stock: Stock) -> Bool {
+  uses = @uses_apart_from(stock)
+  not @faulty.is_empty() or @ranges.any(range => not findings.unlogged_in(range, uses).is_empty())
 }
 
-pub fn Report.text(self) -> Text {
+fn Report.uses_apart_from(self, stock: Stock) -> List<Use> {
+  @usage.uses.filter(use => not stock.has(@cut.clips[use.clip]))
+}
+
+fn Report.unlogged(self, stock: Stock) -> List<Unlogged> {
+  uses = @uses_apart_from(stock)
+  @ranges.flat_map(range => findings.unlogged_in(range, uses))
+}
+
+pub fn Report.text(self, stock: Stock) -> Text {
   title = if @cut.title.is_empty() {
     "Untitled cut"
   } else {
@@ -104,16 +116,16 @@ pub fn Report.text(self) -> Text {
       @faulty_rows(),
     ),
     section("Scenes left out", "Scene,Takes logged", @left_out_rows()),
-    section("Used, but in no logged take", "Card,In,Out,Events", @unlogged_rows()),
+    section("Used, but in no logged take", "Card,In,Out,Events", @unlogged_rows(stock)),
   ]
 
-  untraced = @untraced_rows()
+  untraced = @untraced_rows(stock)
   if not untraced.is_empty() {
     sections.push(section("Not traced to a card", "Event,Line,Name,Cards", untraced))
   }
 
   sections.extend([
-    section("Unclear lengths or speeds, kept both ways", "Event,Line,Card", @doubt_rows()),
+    section("Unclear lengths or speeds, kept both ways", "Event,Line,Card", @doubt_rows(stock)),
     section("Takes used", "Scene,Shot,Take,Card,Status,Events", @take_rows()),
     section("Ranges to keep", @range_headings(), @range_rows()),
   ])
@@ -167,18 +179,16 @@ fn Report.left_out_rows(self) -> List<List<Text>> {
   @left_out.map(scene => [scene.name, "{scene.take_count}"])
 }
 
-fn Report.unlogged_rows(self) -> List<List<Text>> {
-  @ranges.filter(range => range.take_at is none).map(range => {
-    uses = @usage.uses.filter(use => use.span.overlaps(range.span) and use.card == range.card)
-    @place(range.card, range.span) + [@events(uses.map(use => use.clip))]
-  })
+fn Report.unlogged_rows(self, stock: Stock) -> List<List<Text>> {
+  @unlogged(stock).map(found => @place(found.card, found.span) + [@events(found.clips)])
 }
 
 // A reel that no card fits is still a card of its own, so it isn't listed.
-fn Report.untraced_rows(self) -> List<List<Text>> {
+fn Report.untraced_rows(self, stock: Stock) -> List<List<Text>> {
   var rows = List<List<Text>>()
   for clip in @cut.clips {
     name = clip.name else continue
+    if stock.has(clip) { continue }
     if clip.cards_that_fit.size > 1 or (input.is_auxiliary(clip.reel) and not clip.is_traced()) {
       rows.push([clip.event, "{clip.line}", name.written, clip.cards_that_fit.join(" ")])
     }
@@ -187,8 +197,8 @@ fn Report.untraced_rows(self) -> List<List<Text>> {
   rows
 }
 
-fn Report.doubt_rows(self) -> List<List<Text>> {
-  @usage.clips_in_doubt.map(at => {
+fn Report.doubt_rows(self, stock: Stock) -> List<List<Text>> {
+  @usage.clips_in_doubt.filter(at => not stock.has(@cut.clips[at])).map(at => {
     clip = @cut.clips[at]
     [clip.event, "{clip.line}", if clip.is_traced() { clip.card() } else { clip.reel }]
   })

@@ -401,7 +401,7 @@ fn check_against_model(episode: Episode) {
   lines = listed_by(episode.shuffle, lines_of([episode.first] + episode.rest, origin))
   labels = tick(format, episode.turn.minute, origin + 150 + 18 * (takes.size + lines.size))
   report = report_of(episode, lines, takes, labels)
-  text = report.text()
+  text = report.text(Stock.empty())
 
   var listed = Map<(Text, Int), Text>()  // from a card and a frame to the take's number
   for row in csv.rows(report.ranges_csv(), ',')[1..] {
@@ -481,7 +481,7 @@ fn check_against_model(episode: Episode) {
     lines.filter(line => line.is_unclear or is_uneven(line) or readings(lines, line).size > 1)
   expect rows_of(text, "Unclear").map(row => row[0])
     == unclear.filter(line => line.card is not none).map(line => "{line.event}")
-  expect report.needs_attention() == (not faulty.is_empty() or kept.values().has(""))
+  expect report.needs_attention(Stock.empty()) == (not faulty.is_empty() or kept.values().has(""))
 }
 
 test "a report matches a frame-by-frame model" (episode: Episode) { check_against_model(episode) }
