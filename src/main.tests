@@ -1006,6 +1006,58 @@ test "a clip that plays on under a dissolve to a stock line is still reported" w
   })
 }
 
+test "a stock line isn't under the takes used, but its scene isn't left out" with scenarios {
+  cut = """
+    001 A001 V C 10:00:01:00 10:00:02:00 01:00:00:00 01:00:01:00
+    002 AX A C 10:00:02:00 10:00:03:00 01:00:00:00 01:00:01:00
+    * FROM CLIP NAME: A001C001.wav
+    003 AX A C 10:01:02:00 10:01:03:00 01:00:01:00 01:00:02:00
+    * FROM CLIP NAME: A001C002.wav
+    """
+  with_example(() => {
+    ran = run_with_stock("*.wav", cut, three_takes)
+    expect ran.exit_code == 0 and ran.stdout.contains("Scenes left out: none")
+    expect rows_under(ran, "Takes used: 1") == ["1 1 A001 ok 001"]
+    expect rows_under(ran, "Ranges to keep: 2")
+      == ["A001 10:00:01:00 10:00:03:00 48 1 1", "A001 10:01:02:00 10:01:03:00 24 2 1"]
+  })
+}
+
+test "a stock line's use of a faulty take is reported as it is without --stock" with scenarios {
+  cut = """
+    001 {each("AX", "B001")} A C 10:00:02:00 10:00:03:00 01:00:00:00 01:00:01:00
+    * FROM CLIP NAME: B001C001.wav
+    """
+  with_example(() => {
+    ran = run_with_stock("*.wav,B001", cut, three_takes)
+    expect ran.exit_code == 1 and ran.stdout.contains("Uses of faulty takes: 1")
+    expect ran == run_on(cut, three_takes)
+  })
+}
+
+test "a line isn't stock by the card that it's traced to" with scenarios {
+  cut = """
+    001 {each("AX", "A001C001")} V C 10:00:19:00 10:00:21:00 01:00:00:00 01:00:02:00
+    * FROM CLIP NAME: A001C001.mov
+    """
+  with_example(() => {
+    expect run_with_stock("A001", cut) == run_on(cut, short_take)
+  })
+}
+
+test "a stock reel that two cards fit isn't reported as not traced" with scenarios {
+  cut = "001 C1 A C 10:00:02:00 10:00:03:00 01:00:00:00 01:00:01:00"
+  log = """
+    scene,take,card,in,out,status,clip
+    1,1,A001,10:00:00:00,10:00:20:00,OK,C1
+    1,1,B001,10:00:00:00,10:00:20:00,OK,C1
+    """
+  with_example(() => {
+    ran = run_with_stock("c1", cut, log)
+    expect ran.exit_code == 0 and not ran.stdout.contains("Not traced")
+  })
+}
+
 // The rows of one section of the report, with one space between their words.
 fn rows_under(ran: CommandResult, title: Str) -> List<Text> {
   part = ran.stdout.split_text("\n\n").first_where(one => one.starts_with(title))

@@ -101,6 +101,13 @@ fn Report.unlogged(self, stock: Stock) -> List<Unlogged> {
   @ranges.flat_map(range => findings.unlogged_in(range, uses))
 }
 
+// Every use of a faulty take has to be reported, even a stock line's.
+fn Report.reported_matches(self, stock: Stock) -> List<Match> {
+  @matches.filter(
+    found => @log.takes[found.take_at].is_faulty or not stock.has(@cut.clips[found.clip])
+  )
+}
+
 pub fn Report.text(self, stock: Stock) -> Text {
   title = if @cut.title.is_empty() {
     "Untitled cut"
@@ -126,7 +133,7 @@ pub fn Report.text(self, stock: Stock) -> Text {
 
   sections.extend([
     section("Unclear lengths or speeds, kept both ways", "Event,Line,Card", @doubt_rows(stock)),
-    section("Takes used", "Scene,Shot,Take,Card,Status,Events", @take_rows()),
+    section("Takes used", "Scene,Shot,Take,Card,Status,Events", @take_rows(stock)),
     section("Ranges to keep", @range_headings(), @range_rows()),
   ])
 
@@ -204,8 +211,8 @@ fn Report.doubt_rows(self, stock: Stock) -> List<List<Text>> {
   })
 }
 
-fn Report.take_rows(self) -> List<List<Text>> {
-  @matches.chunks_by(found => found.take_at).map(of_take => {
+fn Report.take_rows(self, stock: Stock) -> List<List<Text>> {
+  @reported_matches(stock).chunks_by(found => found.take_at).map(of_take => {
     one = @log.takes[of_take[0].take_at]
     status = if one.is_faulty { "faulty" } else { "ok" }
     slate(one) + [one.card, status, @events(of_take.map(found => found.clip))]
