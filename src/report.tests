@@ -353,10 +353,13 @@ fn has_shared_m2(lines: [Line]) -> Bool {
   )
 }
 
+fn section_of(report: Str, title: Str) -> Text? {
+  try report.split_text("\n\n").first_where(one => one.starts_with(title))
+}
+
 // The words of each row in one section of the printed report.
 fn rows_of(report: Str, title: Str) -> List<List<Text>> {
-  part =
-    report.split_text("\n\n").first_where(one => one.starts_with(title)) else panic("no {title}")
+  part = section_of(report, title) else panic("no {title}")
   lines = part.lines()
   lines[min(2, lines.size)..].map(line => line.words().map(word => "{word}"))
 }
@@ -373,7 +376,10 @@ type Episode {
   shuffle: u32?,
   has_early_m2: Bool,  // M2 lines follow their own track's lines, and not the whole event.
   has_file_reels: Bool = false,  // Reels name a file on the card, and have to be traced.
+  stock_card: Card? = none,  // Its lines are stock.
 }
+
+fn stock_of(list: Str) -> Stock { Stock.parse(list) else panic("{list} has an empty entry") }
 
 fn report_of(episode: Episode, lines: [Line], takes: [ModelTake], labels: [Text]) -> Report {
   is_traceable = Card.all.all(card => takes.any(one => one.drawn.card == card))
@@ -386,8 +392,12 @@ fn report_of(episode: Episode, lines: [Line], takes: [ModelTake], labels: [Text]
   }
 
   rate = Rate.from_label(episode.format.label) else panic("the model has only known rates")
+  report_from(list, log, rate, episode.spare)
+}
+
+fn report_from(list: Str, log: Str, rate: Rate, spare: Size) -> Report {
   cut = tracing.trace(edl.parse(list, rate), shooting_log.parse(log, rate, Map()).takes, rate)
-  Report(cut, shooting_log.parse(log, rate, cut.countings), rate, episode.spare)
+  Report(cut, shooting_log.parse(log, rate, cut.countings), rate, spare)
 }
 
 fn take_with(takes: [ModelTake], card: Card, frame: Int) -> Size? {
@@ -401,7 +411,8 @@ fn check_against_model(episode: Episode) {
   lines = listed_by(episode.shuffle, lines_of([episode.first] + episode.rest, origin))
   labels = tick(format, episode.turn.minute, origin + 150 + 18 * (takes.size + lines.size))
   report = report_of(episode, lines, takes, labels)
-  text = report.text(Stock.empty())
+  stock = if episode.stock_card is some(card) { stock_of("{card.name}*") } else { Stock.empty() }
+  text = report.text(stock)
 
   var listed = Map<(Text, Int), Text>()  // from a card and a frame to the take's number
   for row in csv.rows(report.ranges_csv(), ',')[1..] {
@@ -434,6 +445,7 @@ fn check_against_model(episode: Episode) {
 
   var kept = Map<(Text, Int), Text>()
   var used = Map<(Int, Int), List<Int>>()  // from a take and a line to the frames that they share
+  var unlogged = Set<(Text, Int)>()
   for line_at, line in lines {
     card = line.card else continue
     for frame in readings(lines, line).flat_map(reading => frames_used(reading, format).keys()) {
@@ -444,11 +456,17 @@ fn check_against_model(episode: Episode) {
         }
       } else {
         kept[(reel(line), frame)] = ""
+        if card != episode.stock_card { unlogged.add((reel(line), frame)) }
       }
     }
   }
 
   expect listed == kept
+  expect unlogged == Set.of(rows_of(text, "Used, but").flat_map(row => {
+    start = labels.find(row[1]) else panic("{row[1]} is far from every shot")
+    end = labels.find(row[2]) else panic("{row[2]} is far from every shot")
+    List.filled_by(end - start, n => (row[0], start + n))
+  }))
 
   // No range could have been joined to one before it, unless the card's day ends between them.
   for row in csv.rows(report.ranges_csv(), ',')[1..] {
@@ -459,7 +477,10 @@ fn check_against_model(episode: Episode) {
   var faulty = List<Text>(), events = Set<Text>()
   for (at, line_at), frames in used {
     line = lines[line_at]
-    events.add("{at} {line.event}")
+    if takes[at].drawn.is_faulty or line.card != episode.stock_card {
+      events.add("{at} {line.event}")
+    }
+
     if not takes[at].drawn.is_faulty { continue }
     sorted = frames.sorted()
     place = "{reel(line)} {labels[sorted[0]]} {labels[sorted[sorted.size - 1] + 1]}"
@@ -480,8 +501,10 @@ fn check_against_model(episode: Episode) {
   unclear =
     lines.filter(line => line.is_unclear or is_uneven(line) or readings(lines, line).size > 1)
   expect rows_of(text, "Unclear").map(row => row[0])
-    == unclear.filter(line => line.card is not none).map(line => "{line.event}")
-  expect report.needs_attention(Stock.empty()) == (not faulty.is_empty() or kept.values().has(""))
+    == unclear
+      .filter(line => line.card is not none and line.card != episode.stock_card)
+      .map(line => "{line.event}")
+  expect report.needs_attention(stock) == (not faulty.is_empty() or not unlogged.is_empty())
 }
 
 test "a report matches a frame-by-frame model" (episode: Episode) { check_against_model(episode) }
@@ -547,4 +570,58 @@ test "so does one whose reels name files" (seed: u32, format: Format, turn: Turn
   var episode = busy_episode(seed, format, turn), rng = random.new(~seed)
   for edit shot in episode.rest { shot.is_split = rng.below(3) == 0 }
   check_against_model(Episode { ..episode, has_file_reels: true })
+}
+
+test "so does one with a card of stock" (
+  seed: u32,
+  format: Format,
+  turn: Turn,
+  card: Card,
+  has_file_reels: Bool,
+) {
+  check_against_model(Episode {
+    ..busy_episode(seed, format, turn),
+    stock_card: card,
+    has_file_reels,
+  })
+}
+
+// Here stock lines share their cards with others. Each is a plain cut, which acts on no other line.
+test "stock lines might as well be missing, apart from the ranges, scenes and faulty takes" (
+  seed: u32,
+) {
+  var rng = random.new(seed), whole = "", without = ""
+  labels = tick(:film, 601, 96)
+  for event in 0..12 {
+    is_stock = event > 0 and rng.below(2) == 0
+    start = rng.below(80)
+    times = [start, start + 1 + rng.below(12), event, event + 6].map(frame => labels[frame])
+    name = "{["A", "B", "X"][rng.below(3)]}C1.{if is_stock { "wav" } else { "mov" }}"
+    lines = "{event} AX V C {times.join(" ")}\n* FROM CLIP NAME: {name}\n"
+    whole.add(lines)
+    without.add(if is_stock { "\n\n" } else { lines })
+  }
+
+  log = """
+    scene,take,card,in,out,status
+    1,1,A,{labels[20]},{labels[40]},OK
+    2,1,B,{labels[30]},{labels[34]},NG
+    """
+  report = report_from(whole, log, :fps_24, 2)
+  text = report.text(stock_of("*.wav"))
+  with_all = report.text(Stock.empty())
+  with_others = report_from(without, log, :fps_24, 2).text(Stock.empty())
+  for title in ["Uses of faulty", "Scenes left out", "Ranges to keep"] {
+    expect section_of(text, title) == section_of(with_all, title)
+  }
+
+  for title in ["Used, but", "Not traced", "Unclear"] {
+    expect section_of(text, title) == section_of(with_others, title)
+  }
+
+  expect rows_of(text, "Takes used")
+    == rows_of(with_others, "Takes used").filter(row => row[3] == "ok")
+      + rows_of(with_all, "Takes used").filter(row => row[3] == "faulty")
+  expect report.needs_attention(stock_of("*.wav"))
+    == (rows_of(text, "Uses of faulty").size + rows_of(text, "Used, but").size > 0)
 }
