@@ -2,7 +2,7 @@
 // it leaves out.
 import ./keep { Range }
 import ./shooting_log { Take, scene_key }
-import ./spans { Span }
+import ./spans { Span, covers, holds }
 import ./usage { Use }
 
 // The frames that one use has of one take.
@@ -70,8 +70,42 @@ pub fn faulty(all: [Match], takes: [Take]) -> List<Match> {
 // A run of frames that are in no logged take, and the clips that use them.
 pub data Unlogged { card: Text, span: Span, clips: List<Size> }
 
+// That frame of the card is reported as unlogged, with that clip.
+pub spec fn has_unlogged(all: [Unlogged], card: Text, frame: Int, clip: Size) -> Bool {
+  any found in all {
+    found.card == card and holds(found.span, frame) and found.clips.has(clip)
+  }
+}
+
+// Its frames are all in the range and used, and it names only the clips of those uses.
+pub spec fn is_part_of(found: Unlogged, range: Range, uses: [Use]) -> Bool {
+  range.take_at is none
+    and found.card == range.card
+    and (every clip in found.clips {
+      any use in uses { use.clip == clip }
+    })
+    and every frame: Int {
+      if holds(found.span, frame) {
+        holds(range.span, frame) and keep.is_used(uses, range.card, frame)
+      }
+    }
+}
+
 // The parts of the range that those uses have, unless it's in a take.
 pub fn unlogged_in(range: Range, uses: [Use]) -> List<Unlogged> {
+  claim every use in uses {
+    every frame: Int {
+      if range.take_at is none
+          and use.card == range.card
+          and holds(use.span, frame)
+          and holds(range.span, frame) {
+        has_unlogged(result, use.card, frame, use.clip)
+      }
+    }
+  }
+
+  claim every found in result { is_part_of(found, range, uses) }
+
   if range.take_at is not none { return [] }
   inside = uses.filter(use => use.span.overlaps(range.span) and use.card == range.card)
   parts = inside.map(use => Span {

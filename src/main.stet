@@ -111,6 +111,10 @@ fn run(options: Options) -> u8 {
     last read_report returned found and identical(shown, found)
   }
 
+  claim before print_report(_, passed_over) {
+    last read_stock returned stock and identical(passed_over, stock)
+  }
+
   claim if succeeds { print_report returned _ }
   claim if succeeds and options.out is not none { save_ranges returned _ }
   claim never uses files except [read_text, save_ranges]

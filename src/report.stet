@@ -38,7 +38,16 @@ pub type Report {
     }
   }
 
-  // The takes that are reported as used, and as faulty, are those that are.
+  // What's needed to find the unlogged frames of just some lines.
+  claim is_usage_of(@usage, @cut, @log.takes, @rate)
+  claim every range in @ranges { keep.is_needed(range, @usage.uses, @log.takes, @spare) }
+  claim every use in @usage.uses {
+    every frame: Int {
+      if holds(use.span, frame) { keep.is_listed(@ranges, use.card, frame) }
+    }
+  }
+
+  // The takes that are found to be used, and reported as faulty, are those that are.
   claim every at in 0..@log.takes.size { rules.reports_take(@matches, @cut, @log.takes, @rate, at) }
   claim every at, one in @log.takes {
     if one.is_faulty { rules.reports_take(@faulty, @cut, @log.takes, @rate, at) }
@@ -46,6 +55,7 @@ pub type Report {
   claim every found in @matches {
     rules.is_true_use(found, @cut, @log.takes, @rate, @usage.clips_in_doubt)
   }
+  claim every found in @matches { found.clip < @cut.clips.size }
   claim every found in @faulty {
     @matches.has(found) and found.take_at < @log.takes.size and @log.takes[found.take_at].is_faulty
   }
@@ -88,21 +98,80 @@ pub fn Report.new(take cut: Cut, take log: ShootingLog, rate: Rate, spare: Size)
 
 // Leaving a scene out is the editor's choice, so it doesn't count.
 pub fn Report.needs_attention(self, stock: Stock) -> Bool {
+  claim result == (not @faulty.is_empty() or not @unlogged(stock).is_empty())
+
   uses = @uses_apart_from(stock)
   not @faulty.is_empty() or @ranges.any(range => not findings.unlogged_in(range, uses).is_empty())
 }
 
 fn Report.uses_apart_from(self, stock: Stock) -> List<Use> {
+  claim every use in @usage.uses { stock.has(@cut.clips[use.clip]) or result.has(use) }
+  claim every use in result { @usage.uses.has(use) and not stock.has(@cut.clips[use.clip]) }
+
   @usage.uses.filter(use => not stock.has(@cut.clips[use.clip]))
 }
 
 fn Report.unlogged(self, stock: Stock) -> List<Unlogged> {
+  // A take that's missing from the log is never hidden by a stock line that has the same frames.
+  claim every at, clip in @cut.clips {
+    stock.has(clip) or rules.reports_unlogged(result, @cut, @log.takes, @rate, at)
+  }
+
+  // No frame is there because of a stock line, and no stock line is named.
+  claim every found in result {
+    every frame: Int {
+      if holds(found.span, frame) {
+        not keep.is_logged(@log.takes, found.card, frame) and any at, clip in @cut.clips {
+          not stock.has(clip)
+            and usage.accounts_for(@cut, @rate, @usage.clips_in_doubt, at, found.card, frame)
+        }
+      }
+    }
+  }
+
+  claim every found in result {
+    every at in found.clips { at < @cut.clips.size and not stock.has(@cut.clips[at]) }
+  }
+
   uses = @uses_apart_from(stock)
-  @ranges.flat_map(range => findings.unlogged_in(range, uses))
+  all = @ranges.flat_map(range => findings.unlogged_in(range, uses))
+  prove every use in uses {
+    every frame: Int {
+      if holds(use.span, frame) {
+        keep.is_logged(@log.takes, use.card, frame)
+          or findings.has_unlogged(all, use.card, frame, use.clip)
+      }
+    }
+  }
+
+  prove every at, clip in @cut.clips {
+    if not stock.has(clip) { rules.reports_unlogged(all, @cut, @log.takes, @rate, at) }
+  } by {
+    unlogged_is_reported(@cut, @log.takes, @rate, @usage, all, at)
+  }
+
+  prove every found in all {
+    every frame: Int {
+      if holds(found.span, frame) { keep.is_used(uses, found.card, frame) }
+    }
+  }
+
+  prove every use in uses {
+    usage.is_sound(use, @cut, @log.takes, @rate, @usage.clips_in_doubt)
+  }
+
+  all
 }
 
 // Every use of a faulty take has to be reported, even a stock line's.
 fn Report.reported_matches(self, stock: Stock) -> List<Match> {
+  claim every found in @faulty { result.has(found) }
+  claim every found in @matches { stock.has(@cut.clips[found.clip]) or result.has(found) }
+  claim every found in result {
+    @matches.has(found)
+      and (@log.takes[found.take_at].is_faulty or not stock.has(@cut.clips[found.clip]))
+  }
+
   @matches.filter(
     found => @log.takes[found.take_at].is_faulty or not stock.has(@cut.clips[found.clip])
   )

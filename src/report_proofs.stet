@@ -197,3 +197,24 @@ proof fn ranges_are_needed(
     frame_is_needed(cut, takes, rate, used, b, spare, b.span.end - 1)
   }
 }
+
+proof fn unlogged_is_reported(
+  cut: Cut,
+  takes: [Take],
+  rate: Rate,
+  used: Usage,
+  unlogged: [Unlogged],
+  at: Size,
+) {
+  require is_usage_of(used, cut, takes, rate), at < cut.clips.size
+  require every use in used.uses {
+    every frame: Int {
+      if use.clip == at and holds(use.span, frame) {
+        keep.is_logged(takes, use.card, frame)
+          or findings.has_unlogged(unlogged, use.card, frame, at)
+      }
+    }
+  }
+
+  claim rules.reports_unlogged(unlogged, cut, takes, rate, at)
+}

@@ -1,7 +1,7 @@
 // The rules in NOTES.md, said of a whole report in terms of the cut's lines and the log's takes.
 // Those about tracing are in tracing.stet and fits.stet. None of this runs.
 import ./edl { Cut }
-import ./findings { Match, Scene }
+import ./findings { Match, Scene, Unlogged }
 import ./keep { Range, is_listed, is_logged }
 import ./shooting_log { ShootingLog, Take, scene_key }
 import ./spans { holds }
@@ -121,6 +121,26 @@ pub spec fn is_true_use(
     if holds(found.span, frame) {
       holds(takes[found.take_at].span, frame)
         and accounts_for(cut, rate, unclear, found.clip, takes[found.take_at].card, frame)
+    }
+  }
+}
+
+// Each frame that the clip at `at` shows is in a take on its card, or else is reported as unlogged,
+// with that clip.
+pub spec fn reports_unlogged(
+  unlogged: [Unlogged],
+  cut: Cut,
+  takes: [Take],
+  rate: Rate,
+  at: Size,
+) -> Bool {
+  at < cut.clips.size and every source: Int {
+    if is_shown(cut, rate, at, source) {
+      card = cut.clips[at].card()
+      any frame: Int {
+        is_same_time(cut.clips[at].counting, source, frame)
+          and (is_logged(takes, card, frame) or findings.has_unlogged(unlogged, card, frame, at))
+      }
     }
   }
 }
