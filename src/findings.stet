@@ -2,7 +2,7 @@
 // it leaves out.
 import ./keep { Range }
 import ./shooting_log { Take, scene_key }
-import ./spans { Span, covers, holds }
+import ./spans { Span, holds }
 import ./usage { Use }
 
 // The frames that one use has of one take.
