@@ -11,11 +11,12 @@ That prints [example/report.txt](example/report.txt), and writes the same file a
 |-|-|
 | `--rate FPS` | 23.976, 24, 25, 29.97, 30, 50, 59.94 or 60. It's required, since an edit list doesn't give it. |
 | `--spare N` | Spare frames at each end of a range. The default is 12. |
+| `--stock LIST` | Passes over music, effects and titles, as [below](#passing-over-music-effects-and-titles). |
 | `--out FILE` | Also writes the ranges as CSV, in UTF-8 with a byte-order mark, which Excel needs to read Korean. The report has them either way. |
 
 An `M2` line rounds its speed to a tenth of a frame each second. If the editor set a speed that isn't a whole percentage, as fit-to-fill does, it's read as written, and the clip may really run a little further. To cover that, **allow one spare frame for every 20 seconds, or part of that, for which such a clip plays,** including its dissolves. The default of 12 covers 4 minutes. Only frames in a logged take get spare frames.
 
-It exits with 1 if the cut uses a faulty take or frames that are in no logged take, as the example does, and otherwise with 0. Either way the list is complete. It exits with 2 for input that it refuses, and with 3 if output couldn't be written, or 141 if that's because a pipe was closed.
+It exits with 1 if the cut uses a faulty take, or if a line that isn't stock uses frames that are in no logged take, as the example does, and otherwise with 0. Either way the list is complete. It exits with 2 for input that it refuses, and with 3 if output couldn't be written, or 141 if that's because a pipe was closed.
 
 ## The files
 Both inputs are UTF-8. Everywhere, an out timecode is the first frame *after* a range.
@@ -56,19 +57,33 @@ A line that exactly one card fits is on that card in the whole report, and its t
 
 **A render or a sound file that's named like a camera's file is taken for that file.** So `A001C002_graded.mov` and `A001C002.wav` are both traced to card A001, and are listed as its frames.
 
+## Passing over music, effects and titles
+No script supervisor logs this stock material, so it would fill the report and hide a take that's really missing from the log. Name it with `--stock`, in quotes so that the shell leaves each `*` alone:
+
+    ./take-tracer example/cut.edl example/log.csv --rate 29.97 --stock 'MUSIC,SFX*,*.wav'
+
+- The list has one or more entries with commas between them. Spaces around an entry are dropped. An empty entry is refused, and one that matches nothing is fine.
+- An AX line goes by its name, as first written. One that has no name, or two different ones, is never stock. Any other line goes by its reel, whatever its comments say.
+- An entry has to match that whole name or reel, extension included. The case of Latin letters doesn't count. Each `*` stands for any characters, or none, and no other character is special.
+
+A stock line's frames stay in "Ranges to keep" and in the CSV file. Otherwise the report says nothing of it, and it doesn't affect the exit code. Each section counts the rows that remain.
+
+An entry may also match a line from the shoot, as `*.wav` does `A001C002.wav`. **If that line uses a faulty take, the use is still reported, and the exit code is 1.** A scene that it uses isn't called left out.
+
 [NOTES.md](NOTES.md) has the finer rules, and the questions that the spec left open.
 
 ## What's proved
-These hold for every report that the command prints. They start from the lines and rows once they've been read, and end at the report's lists, before those are laid out as text. [src/rules.stet](src/rules.stet) and [src/tracing.stet](src/tracing.stet) have their exact wording.
+These hold for every report that the command prints. They start from the lines and rows once they've been read, and end at the report's lists, before those are laid out as text. [src/rules.stet](src/rules.stet), [src/report.stet](src/report.stet) and [src/tracing.stet](src/tracing.stet) have their exact wording.
 
 **Nothing that's shown is missed**
 - Each frame that a clip shows is in a listed range on that clip's card, with all the spare frames that its take has room for. That includes speed changes, up to the speed that was read, and clips and takes that cross midnight. It includes both sides of a dissolve or a wipe, where [NOTES.md](NOTES.md) says which clips those are, in whatever order they're listed. A clip that may have several speeds shows the frames of each, and under a transition that includes the speed that its lengths imply.
-- If that frame is in a take, the take is reported as used by that clip. If the take is faulty, the frame is among the uses of faulty takes.
+- If that frame is in a take, the take is reported as used by that clip, unless the clip is stock and the take isn't faulty. If the take is faulty, the frame is among the uses of faulty takes, whether or not the clip is stock.
+- If it's in no take and the clip isn't stock, it's reported as in no logged take, with that clip, even if a stock line has the same frame.
 
 **Nothing else is counted**
 - A frame only counts as used if a clip on its card passes it while on screen, or has it between its source times, or runs on to it from them under a transition.
 - No clip stays on screen past its out for longer than the list's longest transition.
-- A clip that isn't reported as unclear has only one speed, and tighter limits. With no `M2` line, it uses just the frames that it shows. With one, it stays within a rounding error of the frames that it passes. If its source and program lengths also differ, and no transition plays past its out, it uses nothing beyond both its source times and its last frame on screen.
+- A clip that isn't stock or reported as unclear has only one speed, and tighter limits. With no `M2` line, it uses just the frames that it shows. With one, it stays within a rounding error of the frames that it passes. If its source and program lengths also differ, and no transition plays past its out, it uses nothing beyond both its source times and its last frame on screen.
 - Each listed frame is used, or is a spare frame of a used one in the same take. So no spare frame is past either end of a take, or is there because of another card.
 - Each reported use of a take has only used frames of that take, and is only called faulty if the take is.
 
@@ -76,9 +91,13 @@ These hold for every report that the command prints. They start from the lines a
 - A line is moved to a card just if that card fits its name and no other does. So timecodes alone never choose a card, and a line never leaves a logged card.
 - Tracing changes nothing else about a line. It shows the same frames, so they're all listed, under the card that it's now on.
 
+**Stock**
+- What's proved here of the ranges holds whatever `--stock` is, since they're worked out without it.
+- Each frame that's reported as in no logged take is in none, and is used by a line that isn't stock. No stock line is named there, or as using a take that isn't faulty.
+
 **The lists**
 - The ranges are in order and merged, and no timecode is listed twice for a card. Each has a row with its card, its in and its out.
-- A scene is left out exactly when none of its takes is reported as used, and then no frame of it is shown.
+- A scene is left out exactly when none of its takes is found to be used, by a stock line or any other, and then no frame of it is shown.
 - A log is refused if two takes on a card share a timecode.
 - The hours, minutes, seconds and frames worked out for a frame name that frame, in drop-frame timecode too.
 - Nothing is saved or printed as a report unless both files were accepted, each in full. What's printed is then their report, and that's the report that `--out` is saved from.
@@ -87,10 +106,11 @@ These hold for every report that the command prints. They start from the lines a
 - That valid input is accepted. The proofs say nothing of a run that's refused.
 - Reading the two files. That includes which clip an `M2` line is about, which lines of a split edit borrow its speed, the speed that a rounded one stands for, which channels a track has, each line's reel and name, which card it's on if it isn't traced, which names are one scene, when a source out is on the day before its in, that a stray quote loses no row, and that a line that can't be understood stops the run.
 - How tracing compares names, without their case or extension, how it compares a drop-frame line's timecodes with a take's, and which lines are reported as not traced.
+- Which lines are stock, that they're left out of the unclear and untraced rows, and that the printed ranges and the CSV file are the same with `--stock` as without.
 - Which other clips are reported as unclear, and just where a speed change stops when its line doesn't say.
 - The other cells of each row, the layout of the report, that the CSV file has its byte-order mark and the list's rows, and the exit code.
 - That a failed save leaves the old file whole.
 
-Whole reports are compared with a model that plays made-up cuts one frame at a time. It draws every rate, drop-frame and non-drop timecode, three tracks with two names each, filler and true source outs, dissolves with and without an outgoing line, split edits, speed changes with no `M2` line, reels that name a file, and events in any order. Its clips are at most 12 frames long. Two more tests draw speed changes of up to 40,000 frames, and check only that no frame is lost at a whole percentage, or beyond the advised spare frames at any other speed. Wipes, keys and lists that mix drop-frame with non-drop have only example tests. So do the exact frames where an `M2` line fits two lines, or where a line whose lengths differ borrows a speed. A second model checks which cards fit each line of made-up lists, with AX lines and a clip column.
+Whole reports are compared with a model that plays made-up cuts one frame at a time. It draws every rate, drop-frame and non-drop timecode, three tracks with two names each, filler and true source outs, dissolves with and without an outgoing line, split edits, speed changes with no `M2` line, reels that name a file, a card of stock, and events in any order. Its clips are at most 12 frames long. Two more tests draw speed changes of up to 40,000 frames, and check only that no frame is lost at a whole percentage, or beyond the advised spare frames at any other speed. Wipes, keys and lists that mix drop-frame with non-drop have only example tests. So do the exact frames where an `M2` line fits two lines, or where a line whose lengths differ borrows a speed. A second model checks which cards fit each line of made-up lists, with AX lines and a clip column. A third checks how an entry of `--stock` matches, and lists whose stock lines share cards with others are compared with the same lists without those lines.
 
 A proof can't say that an editing system means what [NOTES.md](NOTES.md) takes it to mean, and no list from a real one was at hand to try. 10,000 events and 10,000 takes run in about a second, traced or not, and the time grows with their product, and with that of the events and the transitions.
