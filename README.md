@@ -76,14 +76,20 @@ An entry may also match a line from the shoot, as `*.wav` does `A001C002.wav`. *
 These hold for every report that the command prints. They start from the lines and rows once they've been read, and end at the report's lists, before those are laid out as text. [src/rules.stet](src/rules.stet), [src/report.stet](src/report.stet) and [src/tracing.stet](src/tracing.stet) have their exact wording.
 
 **Nothing that's shown is missed**
-- Each frame that a clip shows is in a listed range on that clip's card, with all the spare frames that its take has room for. That includes speed changes, up to the speed that was read, and clips and takes that cross midnight. It includes both sides of a dissolve or a wipe, where [NOTES.md](NOTES.md) says which clips those are, in whatever order they're listed. A clip that may have several speeds shows the frames of each, and under a transition that includes the speed that its lengths imply.
-- If that frame is in a take, the take is reported as used by that clip, unless the clip is stock and the take isn't faulty. If the take is faulty, the frame is among the uses of faulty takes, whether or not the clip is stock.
+- Each frame that a clip shows is in a listed range on that clip's card, with all the spare frames that its take has room for. That holds across midnight, and in whatever order the events are listed.
+- If that frame is in a faulty take, it's among the uses of faulty takes, even if the clip is stock.
+- If it's in any take, the take is reported as used by that clip, unless the clip is stock and the take isn't faulty.
 - If it's in no take and the clip isn't stock, it's reported as in no logged take, with that clip, even if a stock line has the same frame.
+
+A clip "shows" what it plays at the speed that was read from its `M2` line, or at normal speed if it has none. If it may have several speeds, it shows the frames of each. Both sides of a dissolve or a wipe play until that ends, and [NOTES.md](NOTES.md) says which clips those are. Under one, a clip that may have no `M2` line also runs on from its source out, at the speed that its lengths imply.
+
+**Where a line's source times reach further than its speed does, keeping and reporting the extra frames is only tested.** A line with 8 seconds of source in 4 of program, and no `M2` line, has all 8 kept, but the proof covers the first 4.
 
 **Nothing else is counted**
 - A frame only counts as used if a clip on its card passes it while on screen, or has it between its source times, or runs on to it from them under a transition.
 - No clip stays on screen past its out for longer than the list's longest transition.
-- A clip that isn't stock or reported as unclear has only one speed, and tighter limits. With no `M2` line, it uses just the frames that it shows. With one, it stays within a rounding error of the frames that it passes. If its source and program lengths also differ, and no transition plays past its out, it uses nothing beyond both its source times and its last frame on screen.
+- A clip that isn't found to be unclear has only one speed. With no `M2` line, it uses just the frames that it shows. With one, it stays within about 5 frames of those that it passes, or more if it's fast or long.
+- If such a clip has an `M2` line, its source and program lengths differ, and no transition plays past its out, each frame that it uses is between its source times, or between its first and last frames on screen.
 - Each listed frame is used, or is a spare frame of a used one in the same take. So no spare frame is past either end of a take, or is there because of another card.
 - Each reported use of a take has only used frames of that take, and is only called faulty if the take is.
 
@@ -100,15 +106,15 @@ These hold for every report that the command prints. They start from the lines a
 - A scene is left out exactly when none of its takes is found to be used, by a stock line or any other, and then no frame of it is shown.
 - A log is refused if two takes on a card share a timecode.
 - The hours, minutes, seconds and frames worked out for a frame name that frame, in drop-frame timecode too.
-- Nothing is saved or printed as a report unless both files were accepted, each in full. What's printed is then their report, and that's the report that `--out` is saved from.
+- Nothing is saved or printed as a report unless both files were accepted. What's printed is then their report, and `--out` is saved from the same one.
 
 ## What's only tested
 - That valid input is accepted. The proofs say nothing of a run that's refused.
 - Reading the two files. That includes which clip an `M2` line is about, which lines of a split edit borrow its speed, the speed that a rounded one stands for, which channels a track has, each line's reel and name, which card it's on if it isn't traced, which names are one scene, when a source out is on the day before its in, that a stray quote loses no row, and that a line that can't be understood stops the run.
 - How tracing compares names, without their case or extension, how it compares a drop-frame line's timecodes with a take's, and which lines are reported as not traced.
-- Which lines are stock, that they're left out of the unclear and untraced rows, and that the printed ranges and the CSV file are the same with `--stock` as without.
-- Which other clips are reported as unclear, and just where a speed change stops when its line doesn't say.
-- The other cells of each row, the layout of the report, that the CSV file has its byte-order mark and the list's rows, and the exit code.
+- Which lines are stock, including that none is without `--stock`, and that the printed ranges and the CSV file are the same with `--stock` as without.
+- Which clips are in the unclear rows, that stock lines are left out of those and of the untraced rows, and just where a speed change stops when its line doesn't say.
+- The layout of the report, the text of each timecode, the rows' other cells, that the CSV file has its byte-order mark and the list's rows, and the exit code.
 - That a failed save leaves the old file whole.
 
 Whole reports are compared with a model that plays made-up cuts one frame at a time. It draws every rate, drop-frame and non-drop timecode, three tracks with two names each, filler and true source outs, dissolves with and without an outgoing line, split edits, speed changes with no `M2` line, reels that name a file, a card of stock, and events in any order. Its clips are at most 12 frames long. Two more tests draw speed changes of up to 40,000 frames, and check only that no frame is lost at a whole percentage, or beyond the advised spare frames at any other speed. Wipes, keys and lists that mix drop-frame with non-drop have only example tests. So do the exact frames where an `M2` line fits two lines, or where a line whose lengths differ borrows a speed. A second model checks which cards fit each line of made-up lists, with AX lines and a clip column. A third checks how an entry of `--stock` matches, and lists whose stock lines share cards with others are compared with the same lists without those lines.
