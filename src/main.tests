@@ -1065,3 +1065,90 @@ fn rows_under(ran: CommandResult, title: Str) -> List<Text> {
   lines = part.lines()
   lines[min(2, lines.size)..].map(line => line.words().list().join(" "))
 }
+
+test "a card that differs from a logged one only after a dot isn't taken for it" with scenarios {
+  cut = """
+    001 0105.A V C 10:00:01:00 10:00:05:00 01:00:00:00 01:00:04:00
+    002 0105.B V C 10:00:05:00 10:00:09:00 01:00:04:00 01:00:08:00
+    """
+  log = """
+    scene,take,card,in,out,status
+    1,1,0105.A,10:00:00:00,10:00:20:00,OK
+    """
+  stdout = """
+    Untitled cut (24 fps, 0 spare frames)
+
+    Uses of faulty takes: none
+
+    Scenes left out: none
+
+    Used, but in no logged take: 1
+      Card    In           Out          Events
+      0105.B  10:00:05:00  10:00:09:00  002
+
+    Unclear lengths or speeds, kept both ways: none
+
+    Takes used: 1
+      Scene  Shot  Take  Card    Status  Events
+      1            1     0105.A  ok      001
+
+    Ranges to keep: 2
+      Card    In           Out          Frames  Scene  Shot  Take
+      0105.A  10:00:01:00  10:00:05:00  96      1            1
+      0105.B  10:00:05:00  10:00:09:00  96
+
+    """
+  with_example(() => {
+    expect run_on(cut, log) == CommandResult { exit_code: 1, stdout }
+  })
+}
+
+test "nor is a file that's named after such a card" with scenarios {
+  cut = """
+    001 AX V C 10:00:01:00 10:00:05:00 01:00:00:00 01:00:04:00
+    * FROM CLIP NAME: 0105.A001C002.MXF
+    002 AX V C 10:00:05:00 10:00:09:00 01:00:04:00 01:00:08:00
+    * FROM CLIP NAME: 0105.B001.braw
+    003 AX V C 10:00:09:00 10:00:11:00 01:00:08:00 01:00:10:00
+    * FROM CLIP NAME: 0105.C001
+    """
+  log = """
+    scene,take,card,in,out,status
+    1,1,0105.A001,10:00:00:00,10:00:20:00,OK
+    2,1,0105.B001,10:00:00:00,10:00:20:00,NG
+    """
+  stdout = """
+    Untitled cut (24 fps, 0 spare frames)
+
+    Uses of faulty takes: 1
+      Event  Track  Program      Scene  Shot  Take  Card       In           Out          Note
+      002    V      01:00:04:00  2            1     0105.B001  10:00:05:00  10:00:09:00
+
+    Scenes left out: none
+
+    Used, but in no logged take: 1
+      Card         In           Out          Events
+      AX (line 5)  10:00:09:00  10:00:11:00  003
+
+    Not traced to a card: 1
+      Event  Line  Name       Cards
+      003    5     0105.C001
+
+    Unclear lengths or speeds, kept both ways: none
+
+    Takes used: 2
+      Scene  Shot  Take  Card       Status  Events
+      1            1     0105.A001  ok      001
+      2            1     0105.B001  faulty  002
+
+    Ranges to keep: 3
+      Card         In           Out          Frames  Scene  Shot  Take
+      0105.A001    10:00:01:00  10:00:05:00  96      1            1
+      0105.B001    10:00:05:00  10:00:09:00  96      2            1
+      AX (line 5)  10:00:09:00  10:00:11:00  48
+
+    """
+  with_example(() => {
+    expect run_on(cut, log) == CommandResult { exit_code: 1, stdout }
+  })
+}
