@@ -102,6 +102,53 @@ test "one reel may be drop-frame on one card, and non-drop on another" {
     == ["A", "B"]
 }
 
+// As the owner listed them. This is kept apart from the program's own list.
+const listed =
+  "mov mp4 m4v mxf avi mkv mts m2ts r3d braw crm nev ari arx dng dpx exr wav bwf aif aiff mp3"
+
+// An extension, one with a character more or less, any other short ending, or none. No C is added,
+// since a C and a digit would name one of the card's files.
+fn draw_ending(edit rng: random.Rng) -> Text {
+  extensions = listed.words().list()
+  extension = extensions[rng.below(extensions.size)]
+  pieces = ["a", "B", "f", "M", "v", "0", "1", "3", "_", "가"]
+  made_up = List.filled_by(1 + rng.below(4), _ => pieces[rng.below(pieces.size)])
+  ending = match rng.below(6) {
+    0 => return ""
+    1 | 2 => "{extension}"
+    3 => "{extension}{made_up[0]}"
+    4 => "{extension[..extension.size - 1]}"
+    else => made_up.join("")
+  }
+
+  ".{if rng.below(2) == 0 { ending.upper_ascii() } else { ending }}"
+}
+
+fn is_part_of_the_name(ending: Str) -> Bool {
+  ending != "" and not listed.words().has(ending[1..].lower_ascii())
+}
+
+test "wherever two names are compared, any ending but an extension tells them apart" (seed: u32) {
+  var rng = random.new(seed)
+  for _ in 0..10 {
+    (ours, theirs) = (draw_ending(edit rng), draw_ending(edit rng))
+    are_same = ours.lower_ascii() == theirs.lower_ascii()
+      or not (is_part_of_the_name(ours) or is_part_of_the_name(theirs))
+    (logged, name) = ("0105{ours}", "0105{theirs}")
+    on_reel = "1 {name} V C {times}"
+    in_comment = "1 AX V C {times}\n* FROM CLIP NAME: {name}"
+    in_both = "{in_comment}\n* FROM CLIP NAME: {logged}"
+    var lists: List<Text> = [on_reel, in_comment, in_both]
+    if is_part_of_the_name(theirs) { lists.push("{in_comment}.mov") }
+    for list in lists {
+      for (card, clip) in [(logged, ""), ("A", logged)] {
+        found = cards_in(list, ["{card},10:00:00:00,10:00:09:00,{clip}"])
+        expect (found == [card.upper_ascii()]) == are_same
+      }
+    }
+  }
+}
+
 // The rest of this file is a model, which calls none of the code that it checks. Names that are
 // compared alike have one `file`, and `named_after` has the cards that they are or begin with.
 table Spelling | written: Str | file: Int | named_after: Str {
