@@ -19,6 +19,7 @@
 12. If a list's reels are all black or logged cards, and its log has no clip column, tracing changes nothing in the answer.
 13. `--stock` never changes the ranges, in the report or in the CSV file.
 14. Without `--stock`, no line is stock, and nothing is passed over.
+15. An ending that isn't one of the listed extensions always tells two cards apart.
 
 ## Other rules
 **What counts as used**

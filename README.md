@@ -51,7 +51,7 @@ A list often gives `AX` as the reel, with `* FROM CLIP NAME: A001C002_270105.mov
 1. Each card with a take whose clip is that name, and which holds the line's source in, or any frame between its source times.
 2. If there are none, each logged card that's the whole name, or begins it and is followed by `C` or `_C` and a digit.
 
-Names, clips and cards are compared here without the case of Latin letters, and without any extension: a final dot, a Latin letter, and up to three more letters or digits.
+Names, clips and cards are compared here without their case, and without an extension. That's a final dot and one of these, in either case: mov, mp4, m4v, mxf, avi, mkv, mts, m2ts, r3d, braw, crm, nev, ari, arx, dng, dpx, exr, wav, bwf, aif, aiff, mp3. Any other ending is part of the name, so `0105.A` and `0105.B` are two cards. That goes for other kinds of file too: `C1.png` doesn't fit a clip that's logged as `C1`, and `logo.png` and `logo.tif` are two different names. `A001C002.png` still fits card A001, by how it begins.
 
 A line that exactly one card fits is on that card in the whole report, and its timecodes alone say which of the card's takes it uses. `M2` lines, split edits and outgoing lines still go by the reel as written. A line that has no such card, and whose reel isn't black or logged, stays under its reel, or under a name such as `AX (line 5)`, so its frames are kept, but are in no logged take. The section "Not traced to a card" lists each such AX line that has a name, and each other line that several cards fit, with those cards. It's only printed if it has rows, and doesn't itself change the exit code.
 

@@ -26,14 +26,14 @@ pub fn card_name(written: Str) -> Text { unicode.nfc(unicode.trim(written)).uppe
 pub fn file_key(written: Str) -> Text {
   name = card_name(written)
   (stem, ending) = name.cut_last('.')
-  if ending is some(text) and is_extension(text) { stem } else { name }
+  if ending is some(text) and extensions.has(text) { stem } else { name }
 }
 
-fn is_extension(text: Str) -> Bool {
-  1 <= text.size <= 4
-    and text[0].is_letter()
-    and text.bytes.all(byte => byte.is_letter() or byte.is_digit())
-}
+// Any other ending may be all that tells two cards apart, as in 0105.A and 0105.B.
+const extensions: List<Text> = [
+  "MOV", "MP4", "M4V", "MXF", "AVI", "MKV", "MTS", "M2TS", "R3D", "BRAW", "CRM", "NEV", "ARI",
+  "ARX", "DNG", "DPX", "EXR", "WAV", "BWF", "AIF", "AIFF", "MP3",
+]
 
 // Whether an edit list uses this reel name for black, which has no source.
 pub fn is_black(name: Str) -> Bool { name is "BL" | "BLK" | "BLACK" }
@@ -50,9 +50,20 @@ expect decode([0xbe, 0xc0]) fails Mistake { .. }
 expect card_name(" a001\u{3000}") == "A001"
 expect card_name("\u{1100}\u{1161}1") == "가1"
 
-test "an extension is a final dot, a Latin letter, and up to three more letters or digits" {
-  expect file_key(" c1{each("", ".a", ".mov", ".R3D", ".braw", ".m2ts")} ") == "C1"
-  kept = each("C1.", "C1.2", "C1.3GP", "C1.MOVIE", "C1.A-B", "C1.가", "C1.A가", "C1.MOV 2", "MOV")
+test "an extension is a final dot and one of those listed, in either case" {
+  expect file_key(" c1{each("", ".mov", ".R3D", ".braw", ".m2ts")} ") == "C1"
+  kept = each(
+    "C1.",
+    "C1.A",
+    "C1.2",
+    "C1.3GP",
+    "C1.MOVIE",
+    "C1.A-B",
+    "C1.가",
+    "C1.A가",
+    "C1.MOV 2",
+    "MOV",
+  )
   expect file_key(kept) == kept
   expect file_key("{kept}.mov") == kept
 }

@@ -34,11 +34,12 @@ test "it fits no other card" {
 }
 
 test "a card is compared without its extension, and with its Hangul composed" {
-  expect_card("\u{1100}\u{1161}1C002", "가1.RDM", on_cards(["가1.rdm"]))
+  expect_card("\u{1100}\u{1161}1C002", "가1.R3D", on_cards(["가1.r3d"]))
+  expect_card("가1C002", none, on_cards(["가1.rdm"]))
 }
 
 test "a line that two cards fit isn't traced, even if just one has its timecodes" {
-  other = each("A001C1", "A001.B")
+  other = each("A001C1", "A001.MOV")
   expect_card("A001C1C2", none, on_cards([other]) + ["A001,10:00:00:00,10:00:09:00,"])
 }
 
@@ -51,7 +52,7 @@ test "black and a logged card stay as they are, and so does a line with two name
     * FROM CLIP NAME: A001C2
     * FROM CLIP NAME: A001C3
     """
-  expect cards_in(list, on_cards(["A001", "A001C1", "BL.A"])) == ["BL", "A001C1", "AX (line 4)"]
+  expect cards_in(list, on_cards(["A001", "A001C1", "BL.MOV"])) == ["BL", "A001C1", "AX (line 4)"]
 }
 
 test "a take with the name as its clip has to hold the source in, or a frame between the times" {
