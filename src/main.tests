@@ -1152,3 +1152,96 @@ test "nor is a file that's named after such a card" with scenarios {
     expect run_on(cut, log) == CommandResult { exit_code: 1, stdout }
   })
 }
+
+test "sound that may be either side's of a dissolve isn't listed on the outgoing card"
+    with scenarios {
+  cut = """
+    001 AX V C 10:00:01:00 10:00:05:00 01:00:00:00 01:00:04:00
+    001 AX V D 024 10:00:10:00 10:00:14:00 01:00:04:00 01:00:08:00
+    001 AX A C 10:00:08:00 10:00:14:00 01:00:02:00 01:00:08:00
+    * FROM CLIP NAME: A001C001.mov
+    * TO CLIP NAME: B001C001.mov
+    """
+  log = """
+    scene,take,card,in,out,status
+    1,1,A001,10:00:00:00,10:00:20:00,OK
+    2,1,B001,10:00:00:00,10:00:20:00,OK
+    """
+  stdout = """
+    Untitled cut (24 fps, 0 spare frames)
+
+    Uses of faulty takes: none
+
+    Scenes left out: none
+
+    Used, but in no logged take: 1
+      Card         In           Out          Events
+      AX (line 3)  10:00:08:00  10:00:14:00  001
+
+    Not traced to a card: 1
+      Event  Line  Name          Cards
+      001    3     A001C001.mov
+
+    Unclear lengths or speeds, kept both ways: none
+
+    Takes used: 2
+      Scene  Shot  Take  Card  Status  Events
+      1            1     A001  ok      001
+      2            1     B001  ok      001
+
+    Ranges to keep: 3
+      Card         In           Out          Frames  Scene  Shot  Take
+      A001         10:00:01:00  10:00:06:00  120     1            1
+      AX (line 3)  10:00:08:00  10:00:14:00  144
+      B001         10:00:10:00  10:00:14:00  96      2            1
+
+    """
+  with_example(() => {
+    expect run_on(cut, log) == CommandResult { exit_code: 1, stdout }
+  })
+}
+
+test "it's traced if both sides have its name, or if the dissolve isn't an AX line" with scenarios {
+  cut = """
+    001 AX V C 10:00:01:00 10:00:05:00 01:00:00:00 01:00:04:00
+    001 AX V D 024 10:00:10:00 10:00:14:00 01:00:04:00 01:00:08:00
+    001 AX A C 10:00:08:00 10:00:14:00 01:00:02:00 01:00:08:00
+    * FROM CLIP NAME: A001C001.mov
+    * TO CLIP NAME: a001c001.MOV
+    002 AX V C 10:00:01:00 10:00:05:00 01:00:08:00 01:00:12:00
+    002 BL V D 024 00:00:00:00 00:00:01:00 01:00:12:00 01:00:13:00
+    002 AX A C 10:00:01:00 10:00:07:00 01:00:08:00 01:00:14:00
+    * FROM CLIP NAME: B001C001.mov
+    """
+  log = """
+    scene,take,card,in,out,status
+    1,1,A001,10:00:00:00,10:00:20:00,OK
+    2,1,B001,10:00:00:00,10:00:20:00,OK
+    """
+  stdout = """
+    Untitled cut (24 fps, 0 spare frames)
+
+    Uses of faulty takes: none
+
+    Scenes left out: none
+
+    Used, but in no logged take: none
+
+    Unclear lengths or speeds, kept both ways: none
+
+    Takes used: 2
+      Scene  Shot  Take  Card  Status  Events
+      1            1     A001  ok      001
+      2            1     B001  ok      002
+
+    Ranges to keep: 3
+      Card  In           Out          Frames  Scene  Shot  Take
+      A001  10:00:01:00  10:00:06:00  120     1            1
+      A001  10:00:08:00  10:00:14:00  144     1            1
+      B001  10:00:01:00  10:00:07:00  144     2            1
+
+    """
+  with_example(() => {
+    expect run_on(cut, log) == CommandResult { exit_code: 0, stdout }
+  })
+}
