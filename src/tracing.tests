@@ -1,4 +1,5 @@
 import random
+import ./stock { Stock }
 
 // Traces a list at 29.97 fps. The log's rows are "CARD,IN,OUT,CLIP".
 fn cut_of(list: Str, rows: [Text]) -> Cut {
@@ -231,4 +232,100 @@ test "the cards that fit each line match a model" (seed: u32, is_drop: Bool, is_
     takes.map(one => "{one.card},{label(one.start)},{label(one.end)},{one.clip?.written else ""}")
   expect cut_of(list, rows).clips.map(clip => clip.cards_that_fit)
     == lines.map(line => model_fits(line, takes))
+}
+
+// Each channel is a bit.
+table Track  | written: Str | channels: Int {
+  picture    | "V"          | 1
+  first      | "A"          | 2
+  also_first | "A1"         | 2
+  second     | "A2"         | 4
+  third      | "A3"         | 8
+  stereo     | "AA"         | 6
+  both       | "B"          | 3
+  all_three  | "AA/V"       | 7
+}
+
+table Edit   | written: Str | is_transition: Bool {
+  cut        | "C"          | false
+  background | "K B"        | false
+  dissolve   | "D 012"      | true
+  wipe       | "W001 012"   | true
+}
+
+type EventLine { reel: Text, track: Track, kind: Edit }
+
+// `from` and `to` have the cards whose files the comments name.
+type ModelEvent { lines: List<EventLine>, from: List<Text>, to: List<Text> }
+
+fn draw_event(edit rng: random.Rng) -> ModelEvent {
+  var lines = List<EventLine>()
+  for at in 0..1 + rng.below(5) {
+    kind = Edit.all[if at == 0 or rng.below(4) == 0 { rng.below(2) } else { rng.below(4) }]
+
+    // A transition needs a line to come from.
+    track = if kind.is_transition { lines[rng.below(at)].track } else { Track.all[rng.below(8)] }
+    lines.push(EventLine { reel: ["AX", "AX", "AX", "BL", "C1"][rng.below(5)], track, kind })
+  }
+
+  ModelEvent { lines, from: draw_cards(edit rng), to: draw_cards(edit rng) }
+}
+
+fn draw_cards(edit rng: random.Rng) -> List<Text> {
+  List.filled_by([0, 1, 1, 1, 2][rng.below(5)], _ => if rng.below(2) == 0 { "A1" } else { "B1" })
+}
+
+// The cards that an AX line may really be from. A side that has no name may be from any.
+fn ModelEvent.sources_of(self, line: EventLine) -> List<Text> {
+  outgoing: List<Text> = if @from.is_empty() { ["A1", "B1"] } else { @from }
+  incoming: List<Text> = if @to.is_empty() { ["A1", "B1"] } else { @to }
+  if line.kind.is_transition { return incoming }
+
+  transitions = @lines.filter(other => other.kind.is_transition)
+  may_be_either = line.kind == :cut
+    and transitions.any(other => other.reel == "AX")
+    and transitions.all(other => (other.track.channels & line.track.channels) == 0)
+  if may_be_either { outgoing + incoming } else { outgoing }
+}
+
+test "an AX line has a card, or is stock, just if its event leaves no doubt whose it is" (
+  seed: u32,
+) {
+  var rng = random.new(seed)
+  events = List.filled_by(10, _ => draw_event(edit rng))
+  var list = ""
+  for number, event in events {
+    var rows = event.lines.map(
+      line => "{number} {line.reel} {line.track.written} {line.kind.written} {times}\n"
+    )
+    for (side, cards) in [("FROM", event.from), ("TO", event.to)] {
+      for card in cards {
+        name = "{card}{["C1.mov", "c1.WAV"][rng.below(2)]}"
+        rows.insert(1 + rng.below(rows.size), "* {side} CLIP NAME: {name}\n")
+      }
+    }
+
+    list.add(rows.join(""))
+  }
+
+  clips = cut_of(list, on_cards(["A1", "B1", "C1"])).clips
+  everything = Stock.parse("*") else panic("* is an entry")
+  for number, event in events {
+    for at, clip in clips.filter(one => one.event == "{number}") {
+      line = event.lines[at]
+      if line.reel != "AX" {
+        expect clip.card() == line.reel
+        continue
+      }
+
+      sources = event.sources_of(line)
+      is_sure = sources.all(card => card == sources[0])
+      expect clip.card() == if is_sure { sources[0] } else { "AX (line {clip.line})" }
+      expect everything.has(clip) == is_sure
+
+      // In doubt or not, it goes by its own comment.
+      own = if line.kind.is_transition { event.to } else { event.from }
+      expect if clip.name is some(name) { own.has(name.written[..2]) } else { own.is_empty() }
+    }
+  }
 }
