@@ -20,6 +20,7 @@
 13. `--stock` never changes the ranges, in the report or in the CSV file.
 14. Without `--stock`, no line is stock, and nothing is passed over.
 15. An ending that isn't one of the listed extensions always tells two cards apart.
+16. A line that may be either side's of a dissolve or a wipe is never given a card by a guess.
 
 ## Other rules
 **What counts as used**
@@ -61,6 +62,7 @@
 - An event's comments are those from its first line to the next event's first line. Each names lines both above and below it. One that's above every event names nothing.
 - A dissolve or a wipe with no `TO CLIP NAME:` has no name, and nor has a key's foreground with no `KEY CLIP NAME:`. Neither falls back on `FROM CLIP NAME:`.
 - Names that differ only in case or extension, such as `A001C001.mov` and `a001c001.wav`, aren't "two different names". The line has the one that was written first.
+- If `TO CLIP NAME:` gives two different names, a line that may be either side's isn't traced, even if one of them is its own.
 - A take holds a line's frame if it has that timecode, whether or not either is drop-frame. Frames that a line only reaches by its speed or under a transition don't help to trace it.
 - Only one extension is left out, and a blank clip cell fits no name.
 

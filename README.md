@@ -46,6 +46,7 @@ A list often gives `AX` as the reel, with `* FROM CLIP NAME: A001C002_270105.mov
 - Black, or a reel that's a card in the log, stays as it is, whatever the comments say.
 - Any other reel but AX is its line's name.
 - An AX line is named by its event's comments, with or without their `*`. `TO CLIP NAME:` names dissolve and wipe lines, `KEY CLIP NAME:` key lines other than the background, and `FROM CLIP NAME:` the rest. A blank name is none, and a line with two different names fits no card. `REEL x IS CLIP y` is ignored.
+- In an event with an AX dissolve or wipe, an AX `C` line that shares no channel with any dissolve or wipe there may be either side's, as sound that comes in early is. It counts as having two different names, unless `TO CLIP NAME:` gives the name that it already has. So it fits no card, is never stock, and is under "Not traced to a card" by its `FROM CLIP NAME:`. That's so even if it really is the outgoing clip's, or if there's no `TO CLIP NAME:`. To have it traced, write its card as its reel. A line with no name stays as it is, and a `C` line that shares even one channel with a dissolve or a wipe is taken for the outgoing clip's.
 
 **Which cards fit a name**
 1. Each card with a take whose clip is that name, and which holds the line's source in, or any frame between its source times.

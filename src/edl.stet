@@ -11,7 +11,7 @@ pub data Clip {
   event: Text,
   reel: Text,
   name: Name? = none,
-  role: Role = :plain,
+  role: Role = :cut,
   cards_that_fit: List<Text> = [],  // by its name, once it's in a Cut
   track: Text,
   channels: List<Text>,  // what the track stands for
@@ -138,7 +138,7 @@ type Reader {
   program_is_drop: Bool? = none,
   program_counting: Counting? = none,
   clips: List<Clip> = [],
-  names: Map<Role, Name> = Map(),  // from the comments of the event that's being read
+  names: Map<Text, Name> = Map(),  // by the kind of comment, in the event that's being read
 }
   claim every clip in @clips { is_fresh(clip) }
 
@@ -159,8 +159,8 @@ pub fn parse(text: Str, rate: Rate) -> EditList {
 }
 
 fn Reader.read_line(edit self, text: Str, line: Int) {
-  if read_name(text) is some((role, name)) {
-    @add_name(role, name)
+  if read_name(text) is some((comment, name)) {
+    @add_name(comment, name)
   } else if is_remark(text) {
     return
   } else if text.strip_prefix("TITLE:") is some(title) {

@@ -1,12 +1,14 @@
 // What each line calls its source: its reel, or for an AX line, the name in its event's comments.
 part of edl
 
-// `written` is the first name that the line was given.
+// `written` is the first name that the line was given. It has a rival if the line may really be
+// from another file.
 pub data Name { written: Text, has_rival: Bool = false }
 
 // A line's part in its event decides which comment names it.
 pub table Role | comment: Str {
-  plain        | "FROM CLIP NAME:"
+  cut          | "FROM CLIP NAME:"
+  background   | "FROM CLIP NAME:"
   incoming     | "TO CLIP NAME:"
   foreground   | "KEY CLIP NAME:"
 }
@@ -14,8 +16,9 @@ pub table Role | comment: Str {
 // `edit_type` has already been found to be a cut, a key, a dissolve or a wipe.
 fn read_role(edit_type: [Str]) -> Role {
   match edit_type {
-    ["C"] | ["KB", ..] => :plain
-    ["K" | "KO", ..] => if edit_type.has("B") { :plain } else { :foreground }
+    ["C"] => :cut
+    ["KB", ..] => :background
+    ["K" | "KO", ..] => if edit_type.has("B") { :background } else { :foreground }
     else => :incoming
   }
 }
@@ -25,25 +28,44 @@ fn name_from_reel(written: Str) -> Name? {
   if input.is_black(reel) or input.is_auxiliary(reel) { none } else { Name { written } }
 }
 
-// Returns the role that a comment names, and the name, which may be blank.
-fn read_name(text: Str) -> (Role, Text)? {
+// Returns how a comment that gives a name begins, and the name, which may be blank.
+fn read_name(text: Str) -> (Text, Text)? {
   comment = text.trim_prefix("*").trim_start()
   role = try Role.all.first_where(one => comment.starts_with(one.comment))
-  (role, unicode.trim(comment.trim_prefix(role.comment)))
+  (role.comment, unicode.trim(comment.trim_prefix(role.comment)))
 }
 
-fn Reader.add_name(edit self, role: Role, written: Str) {
+fn Reader.add_name(edit self, comment: Str, written: Str) {
   if written.is_empty() { return }
-  edit name = @names.get_or_insert(role, Name { written })
-  if input.file_key(name.written) != input.file_key(written) { name.has_rival = true }
+  @names.get_or_insert(comment, Name { written }).allow_for(Name { written })
 }
 
 // A comment may be above or below the lines that it names, so they're named when the event ends.
 fn Reader.end_event(edit self) {
-  for at in event_start(@clips)..@clips.size {
+  start = event_start(@clips)
+  transitions = @clips[start..].filter(clip => clip.role == :incoming)
+  has_auxiliary_transition = transitions.any(clip => input.is_auxiliary(clip.reel))
+  for at in start..@clips.size {
     edit clip = @clips[at]
-    if input.is_auxiliary(clip.reel) { clip.name = @names.get(clip.role) }
+    if not input.is_auxiliary(clip.reel) { continue }
+
+    // A cut on other channels may be the outgoing clip's sound, or the incoming one's.
+    may_be_either_side = clip.role == :cut
+      and has_auxiliary_transition
+      and not transitions.any(other => clip.shares_a_channel_with(other))
+    clip.name = @names.get(clip.role.comment)
+    if may_be_either_side and edit clip.name is some(name) {
+      name.allow_for(@names.get(Role.incoming.comment))
+    }
   }
 
   @names.clear()
+}
+
+// The line may be from the other source instead, which may have no name.
+fn Name.allow_for(edit self, other: Name?) {
+  is_same = other is some(name)
+    and not name.has_rival
+    and input.file_key(name.written) == input.file_key(@written)
+  if not is_same { @has_rival = true }
 }
