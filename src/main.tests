@@ -1245,3 +1245,17 @@ test "it's traced if both sides have its name, or if the dissolve isn't an AX li
     expect run_on(cut, log) == CommandResult { exit_code: 0, stdout }
   })
 }
+
+test "a ditto mark isn't taken for a scene or a card" with scenarios {
+  cut = "001 A001 V C 10:00:25:00 10:00:29:00 01:00:00:00 01:00:04:00"
+  log = """
+    scene,take,card,in,out,status
+    12,1,A001,10:00:00:00,10:00:20:00,OK
+    {each("\u{3003},2,A001,10:00:20:00,10:00:40:00,OK", "12,2,\u{3003},10:00:20:00,10:00:40:00,NG")}
+    """
+  with_example(() => {
+    expect run_on(cut, log)
+      == refusal("log.csv:3: a ditto mark can't be a name, so write out what it stands for")
+    expect read_file("keep.csv") is none
+  })
+}
