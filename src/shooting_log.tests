@@ -182,3 +182,71 @@ test "a clip column names each take's file, which may be blank or shared" {
   expect log.has_clip_column
   expect log.takes.map(one => one.file) == ["c1.mov", "", "c1.mov"]
 }
+
+const name_columns: List<Text> = ["scene", "shot", "take", "card", "clip"]
+
+// A log whose columns start at `first`. The middle one of its three takes starts on line 5, and has
+// `cell` under `column`. Its other cells and its neighbours' may be quoted, or have several lines.
+fn log_with(cell: Str, column: Str, first: Size, separator: Str, note: Str) -> Text {
+  var rows: List<List<Text>> = [
+    ["scene", "shot", "take", "card", "in", "out", "status", "note", "clip", "lens"],
+    ["1", "1", "1", "A", "00:00:01:00", "00:00:02:00", "OK", "\"a\n\"", "C1", "35"],
+    ["1", "1", "2", "A", "00:00:02:00", "00:00:03:00", "NG", note, "C2", "35"],
+    ["2", "1", "1", "A", "00:00:03:00", "00:00:04:00", "OK", note, "C3", "35"],
+  ]
+  rows[2][rows[0].find(column) else panic("no {column}")] = cell
+  lines = rows.map(row => (row[first..] + row[..first]).join(separator))
+  "{lines[..2].join("\n")}\n\n{lines[2..].join("\n")}"
+}
+
+// Each as it may be written in a file. The last is 상동 as a Mac may spell it.
+const dittos: List<Text> = [
+  "\u{3003}",
+  "\"\"\"\"",
+  "”",
+  "상동",
+  "상 동",
+  "\"\u{3003}\"",
+  "\u{1109}\u{1161}\u{11bc}\u{1103}\u{1169}\u{11bc}",
+]
+
+fn is_refused_as_ditto(text: Str, line: Int) -> Bool {
+  _ = read(text) catch e { return e.line == line and e.message.contains("ditto") }
+  false
+}
+
+test "a ditto mark is refused as any name, however it's written and whatever is around it" {
+  separator = each(",", "\t")
+  note = each("", "\"boom\"", "\"a{separator}\n\"\"b\"\"{separator}\"")
+  for mark in dittos + ["\""] {
+    // Spaces can't be outside a quoted cell.
+    spaced = if mark.size > 1 and mark[0] == '"' { "\" {mark[1..]}" } else { " {mark}\u{3000}" }
+    for column in name_columns {
+      for first in 0..10 {
+        expect is_refused_as_ditto(log_with(mark, column, first, separator, note), 5)
+        expect is_refused_as_ditto(log_with(spaced, column, first, separator, note), 5)
+      }
+    }
+  }
+}
+
+test "it's refused in a row with no take, and in rows that have several" {
+  mark = each("\u{3003}", "\"")
+  rows = each(
+    "{mark},,,,,",
+    "{mark},2,{mark},{times},{mark}",
+    "{mark},2,B,{times},OK\n{mark},3,C,{times},OK",
+  )
+  expect is_refused_as_ditto("{heading}1,1,A,{times},OK\n{rows}", 3)
+}
+
+test "a note or an ignored column may be a ditto mark, and a name may have one in it" {
+  for mark in dittos {
+    for column in ["note", "lens"] {
+      expect read(log_with(mark, column, 0, ",", "")).takes.size == 3
+    }
+  }
+
+  name = each("12\u{3003}", "\u{3003}\u{3003}", "\"5\"\"\"", "상동역", "\",1\"", "\"\n1\"")
+  expect read(log_with(name, each(name_columns), 0, ",", "")).takes.size == 3
+}
