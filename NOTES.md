@@ -54,6 +54,7 @@
 **Cards and takes**
 - Cards match by their whole names, ignoring the case of Latin letters, and are printed in capitals. Scenes ignore case too.
 - BL, BLK and BLACK are black, and need no source. Each AX line that isn't traced is a source of its own, named by its line. The log can't use these names.
+- Spaces inside a ditto mark don't count either, so `상 동` is one. Its Hangul may be composed or not.
 - Two takes that overlap on one card are refused.
 - Ranges are never merged across the end of a take, even if the next take starts on the next frame.
 - A row with a quoted cell of several lines is refused if one of its lines, read without its quotes, has a cell for each heading and is a take or an unshot scene that would be lost. If the other lines have no timecodes, they can't be told from a note, so the take is read, though perhaps with their scene, status or clip.

@@ -37,7 +37,9 @@ Both inputs are UTF-8. Everywhere, an out timecode is the first frame *after* a 
 | `note` | notes, 비고, 메모 | Optional. It's shown with each use of a faulty take. |
 | `clip` | clip name, 클립 | Optional. It names the take's file. A cell may be blank, and takes may share a file. The ranges then have it as their last column, in the report and the CSV file. |
 
-A `"` opens a quoted cell, so it can't be a ditto mark. A quoted cell may have several lines, but then it must have fewer separators than there are between the headings: with seven columns, at most five commas. Otherwise the log is refused, since a quote may be unclosed. That goes for ignored columns too. It's also refused if one of those lines is a complete row whose take or scene would be lost. The report shows each line break in a cell as one space.
+**Ditto marks aren't filled in.** A log is refused, with the row's line, if a scene, shot, take, card or clip cell is just `〃`, `"`, `”` or `상동`, spaces aside. Anything else, such as `same` or `〃〃`, is taken for a name. Notes and ignored columns may have these marks, but there a `"` has to be quoted as a spreadsheet does it, `""""`.
+
+A bare `"` opens a quoted cell. A quoted cell may have several lines, but then it must have fewer separators than there are between the headings: with seven columns, at most five commas. Otherwise the log is refused, since a quote may be unclosed. That goes for ignored columns too. It's also refused if one of those lines is a complete row whose take or scene would be lost. The report shows each line break in a cell as one space.
 
 ## Tracing lines to their cards
 A list often gives `AX` as the reel, with `* FROM CLIP NAME: A001C002_270105.mov` below, or gives `A001C002` as the reel. Such a line is traced to its card by its name.

@@ -118,21 +118,62 @@ fn read_rows(text: Str) -> (List<Row>, Bool) {
   check_quotes(names, reader.line, separator, names.size)
   positions = find_columns(names)
   var rows = List<Row>()
-  while reader.next() {
-    check_quotes(reader.row, reader.line, separator, names.size)
-    if reader.row.all(cell => unicode.trim(cell).is_empty()) { continue }
-    if reader.row.size != names.size {
-      fail mistake(reader.line, "a row has a different number of cells than the header")
-    }
+  {
+    while reader.next() {
+      check_quotes(reader.row, reader.line, separator, names.size)
+      if reader.row.all(cell => unicode.trim(cell).is_empty()) { continue }
+      if reader.row.size != names.size {
+        fail mistake(reader.line, "a row has a different number of cells than the header")
+      }
 
-    if hides_a_row(reader.row, reader.line, separator, positions) {
-      fail mistake(reader.line, stray_quote)
-    }
+      if hides_a_row(reader.row, reader.line, separator, positions) {
+        fail mistake(reader.line, stray_quote)
+      }
 
-    rows.push(Row(reader.line, reader.row, positions))
+      row = Row(reader.line, reader.row, positions)
+      row.check_dittos()
+      rows.push(row)
+    }
+  } catch e {
+    // A " that was typed as a ditto mark opens a quoted cell, which may be what spoiled this row.
+    typed = cells_as_typed(text.lines()[reader.line - 1..], separator)
+    Row(reader.line, typed, positions).check_dittos()
+    fail e
   }
 
   (rows, positions.has(:file))
+}
+
+const ditto_marks: List<Text> = ["\u{3003}", "\"", "”", "상동"]
+
+fn Row.check_dittos(self) {
+  for column in [Column.scene, :shot, :number, :card, :file] {
+    var unspaced = ""
+    for one in @cell(column).chars {
+      if not one.is_space() { unspaced.push_char(one) }
+    }
+
+    if ditto_marks.has(unicode.nfc(unspaced)) {
+      fail mistake(@line, "a ditto mark can't be a name, so write out what it stands for")
+    }
+  }
+}
+
+// The cells of the row that those lines begin with, if a quote by itself opens no cell. A quoted
+// one keeps its quotes, and is only given up to its first separator or line break.
+fn cells_as_typed(lines: [Str], separator: csv.Separator) -> List<Text> {
+  var cells = List<Text>(), is_quoted = false
+  for line in lines {
+    for piece in line.split(separator) {
+      if not is_quoted { cells.push(piece) }
+      is_ditto = not is_quoted and unicode.trim(piece) == "\""
+      if not is_ditto and piece.count("\"") % 2 == 1 { is_quoted = not is_quoted }
+    }
+
+    if not is_quoted { break }
+  }
+
+  cells
 }
 
 const stray_quote = "a quote may be unclosed, since a quoted cell runs into another row"
