@@ -1259,3 +1259,90 @@ test "a ditto mark isn't taken for a scene or a card" with scenarios {
     expect read_file("keep.csv") is none
   })
 }
+
+test "a drop-frame log may have a line of spaces near its top" with scenarios {
+  cut = """
+    001 A001 V C 10:00:05;00 10:00:09;00 01:00:00;00 01:00:04;00
+    """
+  log = """
+    scene,take,card,in,out,status
+    1,1,A001,10:00:00;00,10:00:20;00,NG
+    \u{20}
+    1,2,A001,10:00:20;00,10:00:40;00,OK
+    1,3,A001,10:00:40;00,10:00:50;00,OK
+    1,4,A001,10:00:50;00,10:00:55;00,OK
+    """
+  stdout = """
+    Untitled cut (29.97 fps, 0 spare frames)
+
+    Uses of faulty takes: 1
+      Event  Track  Program      Scene  Shot  Take  Card  In           Out          Note
+      001    V      01:00:00;00  1            1     A001  10:00:05;00  10:00:09;00
+
+    Scenes left out: none
+
+    Used, but in no logged take: none
+
+    Unclear lengths or speeds, kept both ways: none
+
+    Takes used: 1
+      Scene  Shot  Take  Card  Status  Events
+      1            1     A001  faulty  001
+
+    Ranges to keep: 1
+      Card  In           Out          Frames  Scene  Shot  Take
+      A001  10:00:05;00  10:00:09;00  120     1            1
+
+    """
+  with_example(() => {
+    expect run_on(cut, log, "--rate 29.97 --spare 0") == CommandResult { exit_code: 1, stdout }
+  })
+}
+
+test "or a note of several lines that has drop-frame timecodes" with scenarios {
+  cut = """
+    001 A001 V C 10:00:05;00 10:00:09;00 01:00:00;00 01:00:04;00
+    """
+  log = """
+    scene,take,card,in,out,status,note
+    1,1,A001,10:00:00;00,10:00:20;00,NG,"boom at 10:00:06;10
+    plane at 10:00:08;02
+    focus at 10:00:15;00"
+    1,2,A001,10:00:20;00,10:00:40;00,OK,\u{3003}
+    """
+  stdout = """
+    Untitled cut (29.97 fps, 0 spare frames)
+
+    Uses of faulty takes: 1
+      Event  Track  Program      Scene  Shot  Take  Card  In           Out          Note
+      001    V      01:00:00;00  1            1     A001  10:00:05;00  10:00:09;00  boom at 10:00:06;10 plane at 10:00:08;02 focus at 10:00:15;00
+
+    Scenes left out: none
+
+    Used, but in no logged take: none
+
+    Unclear lengths or speeds, kept both ways: none
+
+    Takes used: 1
+      Scene  Shot  Take  Card  Status  Events
+      1            1     A001  faulty  001
+
+    Ranges to keep: 1
+      Card  In           Out          Frames  Scene  Shot  Take
+      A001  10:00:05;00  10:00:09;00  120     1            1
+
+    """
+  with_example(() => {
+    expect run_on(cut, log, "--rate 29.97 --spare 0") == CommandResult { exit_code: 1, stdout }
+  })
+}
+
+test "a tab-separated log of one take may have a comma on each line of its note" with scenarios {
+  log = "scene,take,card,in,out,status,note\n3,1,A001,10:03:00:00,10:03:20:00,NG,"
+  note = "\"boom, left\nplane, far\nfocus, soft\""
+  with_example(() => {
+    ran = run_on(cut_of_scene_3, "{log.replace(",", "\t")}{note}")
+    expect ran.exit_code == 1 and ran.stdout.contains("boom, left plane, far focus, soft")
+    expect ran == run_on(cut_of_scene_3, "{log}{note}")
+  })
+}
