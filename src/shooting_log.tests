@@ -1,3 +1,5 @@
+import random
+
 const heading = "scene,take,card,in,out,status\n"
 
 fn read(text: Str) -> ShootingLog { parse(text, :fps_24, Map()) }
@@ -249,4 +251,70 @@ test "a note or an ignored column may be a ditto mark, and a name may have one i
 
   name = each("12\u{3003}", "\u{3003}\u{3003}", "\"5\"\"\"", "상동역", "\",1\"", "\"\n1\"")
   expect read(log_with(name, each(name_columns), 0, ",", "")).takes.size == 3
+}
+
+const separators: List<Text> = [",", "\t", ";", "|"]
+
+// Up to four lines, with any of the other separators in them.
+fn draw_note(edit rng: random.Rng, separator: Str) -> Text {
+  others = separators.filter(one => one != separator)
+  other = others[rng.below(others.size)]
+  lines = List.filled_by(1 + rng.below(4), _ => "a{"{other}b".repeat(rng.below(4))}")
+  lines.join("\n")
+}
+
+fn written_row(cells: [Text], separator: Str, is_all_quoted: Bool) -> Text {
+  cells
+    .map(cell => if is_all_quoted or cell.contains(separator) or cell.has('\n') {
+      "\"{cell}\""
+    } else {
+      cell
+    })
+    .join(separator)
+}
+
+test "a good row of headings is found, whatever is in the rows below" (seed: u32) {
+  var rng = random.new(seed)
+  separator = separators[rng.below(4)]
+  (mark, is_all_quoted) = ([":", ";"][rng.below(2)], rng.below(3) == 0)
+  first = rng.below(8)
+  names: List<Text> = [
+    "scene",
+    "take",
+    "card",
+    "in",
+    "out",
+    "status",
+    "note",
+    draw_note(edit rng, separator),
+  ]
+  spaces = " \n".repeat(rng.below(4) / 3)
+  top = "{spaces}{written_row(names[first..] + names[..first], separator, is_all_quoted)}\n"
+
+  notes = List.filled_by(1 + rng.below(6), _ => draw_note(edit rng, separator))
+  var body = ""
+  for at, note in notes {
+    (start, end) = ("10:00:0{at}{mark}00", "10:00:0{at + 1}{mark}00")
+    cells: List<Text> = ["1", "{at}", "A", start, end, "NG", note, ""]
+    body.add(["", "", "\n", " \n", "\u{3000}\n"][rng.below(5)])
+    body.add("{written_row(cells[first..] + cells[..first], separator, is_all_quoted)}\n")
+  }
+
+  expect read("{top}{body}").takes.map(one => one.note) == notes
+
+  // Where the rows are at fault, it's one of them that's blamed.
+  pieces = separators + ["\n", "\n", "a", "\""]
+  junk = List.filled_by(rng.below(40), _ => pieces[rng.below(pieces.size)]).join("")
+  _ = read("{top}a\n{junk}{body}") catch e {
+    expect e.line == top.count("\n") + 1
+    return
+  }
+
+  panic("a row of one cell was accepted")
+}
+
+test "a heading that's missing is the one that's asked for" {
+  rows = "1,1,A,10:00:00;00,10:00:01;00\n".repeat(3)
+  text = "scene,take,card,in,out\n \n{rows}".replace(",", each(",", "\t", "|"))
+  expect read(text) fails Mistake { message: "the first row needs one of: status, 판정, 상태", .. }
 }
