@@ -54,6 +54,7 @@
 **Cards and takes**
 - Cards match by their whole names, ignoring the case of Latin letters, and are printed in capitals. Scenes ignore case too.
 - BL, BLK and BLACK are black, and need no source. Each AX line that isn't traced is a source of its own, named by its line. The log can't use these names.
+- A line of spaces in the log is passed over, even above the headings.
 - Spaces inside a ditto mark don't count either, so `상 동` is one. Its Hangul may be composed or not.
 - Two takes that overlap on one card are refused.
 - Ranges are never merged across the end of a take, even if the next take starts on the next frame.

@@ -23,7 +23,7 @@ Both inputs are UTF-8. Everywhere, an out timecode is the first frame *after* a 
 
 **The edit list** is CMX 3600: cuts, dissolves, wipes and keys, `M2` lines for speed changes, freezes and reversed clips, and drop-frame or non-drop timecode. An event's reel is its camera card, or else the line is traced to one, as below.
 
-**The log** is CSV or tab-separated, with a row for each take on each card. Its first row names the columns, in any order. Other columns are ignored.
+**The log** has commas, tabs, semicolons or bars between its cells, and a row for each take on each card. Its first row names the columns, in any order, and shows which separator it uses. Other columns are ignored.
 
 | Column | Also | |
 |-|-|-|

@@ -66,6 +66,10 @@ table Column | is_required: Bool | headings: Str {
   file       | false             | "clip, clip name, 클립"
 }
 
+fn Column.is_headed(self, name: Str) -> Bool {
+  @headings.split_text(", ").has(unicode.name_key(name).replace("_", " "))
+}
+
 // Any other word is refused, since it might mean that the take is faulty.
 const sound_words: List<Text> = ["", "ok", "good", "keep", "hold", "오케이", "킵"]
 const faulty_words: List<Text> = ["ng", "n.g.", "n/g", "faulty", "bad", "엔지", "불량"]
@@ -110,11 +114,11 @@ pub fn parse(text: Str, rate: Rate, countings: Map<Text, Counting>) -> ShootingL
 
 // Also returns whether there's a clip column.
 fn read_rows(text: Str) -> (List<Row>, Bool) {
-  separator = csv.guess_separator(text)
+  separator = find_separator(text)
 
   // A named reader would refuse two columns of one name, even if neither is read.
   var reader = csv.reader(text, separator)
-  names: List<Text> = if reader.next() { copy reader.row } else { [] }
+  names = read_headings(edit reader)
   check_quotes(names, reader.line, separator, names.size)
   positions = find_columns(names)
   var rows = List<Row>()
@@ -142,6 +146,26 @@ fn read_rows(text: Str) -> (List<Row>, Bool) {
   }
 
   (rows, positions.has(:file))
+}
+
+// The one that finds the most of the required headings. The rows below can mislead a guess, by
+// their drop-frame timecodes or their notes, so that only settles a tie between bad readings.
+fn find_separator(text: Str) -> csv.Separator {
+  separators: List<csv.Separator> = [csv.guess_separator(text), ',', '\t', ';', '|']
+  separators.max_by(separator => {
+    var reader = csv.reader(text, separator)
+    names = read_headings(edit reader) catch csv.ParseError(_) { return 0 }
+    Column.all.count(column => column.is_required and names.any(name => column.is_headed(name)))
+  }) else panic("there are separators")
+}
+
+// Reads the first row that isn't a line of spaces.
+fn read_headings(edit reader: csv.Reader) -> List<Text> {
+  while reader.next() {
+    if reader.row.size > 1 or not unicode.trim(reader.row[0]).is_empty() { return reader.row }
+  }
+
+  []
 }
 
 const ditto_marks: List<Text> = ["\u{3003}", "\"", "”", "상동"]
@@ -230,10 +254,7 @@ fn find_columns(names: [Text]) -> Map<Column, Size> {
   var positions = Map<Column, Size>()
   for column in Column.all {
     for at, name in names {
-      if not column.headings.split_text(", ").has(unicode.name_key(name).replace("_", " ")) {
-        continue
-      }
-
+      if not column.is_headed(name) { continue }
       if positions.get(column) is some(other) {
         fail Mistake {
           line: none,
