@@ -1346,3 +1346,46 @@ test "a tab-separated log of one take may have a comma on each line of its note"
     expect ran == run_on(cut_of_scene_3, "{log}{note}")
   })
 }
+
+test "a non-drop line's M2 timecode may be one that the other side of its dissolve skips"
+    with scenarios {
+  cut = """
+    001 AX V C 10:00:10;00 10:00:14;00 01:00:00;00 01:00:04;00
+    001 AX V D 030 10:01:00:00 10:01:08:00 01:00:04;00 01:00:08;00
+    M2 AX 059.9 10:01:00:00
+    * FROM CLIP NAME: A001C001.mov
+    * TO CLIP NAME: B001C001.mov
+    """
+  log = """
+    scene,take,card,in,out,status
+    1,1,A001,10:00:00;00,10:00:30;00,OK
+    2,1,B001,10:00:50:00,10:01:30:00,NG
+    """
+  stdout = """
+    Untitled cut (29.97 fps, 0 spare frames)
+
+    Uses of faulty takes: 1
+      Event  Track  Program      Scene  Shot  Take  Card  In           Out          Note
+      001    V      01:00:04;00  2            1     B001  10:01:00:00  10:01:08:00
+
+    Scenes left out: none
+
+    Used, but in no logged take: none
+
+    Unclear lengths or speeds, kept both ways: none
+
+    Takes used: 2
+      Scene  Shot  Take  Card  Status  Events
+      1            1     A001  ok      001
+      2            1     B001  faulty  001
+
+    Ranges to keep: 2
+      Card  In           Out          Frames  Scene  Shot  Take
+      A001  10:00:10;00  10:00:15;00  150     1            1
+      B001  10:01:00:00  10:01:08:00  240     2            1
+
+    """
+  with_example(() => {
+    expect run_on(cut, log, "--rate 29.97 --spare 0") == CommandResult { exit_code: 1, stdout }
+  })
+}
