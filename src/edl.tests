@@ -215,3 +215,65 @@ test "REEL x IS CLIP y is ignored, but other lines that start with REEL are refu
   line = each("REEL AX", "REEL AX IS a.mov", "REELS AX IS CLIP a.mov", "REEL 2 AX V C {times}")
   expect parse("{cut_line}\n{line}", :fps_24) fails Mistake { line: some(2), .. }
 }
+
+// A line's source times, as frame numbers from 10:01:00:00, whether or not those are skipped.
+type Side { is_drop: Bool, start: Int, end: Int }
+
+fn label_at(number: Int, rate: Rate) -> Text {
+  rate.plain.format(601 * 60 * rate.plain.per_second + number)
+}
+
+fn Side.skips(self, number: Int, rate: Rate) -> Bool {
+  @is_drop and 0 <= number < rate.plain.per_second / 15
+}
+
+// How many frames an M2 timecode is from the line, if it isn't at its source in.
+fn Side.gap(self, number: Int, rate: Rate) -> Int {
+  if number == @start { return -1 }
+  (from, to) = if number < @start { (number, @start) } else { (@end, number) }
+  var frames = 0
+  for between in from..to {
+    if not @skips(between, rate) { frames += 1 }
+  }
+
+  frames
+}
+
+test "an M2 line is about the nearer side, and only that side has to have its timecode" {
+  rate: Rate = each(:fps_29_97, :fps_60)
+  (first_is_drop, second_is_drop) = (each(true, false), each(true, false))
+  places = [(-900, -800), (-9, -1), (-9, 9), (0, 9), (1, 9), (4, 9), (6, 9), (800, 900)]
+  for first in places {
+    for second in places {
+      sides = [
+        Side { is_drop: first_is_drop, start: first.0, end: first.1 },
+        Side { is_drop: second_is_drop, start: second.0, end: second.1 },
+      ]
+      if sides.any(side => side.skips(side.start, rate)) { continue }
+      for number in [-1, 0, 1, 3, 4] { expect_nearer_side(sides, number, rate) }
+    }
+  }
+}
+
+fn expect_nearer_side(sides: [Side], number: Int, rate: Rate) {
+  var list = ""
+  for at, side in sides {
+    source = "{label_at(side.start, rate)} {label_at(side.end, rate)}"
+    list.add("FCM: {if side.is_drop { "" } else { "NON-" }}DROP FRAME\n")
+    list.add("1 AX V {["C", "D 012"][at]} {source} 01:00:00:00 01:00:02:00\n")
+  }
+
+  list.add("M2 AX 012.0 {label_at(number, rate)}")
+  least = min(sides[0].gap(number, rate), sides[1].gap(number, rate))
+  is_about = sides.map(side => side.gap(number, rate) == least and not side.skips(number, rate))
+  if not is_about.has(true) {
+    expect parse(list, rate) fails Mistake { line: some(5), .. }
+    return
+  }
+
+  for at, clip in parse(list, rate).clips {
+    entries = clip.speeds.map(speed => clip.counting.format(speed.entry).replace(";", ":"))
+    expect entries == if is_about[at] { [label_at(number, rate)] } else { [] }
+    expect clip.is_speed_unsure == not is_about.has(false)
+  }
+}
