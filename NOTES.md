@@ -44,6 +44,7 @@
 - Both sides of a dissolve or a wipe play until it ends, even if its event is shorter. One with no clip to come from is refused, and so is one whose outgoing line ends before it or starts after it.
 - A clip with two different `M2` lines uses the frames of both, and is reported as unclear.
 - If both sides of a dissolve are on one reel, an `M2` line is about the side that can start at its timecode, or else the nearer. One that fits both is tried on both, from its own timecode, and they're reported as unclear. Neither borrows it as in a split edit. Either may really have none, so under a transition each also plays on at the speed that its lengths imply.
+- An `M2` timecode that drop-frame skips goes to a non-drop line on its reel. It's refused if there's none, or if a drop-frame line is nearer.
 - In a split edit, a line with no `M2` line of its own borrows the speed of each line of its event that has one, is on the same reel and shares no channel with it. It's kept at normal speed, and as if that `M2` line, forward or back, started at its own source in. It's reported as unclear.
 - An outgoing line of no length may be at the speed of the clip before it, whether that comes from an `M2` line or from its lengths, so it's read both ways. It's reported as unclear unless it has an `M2` line of its own.
 - A transition comes from each earlier line of its event that lasts until it starts and shares a channel with it. A is A1, AA is A1 and A2, B is A1 and V, and a name such as AA/V has both its parts.

@@ -17,26 +17,33 @@ fn Reader.read_speed(edit self, words: [Str], line: Int) {
 
     if @clips[at].reel != reel { continue }
     var clip = @clips[at]
-    entry = clip.nearest(input.frame(clip.counting, written_entry, line))
+    after_skip = clip.counting.frame_after_skipped(written_entry)
+    entry = clip.nearest(after_skip else input.frame(clip.counting, written_entry, line))
     speed = Speed { entry, thousandths, is_reverse }
     clip.add_speed(speed)
-    candidates.push(Candidate { at, distance: clip.distance_to(speed), clip })
+
+    // A clip can't start on a timecode that it skips, and gives way to one that's as near.
+    distance = clip.distance_to(speed)
+    rank = if after_skip is none { (distance, false) } else { (max(distance, 1), true) }
+    candidates.push(Candidate { at, rank, clip })
   }
 
   // Both sides of a dissolve may be on one card, and then only the timecode tells them apart.
-  least = candidates.map(candidate => candidate.distance).min()
+  least = candidates.map(candidate => candidate.rank).min()
     else fail mistake(line, "the event above this M2 line doesn't use reel {reel}")
-  candidates.retain(candidate => candidate.distance == least)
+  candidates.retain(candidate => candidate.rank == least)
   for candidate in candidates {
     invariant every clip in @clips { is_fresh(clip) }
 
+    _ = input.frame(candidate.clip.counting, written_entry, line)  // This refuses a skipped one.
     @clips[candidate.at] = candidate.clip
     if candidates.size > 1 { @clips[candidate.at].is_speed_unsure = true }
   }
 }
 
-// A clip that an M2 line may be about, as it would be with that speed.
-type Candidate { at: Size, distance: Int, clip: Clip }
+// A clip that an M2 line may be about, as it would be with that speed. The lowest rank wins. It's
+// the distance to the M2 timecode, and then whether the clip's counting skips that.
+type Candidate { at: Size, rank: (Int, Bool), clip: Clip }
 
 // Unless an M2 line is surely the clip's own, lengths that differ may be what gives its speed.
 pub fn Clip.has_implied_speed(self) -> Bool {

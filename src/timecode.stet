@@ -67,6 +67,13 @@ pub fn Counting.frame_at(self, timecode: Timecode) -> Int? {
   (minutes * 60 + timecode.seconds) * @per_second + timecode.frames - skipped
 }
 
+// If the text is a timecode that drop-frame counting skips, the next frame.
+pub fn Counting.frame_after_skipped(self, text: Str) -> Int? {
+  timecode = try Timecode.read(text)
+  if timecode.frames >= @dropped or @frame_at(timecode) is not none { return none }
+  @frame_at(Timecode { ..timecode, frames: @dropped })
+}
+
 // A frame before or after the day has the timecode that the clock would wrap to.
 pub fn Counting.timecode_of(self, frame: Int) -> Timecode {
   in_day = frame.floor_mod(@frames_per_day())
