@@ -1,8 +1,7 @@
 # Notes
 
 ## Open questions about the spec
-- **May `--stock` hide a use of a faulty take?** No. `*.wav` also matches `A001C002.wav`, which is traced to card A001. The ticket has the report say nothing of a stock line, but rule 5 outranks it. So that use is reported as it is without the option: under "Uses of faulty takes" and "Takes used", and with exit code 1.
-- **Is a scene left out if only stock lines use its takes?** No, by rule 6. Those takes aren't under "Takes used" unless they're faulty, so the scene may only be named in the ranges.
+None.
 
 ## Rules that must always hold
 1. Every source frame that the cut uses is inside a listed range, including those under dissolves and speed changes.
@@ -53,7 +52,7 @@
 - A clip that would play more than 24 hours of its source is refused.
 
 **Cards and takes**
-- Cards match by their whole names, ignoring the case of Latin letters, and are printed in capitals. Scenes ignore case too.
+- Cards match by their whole names, ignoring the case of A to Z, and are printed in capitals. Scenes ignore case too.
 - BL, BLK and BLACK are black, and need no source. Each AX line that isn't traced is a source of its own, named by its line. The log can't use these names.
 - A line of spaces in the log is passed over, even above the headings.
 - Spaces inside a ditto mark don't count either, so `상 동` is one. Its Hangul may be composed or not.
@@ -73,6 +72,8 @@
 - Tracing has no say in which lines are stock. A line goes by its own name or reel, and not by the card that it's traced to.
 - An entry is compared as a card is: A to Z match a to z, and Hangul matches whether or not it's composed.
 - Where stock lines and others share a card, "Used, but in no logged take" has just the others' frames and events. So its rows may be shorter than the ranges, and one range may have several.
+- `--stock` never hides a use of a faulty take, by rule 5. That use is reported as it is without the option: under "Uses of faulty takes" and "Takes used", and with exit code 1.
+- A scene isn't left out if only stock lines use its takes, by rule 6. Those takes aren't under "Takes used" unless they're faulty, so the scene may only be named in the ranges.
 - A stock line still acts on other lines. A dissolve to it keeps the clip before it playing, and that clip's frames are reported.
 
 **Timecodes**

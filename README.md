@@ -19,7 +19,7 @@ An `M2` line rounds its speed to a tenth of a frame each second. If the editor s
 It exits with 1 if the cut uses a faulty take, or if a line that isn't stock uses frames that are in no logged take, as the example does, and otherwise with 0. Either way the list is complete. It exits with 2 for input that it refuses, and with 3 if output couldn't be written, or 141 if that's because a pipe was closed.
 
 ## The files
-Both inputs are UTF-8. Everywhere, an out timecode is the first frame *after* a range.
+Both inputs are UTF-8. Everywhere, an out timecode is the first frame *after* a range. In reels, cards, names, clips and `--stock`, only A to Z match their lower case, so `café` isn't `CAFÉ`.
 
 **The edit list** is CMX 3600: cuts, dissolves, wipes and keys, `M2` lines for speed changes, freezes and reversed clips, and drop-frame or non-drop timecode. An event's reel is its camera card, or else the line is traced to one, as below.
 
@@ -54,7 +54,7 @@ A list often gives `AX` as the reel, with `* FROM CLIP NAME: A001C002_270105.mov
 1. Each card with a take whose clip is that name, and which holds the line's source in, or any frame between its source times.
 2. If there are none, each logged card that's the whole name, or begins it and is followed by `C` or `_C` and a digit.
 
-Names, clips and cards are compared here without their case, and without an extension. That's a final dot and one of these, in either case: mov, mp4, m4v, mxf, avi, mkv, mts, m2ts, r3d, braw, crm, nev, ari, arx, dng, dpx, exr, wav, bwf, aif, aiff, mp3. Any other ending is part of the name, so `0105.A` and `0105.B` are two cards. That goes for other kinds of file too: `C1.png` doesn't fit a clip that's logged as `C1`, and `logo.png` and `logo.tif` are two different names. `A001C002.png` still fits card A001, by how it begins.
+Names, clips and cards are compared here without the case of A to Z, and without an extension. That's a final dot and one of these, in either case: mov, mp4, m4v, mxf, avi, mkv, mts, m2ts, r3d, braw, crm, nev, ari, arx, dng, dpx, exr, wav, bwf, aif, aiff, mp3. Any other ending is part of the name, so `0105.A` and `0105.B` are two cards. That goes for other kinds of file too: `C1.png` doesn't fit a clip that's logged as `C1`, and `logo.png` and `logo.tif` are two different names. `A001C002.png` still fits card A001, by how it begins.
 
 A line that exactly one card fits is on that card in the whole report, and its timecodes alone say which of the card's takes it uses. `M2` lines, split edits and outgoing lines still go by the reel as written. A line that has no such card, and whose reel isn't black or logged, stays under its reel, or under a name such as `AX (line 5)`, so its frames are kept, but are in no logged take. The section "Not traced to a card" lists each such AX line that has a name, and each other line that several cards fit, with those cards. It's only printed if it has rows, and doesn't itself change the exit code.
 
@@ -65,9 +65,9 @@ No script supervisor logs this stock material, so it would fill the report and h
 
     ./take-tracer example/cut.edl example/log.csv --rate 29.97 --stock 'MUSIC,SFX*,*.wav'
 
-- The list has one or more entries with commas between them. Spaces around an entry are dropped. An empty entry is refused, and one that matches nothing is fine.
+- The list has one or more entries with commas between them. Spaces around an entry are dropped. An empty entry is refused, and one that matches nothing is fine. If `--stock` is given more than once, only the last counts.
 - An AX line goes by its name, as first written. One that has no name, or two different ones, is never stock. Any other line goes by its reel, whatever its comments say.
-- An entry has to match that whole name or reel, extension included. The case of Latin letters doesn't count. Each `*` stands for any characters, or none, and no other character is special.
+- An entry has to match that whole name or reel, extension included. The case of A to Z doesn't count. Each `*` stands for any characters, or none, and no other character is special.
 
 A stock line's frames stay in "Ranges to keep" and in the CSV file. Otherwise the report says nothing of it, and it doesn't affect the exit code. Each section counts the rows that remain.
 

@@ -973,6 +973,14 @@ test "an empty entry of --stock is refused, and no list is written" with scenari
   })
 }
 
+test "only the last --stock counts" with scenarios {
+  cut = "001 MUSIC A C 00:00:00:00 00:00:02:00 01:00:00:00 01:00:02:00"
+  with_example(() => {
+    expect run_on(cut, short_take, "--rate 24 --stock SFX --stock MUSIC").exit_code == 0
+    expect run_on(cut, short_take, "--rate 24 --stock MUSIC --stock SFX").exit_code == 1
+  })
+}
+
 test "unlogged frames that a stock line shares are reported for the other lines" with scenarios {
   cut = """
     001 A001 V C 11:00:01:00 11:00:02:00 01:00:00:00 01:00:01:00

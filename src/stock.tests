@@ -37,6 +37,10 @@ test "it doesn't match a part, and only * is special" {
 
 expect is_stock(`sfx\*왜?[1].wav`, "AX", [`SFX\문 왜?[1].wav`])
 
+test "only A to Z match their lower case" {
+  expect is_stock("café*", "AX", ["CAFé.wav"]) and not is_stock("café*", "AX", ["CAFÉ.wav"])
+}
+
 test "Hangul matches whether or not it's composed" {
   list = each("가*", "\u{1100}\u{1161}*")
   name = each("가1", "\u{1100}\u{1161}1")
