@@ -141,7 +141,7 @@ fn read_rows(text: Str) -> (List<Row>, Bool) {
   } catch e {
     // A " that was typed as a ditto mark opens a quoted cell, which may be what spoiled this row.
     typed = cells_as_typed(text.lines()[reader.line - 1..], separator)
-    Row(reader.line, typed, positions).check_dittos()
+    if typed.size == names.size { Row(reader.line, typed, positions).check_dittos() }
     fail e
   }
 
@@ -190,8 +190,8 @@ fn cells_as_typed(lines: [Str], separator: csv.Separator) -> List<Text> {
   for line in lines {
     for piece in line.split(separator) {
       if not is_quoted { cells.push(piece) }
-      is_ditto = not is_quoted and unicode.trim(piece) == "\""
-      if not is_ditto and piece.count("\"") % 2 == 1 { is_quoted = not is_quoted }
+      has_quoting = is_quoted or (piece.starts_with("\"") and unicode.trim(piece) != "\"")
+      if has_quoting and piece.count("\"") % 2 == 1 { is_quoted = not is_quoted }
     }
 
     if not is_quoted { break }

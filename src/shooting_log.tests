@@ -242,6 +242,17 @@ test "it's refused in a row with no take, and in rows that have several" {
   expect is_refused_as_ditto("{heading}1,1,A,{times},OK\n{rows}", 3)
 }
 
+test "a row's other faults aren't blamed on a ditto mark in a note" {
+  rows = each(
+    "1,1,A,{times},OK,,\u{3003},C1",
+    "1,1,A,{times},OK,\",C1",
+    "1\",1,A,{times},OK,,C1\n2\",B,1,,{times},OK,\u{3003}",
+  )
+  text = "{heading.trim()},note,clip\n{rows}"
+  expect read(text) fails Mistake { line: some(2), .. }
+  expect not is_refused_as_ditto(text, 2)
+}
+
 test "a note or an ignored column may be a ditto mark, and a name may have one in it" {
   for mark in dittos {
     for column in ["note", "lens"] {
