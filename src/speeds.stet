@@ -17,15 +17,19 @@ fn Reader.read_speed(edit self, words: [Str], line: Int) {
 
     if @clips[at].reel != reel { continue }
     var clip = @clips[at]
-    after_skip = clip.counting.frame_after_skipped(written_entry)
-    entry = clip.nearest(after_skip else input.frame(clip.counting, written_entry, line))
-    speed = Speed { entry, thousandths, is_reverse }
+    var refusal: Mistake? = none
+    frame = input.frame(clip.counting, written_entry, line) catch e {
+      refusal = e
+      clip.counting.frame_after_skipped(written_entry) else fail e
+    }
+
+    speed = Speed { entry: clip.nearest(frame), thousandths, is_reverse }
     clip.add_speed(speed)
 
     // A clip can't start on a timecode that it skips, and gives way to one that's as near.
     distance = clip.distance_to(speed)
-    rank = if after_skip is none { (distance, false) } else { (max(distance, 1), true) }
-    candidates.push(Candidate { at, rank, clip })
+    rank = if refusal is none { (distance, false) } else { (max(distance, 1), true) }
+    candidates.push(Candidate { at, rank, clip, refusal })
   }
 
   // Both sides of a dissolve may be on one card, and then only the timecode tells them apart.
@@ -35,15 +39,19 @@ fn Reader.read_speed(edit self, words: [Str], line: Int) {
   for candidate in candidates {
     invariant every clip in @clips { is_fresh(clip) }
 
-    _ = input.frame(candidate.clip.counting, written_entry, line)  // This refuses a skipped one.
+    if candidate.refusal is some(e) { fail e }
     @clips[candidate.at] = candidate.clip
     if candidates.size > 1 { @clips[candidate.at].is_speed_unsure = true }
   }
 }
 
-// A clip that an M2 line may be about, as it would be with that speed. The lowest rank wins. It's
-// the distance to the M2 timecode, and then whether the clip's counting skips that.
-type Candidate { at: Size, rank: (Int, Bool), clip: Clip }
+// A clip that an M2 line may be about, as it would be with that speed.
+type Candidate {
+  at: Size,
+  rank: (Int, Bool),  // its distance to the M2 timecode, and whether it skips that
+  clip: Clip,
+  refusal: Mistake?,  // for a timecode that it skips, if the line turns out to be about it
+}
 
 // Unless an M2 line is surely the clip's own, lengths that differ may be what gives its speed.
 pub fn Clip.has_implied_speed(self) -> Bool {
