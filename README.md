@@ -48,7 +48,7 @@ A list often gives `AX` as the reel, with `* FROM CLIP NAME: A001C002_270105.mov
 - Black, or a reel that's a card in the log, stays as it is, whatever the comments say.
 - Any other reel but AX is its line's name.
 - An AX line is named by its event's comments, with or without their `*`. `TO CLIP NAME:` names dissolve and wipe lines, `KEY CLIP NAME:` key lines other than the background, and `FROM CLIP NAME:` the rest. A blank name is none, and a line with two different names fits no card. `REEL x IS CLIP y` is ignored.
-- In an event with an AX dissolve or wipe, an AX `C` line that shares no channel with any dissolve or wipe there may be either side's, as sound that comes in early is. It counts as having two different names, unless `TO CLIP NAME:` gives the name that it already has. So it fits no card, is never stock, and is under "Not traced to a card" by its `FROM CLIP NAME:`. That's so even if it really is the outgoing clip's, or if there's no `TO CLIP NAME:`. To have it traced, write its card as its reel. A line with no name stays as it is, and a `C` line that shares even one channel with a dissolve or a wipe is taken for the outgoing clip's.
+- In an event with an AX dissolve or wipe, an AX `C` line that shares no channel with any dissolve or wipe there may be either side's, as sound that comes in early is. It counts as having two different names, unless `TO CLIP NAME:` gives the name that it already has. So it fits no card, is never stock, and is under "Not traced to a card" by its `FROM CLIP NAME:`. That's so even if it really is the outgoing clip's, or if there's no `TO CLIP NAME:`. Its frames are kept, but they get no spare ones, and nothing says whether their take is faulty. To have it on its card, write that as its reel. A line with no name stays as it is, and a `C` line that shares even one channel with a dissolve or a wipe is taken for the outgoing clip's.
 
 **Which cards fit a name**
 1. Each card with a take whose clip is that name, and which holds the line's source in, or any frame between its source times.
@@ -113,13 +113,13 @@ A clip "shows" what it plays at the speed that was read from its `M2` line, or a
 
 ## What's only tested
 - That valid input is accepted. The proofs say nothing of a run that's refused.
-- Reading the two files. That includes which clip an `M2` line is about, which lines of a split edit borrow its speed, the speed that a rounded one stands for, which channels a track has, each line's reel and name, which card it's on if it isn't traced, which names are one scene, when a source out is on the day before its in, that a stray quote loses no row, and that a line that can't be understood stops the run.
-- How tracing compares names, without their case or extension, how it compares a drop-frame line's timecodes with a take's, and which lines are reported as not traced.
+- Reading the two files. That includes which clip an `M2` line is about, which lines of a split edit borrow its speed, the speed that a rounded one stands for, which channels a track has, each line's reel and name, which lines may be either side's, which card it's on if it isn't traced, which names are one scene, when a source out is on the day before its in, the log's separator, that a ditto mark is refused, that a stray quote loses no row, and that a line that can't be understood stops the run.
+- How tracing compares names, without their case or extension, that any other ending tells them apart, how it compares a drop-frame line's timecodes with a take's, and which lines are reported as not traced.
 - Which lines are stock, including that none is without `--stock`, and that the printed ranges and the CSV file are the same with `--stock` as without.
 - Which clips are in the unclear rows, that stock lines are left out of those and of the untraced rows, and just where a speed change stops when its line doesn't say.
 - The layout of the report, the text of each timecode, the rows' other cells, that the CSV file has its byte-order mark and the list's rows, and the exit code.
 - That a failed save leaves the old file whole.
 
-Whole reports are compared with a model that plays made-up cuts one frame at a time. It draws every rate, drop-frame and non-drop timecode, three tracks with two names each, filler and true source outs, dissolves with and without an outgoing line, split edits, speed changes with no `M2` line, reels that name a file, a card of stock, and events in any order. Its clips are at most 12 frames long. Two more tests draw speed changes of up to 40,000 frames, and check only that no frame is lost at a whole percentage, or beyond the advised spare frames at any other speed. Wipes, keys and lists that mix drop-frame with non-drop have only example tests. So do the exact frames where an `M2` line fits two lines, or where a line whose lengths differ borrows a speed. A second model checks which cards fit each line of made-up lists, with AX lines and a clip column. A third checks how an entry of `--stock` matches, and lists whose stock lines share cards with others are compared with the same lists without those lines.
+Whole reports are compared with a model that plays made-up cuts one frame at a time. It draws every rate, drop-frame and non-drop timecode, three tracks with two names each, filler and true source outs, dissolves with and without an outgoing line, split edits, speed changes with no `M2` line, reels that name a file, a card of stock, and events in any order. Its clips are at most 12 frames long. Two more tests draw speed changes of up to 40,000 frames, and check only that no frame is lost at a whole percentage, or beyond the advised spare frames at any other speed. The frames of wipes, keys and lists that mix drop-frame with non-drop have only example tests. So do the exact frames where an `M2` line fits two lines, or where a line whose lengths differ borrows a speed. A second model checks which cards fit each line of made-up lists, with AX lines and a clip column. A third checks how an entry of `--stock` matches, and lists whose stock lines share cards with others are compared with the same lists without those lines. Other tests draw names' endings, events whose lines may be either side's, and logs with each separator, and try `M2` lines around the timecodes that drop-frame skips.
 
 A proof can't say that an editing system means what [NOTES.md](NOTES.md) takes it to mean, and no list from a real one was at hand to try. 10,000 events and 10,000 takes run in about a second, traced or not, and the time grows with their product, and with that of the events and the transitions.
