@@ -14,9 +14,9 @@ That prints [example/report.txt](example/report.txt), and writes the same file a
 | `--stock LIST` | Passes over music, effects and titles, as [below](#passing-over-music-effects-and-titles). |
 | `--out FILE` | Also writes the ranges as CSV, in UTF-8 with a byte-order mark, which Excel needs to read Korean. The report has them either way. |
 
-An `M2` line rounds its speed to a tenth of a frame each second. If the editor set a speed that isn't a whole percentage, as fit-to-fill does, it's read as written, and the clip may really run a little further. To cover that, **allow one spare frame for every 20 seconds, or part of that, for which such a clip plays,** including its dissolves. The default of 12 covers 4 minutes. Only frames in a logged take get spare frames.
+An `M2` line rounds its speed to a tenth of a frame each second. If the editor set a speed that isn't a whole percentage, as fit-to-fill does, it's read as written, and the clip may really run a little further. To cover that, **allow one spare frame for every 20 seconds, or part of that, for which such a clip plays,** including its dissolves. The default of 12 covers 4 minutes. Frames that are in no logged take are kept, but get no spare frames, since nothing says where their take ends.
 
-It exits with 1 if the cut uses a faulty take, or if a line that isn't stock uses frames that are in no logged take, as the example does, and otherwise with 0. Either way the list is complete. It exits with 2 for input that it refuses, and with 3 if output couldn't be written, or 141 if that's because a pipe was closed.
+It exits with 1 if the cut uses a faulty take, or if a line that isn't stock uses frames that are in no logged take, as the example does, and otherwise with 0. Either way the list is complete. It exits with 2 for input that it refuses, which leaves an earlier CSV file as it was, and with 3 if output couldn't be written, or 141 if that's because a pipe was closed.
 
 ## The files
 Both inputs are UTF-8. Everywhere, an out timecode is the first frame *after* a range. In reels, cards, names, clips and `--stock`, only A to Z match their lower case, so `café` isn't `CAFÉ`.
@@ -66,14 +66,14 @@ No script supervisor logs this stock material, so it would fill the report and h
     ./take-tracer example/cut.edl example/log.csv --rate 29.97 --stock 'MUSIC,SFX*,*.wav'
 
 - The list has one or more entries with commas between them. Spaces around an entry are dropped. An empty entry is refused, and one that matches nothing is fine. If `--stock` is given more than once, only the last counts.
-- An AX line goes by its name, as first written. One that has no name, or two different ones, is never stock. Any other line goes by its reel, whatever its comments say.
+- An AX line goes by its name, as first written. One that has no name, or two different ones, is never stock. Any other line goes by its reel, whatever its comments say. No line goes by the card that it's traced to.
 - An entry has to match that whole name or reel, extension included. The case of A to Z doesn't count. Each `*` stands for any characters, or none, and no other character is special.
 
 A stock line's frames stay in "Ranges to keep" and in the CSV file. Otherwise the report says nothing of it, and it doesn't affect the exit code. Each section counts the rows that remain.
 
 An entry may also match a line from the shoot, as `*.wav` does `A001C002.wav`. **If that line uses a faulty take, the use is still reported, and the exit code is 1.** A scene that it uses isn't called left out.
 
-[NOTES.md](NOTES.md) has the finer rules, and the questions that the spec left open.
+[NOTES.md](NOTES.md) has the rules that must always hold, and the finer ones.
 
 ## What's proved
 These hold for every report that the command prints. They start from the lines and rows once they've been read, and end at the report's lists, before those are laid out as text. [src/rules.stet](src/rules.stet), [src/report.stet](src/report.stet) and [src/tracing.stet](src/tracing.stet) have their exact wording.

@@ -1,5 +1,5 @@
-// The rules in NOTES.md, said of a whole report in terms of the cut's lines and the log's takes.
-// Those about tracing are in tracing.stet and fits.stet. None of this runs.
+// Rules 1 to 6 in NOTES.md, said of a whole report in terms of the cut's lines and the log's takes.
+// Rules 8 and 9, about tracing, are in tracing.stet and fits.stet. None of this runs.
 import ./edl { Cut }
 import ./findings { Match, Scene, Unlogged }
 import ./keep { Range, is_listed, is_logged }
