@@ -1,23 +1,31 @@
 // Ditto marks and stray quotes. A CSV reader may accept either, and give a wrong row or lose one.
 part of log_rows
 
-const ditto_marks: List<Text> = ["\u{3003}", "\"", "”", "상동"]
+const ditto_mark = "a ditto mark can't be a name, so write out what it stands for"
+const ditto_spellings: List<Text> = ["\u{3003}", "\"", "”", "상동"]
 
-fn Row.check_dittos(self) {
-  for column in [Column.scene, :shot, :number, :card, :file] {
-    var unspaced = ""
-    for one in @cell(column).chars {
-      if not one.is_space() { unspaced.push_char(one) }
-    }
-
-    if ditto_marks.has(unicode.nfc(unspaced)) {
-      fail mistake(@line, "a ditto mark can't be a name, so write out what it stands for")
-    }
-  }
+fn Row.has_ditto_mark(self) -> Bool {
+  [Column.scene, :shot, :number, :card, :file].any(column => is_ditto_mark(@cell(column)))
 }
 
-// The cells of the row that those lines begin with, if a quote by itself opens no cell. A quoted
-// one keeps its quotes, and is only given up to its first separator or line break.
+fn is_ditto_mark(cell: Str) -> Bool {
+  var unspaced = ""
+  for one in cell.chars {
+    if not one.is_space() { unspaced.push_char(one) }
+  }
+
+  ditto_spellings.has(unicode.nfc(unspaced))
+}
+
+// A " that was typed as a ditto mark opens a quoted cell, and spoils its row. This is the row on
+// that line if such a quote opens nothing. It's blank if its cells still don't match the headings.
+fn Header.row_as_typed(self, text: Str, line: Size) -> Row {
+  cells = cells_as_typed(text.lines()[line - 1..], @separator)
+  if cells.size == @width { @row(line, cells) } else { @row(line, []) }
+}
+
+// The cells of the row that those lines begin with. A quoted one keeps its quotes, and is only
+// given up to its first separator or line break.
 fn cells_as_typed(lines: [Str], separator: csv.Separator) -> List<Text> {
   var cells = List<Text>(), is_quoted = false
   for line in lines {
@@ -35,35 +43,29 @@ fn cells_as_typed(lines: [Str], separator: csv.Separator) -> List<Text> {
 
 const stray_quote = "a quote may be unclosed, since a quoted cell runs into another row"
 
-// Two stray quotes in one column, such as ditto marks, make one cell of all that's between them,
-// which has a whole row's separators. Only a quoted cell can have a line break.
-fn check_quotes(cells: [Text], line: Int, separator: csv.Separator, width: Size) {
-  if cells.any(
-    cell => cell.has('\n') and cell.bytes.count(byte => byte == separator) >= width - 1
-  ) {
-    fail mistake(line, stray_quote)
-  }
+// Two stray quotes on different lines make one cell of all that's between them. Only a quoted cell
+// can have a line break.
+fn Header.has_stray_quote(self, line: Int, cells: [Text]) -> Bool {
+  if not cells.any(cell => cell.has('\n')) { return false }
+  swallows_a_row(cells, @separator, @width) or (cells.size == @width and @loses_a_row(line, cells))
 }
 
-// If one of the two quotes is on a row that lacks cells, there are fewer separators between them.
-// So this reads each of the row's lines as if it had no quotes, and looks for a complete one that's
-// lost.
-fn hides_a_row(
-  written: [Text],
-  line: Int,
-  separator: csv.Separator,
-  positions: Map<Column, Size>,
-) -> Bool {
-  if not written.any(cell => cell.has('\n')) { return false }
+// If the quotes are in one column, such as ditto marks, that cell has a whole row's separators.
+fn swallows_a_row(cells: [Text], separator: csv.Separator, width: Size) -> Bool {
+  cells.any(cell => cell.has('\n') and cell.bytes.count(byte => byte == separator) >= width - 1)
+}
 
+// If one of them is on a row that lacks cells, there are fewer separators between them. So this
+// reads each of the row's lines as if it had no quotes, and looks for a complete one that's lost.
+fn Header.loses_a_row(self, line: Int, written: [Text]) -> Bool {
   // A cell of one line stays one cell, since its quotes can't have come from two rows.
-  mark = "{Char(separator)}"
+  mark = "{Char(@separator)}"
   unquoted = written.map(cell => if cell.has('\n') { cell } else { cell.replace(mark, " ") })
-  lines = unquoted.join(mark).lines().map(text => text.split(separator).map(cell => "{cell}"))
-  read = Row(line, unquoted, positions)
-  has_two_takes = lines.count(cells => Row(line, cells, positions).has_timecodes()) > 1
-  complete = lines.filter(cells => cells.size == written.size)
-  complete.any(cells => Row(line, cells, positions).is_lost_from(read, has_two_takes))
+  lines = unquoted.join(mark).lines().map(text => text.split(@separator).map(cell => "{cell}"))
+  read = @row(line, unquoted)
+  has_two_takes = lines.count(cells => @row(line, cells).has_timecodes()) > 1
+  complete = lines.filter(cells => cells.size == @width)
+  complete.any(cells => @row(line, cells).is_lost_from(read, has_two_takes))
 }
 
 // Whether this is a take, or a scene alone, and the row that was read isn't that one.
