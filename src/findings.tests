@@ -9,7 +9,7 @@ fn sample_log() -> ShootingLog {
     2,2,B,00:00:01:00,00:00:02:00,NG
     3,,,,,
     """
-  shooting_log.parse(text, :fps_24, Map())
+  shooting_log.parse(text, :fps_24).as_non_drop
 }
 
 fn used(card: Str, start: Int, end: Int) -> Use { Use { card, span: Span { start, end }, clip: 7 } }

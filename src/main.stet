@@ -2,13 +2,10 @@
 import cli
 import io
 import system
-import ./edl
 import ./input { Mistake }
 import ./report { Report }
-import ./shooting_log
 import ./stock { Stock }
 import ./timecode { Rate }
-import ./tracing
 
 // Reads an edit decision list against the script supervisor's log. It reports the takes that were
 // used, the faulty ones, the scenes left out, and the source ranges that must be kept.
@@ -43,41 +40,27 @@ fn read_stock(options: Options) -> Stock {
 }
 
 fn read_report(options: Options, rate: Rate) -> Report {
-  // The report is of the cut and the log that were read, with the options that were given.
+  // The report is the one that was read, with the options that were given.
   claim if succeeds {
     result.rate == rate
       and result.spare == options.spare
-      and (last tracing.trace returned cut and identical(result.cut, cut))
-      and (last shooting_log.parse returned log and identical(result.log, log))
+      and (last Report.read returned found and identical(result, found))
   }
 
-  // Each is parsed from the whole text of its own file.
-  claim before edl.parse(text, parsed_at) {
-    parsed_at == rate
-      and any read_text(file) returned whole { identical(file, options.cut) and whole == text }
-  }
-
-  claim before shooting_log.parse(text, _, _) {
-    any read_text(file) returned whole { identical(file, options.log) and whole == text }
-  }
-
-  // The list that was read is the one that's traced, by the takes that were read.
-  claim before tracing.trace(traced, takes, traced_at) {
-    traced_at == rate
-      and (last edl.parse returned list and identical(traced, list))
-      and (last shooting_log.parse returned log and identical(takes, log.takes))
+  // It's read from the whole text of each file.
+  claim before Report.read(cut, log, _, _) {
+    (any read_text(file) returned whole { identical(file, options.cut) and whole == cut })
+      and any read_text(file) returned whole { identical(file, options.log) and whole == log }
   }
 
   cut_text = read_text(options.cut)
   log_text = read_text(options.log)
-  list = edl.parse(cut_text, rate) catch e { fail bad_input(options.cut, e) }
-
-  // The cut says how each card's frames are counted, but only once its lines have been traced. So
-  // the log is first read as non-drop, which has every timecode.
-  non_drop = shooting_log.parse(log_text, rate, Map()) catch e { fail bad_input(options.log, e) }
-  cut = tracing.trace(list, non_drop.takes, rate) catch e { fail bad_input(options.cut, e) }
-  log = shooting_log.parse(log_text, rate, cut.countings) catch e { fail bad_input(options.log, e) }
-  Report(cut, log, rate, options.spare) catch e { fail bad_input(options.cut, e) }
+  Report.read(cut_text, log_text, rate, options.spare) catch e {
+    fail match e {
+      :in_cut(mistake) => bad_input(options.cut, mistake)
+      :in_log(mistake) => bad_input(options.log, mistake)
+    }
+  }
 }
 
 fn save_ranges(found: Report, out: cli.File, options: Options) {

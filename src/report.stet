@@ -6,13 +6,14 @@ import printf
 import unicode
 import ./edl { Cut }
 import ./findings { Match, Scene, Unlogged }
-import ./input
+import ./input { Mistake }
 import ./keep { Range }
 import ./rules
-import ./shooting_log { ShootingLog, Take }
+import ./shooting_log { ShootingLog, Take, WrittenLog }
 import ./spans { Span, holds }
 import ./stock { Stock }
 import ./timecode { Counting, Rate }
+import ./tracing
 import ./usage { Usage, Use }
 
 // A report is made without knowing which lines are stock, so that can't change its ranges.
@@ -66,7 +67,43 @@ pub type Report {
     findings.is_in_cut(@matches, @log.takes, key) != any scene in @left_out { scene.name == name }
   }
 
-pub fn Report.new(take cut: Cut, take log: ShootingLog, rate: Rate, spare: Size) -> Report {
+pub type Refusal = in_cut(Mistake) | in_log(Mistake)
+
+// Tracing needs the log's takes, and only the traced cut can say how each card's frames are
+// counted.
+pub fn Report.read(cut_text: Str, log_text: Str, rate: Rate, spare: Size) -> Report {
+  // The report is of the cut and the log that were read, with the options that were given.
+  claim if succeeds {
+    result.rate == rate
+      and result.spare == spare
+      and (last tracing.trace returned cut and identical(result.cut, cut))
+      and (last WrittenLog.counted returned log and identical(result.log, log))
+  }
+
+  // Each is parsed from its own text.
+  claim before edl.parse(text, parsed_at) { text == cut_text and parsed_at == rate }
+  claim before shooting_log.parse(text, parsed_at) { text == log_text and parsed_at == rate }
+
+  // The list that was read is the one that's traced, by the takes that were read.
+  claim before tracing.trace(traced, takes, traced_at) {
+    traced_at == rate
+      and (last edl.parse returned list and identical(traced, list))
+      and (last shooting_log.parse returned log and identical(takes, log.as_non_drop.takes))
+  }
+
+  // The log that was read is the one that's counted.
+  claim before WrittenLog.counted(counted, _, _) {
+    last shooting_log.parse returned log and identical(counted, log)
+  }
+
+  list = edl.parse(cut_text, rate) catch e { fail Refusal.in_cut(e) }
+  written = shooting_log.parse(log_text, rate) catch e { fail Refusal.in_log(e) }
+  cut = tracing.trace(list, written.as_non_drop.takes, rate) catch e { fail Refusal.in_cut(e) }
+  log = written.counted(rate, cut.countings) catch e { fail Refusal.in_log(e) }
+  Report(cut, log, rate, spare) catch e { fail Refusal.in_cut(e) }
+}
+
+fn Report.new(take cut: Cut, take log: ShootingLog, rate: Rate, spare: Size) -> Report {
   proved require shooting_log.takes_are_apart(log.takes)
   proved require shooting_log.fit_in_a_day(log.takes, rate, cut.countings)
   proved require shooting_log.has_its_scenes(log)

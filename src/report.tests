@@ -3,7 +3,6 @@
 // timecodes by ticking a clock.
 import csv
 import random
-import ./tracing
 
 // The true rate is in thousandths of a frame each second.
 table Format  | label: Str | per_second: Int | thousandths: Int | skipped: Int {
@@ -392,12 +391,7 @@ fn report_of(episode: Episode, lines: [Line], takes: [ModelTake], labels: [Text]
   }
 
   rate = Rate.from_label(episode.format.label) else panic("the model has only known rates")
-  report_from(list, log, rate, episode.spare)
-}
-
-fn report_from(list: Str, log: Str, rate: Rate, spare: Size) -> Report {
-  cut = tracing.trace(edl.parse(list, rate), shooting_log.parse(log, rate, Map()).takes, rate)
-  Report(cut, shooting_log.parse(log, rate, cut.countings), rate, spare)
+  Report.read(list, log, rate, episode.spare)
 }
 
 fn take_with(takes: [ModelTake], card: Card, frame: Int) -> Size? {
@@ -607,10 +601,10 @@ test "stock lines might as well be missing, apart from the ranges, scenes and fa
     1,1,A,{labels[20]},{labels[40]},OK
     2,1,B,{labels[30]},{labels[34]},NG
     """
-  report = report_from(whole, log, :fps_24, 2)
+  report = Report.read(whole, log, :fps_24, 2)
   text = report.text(stock_of("*.wav"))
   with_all = report.text(Stock.empty())
-  with_others = report_from(without, log, :fps_24, 2).text(Stock.empty())
+  with_others = Report.read(without, log, :fps_24, 2).text(Stock.empty())
   for title in ["Uses of faulty", "Scenes left out", "Ranges to keep"] {
     expect section_of(text, title) == section_of(with_all, title)
   }

@@ -1,4 +1,6 @@
 // Makes the rows of the script supervisor's log into scenes and takes.
+part overlaps
+
 import unicode
 import ./input { Mistake, mistake }
 import ./log_rows { Row, Sheet }
@@ -26,57 +28,85 @@ pub data ShootingLog {
 
 pub fn scene_key(scene: Str) -> Text { unicode.name_key(scene) }
 
-pub spec fn are_separate(a: Take, b: Take) -> Bool {
-  a.card != b.card or a.span.end <= b.span.start or b.span.end <= a.span.start
-}
-
-// No frame of a card is in two takes.
-pub spec fn takes_are_apart(takes: [Take]) -> Bool {
-  every j in 0..takes.size {
-    every i in 0..j { are_separate(takes[i], takes[j]) }
-  }
-}
-
-// Each card's takes lie within 24 hours, so a timecode names at most one of their frames.
-pub spec fn fit_in_a_day(takes: [Take], rate: Rate, countings: Map<Text, Counting>) -> Bool {
-  every a in takes {
-    every b in takes {
-      if a.card == b.card {
-        b.span.end - a.span.start <= counting_of(a.card, rate, countings).frames_per_day()
-      }
-    }
-  }
-}
-
 // Each take's scene is listed, and each scene is under its own key.
 pub spec fn has_its_scenes(log: ShootingLog) -> Bool {
   (every one in log.takes { log.scenes.has(scene_key(one.scene)) })
     and every key, name in log.scenes { key == scene_key(name) }
 }
 
-// `countings` says how the cut counts the frames of each card that it uses.
-pub fn parse(text: Str, rate: Rate, countings: Map<Text, Counting>) -> ShootingLog {
-  claim if succeeds { takes_are_apart(result.takes) }
-  claim if succeeds { fit_in_a_day(result.takes, rate, countings) }
-  claim if succeeds { has_its_scenes(result) }
+// The log before the cut has said how each card's frames are counted. Until then they're counted as
+// non-drop, which has every timecode.
+pub type WrittenLog {
+  pub readonly as_non_drop: ShootingLog,
+  times: List<WrittenTimes>,  // for each take
+}
+  claim has_its_scenes(@as_non_drop)
+  claim @times.size == @as_non_drop.takes.size
+
+// A take's in and out cells.
+type WrittenTimes { start: Text, end: Text }
+
+pub fn parse(text: Str, rate: Rate) -> WrittenLog {
+  claim if succeeds { takes_are_apart(result.as_non_drop.takes) }
 
   Sheet { rows, has_clip_column } = log_rows.read(text)
   var log = ShootingLog { scenes: Map(), takes: [], has_clip_column }
+  var all_times = List<WrittenTimes>()
   for row in rows {
     scene = row.cell(:scene)
     if scene.is_empty() { fail mistake(row.line, "the scene is missing") }
     _ = log.scenes.get_or_insert(scene_key(scene), scene)
-    if not row.is_scene_alone() { log.takes.push(read_take(row, rate, countings)) }
+    if row.is_scene_alone() { continue }
+
+    times = WrittenTimes { start: row.cell(:start), end: row.cell(:end) }
+    log.takes.push(read_take(row, times, rate))
+    all_times.push(times)
   }
 
   if log.scenes.is_empty() { fail Mistake { line: none, message: "there are no takes" } }
+  check_takes_are_apart(log.takes, rate, Map())
+  WrittenLog { as_non_drop: log, times: all_times }
+}
+
+// `countings` says how the cut counts the frames of each card that it uses.
+pub fn WrittenLog.counted(take self, rate: Rate, countings: Map<Text, Counting>) -> ShootingLog {
+  claim if succeeds { takes_are_apart(result.takes) }
+  claim if succeeds { fit_in_a_day(result.takes, rate, countings) }
+  claim if succeeds { has_its_scenes(result) }
+
+  WrittenLog { as_non_drop, times } = take self
+  var log = as_non_drop
+  for at, written in times {
+    edit one = log.takes[at]
+    counting = countings.get(one.card) else continue
+    if written.is_drop_frame() and not counting.is_drop_frame() {
+      fail mistake(one.line, "card {one.card} is drop-frame here, but non-drop in the edit list")
+    }
+
+    one.span = written.span(counting, one.line)
+  }
+
   check_takes_are_apart(log.takes, rate, countings)
   log
 }
 
-fn read_take(row: Row, rate: Rate, countings: Map<Text, Counting>) -> Take {
+fn read_take(row: Row, times: WrittenTimes, rate: Rate) -> Take {
   claim if succeeds { result.scene == row.cell(:scene) }
 
+  Take {
+    line: row.line,
+    scene: row.cell(:scene),
+    shot: row.cell(:shot),
+    number: row.cell(:number),
+    card: read_card(row),
+    span: times.span(rate.plain, row.line),
+    is_faulty: is_faulty(row),
+    note: row.cell(:note),
+    file: row.cell(:file),
+  }
+}
+
+fn read_card(row: Row) -> Text {
   card = input.card_name(row.cell(:card))
   if card.is_empty() { fail mistake(row.line, "the card is missing") }
   if input.is_black(card) or input.is_auxiliary(card) {
@@ -86,26 +116,17 @@ fn read_take(row: Row, rate: Rate, countings: Map<Text, Counting>) -> Take {
     )
   }
 
-  is_marked = is_written_as_drop_frame(row.cell(:start)) or is_written_as_drop_frame(row.cell(:end))
-  if is_marked and countings.get(card) is some(in_cut) and not in_cut.is_drop_frame() {
-    fail mistake(row.line, "card {card} is drop-frame here, but non-drop in the edit list")
-  }
+  card
+}
 
-  counting = counting_of(card, rate, countings)
-  start = input.frame(counting, row.cell(:start), row.line)
-  end = start + counting.length(start, input.frame(counting, row.cell(:end), row.line))
-  Take {
-    line: row.line,
-    scene: row.cell(:scene),
-    shot: row.cell(:shot),
-    number: row.cell(:number),
-    card,
-    span: spans.between(start, end)
-      else fail mistake(row.line, "the take's out isn't after its in"),
-    is_faulty: is_faulty(row),
-    note: row.cell(:note),
-    file: row.cell(:file),
-  }
+fn WrittenTimes.span(self, counting: Counting, line: Int) -> Span {
+  start = input.frame(counting, @start, line)
+  end = start + counting.length(start, input.frame(counting, @end, line))
+  spans.between(start, end) else fail mistake(line, "the take's out isn't after its in")
+}
+
+fn WrittenTimes.is_drop_frame(self) -> Bool {
+  is_written_as_drop_frame(@start) or is_written_as_drop_frame(@end)
 }
 
 // Any other word is refused, since it might mean that the take is faulty.
@@ -117,54 +138,4 @@ fn is_faulty(row: Row) -> Bool {
   if faulty_words.has(status) { return true }
   if sound_words.has(status) { return false }
   fail mistake(row.line, "the status \"{row.cell(:status)}\" isn't known. Write OK, KEEP or NG")
-}
-
-// On a card that the cut doesn't use, only the order of the timecodes matters, and non-drop
-// counting has them all.
-fn counting_of(card: Str, rate: Rate, countings: Map<Text, Counting>) -> Counting {
-  countings.get(card) else rate.plain
-}
-
-// If two takes shared a frame, nothing would say which of them the cut uses.
-fn check_takes_are_apart(takes: [Take], rate: Rate, countings: Map<Text, Counting>) {
-  claim if succeeds {
-    takes_are_apart(takes) and fit_in_a_day(takes, rate, countings)
-  }
-
-  sorted = takes.sorted_by(one => (one.card[..], one.span.start))
-
-  var first = 0  // the first take on this card
-  for at, one in sorted {
-    invariant at < sorted.size or first == at
-    invariant every i in first..min(at + 1, sorted.size) { sorted[i].card == sorted[first].card }
-    invariant every i in 0..first {
-      every j in first..sorted.size { sorted[i].card < sorted[j].card }
-    }
-
-    invariant every i in 0..at {
-      every j in i + 1..sorted.size {
-        if sorted[i].card == sorted[j].card { sorted[i].span.end <= sorted[j].span.start }
-      }
-    }
-
-    invariant every i in 0..first {
-      every j in 0..first {
-        if sorted[i].card == sorted[j].card {
-          sorted[j].span.end - sorted[i].span.start
-            <= counting_of(sorted[i].card, rate, countings).frames_per_day()
-        }
-      }
-    }
-
-    // After a card's last take comes its first, on the next day.
-    is_last = at + 1 == sorted.size or sorted[at + 1].card != one.card
-    next = sorted[if is_last { first } else { at + 1 }]
-    day = counting_of(one.card, rate, countings).frames_per_day()
-    next_start = next.span.start + if is_last { day } else { 0 }
-    if next_start < one.span.end {
-      fail mistake(next.line, "this take overlaps the one on line {one.line}, on card {one.card}")
-    }
-
-    if is_last { first = at + 1 }
-  }
 }

@@ -2,7 +2,7 @@ import random
 
 const heading = "scene,take,card,in,out,status\n"
 
-fn read(text: Str) -> ShootingLog { parse(text, :fps_24, Map()) }
+fn read(text: Str) -> ShootingLog { parse(text, :fps_24).counted(:fps_24, Map()) }
 
 test "a Korean log is read, with its columns in any order" {
   text = "카드,씬,컷,테이크,렌즈,시작,끝,판정,비고\n a001 ,12,3,2,35mm,00:00:01:00,00:00:02:00,ng,붐 보임\n,,,,,,,,\n"
@@ -41,16 +41,27 @@ test "a take may cross midnight" {
   expect read("{heading}1,1,A,23:59:59:00,00:00:01:00,OK").takes[0].span.size() == 48
 }
 
+// Reads a log at 29.97 fps, for a cut that counts card A in that way.
+fn read_with_card_a(text: Str, counting: Counting) -> ShootingLog {
+  parse(text, :fps_29_97).counted(:fps_29_97, Map.of_pairs([("A", counting)]))
+}
+
 test "a card is counted as the cut counts it, however the log punctuates it" {
   text = "{heading}1,1,A,00:00:59:00,00:01:01{each(":", ";")}00,OK"
-  expect parse(text, :fps_29_97, Map.of_pairs([("A", :drop_30)])).takes[0].span.size() == 58
+  expect read_with_card_a(text, :drop_30).takes[0].span.size() == 58
 }
 
 test "a drop-frame take on a card that the cut has as non-drop is refused" {
   text = "{heading}1,1,A,00:00:59;00,00:01:01;00,OK"
-  expect parse(text, :fps_29_97, Map.of_pairs([("A", :plain_30)])) fails Mistake {
+  expect read_with_card_a(text, :plain_30) fails Mistake { line: some(2), .. }
+}
+
+test "a time that the cut's drop-frame card skips is refused, in the log's own words" {
+  text = "{heading}1,1,A,0:00:59:00,0:01:00:00,OK"
+  expect read_with_card_a(text, :plain_30).takes[0].span.size() == 30
+  expect read_with_card_a(text, :drop_30) fails Mistake {
     line: some(2),
-    ..,
+    message: "there's no frame 0:01:00:00 in 30-frame drop-frame timecode",
   }
 }
 

@@ -4,7 +4,7 @@ import ./stock { Stock }
 // Traces a list at 29.97 fps. The log's rows are "CARD,IN,OUT,CLIP".
 fn cut_of(list: Str, rows: [Text]) -> Cut {
   log = "scene,take,status,card,in,out,clip\n{rows.map(row => "1,1,OK,{row}\n").join("")}"
-  takes = shooting_log.parse(log, :fps_29_97, Map()).takes
+  takes = shooting_log.parse(log, :fps_29_97).as_non_drop.takes
   trace(edl.parse(list, :fps_29_97), takes, :fps_29_97)
 }
 

@@ -3,8 +3,8 @@ import ./tracing
 // The uses in a list at 24 fps, as "CARD IN-OUT" in seconds.
 fn uses_in(list: Str, rows: Str) -> List<Text> {
   cut = tracing.trace(edl.parse(list, :fps_24), [], :fps_24)
-  log = shooting_log.parse("scene,take,card,in,out,status\n{rows}", :fps_24, cut.countings)
-  of(cut, log.takes, :fps_24).uses
+  log = shooting_log.parse("scene,take,card,in,out,status\n{rows}", :fps_24)
+  of(cut, log.counted(:fps_24, cut.countings).takes, :fps_24).uses
     .map(use => "{use.card} {use.span.start / 24}-{use.span.end / 24}")
 }
 
