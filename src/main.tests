@@ -3,6 +3,7 @@ import server/scenarios {
   CommandResult, check_all_or_nothing, check_concurrent, read_file, run_command, start_command,
   write_file,
 }
+import ./end_to_end/command { one_take, refusal, run_on, three_takes, with_inputs }
 
 const example_cut: [u8] = embed "../example/cut.edl"
 const example_log: [u8] = embed "../example/log.csv"
@@ -10,18 +11,7 @@ const example_report: [u8] = embed "../example/report.txt"
 const example_ranges: [u8] = embed "../example/ranges.csv"
 const example = "cut.edl log.csv --rate 29.97"
 
-fn with_example(scene: fn()) {
-  scenarios.run(
-    main,
-    autostart: false,
-    files: [("cut.edl", example_cut), ("log.csv", example_log)],
-    scene,
-  )
-}
-
-fn refusal(message: Str) -> CommandResult {
-  CommandResult { exit_code: 2, stderr: "take-tracer: {message}\n" }
-}
+fn with_example(scene: fn()) { with_inputs(example_cut, example_log, scene) }
 
 test "the example's report" with scenarios {
   with_example(() => {
@@ -32,36 +22,25 @@ test "the example's report" with scenarios {
 
 test "only a faulty take or unlogged frames make the exit code 1" with scenarios {
   (reel, exit_code) = each(("A001", 0), ("B001", 1), ("C001", 1))
-  with_example(() => {
-    write_file("cut.edl", "1 {reel} V C 10:00:05:00 10:00:09:00 01:00:00:00 01:00:04:00\r\n")
-    expect run_command(example).exit_code == exit_code
-  })
+  cut = "1 {reel} V C 10:00:05:00 10:00:09:00 01:00:00:00 01:00:04:00\r\n"
+  expect run_on(cut, example_log, "--rate 29.97").output.exit_code == exit_code
 }
 
-// Traces a cut against a card whose first take crosses midnight, and whose faulty third take starts
-// as the second ends. Returns the exit code, and the rows of the list.
-fn traced(cut: Str, rate: Str) -> (Int, List<Text>) {
-  log = """
-    scene,take,card,in,out,status
-    1,1,A001,23:59:50:00,00:00:10:00,OK
-    2,1,A001,10:00:40:00,10:00:50:00,OK
-    3,1,A001,10:00:50:00,10:01:00:00,NG
-    """
-  write_file("cut.edl", cut)
-  write_file("log.csv", log)
-  exit_code = run_command("cut.edl log.csv --rate {rate} --out keep.csv").exit_code
-  list = read_file("keep.csv") else ""
-  (exit_code, list.lines().map(row => row.replace("\"", "")).split_off(1))
-}
+// A card whose first take crosses midnight, and whose faulty third take starts as the second ends.
+const night_and_morning = """
+  scene,take,card,in,out,status
+  1,1,A001,23:59:50:00,00:00:10:00,OK
+  2,1,A001,10:00:40:00,10:00:50:00,OK
+  3,1,A001,10:00:50:00,10:01:00:00,NG
+  """
 
 test "two seconds backwards across midnight keep two seconds, and not the day" with scenarios {
   cut = """
     001 A001 V C 00:00:01:00 23:59:59:00 01:00:00:00 01:00:02:00
     M2 A001 -024.0 00:00:01:00
     """
-  with_example(() => {
-    expect traced(cut, "24") == (0, ["A001,23:59:58:12,00:00:01:13,73,1,,1"])
-  })
+  ran = run_on(cut, night_and_morning, "--rate 24")
+  expect ran.output.exit_code == 0 and ran.saved_rows() == ["A001,23:59:58:12,00:00:01:13,73,1,,1"]
 }
 
 test "a fast clip that ends with its take doesn't use the faulty one after it" with scenarios {
@@ -69,17 +48,8 @@ test "a fast clip that ends with its take doesn't use the faulty one after it" w
     001 A001 V C 10:00:46:00 {each("10:00:50:00", "10:00:48:00")} 01:00:00:00 01:00:02:00
     M2 A001 048.0 10:00:46:00
     """
-  with_example(() => {
-    expect traced(cut, "23.976") == (0, ["A001,10:00:45:12,10:00:50:00,108,2,,1"])
-  })
-}
-
-const one_take = "scene,take,card,in,out,status\n1,1,A001,10:00:00:00,10:01:00:00,OK\n"
-
-fn run_on(cut: Str, log: Str = one_take, options: Str = "--rate 24 --spare 0") -> CommandResult {
-  write_file("cut.edl", cut)
-  write_file("log.csv", log)
-  run_command("cut.edl log.csv {options} --out keep.csv")
+  ran = run_on(cut, night_and_morning, "--rate 23.976")
+  expect ran.output.exit_code == 0 and ran.saved_rows() == ["A001,10:00:45:12,10:00:50:00,108,2,,1"]
 }
 
 // What a cut gets if it keeps one range of `one_take`.
@@ -99,11 +69,11 @@ fn one_range(unclear: [Str], events: Str, range: Str) -> CommandResult {
 
     Takes used: 1
       Scene  Shot  Take  Card  Status  Events
-      1            1     A001  ok      {events}
+      1      1     1     A001  ok      {events}
 
     Ranges to keep: 1
       Card  In           Out          Frames  Scene  Shot  Take
-      A001  {range}     1            1
+      A001  {range}     1      1     1
 
     """
   CommandResult { exit_code: 0, stdout }
@@ -115,11 +85,9 @@ test "a split edit's sound is kept at the picture's speed, unless it has its own
     001 A001 A C 10:00:12:00 10:00:17:00 01:00:01:00 01:00:06:00
     M2 A001 048.0 10:00:10:00
     """
-  with_example(() => {
-    expect run_on(cut) == one_range(["001    2"], "001", "10:00:10:00  10:00:22:00  288")
-    expect run_on("{cut}\nM2 A001 024.0 10:00:12:00")
-      == one_range([], "001", "10:00:10:00  10:00:18:00  192")
-  })
+  expect run_on(cut).output == one_range(["001    2"], "001", "10:00:10:00  10:00:22:00  288")
+  expect run_on("{cut}\nM2 A001 024.0 10:00:12:00").output
+    == one_range([], "001", "10:00:10:00  10:00:18:00  192")
 }
 
 const fade_out = "002 BL V D 024 00:00:00:00 00:00:01:00 01:00:02:00 01:00:03:00"
@@ -130,17 +98,13 @@ test "a fast clip with no M2 line keeps its speed under a dissolve" with scenari
     002 A001 V C 10:00:14:00 10:00:14:00 01:00:02:00 01:00:02:00
     {fade_out}
     """
-  with_example(() => {
-    expect run_on(cut)
-      == one_range(["001    1", "002    2"], "001 002", "10:00:10:00  10:00:16:00  144")
-  })
+  expect run_on(cut).output
+    == one_range(["001    1", "002    2"], "001 002", "10:00:10:00  10:00:16:00  144")
 }
 
 test "a reversed clip with no M2 line goes on backwards under a dissolve" with scenarios {
   cut = "001 A001 V C 10:00:14:00 10:00:12:00 01:00:00:00 01:00:02:00\n{fade_out}"
-  with_example(() => {
-    expect run_on(cut) == one_range(["001    1"], "001", "10:00:11:00  10:00:17:00  144")
-  })
+  expect run_on(cut).output == one_range(["001    1"], "001", "10:00:11:00  10:00:17:00  144")
 }
 
 test "a faulty take that a fast clip reaches under a wipe is reported" with scenarios {
@@ -179,9 +143,7 @@ test "a faulty take that a fast clip reaches under a wipe is reported" with scen
       A001  10:00:13:20  10:00:13:23  3       2            1
 
     """
-  with_example(() => {
-    expect run_on(cut, log) == CommandResult { exit_code: 1, stdout }
-  })
+  expect run_on(cut, log).output == CommandResult { exit_code: 1, stdout }
 }
 
 const cut_of_scene_3 = "001 A001 V C 10:03:05:00 10:03:07:00 01:00:00:00 01:00:02:00"
@@ -200,12 +162,8 @@ test "a log whose stray quotes would swallow rows is refused" with scenarios {
     3,1,2/3",A001,10:03:00:00,10:03:20:00,NG
     """
   (log, line) = each((dittos, 3), (inches.replace(",", "\t"), 2))
-  with_example(() => {
-    expect run_on(cut_of_scene_3, log) == refusal(
-      "log.csv:{line}: a quote may be unclosed, since a quoted cell runs into another row"
-    )
-    expect read_file("keep.csv") is none
-  })
+  expect run_on(cut_of_scene_3, log)
+    == refusal("log.csv:{line}: a quote may be unclosed, since a quoted cell runs into another row")
 }
 
 test "the report shows each line break in a note as one space" with scenarios {
@@ -237,38 +195,39 @@ test "the report shows each line break in a note as one space" with scenarios {
       A001  10:03:05:00  10:03:07:00  48      3            1
 
     """
-  with_example(() => {
-    expect run_on(cut_of_scene_3, log.replace("\n", each("\r\n", "\n", "\r")))
-      == CommandResult { exit_code: 1, stdout }
-  })
+  expect run_on(cut_of_scene_3, log.replace("\n", each("\r\n", "\n", "\r"))).output
+    == CommandResult { exit_code: 1, stdout }
 }
 
 test "that goes for any cell of the report, but not for the ranges file" with scenarios {
   log = "scene,take,card,in,out,status\n\"3\n\nnight\",1,A001,10:03:00:00,10:03:20:00,OK\n\"4\nday\",,,,,"
-  with_example(() => {
-    report = run_on(cut_of_scene_3, log).stdout
-    expect report.count("3  night") == 2 and report.count("4 day") == 1
-    expect read_file("keep.csv") is some(list) and list.contains("\"3\n\nnight\"")
-  })
+  ran = run_on(cut_of_scene_3, log)
+  expect ran.output.stdout.count("3  night") == 2 and ran.output.stdout.count("4 day") == 1
+  expect ran.ranges_file is some(list) and list.contains("\"3\n\nnight\"")
 }
 
 test "a mistake is reported with its file and line" with scenarios {
+  expect run_on(example_cut, example_log, "--rate 24")
+    == refusal("cut.edl:4: there's no drop-frame timecode at 24 fps")
+  expect run_on(
+    example_cut,
+    "scene,take,card,in,out,status\n1,1,A,10:00:00:00,10.00,OK\n",
+    "--rate 29.97",
+  ) == refusal("log.csv:2: \"10.00\" isn't a timecode such as 10:04:30:12")
+  expect run_on(example_cut, [0xbe, 0xc0], "--rate 29.97").output.stderr
+    .starts_with("take-tracer: log.csv: this isn't UTF-8")
+}
+
+test "a file that's missing is named" with scenarios {
   with_example(() => {
-    expect run_command("cut.edl log.csv --rate 24")
-      == refusal("cut.edl:4: there's no drop-frame timecode at 24 fps")
-    expect run_command("cut.edl x.csv --rate 24") == refusal("x.csv: no such file or folder")
-    write_file("log.csv", "scene,take,card,in,out,status\n1,1,A,10:00:00:00,10.00,OK\n")
-    expect run_command(example)
-      == refusal("log.csv:2: \"10.00\" isn't a timecode such as 10:04:30:12")
-    write_file("log.csv", [0xbe, 0xc0])
-    expect run_command(example).stderr.starts_with("take-tracer: log.csv: this isn't UTF-8")
+    expect run_command("cut.edl x.csv --rate 24") == refusal("x.csv: no such file or folder").output
   })
 }
 
 test "the options are checked" with scenarios {
   with_example(() => {
     expect run_command("cut.edl log.csv --rate 31")
-      == refusal("--rate has to be one of 23.976, 24, 25, 29.97, 30, 50, 59.94, 60")
+      == refusal("--rate has to be one of 23.976, 24, 25, 29.97, 30, 50, 59.94, 60").output
     expect run_command("cut.edl log.csv").exit_code == 2
     expect run_command("{example} --spare -1").exit_code == 2
     expect run_command("--help").stdout.contains("usage")
@@ -276,12 +235,10 @@ test "the options are checked" with scenarios {
 }
 
 test "a file's text can't send control codes to the terminal" with scenarios {
-  with_example(() => {
-    write_file("cut.edl", example_cut.replace("5회", "\u{1b}[2J"))
-    write_file("log.csv", example_log.replace("붐", "\u{1b}[2J"))
-    report = run_command(example).stdout
-    expect report.count("[2J") == 2 and not report.has('\u{1b}')
-  })
+  cut = example_cut.replace("5회", "\u{1b}[2J")
+  log = example_log.replace("붐", "\u{1b}[2J")
+  printed = run_on(cut, log, "--rate 29.97").output.stdout
+  expect printed.count("[2J") == 2 and not printed.has('\u{1b}')
 }
 
 test "a reader that goes away ends the tool with 141" with scenarios {
@@ -301,9 +258,10 @@ test "--out writes the ranges" with scenarios {
 
 test "the ranges file begins with one byte-order mark, and the report has none" with scenarios {
   mark = each("", "\u{feff}")
-  with_example(() => {
+  with_inputs("{mark}{cut_of_scene_3}", "{mark}{one_take}", () => {
     write_file("keep.csv", example_ranges)
-    expect not run_on("{mark}{cut_of_scene_3}", "{mark}{one_take}").stdout.contains("\u{feff}")
+    printed = run_command("cut.edl log.csv --rate 24 --spare 0 --out keep.csv").stdout
+    expect not printed.contains("\u{feff}")
     saved = scenarios.read_file_bytes("keep.csv") else panic("it was written above")
     expect saved.starts_with([0xef, 0xbb, 0xbf])
     expect saved[3..] == "card,in,out,frames,scene,shot,take\nA001,10:03:05:00,10:03:07:00,48,,,\n"
@@ -313,16 +271,13 @@ test "the ranges file begins with one byte-order mark, and the report has none" 
 test "--out doesn't overwrite an input" with scenarios {
   with_example(() => {
     expect run_command("{example} --out {each("cut.edl", "./log.csv")}")
-      == refusal("--out would overwrite an input")
+      == refusal("--out would overwrite an input").output
   })
 }
 
 test "no list is written from a cut that has a bad line" with scenarios {
-  with_example(() => {
-    write_file("cut.edl", concat([example_cut, "007 A001 V C 10:00:05:00"]))
-    expect run_command("{example} --out keep.csv").exit_code == 2
-    expect read_file("keep.csv") is none
-  })
+  ran = run_on(concat([example_cut, "007 A001 V C 10:00:05:00"]), example_log, "--rate 29.97")
+  expect ran.output.exit_code == 2 and ran.ranges_file is none
 }
 
 test "a list that can't be saved is an error" with scenarios {
@@ -339,18 +294,14 @@ const saving = "cut.edl log.csv --rate 29.97 --out keep.csv"
 const sound_cut = "1 A001 V C 10:00:05:00 10:00:09:00 01:00:00:00 01:00:04:00"
 
 test "whatever fails, the list is the old one or the whole new one" with scenarios {
-  with_example(() => {
-    write_file("cut.edl", sound_cut)
+  with_inputs(sound_cut, example_log, () => {
     write_file("keep.csv", example_ranges)
     check_all_or_nothing(saving)
   })
 }
 
 test "two runs that write one list leave one of their lists" with scenarios {
-  with_example(() => {
-    write_file("cut.edl", sound_cut)
-    check_concurrent(saving, "{saving} --spare 0")
-  })
+  with_inputs(sound_cut, example_log, () => { check_concurrent(saving, "{saving} --spare 0") })
 }
 
 test "a log's clip column is the last one of the ranges, and can't hold a formula" with scenarios {
@@ -377,25 +328,15 @@ test "a log's clip column is the last one of the ranges, and can't hold a formul
     A001,10:03:06:00,10:03:07:00,24,,,,
 
     """
-  with_example(() => {
-    expect run_on(cut_of_scene_3, log).stdout.ends_with(section)
-    expect read_file("keep.csv")?.replace("\"", "") == list
-  })
+  ran = run_on(cut_of_scene_3, log)
+  expect ran.output.stdout.ends_with(section)
+  expect ran.ranges_file?.replace("\"", "") == list
 }
 
 test "the column is there even if no take has a clip" with scenarios {
-  with_example(() => {
-    report = run_on(cut_of_scene_3, "scene,take,card,in,out,status,clip\n1,,,,,,").stdout
-    expect report.contains("Shot  Take  Clip\n")
-  })
+  report = run_on(cut_of_scene_3, "scene,take,card,in,out,status,clip\n1,,,,,,").output.stdout
+  expect report.contains("Shot  Take  Clip\n")
 }
-
-const three_takes = """
-  scene,take,card,in,out,status
-  1,1,A001,10:00:00:00,10:00:20:00,OK
-  1,1,B001,10:00:00:00,10:00:20:00,NG
-  2,1,A001,10:01:00:00,10:01:20:00,OK
-  """
 
 test "lines are traced by a comment or by their reel, and merged on their card" with scenarios {
   cut = """
@@ -432,10 +373,8 @@ test "lines are traced by a comment or by their reel, and merged on their card" 
       B001  10:00:03:17  10:00:06:17  72      1            1
 
     """
-  with_example(() => {
-    expect run_on(cut, three_takes, "--rate 24 --spare 12")
-      == CommandResult { exit_code: 1, stdout }
-  })
+  expect run_on(cut, three_takes, "--rate 24 --spare 12").output
+    == CommandResult { exit_code: 1, stdout }
 }
 
 test "each side of a dissolve is traced by its own comment" with scenarios {
@@ -473,9 +412,7 @@ test "each side of a dissolve is traced by its own comment" with scenarios {
       B001  10:00:02:00  10:00:07:00  120     1            1
 
     """
-  with_example(() => {
-    expect run_on(cut, three_takes) == CommandResult { exit_code: 1, stdout }
-  })
+  expect run_on(cut, three_takes).output == CommandResult { exit_code: 1, stdout }
 }
 
 test "a traced line makes its card drop-frame" with scenarios {
@@ -508,9 +445,8 @@ test "a traced line makes its card drop-frame" with scenarios {
       DJI_0007  10:00:58;20  10:01:01;10  78      1            1
 
     """
-  with_example(() => {
-    expect run_on(cut, log, "--rate 29.97 --spare 12") == CommandResult { exit_code: 0, stdout }
-  })
+  expect run_on(cut, log, "--rate 29.97 --spare 12").output
+    == CommandResult { exit_code: 0, stdout }
 }
 
 test "a traced line can't be drop-frame on a card that isn't" with scenarios {
@@ -519,18 +455,14 @@ test "a traced line can't be drop-frame on a card that isn't" with scenarios {
     002 AX V C 10:00:05;00 10:00:06;00 01:00:01:00 01:00:02:00
     * FROM CLIP NAME: A001C001.mov
     """
-  with_example(() => {
-    expect run_on(cut, three_takes, "--rate 29.97 --spare 0")
-      == refusal("cut.edl:2: card A001 has both drop-frame and non-drop timecodes")
-  })
+  expect run_on(cut, three_takes, "--rate 29.97 --spare 0")
+    == refusal("cut.edl:2: card A001 has both drop-frame and non-drop timecodes")
 }
 
 test "nor can the log be drop-frame on a card that a non-drop line is traced to" with scenarios {
   cut = "001 A001C001 V C 10:00:01:00 10:00:02:00 01:00:00:00 01:00:01:00"
-  with_example(() => {
-    expect run_on(cut, one_take.replace(":00,", ";02,"), "--rate 29.97")
-      == refusal("log.csv:2: card A001 is drop-frame here, but non-drop in the edit list")
-  })
+  expect run_on(cut, one_take.replace(":00,", ";02,"), "--rate 29.97")
+    == refusal("log.csv:2: card A001 is drop-frame here, but non-drop in the edit list")
 }
 
 test "an unclear line is shown on its card if it's traced, and else by its reel" with scenarios {
@@ -539,9 +471,7 @@ test "an unclear line is shown on its card if it's traced, and else by its reel"
     * FROM CLIP NAME: A001C001.mov
     002 AX V C 10:00:01:00 10:00:03:00 01:00:01:00 01:00:02:00
     """
-  with_example(() => {
-    expect run_on(cut).stdout.contains("Card\n  001    1     A001\n  002    3     AX\n")
-  })
+  expect run_on(cut).output.stdout.contains("Card\n  001    1     A001\n  002    3     AX\n")
 }
 
 test "the log's clips trace lines whose names have no card in them" with scenarios {
@@ -585,9 +515,7 @@ test "the log's clips trace lines whose names have no card in them" with scenari
       A002  14:00:05:00  14:00:07:00  48      3            1     c0001.mp4
 
     """
-  with_example(() => {
-    expect run_on(cut, log) == CommandResult { exit_code: 1, stdout }
-  })
+  expect run_on(cut, log).output == CommandResult { exit_code: 1, stdout }
 }
 
 test "a name that fits two cards, or none, is reported as not traced" with scenarios {
@@ -642,9 +570,7 @@ test "a name that fits two cards, or none, is reported as not traced" with scena
       C0001        10:00:08:00  10:00:09:00  24
 
     """
-  with_example(() => {
-    expect run_on(cut, log) == CommandResult { exit_code: 1, stdout }
-  })
+  expect run_on(cut, log).output == CommandResult { exit_code: 1, stdout }
 }
 
 test "comments don't move a line that has a reel of its own" with scenarios {
@@ -690,9 +616,7 @@ test "comments don't move a line that has a reel of its own" with scenarios {
       AX (line 7)  10:00:07:00  10:00:08:00  24
 
     """
-  with_example(() => {
-    expect run_on(cut, three_takes) == CommandResult { exit_code: 1, stdout }
-  })
+  expect run_on(cut, three_takes).output == CommandResult { exit_code: 1, stdout }
 }
 
 test "a key's layers are traced apart, and a line with two names isn't traced" with scenarios {
@@ -738,9 +662,7 @@ test "a key's layers are traced apart, and a line with two names isn't traced" w
       B001         10:00:01:00  10:00:02:00  24      1            1
 
     """
-  with_example(() => {
-    expect run_on(cut, three_takes) == CommandResult { exit_code: 1, stdout }
-  })
+  expect run_on(cut, three_takes).output == CommandResult { exit_code: 1, stdout }
 }
 
 test "a line that isn't traced is named as written, and doesn't make the exit code 1"
@@ -754,24 +676,11 @@ test "a line that isn't traced is named as written, and doesn't make the exit co
     1,1,A001,10:00:00:00,10:00:20:00,OK,C1
     1,1,B001,10:00:00:00,10:00:20:00,OK,C1
     """
-  with_example(() => {
-    ran = run_on(cut, log)
-    expect ran.stdout.contains(
-      "card: 1\n  Event  Line  Name    Cards\n  002    2     c1.mov  A001 B001\n"
-    )
-    expect ran.exit_code == 0
-  })
-}
-
-const short_take = "scene,shot,take,card,in,out,status\n1,1,1,A001,10:00:00:00,10:00:20:00,OK\n"
-
-// Also checks that the CSV file is the same without --stock.
-fn run_with_stock(list: Str, cut: Str, log: Str = short_take) -> CommandResult {
-  ran = run_on(cut, log, "--rate 24 --spare 0 --stock '{list}'")
-  saved = read_file("keep.csv")
-  _ = run_on(cut, log)
-  expect saved == read_file("keep.csv")
-  ran
+  ran = run_on(cut, log)
+  expect ran.output.stdout.contains(
+    "card: 1\n  Event  Line  Name    Cards\n  002    2     c1.mov  A001 B001\n"
+  )
+  expect ran.output.exit_code == 0
 }
 
 test "a stock reel is kept, but isn't reported" with scenarios {
@@ -801,9 +710,7 @@ test "a stock reel is kept, but isn't reported" with scenarios {
       MUSIC  00:00:00:00  00:00:03:00  72
 
     """
-  with_example(() => {
-    expect run_with_stock("music", cut) == CommandResult { exit_code: 0, stdout }
-  })
+  expect run_on(cut, stock: "music").output == CommandResult { exit_code: 0, stdout }
 }
 
 test "a stock AX line goes by its name, and isn't reported as not traced" with scenarios {
@@ -836,10 +743,8 @@ test "a stock AX line goes by its name, and isn't reported as not traced" with s
       AX (line 4)  00:00:00:00  00:00:02:00  48
 
     """
-  with_example(() => {
-    expect run_with_stock("*.wav, 자막*끝*.png ,NOTHING", cut)
-      == CommandResult { exit_code: 0, stdout }
-  })
+  expect run_on(cut, stock: "*.wav, 자막*끝*.png ,NOTHING").output
+    == CommandResult { exit_code: 0, stdout }
 }
 
 test "an entry has to match the whole name or reel" with scenarios {
@@ -882,9 +787,7 @@ test "an entry has to match the whole name or reel" with scenarios {
       SFX01        00:00:00:00  00:00:02:00  48
 
     """
-  with_example(() => {
-    expect run_with_stock("MUSIC,SFX*", cut) == CommandResult { exit_code: 1, stdout }
-  })
+  expect run_on(cut, stock: "MUSIC,SFX*").output == CommandResult { exit_code: 1, stdout }
 }
 
 test "a line with no name, with two, or with a reel of its own isn't stock by a comment"
@@ -929,9 +832,7 @@ test "a line with no name, with two, or with a reel of its own isn't stock by a 
       C009         00:00:00:00  00:00:02:00  48
 
     """
-  with_example(() => {
-    expect run_with_stock("AX,*.wav", cut) == CommandResult { exit_code: 1, stdout }
-  })
+  expect run_on(cut, stock: "AX,*.wav").output == CommandResult { exit_code: 1, stdout }
 }
 
 test "a stock line is kept both ways, but isn't reported as unclear" with scenarios {
@@ -960,25 +861,21 @@ test "a stock line is kept both ways, but isn't reported as unclear" with scenar
       MUSIC  00:00:00:00  00:00:03:00  72
 
     """
-  with_example(() => {
-    expect run_with_stock("MUSIC", cut) == CommandResult { exit_code: 0, stdout }
-  })
+  expect run_on(cut, stock: "MUSIC").output == CommandResult { exit_code: 0, stdout }
 }
 
 test "an empty entry of --stock is refused, and no list is written" with scenarios {
   with_example(() => {
     expect run_command("{saving} --stock '{each("MUSIC, ,SFX", "MUSIC,", "")}'")
-      == refusal("--stock has an empty entry")
+      == refusal("--stock has an empty entry").output
     expect read_file("keep.csv") is none
   })
 }
 
 test "only the last --stock counts" with scenarios {
   cut = "001 MUSIC A C 00:00:00:00 00:00:02:00 01:00:00:00 01:00:02:00"
-  with_example(() => {
-    expect run_on(cut, short_take, "--rate 24 --stock SFX --stock MUSIC").exit_code == 0
-    expect run_on(cut, short_take, "--rate 24 --stock MUSIC --stock SFX").exit_code == 1
-  })
+  expect run_on(cut, one_take, "--rate 24 --stock SFX --stock MUSIC").output.exit_code == 0
+  expect run_on(cut, one_take, "--rate 24 --stock MUSIC --stock SFX").output.exit_code == 1
 }
 
 test "unlogged frames that a stock line shares are reported for the other lines" with scenarios {
@@ -995,23 +892,19 @@ test "unlogged frames that a stock line shares are reported for the other lines"
       A001  11:00:04:00  11:00:05:00  002
 
     """
-  with_example(() => {
-    ran = run_with_stock("*.wav", cut)
-    expect ran.exit_code == 1 and ran.stdout.contains(section)
-    expect ran.stdout.ends_with("Take\n  A001  11:00:00:00  11:00:06:00  144\n")
-  })
+  ran = run_on(cut, stock: "*.wav")
+  expect ran.output.exit_code == 1 and ran.output.stdout.contains(section)
+  expect ran.output.stdout.ends_with("Take\n  A001  11:00:00:00  11:00:06:00  144\n")
 }
 
 test "a clip that plays on under a dissolve to a stock line is still reported" with scenarios {
   cut = """
-    001 A001 V C 10:00:18:00 10:00:20:00 01:00:00:00 01:00:02:00
+    001 A001 V C 10:00:58:00 10:01:00:00 01:00:00:00 01:00:02:00
     002 TITLE V D 024 00:00:00:00 00:00:02:00 01:00:02:00 01:00:04:00
     """
-  with_example(() => {
-    ran = run_with_stock("TITLE", cut)
-    expect ran.exit_code == 1
-    expect rows_under(ran, "Used, but") == ["A001 10:00:20:00 10:00:21:00 001"]
-  })
+  ran = run_on(cut, stock: "TITLE")
+  expect ran.output.exit_code == 1
+  expect rows_under(ran.output, "Used, but") == ["A001 10:01:00:00 10:01:01:00 001"]
 }
 
 test "a stock line isn't under the takes used, but its scene isn't left out" with scenarios {
@@ -1022,13 +915,11 @@ test "a stock line isn't under the takes used, but its scene isn't left out" wit
     003 AX A C 10:01:02:00 10:01:03:00 01:00:01:00 01:00:02:00
     * FROM CLIP NAME: A001C002.wav
     """
-  with_example(() => {
-    ran = run_with_stock("*.wav", cut, three_takes)
-    expect ran.exit_code == 0 and ran.stdout.contains("Scenes left out: none")
-    expect rows_under(ran, "Takes used: 1") == ["1 1 A001 ok 001"]
-    expect rows_under(ran, "Ranges to keep: 2")
-      == ["A001 10:00:01:00 10:00:03:00 48 1 1", "A001 10:01:02:00 10:01:03:00 24 2 1"]
-  })
+  ran = run_on(cut, three_takes, stock: "*.wav")
+  expect ran.output.exit_code == 0 and ran.output.stdout.contains("Scenes left out: none")
+  expect rows_under(ran.output, "Takes used: 1") == ["1 1 A001 ok 001"]
+  expect rows_under(ran.output, "Ranges to keep: 2")
+    == ["A001 10:00:01:00 10:00:03:00 48 1 1", "A001 10:01:02:00 10:01:03:00 24 2 1"]
 }
 
 test "a stock line's use of a faulty take is reported as it is without --stock" with scenarios {
@@ -1036,21 +927,17 @@ test "a stock line's use of a faulty take is reported as it is without --stock" 
     001 {each("AX", "B001")} A C 10:00:02:00 10:00:03:00 01:00:00:00 01:00:01:00
     * FROM CLIP NAME: B001C001.wav
     """
-  with_example(() => {
-    ran = run_with_stock("*.wav,B001", cut, three_takes)
-    expect ran.exit_code == 1 and ran.stdout.contains("Uses of faulty takes: 1")
-    expect ran == run_on(cut, three_takes)
-  })
+  ran = run_on(cut, three_takes, stock: "*.wav,B001")
+  expect ran.output.exit_code == 1 and ran.output.stdout.contains("Uses of faulty takes: 1")
+  expect ran == run_on(cut, three_takes)
 }
 
 test "a line isn't stock by the card that it's traced to" with scenarios {
   cut = """
-    001 {each("AX", "A001C001")} V C 10:00:19:00 10:00:21:00 01:00:00:00 01:00:02:00
+    001 {each("AX", "A001C001")} V C 10:00:59:00 10:01:01:00 01:00:00:00 01:00:02:00
     * FROM CLIP NAME: A001C001.mov
     """
-  with_example(() => {
-    expect run_with_stock("A001", cut) == run_on(cut, short_take)
-  })
+  expect run_on(cut, stock: "A001") == run_on(cut)
 }
 
 test "a stock reel that two cards fit isn't reported as not traced" with scenarios {
@@ -1060,10 +947,8 @@ test "a stock reel that two cards fit isn't reported as not traced" with scenari
     1,1,A001,10:00:00:00,10:00:20:00,OK,C1
     1,1,B001,10:00:00:00,10:00:20:00,OK,C1
     """
-  with_example(() => {
-    ran = run_with_stock("c1", cut, log)
-    expect ran.exit_code == 0 and not ran.stdout.contains("Not traced")
-  })
+  ran = run_on(cut, log, stock: "c1")
+  expect ran.output.exit_code == 0 and not ran.output.stdout.contains("Not traced")
 }
 
 // The rows of one section of the report, with one space between their words.
@@ -1106,9 +991,7 @@ test "a card that differs from a logged one only after a dot isn't taken for it"
       0105.B  10:00:05:00  10:00:09:00  96
 
     """
-  with_example(() => {
-    expect run_on(cut, log) == CommandResult { exit_code: 1, stdout }
-  })
+  expect run_on(cut, log).output == CommandResult { exit_code: 1, stdout }
 }
 
 test "nor is a file that's named after such a card" with scenarios {
@@ -1156,9 +1039,7 @@ test "nor is a file that's named after such a card" with scenarios {
       AX (line 5)  10:00:09:00  10:00:11:00  48
 
     """
-  with_example(() => {
-    expect run_on(cut, log) == CommandResult { exit_code: 1, stdout }
-  })
+  expect run_on(cut, log).output == CommandResult { exit_code: 1, stdout }
 }
 
 test "sound that may be either side's of a dissolve isn't listed on the outgoing card"
@@ -1204,9 +1085,7 @@ test "sound that may be either side's of a dissolve isn't listed on the outgoing
       B001         10:00:10:00  10:00:14:00  96      2            1
 
     """
-  with_example(() => {
-    expect run_on(cut, log) == CommandResult { exit_code: 1, stdout }
-  })
+  expect run_on(cut, log).output == CommandResult { exit_code: 1, stdout }
 }
 
 test "it's traced if both sides have its name, or if the dissolve isn't an AX line" with scenarios {
@@ -1249,9 +1128,7 @@ test "it's traced if both sides have its name, or if the dissolve isn't an AX li
       B001  10:00:01:00  10:00:07:00  144     2            1
 
     """
-  with_example(() => {
-    expect run_on(cut, log) == CommandResult { exit_code: 0, stdout }
-  })
+  expect run_on(cut, log).output == CommandResult { exit_code: 0, stdout }
 }
 
 test "a ditto mark isn't taken for a scene or a card" with scenarios {
@@ -1261,11 +1138,8 @@ test "a ditto mark isn't taken for a scene or a card" with scenarios {
     12,1,A001,10:00:00:00,10:00:20:00,OK
     {each("\u{3003},2,A001,10:00:20:00,10:00:40:00,OK", "12,2,\u{3003},10:00:20:00,10:00:40:00,NG")}
     """
-  with_example(() => {
-    expect run_on(cut, log)
-      == refusal("log.csv:3: a ditto mark can't be a name, so write out what it stands for")
-    expect read_file("keep.csv") is none
-  })
+  expect run_on(cut, log)
+    == refusal("log.csv:3: a ditto mark can't be a name, so write out what it stands for")
 }
 
 test "a drop-frame log may have a line of spaces near its top" with scenarios {
@@ -1302,9 +1176,7 @@ test "a drop-frame log may have a line of spaces near its top" with scenarios {
       A001  10:00:05;00  10:00:09;00  120     1            1
 
     """
-  with_example(() => {
-    expect run_on(cut, log, "--rate 29.97 --spare 0") == CommandResult { exit_code: 1, stdout }
-  })
+  expect run_on(cut, log, "--rate 29.97 --spare 0").output == CommandResult { exit_code: 1, stdout }
 }
 
 test "or a note of several lines that has drop-frame timecodes" with scenarios {
@@ -1340,19 +1212,16 @@ test "or a note of several lines that has drop-frame timecodes" with scenarios {
       A001  10:00:05;00  10:00:09;00  120     1            1
 
     """
-  with_example(() => {
-    expect run_on(cut, log, "--rate 29.97 --spare 0") == CommandResult { exit_code: 1, stdout }
-  })
+  expect run_on(cut, log, "--rate 29.97 --spare 0").output == CommandResult { exit_code: 1, stdout }
 }
 
 test "a tab-separated log of one take may have a comma on each line of its note" with scenarios {
   log = "scene,take,card,in,out,status,note\n3,1,A001,10:03:00:00,10:03:20:00,NG,"
   note = "\"boom, left\nplane, far\nfocus, soft\""
-  with_example(() => {
-    ran = run_on(cut_of_scene_3, "{log.replace(",", "\t")}{note}")
-    expect ran.exit_code == 1 and ran.stdout.contains("boom, left plane, far focus, soft")
-    expect ran == run_on(cut_of_scene_3, "{log}{note}")
-  })
+  ran = run_on(cut_of_scene_3, "{log.replace(",", "\t")}{note}")
+  expect ran.output.exit_code == 1
+    and ran.output.stdout.contains("boom, left plane, far focus, soft")
+  expect ran == run_on(cut_of_scene_3, "{log}{note}")
 }
 
 test "a non-drop line's M2 timecode may be one that the other side of its dissolve skips"
@@ -1393,7 +1262,5 @@ test "a non-drop line's M2 timecode may be one that the other side of its dissol
       B001  10:01:00:00  10:01:08:00  240     2            1
 
     """
-  with_example(() => {
-    expect run_on(cut, log, "--rate 29.97 --spare 0") == CommandResult { exit_code: 1, stdout }
-  })
+  expect run_on(cut, log, "--rate 29.97 --spare 0").output == CommandResult { exit_code: 1, stdout }
 }
