@@ -4,6 +4,7 @@ import server/scenarios {
   write_file,
 }
 import ./end_to_end/command { one_take, refusal, run_on, three_takes, with_inputs }
+import ./end_to_end/expected { whole_report }
 
 const example_cut: [u8] = embed "../example/cut.edl"
 const example_log: [u8] = embed "../example/log.csv"
@@ -52,42 +53,23 @@ test "a fast clip that ends with its take doesn't use the faulty one after it" w
   expect ran.output.exit_code == 0 and ran.saved_rows() == ["A001,10:00:45:12,10:00:50:00,108,2,,1"]
 }
 
-// What a cut gets if it keeps one range of `one_take`.
-fn one_range(unclear: [Str], events: Str, range: Str) -> CommandResult {
-  rows = unclear.map(row => "\n  {row}     A001").join("")
-  doubts = if unclear.is_empty() { "none" } else { "{unclear.size}\n  Event  Line  Card{rows}" }
-  stdout = """
-    Untitled cut (24 fps, 0 spare frames)
-
-    Uses of faulty takes: none
-
-    Scenes left out: none
-
-    Used, but in no logged take: none
-
-    Unclear lengths or speeds, kept both ways: {doubts}
-
-    Takes used: 1
-      Scene  Shot  Take  Card  Status  Events
-      1      1     1     A001  ok      {events}
-
-    Ranges to keep: 1
-      Card  In           Out          Frames  Scene  Shot  Take
-      A001  {range}     1      1     1
-
-    """
-  CommandResult { exit_code: 0, stdout }
-}
-
 test "a split edit's sound is kept at the picture's speed, unless it has its own" with scenarios {
   cut = """
     001 A001 V C 10:00:10:00 10:00:14:00 01:00:00:00 01:00:04:00
     001 A001 A C 10:00:12:00 10:00:17:00 01:00:01:00 01:00:06:00
     M2 A001 048.0 10:00:10:00
     """
-  expect run_on(cut).output == one_range(["001    2"], "001", "10:00:10:00  10:00:22:00  288")
-  expect run_on("{cut}\nM2 A001 024.0 10:00:12:00").output
-    == one_range([], "001", "10:00:10:00  10:00:18:00  192")
+  expect run_on(cut).output == whole_report(
+    unclear: ["001 | 2 | A001"],
+    takes: ["1 | 1 | 1 | A001 | ok | 001"],
+    ranges: ["A001 | 10:00:10:00 | 10:00:22:00 | 288 | 1 | 1 | 1"],
+    exit_code: 0,
+  )
+  expect run_on("{cut}\nM2 A001 024.0 10:00:12:00").output == whole_report(
+    takes: ["1 | 1 | 1 | A001 | ok | 001"],
+    ranges: ["A001 | 10:00:10:00 | 10:00:18:00 | 192 | 1 | 1 | 1"],
+    exit_code: 0,
+  )
 }
 
 const fade_out = "002 BL V D 024 00:00:00:00 00:00:01:00 01:00:02:00 01:00:03:00"
@@ -98,13 +80,22 @@ test "a fast clip with no M2 line keeps its speed under a dissolve" with scenari
     002 A001 V C 10:00:14:00 10:00:14:00 01:00:02:00 01:00:02:00
     {fade_out}
     """
-  expect run_on(cut).output
-    == one_range(["001    1", "002    2"], "001 002", "10:00:10:00  10:00:16:00  144")
+  expect run_on(cut).output == whole_report(
+    unclear: ["001 | 1 | A001", "002 | 2 | A001"],
+    takes: ["1 | 1 | 1 | A001 | ok | 001 002"],
+    ranges: ["A001 | 10:00:10:00 | 10:00:16:00 | 144 | 1 | 1 | 1"],
+    exit_code: 0,
+  )
 }
 
 test "a reversed clip with no M2 line goes on backwards under a dissolve" with scenarios {
   cut = "001 A001 V C 10:00:14:00 10:00:12:00 01:00:00:00 01:00:02:00\n{fade_out}"
-  expect run_on(cut).output == one_range(["001    1"], "001", "10:00:11:00  10:00:17:00  144")
+  expect run_on(cut).output == whole_report(
+    unclear: ["001 | 1 | A001"],
+    takes: ["1 | 1 | 1 | A001 | ok | 001"],
+    ranges: ["A001 | 10:00:11:00 | 10:00:17:00 | 144 | 1 | 1 | 1"],
+    exit_code: 0,
+  )
 }
 
 test "a faulty take that a fast clip reaches under a wipe is reported" with scenarios {
@@ -117,33 +108,16 @@ test "a faulty take that a fast clip reaches under a wipe is reported" with scen
     1,1,A001,10:00:00:00,10:00:13:20,OK,
     2,1,A001,10:00:13:20,10:00:30:00,NG,soft
     """
-  stdout = """
-    Untitled cut (24 fps, 0 spare frames)
-
-    Uses of faulty takes: 1
-      Event  Track  Program      Scene  Shot  Take  Card  In           Out          Note
-      001    V      01:00:00:00  2            1     A001  10:00:13:20  10:00:13:23  soft
-
-    Scenes left out: none
-
-    Used, but in no logged take: none
-
-    Unclear lengths or speeds, kept both ways: 1
-      Event  Line  Card
-      001    1     A001
-
-    Takes used: 2
-      Scene  Shot  Take  Card  Status  Events
-      1            1     A001  ok      001
-      2            1     A001  faulty  001
-
-    Ranges to keep: 2
-      Card  In           Out          Frames  Scene  Shot  Take
-      A001  10:00:10:00  10:00:13:20  92      1            1
-      A001  10:00:13:20  10:00:13:23  3       2            1
-
-    """
-  expect run_on(cut, log).output == CommandResult { exit_code: 1, stdout }
+  expect run_on(cut, log).output == whole_report(
+    faulty: ["001 | V | 01:00:00:00 | 2 | | 1 | A001 | 10:00:13:20 | 10:00:13:23 | soft"],
+    unclear: ["001 | 1 | A001"],
+    takes: ["1 | | 1 | A001 | ok | 001", "2 | | 1 | A001 | faulty | 001"],
+    ranges: [
+      "A001 | 10:00:10:00 | 10:00:13:20 | 92 | 1 | | 1",
+      "A001 | 10:00:13:20 | 10:00:13:23 | 3 | 2 | | 1",
+    ],
+    exit_code: 1,
+  )
 }
 
 const cut_of_scene_3 = "001 A001 V C 10:03:05:00 10:03:07:00 01:00:00:00 01:00:02:00"
@@ -173,30 +147,14 @@ test "the report shows each line break in a note as one space" with scenarios {
     and soft focus"
 
     """
-  stdout = """
-    Untitled cut (24 fps, 0 spare frames)
-
-    Uses of faulty takes: 1
-      Event  Track  Program      Scene  Shot  Take  Card  In           Out          Note
-      001    V      01:00:00:00  3            1     A001  10:03:05:00  10:03:07:00  boom in shot, and soft focus
-
-    Scenes left out: none
-
-    Used, but in no logged take: none
-
-    Unclear lengths or speeds, kept both ways: none
-
-    Takes used: 1
-      Scene  Shot  Take  Card  Status  Events
-      3            1     A001  faulty  001
-
-    Ranges to keep: 1
-      Card  In           Out          Frames  Scene  Shot  Take
-      A001  10:03:05:00  10:03:07:00  48      3            1
-
-    """
-  expect run_on(cut_of_scene_3, log.replace("\n", each("\r\n", "\n", "\r"))).output
-    == CommandResult { exit_code: 1, stdout }
+  expect run_on(cut_of_scene_3, log.replace("\n", each("\r\n", "\n", "\r"))).output == whole_report(
+    faulty: [
+      "001 | V | 01:00:00:00 | 3 | | 1 | A001 | 10:03:05:00 | 10:03:07:00 | boom in shot, and soft focus",
+    ],
+    takes: ["3 | | 1 | A001 | faulty | 001"],
+    ranges: ["A001 | 10:03:05:00 | 10:03:07:00 | 48 | 3 | | 1"],
+    exit_code: 1,
+  )
 }
 
 test "that goes for any cell of the report, but not for the ranges file" with scenarios {
@@ -347,34 +305,17 @@ test "lines are traced by a comment or by their reel, and merged on their card" 
     FROM CLIP NAME: b001_c001_0105xy.R3D
     003 A001C001 V C 10:00:05:00 10:00:08:00 01:00:06:00 01:00:09:00
     """
-  stdout = """
-    Untitled cut (24 fps, 12 spare frames)
-
-    Uses of faulty takes: 1
-      Event  Track  Program      Scene  Shot  Take  Card  In           Out          Note
-      002    V      01:00:04:00  1            1     B001  10:00:04:05  10:00:06:05
-
-    Scenes left out: 1
-      Scene  Takes logged
-      2      1
-
-    Used, but in no logged take: none
-
-    Unclear lengths or speeds, kept both ways: none
-
-    Takes used: 2
-      Scene  Shot  Take  Card  Status  Events
-      1            1     A001  ok      001 003
-      1            1     B001  faulty  002
-
-    Ranges to keep: 2
-      Card  In           Out          Frames  Scene  Shot  Take
-      A001  10:00:00:00  10:00:08:12  204     1            1
-      B001  10:00:03:17  10:00:06:17  72      1            1
-
-    """
-  expect run_on(cut, three_takes, "--rate 24 --spare 12").output
-    == CommandResult { exit_code: 1, stdout }
+  expect run_on(cut, three_takes, "--rate 24 --spare 12").output == whole_report(
+    title: "Untitled cut (24 fps, 12 spare frames)",
+    faulty: ["002 | V | 01:00:04:00 | 1 | | 1 | B001 | 10:00:04:05 | 10:00:06:05"],
+    left_out: ["2 | 1"],
+    takes: ["1 | | 1 | A001 | ok | 001 003", "1 | | 1 | B001 | faulty | 002"],
+    ranges: [
+      "A001 | 10:00:00:00 | 10:00:08:12 | 204 | 1 | | 1",
+      "B001 | 10:00:03:17 | 10:00:06:17 | 72 | 1 | | 1",
+    ],
+    exit_code: 1,
+  )
 }
 
 test "each side of a dissolve is traced by its own comment" with scenarios {
@@ -387,32 +328,18 @@ test "each side of a dissolve is traced by its own comment" with scenarios {
     * FROM CLIP NAME: B001C001.mov
     * TO CLIP NAME: A001C002.mov
     """
-  stdout = """
-    Untitled cut (24 fps, 0 spare frames)
-
-    Uses of faulty takes: 2
-      Event  Track  Program      Scene  Shot  Take  Card  In           Out          Note
-      001    V      01:00:00:00  1            1     B001  10:00:02:00  10:00:06:00
-      002    V      01:00:04:00  1            1     B001  10:00:06:00  10:00:07:00
-
-    Scenes left out: none
-
-    Used, but in no logged take: none
-
-    Unclear lengths or speeds, kept both ways: none
-
-    Takes used: 2
-      Scene  Shot  Take  Card  Status  Events
-      1            1     B001  faulty  001 002
-      2            1     A001  ok      002
-
-    Ranges to keep: 2
-      Card  In           Out          Frames  Scene  Shot  Take
-      A001  10:01:05:00  10:01:11:00  144     2            1
-      B001  10:00:02:00  10:00:07:00  120     1            1
-
-    """
-  expect run_on(cut, three_takes).output == CommandResult { exit_code: 1, stdout }
+  expect run_on(cut, three_takes).output == whole_report(
+    faulty: [
+      "001 | V | 01:00:00:00 | 1 | | 1 | B001 | 10:00:02:00 | 10:00:06:00",
+      "002 | V | 01:00:04:00 | 1 | | 1 | B001 | 10:00:06:00 | 10:00:07:00",
+    ],
+    takes: ["1 | | 1 | B001 | faulty | 001 002", "2 | | 1 | A001 | ok | 002"],
+    ranges: [
+      "A001 | 10:01:05:00 | 10:01:11:00 | 144 | 2 | | 1",
+      "B001 | 10:00:02:00 | 10:00:07:00 | 120 | 1 | | 1",
+    ],
+    exit_code: 1,
+  )
 }
 
 test "a traced line makes its card drop-frame" with scenarios {
@@ -425,28 +352,12 @@ test "a traced line makes its card drop-frame" with scenarios {
     scene,take,card,in,out,status
     1,1,DJI_0007,10:00:58:20,10:01:01:10,OK
     """
-  stdout = """
-    Untitled cut (29.97 fps, 12 spare frames)
-
-    Uses of faulty takes: none
-
-    Scenes left out: none
-
-    Used, but in no logged take: none
-
-    Unclear lengths or speeds, kept both ways: none
-
-    Takes used: 1
-      Scene  Shot  Take  Card      Status  Events
-      1            1     DJI_0007  ok      001
-
-    Ranges to keep: 1
-      Card      In           Out          Frames  Scene  Shot  Take
-      DJI_0007  10:00:58;20  10:01:01;10  78      1            1
-
-    """
-  expect run_on(cut, log, "--rate 29.97 --spare 12").output
-    == CommandResult { exit_code: 0, stdout }
+  expect run_on(cut, log, "--rate 29.97 --spare 12").output == whole_report(
+    title: "Untitled cut (29.97 fps, 12 spare frames)",
+    takes: ["1 | | 1 | DJI_0007 | ok | 001"],
+    ranges: ["DJI_0007 | 10:00:58;20 | 10:01:01;10 | 78 | 1 | | 1"],
+    exit_code: 0,
+  )
 }
 
 test "a traced line can't be drop-frame on a card that isn't" with scenarios {
@@ -488,34 +399,18 @@ test "the log's clips trace lines whose names have no card in them" with scenari
     2,1,A001,10:01:00:00,10:01:20:00,OK,한강 2-1.mov
     3,1,A002,14:00:00:00,14:00:20:00,OK,c0001.mp4
     """
-  stdout = """
-    Untitled cut (24 fps, 0 spare frames)
-
-    Uses of faulty takes: none
-
-    Scenes left out: none
-
-    Used, but in no logged take: 1
-      Card  In           Out          Events
-      A001  09:59:59:00  10:00:00:00  002
-
-    Unclear lengths or speeds, kept both ways: none
-
-    Takes used: 3
-      Scene  Shot  Take  Card  Status  Events
-      1            1     A001  ok      002
-      2            1     A001  ok      003
-      3            1     A002  ok      001
-
-    Ranges to keep: 4
-      Card  In           Out          Frames  Scene  Shot  Take  Clip
-      A001  09:59:59:00  10:00:00:00  24
-      A001  10:00:00:00  10:00:02:00  48      1            1     C0001
-      A001  10:01:01:00  10:01:02:00  24      2            1     한강 2-1.mov
-      A002  14:00:05:00  14:00:07:00  48      3            1     c0001.mp4
-
-    """
-  expect run_on(cut, log).output == CommandResult { exit_code: 1, stdout }
+  expect run_on(cut, log).output == whole_report(
+    unlogged: ["A001 | 09:59:59:00 | 10:00:00:00 | 002"],
+    takes: ["1 | | 1 | A001 | ok | 002", "2 | | 1 | A001 | ok | 003", "3 | | 1 | A002 | ok | 001"],
+    ranges: [
+      "A001 | 09:59:59:00 | 10:00:00:00 | 24",
+      "A001 | 10:00:00:00 | 10:00:02:00 | 48 | 1 | | 1 | C0001",
+      "A001 | 10:01:01:00 | 10:01:02:00 | 24 | 2 | | 1 | 한강 2-1.mov",
+      "A002 | 14:00:05:00 | 14:00:07:00 | 48 | 3 | | 1 | c0001.mp4",
+    ],
+    has_clip_column: true,
+    exit_code: 1,
+  )
 }
 
 test "a name that fits two cards, or none, is reported as not traced" with scenarios {
@@ -534,43 +429,29 @@ test "a name that fits two cards, or none, is reported as not traced" with scena
     1,1,A001,10:00:00:00,10:00:20:00,OK,C0001
     2,1,A001,10:01:00:00,10:01:20:00,OK,C0002
     """
-  stdout = """
-    Untitled cut (24 fps, 0 spare frames)
-
-    Uses of faulty takes: none
-
-    Scenes left out: 2
-      Scene  Takes logged
-      1      2
-      2      1
-
-    Used, but in no logged take: 4
-      Card         In           Out          Events
-      AX (line 1)  10:00:05:00  10:00:07:00  001
-      AX (line 4)  10:01:05:00  10:01:06:00  003
-      AX (line 6)  00:00:00:00  00:00:04:00  004
-      C0001        10:00:08:00  10:00:09:00  002
-
-    Not traced to a card: 4
-      Event  Line  Name            Cards
-      001    1     C0001.MP4       A001 B001
-      002    3     C0001           A001 B001
-      003    4     C0001.MP4
-      004    6     Main Theme.wav
-
-    Unclear lengths or speeds, kept both ways: none
-
-    Takes used: none
-
-    Ranges to keep: 4
-      Card         In           Out          Frames  Scene  Shot  Take  Clip
-      AX (line 1)  10:00:05:00  10:00:07:00  48
-      AX (line 4)  10:01:05:00  10:01:06:00  24
-      AX (line 6)  00:00:00:00  00:00:04:00  96
-      C0001        10:00:08:00  10:00:09:00  24
-
-    """
-  expect run_on(cut, log).output == CommandResult { exit_code: 1, stdout }
+  expect run_on(cut, log).output == whole_report(
+    left_out: ["1 | 2", "2 | 1"],
+    unlogged: [
+      "AX (line 1) | 10:00:05:00 | 10:00:07:00 | 001",
+      "AX (line 4) | 10:01:05:00 | 10:01:06:00 | 003",
+      "AX (line 6) | 00:00:00:00 | 00:00:04:00 | 004",
+      "C0001 | 10:00:08:00 | 10:00:09:00 | 002",
+    ],
+    untraced: [
+      "001 | 1 | C0001.MP4 | A001 B001",
+      "002 | 3 | C0001 | A001 B001",
+      "003 | 4 | C0001.MP4",
+      "004 | 6 | Main Theme.wav",
+    ],
+    ranges: [
+      "AX (line 1) | 10:00:05:00 | 10:00:07:00 | 48",
+      "AX (line 4) | 10:01:05:00 | 10:01:06:00 | 24",
+      "AX (line 6) | 00:00:00:00 | 00:00:04:00 | 96",
+      "C0001 | 10:00:08:00 | 10:00:09:00 | 24",
+    ],
+    has_clip_column: true,
+    exit_code: 1,
+  )
 }
 
 test "comments don't move a line that has a reel of its own" with scenarios {
@@ -583,40 +464,23 @@ test "comments don't move a line that has a reel of its own" with scenarios {
     * FROM CLIP NAME: B0012C001.mov
     004 AX V C 10:00:07:00 10:00:08:00 01:00:03:00 01:00:04:00
     """
-  stdout = """
-    Untitled cut (24 fps, 0 spare frames)
-
-    Uses of faulty takes: none
-
-    Scenes left out: 1
-      Scene  Takes logged
-      2      1
-
-    Used, but in no logged take: 3
-      Card         In           Out          Events
-      A003         10:00:03:00  10:00:04:00  002
-      AX (line 5)  10:00:05:00  10:00:06:00  003
-      AX (line 7)  10:00:07:00  10:00:08:00  004
-
-    Not traced to a card: 1
-      Event  Line  Name           Cards
-      003    5     B0012C001.mov
-
-    Unclear lengths or speeds, kept both ways: none
-
-    Takes used: 1
-      Scene  Shot  Take  Card  Status  Events
-      1            1     A001  ok      001
-
-    Ranges to keep: 4
-      Card         In           Out          Frames  Scene  Shot  Take
-      A001         10:00:01:00  10:00:02:00  24      1            1
-      A003         10:00:03:00  10:00:04:00  24
-      AX (line 5)  10:00:05:00  10:00:06:00  24
-      AX (line 7)  10:00:07:00  10:00:08:00  24
-
-    """
-  expect run_on(cut, three_takes).output == CommandResult { exit_code: 1, stdout }
+  expect run_on(cut, three_takes).output == whole_report(
+    left_out: ["2 | 1"],
+    unlogged: [
+      "A003 | 10:00:03:00 | 10:00:04:00 | 002",
+      "AX (line 5) | 10:00:05:00 | 10:00:06:00 | 003",
+      "AX (line 7) | 10:00:07:00 | 10:00:08:00 | 004",
+    ],
+    untraced: ["003 | 5 | B0012C001.mov"],
+    takes: ["1 | | 1 | A001 | ok | 001"],
+    ranges: [
+      "A001 | 10:00:01:00 | 10:00:02:00 | 24 | 1 | | 1",
+      "A003 | 10:00:03:00 | 10:00:04:00 | 24",
+      "AX (line 5) | 10:00:05:00 | 10:00:06:00 | 24",
+      "AX (line 7) | 10:00:07:00 | 10:00:08:00 | 24",
+    ],
+    exit_code: 1,
+  )
 }
 
 test "a key's layers are traced apart, and a line with two names isn't traced" with scenarios {
@@ -629,40 +493,19 @@ test "a key's layers are traced apart, and a line with two names isn't traced" w
     * FROM CLIP NAME: A001C002.mov
     * FROM CLIP NAME: B001C002.mov
     """
-  stdout = """
-    Untitled cut (24 fps, 0 spare frames)
-
-    Uses of faulty takes: 1
-      Event  Track  Program      Scene  Shot  Take  Card  In           Out          Note
-      001    V      01:00:00:00  1            1     B001  10:00:01:00  10:00:02:00
-
-    Scenes left out: 1
-      Scene  Takes logged
-      2      1
-
-    Used, but in no logged take: 1
-      Card         In           Out          Events
-      AX (line 5)  10:01:01:00  10:01:02:00  002
-
-    Not traced to a card: 1
-      Event  Line  Name          Cards
-      002    5     A001C002.mov
-
-    Unclear lengths or speeds, kept both ways: none
-
-    Takes used: 2
-      Scene  Shot  Take  Card  Status  Events
-      1            1     A001  ok      001
-      1            1     B001  faulty  001
-
-    Ranges to keep: 3
-      Card         In           Out          Frames  Scene  Shot  Take
-      A001         10:00:01:00  10:00:03:00  48      1            1
-      AX (line 5)  10:01:01:00  10:01:02:00  24
-      B001         10:00:01:00  10:00:02:00  24      1            1
-
-    """
-  expect run_on(cut, three_takes).output == CommandResult { exit_code: 1, stdout }
+  expect run_on(cut, three_takes).output == whole_report(
+    faulty: ["001 | V | 01:00:00:00 | 1 | | 1 | B001 | 10:00:01:00 | 10:00:02:00"],
+    left_out: ["2 | 1"],
+    unlogged: ["AX (line 5) | 10:01:01:00 | 10:01:02:00 | 002"],
+    untraced: ["002 | 5 | A001C002.mov"],
+    takes: ["1 | | 1 | A001 | ok | 001", "1 | | 1 | B001 | faulty | 001"],
+    ranges: [
+      "A001 | 10:00:01:00 | 10:00:03:00 | 48 | 1 | | 1",
+      "AX (line 5) | 10:01:01:00 | 10:01:02:00 | 24",
+      "B001 | 10:00:01:00 | 10:00:02:00 | 24 | 1 | | 1",
+    ],
+    exit_code: 1,
+  )
 }
 
 test "a line that isn't traced is named as written, and doesn't make the exit code 1"
@@ -689,28 +532,14 @@ test "a stock reel is kept, but isn't reported" with scenarios {
     002 MUSIC A C 00:00:00:00 00:00:02:00 01:00:00:00 01:00:02:00
     003 MUSIC A C 00:00:01:00 00:00:03:00 01:00:02:00 01:00:04:00
     """
-  stdout = """
-    Untitled cut (24 fps, 0 spare frames)
-
-    Uses of faulty takes: none
-
-    Scenes left out: none
-
-    Used, but in no logged take: none
-
-    Unclear lengths or speeds, kept both ways: none
-
-    Takes used: 1
-      Scene  Shot  Take  Card  Status  Events
-      1      1     1     A001  ok      001
-
-    Ranges to keep: 2
-      Card   In           Out          Frames  Scene  Shot  Take
-      A001   10:00:05:00  10:00:09:00  96      1      1     1
-      MUSIC  00:00:00:00  00:00:03:00  72
-
-    """
-  expect run_on(cut, stock: "music").output == CommandResult { exit_code: 0, stdout }
+  expect run_on(cut, stock: "music").output == whole_report(
+    takes: ["1 | 1 | 1 | A001 | ok | 001"],
+    ranges: [
+      "A001 | 10:00:05:00 | 10:00:09:00 | 96 | 1 | 1 | 1",
+      "MUSIC | 00:00:00:00 | 00:00:03:00 | 72",
+    ],
+    exit_code: 0,
+  )
 }
 
 test "a stock AX line goes by its name, and isn't reported as not traced" with scenarios {
@@ -721,30 +550,15 @@ test "a stock AX line goes by its name, and isn't reported as not traced" with s
     003 AX V2 C 00:00:00:00 00:00:02:00 01:00:00:00 01:00:02:00
     * FROM CLIP NAME: 자막 5회 끝.png
     """
-  stdout = """
-    Untitled cut (24 fps, 0 spare frames)
-
-    Uses of faulty takes: none
-
-    Scenes left out: none
-
-    Used, but in no logged take: none
-
-    Unclear lengths or speeds, kept both ways: none
-
-    Takes used: 1
-      Scene  Shot  Take  Card  Status  Events
-      1      1     1     A001  ok      001
-
-    Ranges to keep: 3
-      Card         In           Out          Frames  Scene  Shot  Take
-      A001         10:00:05:00  10:00:09:00  96      1      1     1
-      AX (line 2)  00:00:00:00  00:00:02:00  48
-      AX (line 4)  00:00:00:00  00:00:02:00  48
-
-    """
-  expect run_on(cut, stock: "*.wav, 자막*끝*.png ,NOTHING").output
-    == CommandResult { exit_code: 0, stdout }
+  expect run_on(cut, stock: "*.wav, 자막*끝*.png ,NOTHING").output == whole_report(
+    takes: ["1 | 1 | 1 | A001 | ok | 001"],
+    ranges: [
+      "A001 | 10:00:05:00 | 10:00:09:00 | 96 | 1 | 1 | 1",
+      "AX (line 2) | 00:00:00:00 | 00:00:02:00 | 48",
+      "AX (line 4) | 00:00:00:00 | 00:00:02:00 | 48",
+    ],
+    exit_code: 0,
+  )
 }
 
 test "an entry has to match the whole name or reel" with scenarios {
@@ -756,38 +570,22 @@ test "an entry has to match the whole name or reel" with scenarios {
     005 AX A4 C 00:00:00:00 00:00:02:00 01:00:00:00 01:00:02:00
     * FROM CLIP NAME: MUSIC.wav
     """
-  stdout = """
-    Untitled cut (24 fps, 0 spare frames)
-
-    Uses of faulty takes: none
-
-    Scenes left out: none
-
-    Used, but in no logged take: 2
-      Card         In           Out          Events
-      AX (line 5)  00:00:00:00  00:00:02:00  005
-      MUSIC2       00:00:00:00  00:00:02:00  002
-
-    Not traced to a card: 1
-      Event  Line  Name       Cards
-      005    5     MUSIC.wav
-
-    Unclear lengths or speeds, kept both ways: none
-
-    Takes used: 1
-      Scene  Shot  Take  Card  Status  Events
-      1      1     1     A001  ok      001
-
-    Ranges to keep: 5
-      Card         In           Out          Frames  Scene  Shot  Take
-      A001         10:00:05:00  10:00:09:00  96      1      1     1
-      AX (line 5)  00:00:00:00  00:00:02:00  48
-      MUSIC2       00:00:00:00  00:00:02:00  48
-      SFX          00:00:00:00  00:00:02:00  48
-      SFX01        00:00:00:00  00:00:02:00  48
-
-    """
-  expect run_on(cut, stock: "MUSIC,SFX*").output == CommandResult { exit_code: 1, stdout }
+  expect run_on(cut, stock: "MUSIC,SFX*").output == whole_report(
+    unlogged: [
+      "AX (line 5) | 00:00:00:00 | 00:00:02:00 | 005",
+      "MUSIC2 | 00:00:00:00 | 00:00:02:00 | 002",
+    ],
+    untraced: ["005 | 5 | MUSIC.wav"],
+    takes: ["1 | 1 | 1 | A001 | ok | 001"],
+    ranges: [
+      "A001 | 10:00:05:00 | 10:00:09:00 | 96 | 1 | 1 | 1",
+      "AX (line 5) | 00:00:00:00 | 00:00:02:00 | 48",
+      "MUSIC2 | 00:00:00:00 | 00:00:02:00 | 48",
+      "SFX | 00:00:00:00 | 00:00:02:00 | 48",
+      "SFX01 | 00:00:00:00 | 00:00:02:00 | 48",
+    ],
+    exit_code: 1,
+  )
 }
 
 test "a line with no name, with two, or with a reel of its own isn't stock by a comment"
@@ -801,38 +599,22 @@ test "a line with no name, with two, or with a reel of its own isn't stock by a 
     004 C009 A3 C 00:00:00:00 00:00:02:00 01:00:00:00 01:00:02:00
     * FROM CLIP NAME: door.wav
     """
-  stdout = """
-    Untitled cut (24 fps, 0 spare frames)
-
-    Uses of faulty takes: none
-
-    Scenes left out: none
-
-    Used, but in no logged take: 3
-      Card         In           Out          Events
-      AX (line 2)  00:00:00:00  00:00:02:00  002
-      AX (line 3)  00:00:00:00  00:00:02:00  003
-      C009         00:00:00:00  00:00:02:00  004
-
-    Not traced to a card: 1
-      Event  Line  Name      Cards
-      003    3     rain.wav
-
-    Unclear lengths or speeds, kept both ways: none
-
-    Takes used: 1
-      Scene  Shot  Take  Card  Status  Events
-      1      1     1     A001  ok      001
-
-    Ranges to keep: 4
-      Card         In           Out          Frames  Scene  Shot  Take
-      A001         10:00:05:00  10:00:09:00  96      1      1     1
-      AX (line 2)  00:00:00:00  00:00:02:00  48
-      AX (line 3)  00:00:00:00  00:00:02:00  48
-      C009         00:00:00:00  00:00:02:00  48
-
-    """
-  expect run_on(cut, stock: "AX,*.wav").output == CommandResult { exit_code: 1, stdout }
+  expect run_on(cut, stock: "AX,*.wav").output == whole_report(
+    unlogged: [
+      "AX (line 2) | 00:00:00:00 | 00:00:02:00 | 002",
+      "AX (line 3) | 00:00:00:00 | 00:00:02:00 | 003",
+      "C009 | 00:00:00:00 | 00:00:02:00 | 004",
+    ],
+    untraced: ["003 | 3 | rain.wav"],
+    takes: ["1 | 1 | 1 | A001 | ok | 001"],
+    ranges: [
+      "A001 | 10:00:05:00 | 10:00:09:00 | 96 | 1 | 1 | 1",
+      "AX (line 2) | 00:00:00:00 | 00:00:02:00 | 48",
+      "AX (line 3) | 00:00:00:00 | 00:00:02:00 | 48",
+      "C009 | 00:00:00:00 | 00:00:02:00 | 48",
+    ],
+    exit_code: 1,
+  )
 }
 
 test "a stock line is kept both ways, but isn't reported as unclear" with scenarios {
@@ -840,28 +622,14 @@ test "a stock line is kept both ways, but isn't reported as unclear" with scenar
     001 A001 V C 10:00:05:00 10:00:09:00 01:00:00:00 01:00:04:00
     002 MUSIC A C 00:00:00:00 00:00:03:00 01:00:00:00 01:00:02:00
     """
-  stdout = """
-    Untitled cut (24 fps, 0 spare frames)
-
-    Uses of faulty takes: none
-
-    Scenes left out: none
-
-    Used, but in no logged take: none
-
-    Unclear lengths or speeds, kept both ways: none
-
-    Takes used: 1
-      Scene  Shot  Take  Card  Status  Events
-      1      1     1     A001  ok      001
-
-    Ranges to keep: 2
-      Card   In           Out          Frames  Scene  Shot  Take
-      A001   10:00:05:00  10:00:09:00  96      1      1     1
-      MUSIC  00:00:00:00  00:00:03:00  72
-
-    """
-  expect run_on(cut, stock: "MUSIC").output == CommandResult { exit_code: 0, stdout }
+  expect run_on(cut, stock: "MUSIC").output == whole_report(
+    takes: ["1 | 1 | 1 | A001 | ok | 001"],
+    ranges: [
+      "A001 | 10:00:05:00 | 10:00:09:00 | 96 | 1 | 1 | 1",
+      "MUSIC | 00:00:00:00 | 00:00:03:00 | 72",
+    ],
+    exit_code: 0,
+  )
 }
 
 test "an empty entry of --stock is refused, and no list is written" with scenarios {
@@ -885,16 +653,12 @@ test "unlogged frames that a stock line shares are reported for the other lines"
     003 AX A C 11:00:00:00 11:00:06:00 01:00:00:00 01:00:06:00
     * FROM CLIP NAME: A001C002.wav
     """
-  section = """
-    Used, but in no logged take: 2
-      Card  In           Out          Events
-      A001  11:00:01:00  11:00:02:00  001
-      A001  11:00:04:00  11:00:05:00  002
-
-    """
-  ran = run_on(cut, stock: "*.wav")
-  expect ran.output.exit_code == 1 and ran.output.stdout.contains(section)
-  expect ran.output.stdout.ends_with("Take\n  A001  11:00:00:00  11:00:06:00  144\n")
+  expect run_on(cut, stock: "*.wav").output == whole_report(
+    left_out: ["1 | 1"],
+    unlogged: ["A001 | 11:00:01:00 | 11:00:02:00 | 001", "A001 | 11:00:04:00 | 11:00:05:00 | 002"],
+    ranges: ["A001 | 11:00:00:00 | 11:00:06:00 | 144"],
+    exit_code: 1,
+  )
 }
 
 test "a clip that plays on under a dissolve to a stock line is still reported" with scenarios {
@@ -902,9 +666,16 @@ test "a clip that plays on under a dissolve to a stock line is still reported" w
     001 A001 V C 10:00:58:00 10:01:00:00 01:00:00:00 01:00:02:00
     002 TITLE V D 024 00:00:00:00 00:00:02:00 01:00:02:00 01:00:04:00
     """
-  ran = run_on(cut, stock: "TITLE")
-  expect ran.output.exit_code == 1
-  expect rows_under(ran.output, "Used, but") == ["A001 10:01:00:00 10:01:01:00 001"]
+  expect run_on(cut, stock: "TITLE").output == whole_report(
+    unlogged: ["A001 | 10:01:00:00 | 10:01:01:00 | 001"],
+    takes: ["1 | 1 | 1 | A001 | ok | 001"],
+    ranges: [
+      "A001 | 10:00:58:00 | 10:01:00:00 | 48 | 1 | 1 | 1",
+      "A001 | 10:01:00:00 | 10:01:01:00 | 24",
+      "TITLE | 00:00:00:00 | 00:00:02:00 | 48",
+    ],
+    exit_code: 1,
+  )
 }
 
 test "a stock line isn't under the takes used, but its scene isn't left out" with scenarios {
@@ -915,11 +686,14 @@ test "a stock line isn't under the takes used, but its scene isn't left out" wit
     003 AX A C 10:01:02:00 10:01:03:00 01:00:01:00 01:00:02:00
     * FROM CLIP NAME: A001C002.wav
     """
-  ran = run_on(cut, three_takes, stock: "*.wav")
-  expect ran.output.exit_code == 0 and ran.output.stdout.contains("Scenes left out: none")
-  expect rows_under(ran.output, "Takes used: 1") == ["1 1 A001 ok 001"]
-  expect rows_under(ran.output, "Ranges to keep: 2")
-    == ["A001 10:00:01:00 10:00:03:00 48 1 1", "A001 10:01:02:00 10:01:03:00 24 2 1"]
+  expect run_on(cut, three_takes, stock: "*.wav").output == whole_report(
+    takes: ["1 | | 1 | A001 | ok | 001"],
+    ranges: [
+      "A001 | 10:00:01:00 | 10:00:03:00 | 48 | 1 | | 1",
+      "A001 | 10:01:02:00 | 10:01:03:00 | 24 | 2 | | 1",
+    ],
+    exit_code: 0,
+  )
 }
 
 test "a stock line's use of a faulty take is reported as it is without --stock" with scenarios {
@@ -951,14 +725,6 @@ test "a stock reel that two cards fit isn't reported as not traced" with scenari
   expect ran.output.exit_code == 0 and not ran.output.stdout.contains("Not traced")
 }
 
-// The rows of one section of the report, with one space between their words.
-fn rows_under(ran: CommandResult, title: Str) -> List<Text> {
-  part = ran.stdout.split_text("\n\n").first_where(one => one.starts_with(title))
-    else panic("no {title}")
-  lines = part.lines()
-  lines[min(2, lines.size)..].map(line => line.words().list().join(" "))
-}
-
 test "a card that differs from a logged one only after a dot isn't taken for it" with scenarios {
   cut = """
     001 0105.A V C 10:00:01:00 10:00:05:00 01:00:00:00 01:00:04:00
@@ -968,30 +734,15 @@ test "a card that differs from a logged one only after a dot isn't taken for it"
     scene,take,card,in,out,status
     1,1,0105.A,10:00:00:00,10:00:20:00,OK
     """
-  stdout = """
-    Untitled cut (24 fps, 0 spare frames)
-
-    Uses of faulty takes: none
-
-    Scenes left out: none
-
-    Used, but in no logged take: 1
-      Card    In           Out          Events
-      0105.B  10:00:05:00  10:00:09:00  002
-
-    Unclear lengths or speeds, kept both ways: none
-
-    Takes used: 1
-      Scene  Shot  Take  Card    Status  Events
-      1            1     0105.A  ok      001
-
-    Ranges to keep: 2
-      Card    In           Out          Frames  Scene  Shot  Take
-      0105.A  10:00:01:00  10:00:05:00  96      1            1
-      0105.B  10:00:05:00  10:00:09:00  96
-
-    """
-  expect run_on(cut, log).output == CommandResult { exit_code: 1, stdout }
+  expect run_on(cut, log).output == whole_report(
+    unlogged: ["0105.B | 10:00:05:00 | 10:00:09:00 | 002"],
+    takes: ["1 | | 1 | 0105.A | ok | 001"],
+    ranges: [
+      "0105.A | 10:00:01:00 | 10:00:05:00 | 96 | 1 | | 1",
+      "0105.B | 10:00:05:00 | 10:00:09:00 | 96",
+    ],
+    exit_code: 1,
+  )
 }
 
 test "nor is a file that's named after such a card" with scenarios {
@@ -1008,38 +759,18 @@ test "nor is a file that's named after such a card" with scenarios {
     1,1,0105.A001,10:00:00:00,10:00:20:00,OK
     2,1,0105.B001,10:00:00:00,10:00:20:00,NG
     """
-  stdout = """
-    Untitled cut (24 fps, 0 spare frames)
-
-    Uses of faulty takes: 1
-      Event  Track  Program      Scene  Shot  Take  Card       In           Out          Note
-      002    V      01:00:04:00  2            1     0105.B001  10:00:05:00  10:00:09:00
-
-    Scenes left out: none
-
-    Used, but in no logged take: 1
-      Card         In           Out          Events
-      AX (line 5)  10:00:09:00  10:00:11:00  003
-
-    Not traced to a card: 1
-      Event  Line  Name       Cards
-      003    5     0105.C001
-
-    Unclear lengths or speeds, kept both ways: none
-
-    Takes used: 2
-      Scene  Shot  Take  Card       Status  Events
-      1            1     0105.A001  ok      001
-      2            1     0105.B001  faulty  002
-
-    Ranges to keep: 3
-      Card         In           Out          Frames  Scene  Shot  Take
-      0105.A001    10:00:01:00  10:00:05:00  96      1            1
-      0105.B001    10:00:05:00  10:00:09:00  96      2            1
-      AX (line 5)  10:00:09:00  10:00:11:00  48
-
-    """
-  expect run_on(cut, log).output == CommandResult { exit_code: 1, stdout }
+  expect run_on(cut, log).output == whole_report(
+    faulty: ["002 | V | 01:00:04:00 | 2 | | 1 | 0105.B001 | 10:00:05:00 | 10:00:09:00"],
+    unlogged: ["AX (line 5) | 10:00:09:00 | 10:00:11:00 | 003"],
+    untraced: ["003 | 5 | 0105.C001"],
+    takes: ["1 | | 1 | 0105.A001 | ok | 001", "2 | | 1 | 0105.B001 | faulty | 002"],
+    ranges: [
+      "0105.A001 | 10:00:01:00 | 10:00:05:00 | 96 | 1 | | 1",
+      "0105.B001 | 10:00:05:00 | 10:00:09:00 | 96 | 2 | | 1",
+      "AX (line 5) | 10:00:09:00 | 10:00:11:00 | 48",
+    ],
+    exit_code: 1,
+  )
 }
 
 test "sound that may be either side's of a dissolve isn't listed on the outgoing card"
@@ -1056,36 +787,17 @@ test "sound that may be either side's of a dissolve isn't listed on the outgoing
     1,1,A001,10:00:00:00,10:00:20:00,OK
     2,1,B001,10:00:00:00,10:00:20:00,OK
     """
-  stdout = """
-    Untitled cut (24 fps, 0 spare frames)
-
-    Uses of faulty takes: none
-
-    Scenes left out: none
-
-    Used, but in no logged take: 1
-      Card         In           Out          Events
-      AX (line 3)  10:00:08:00  10:00:14:00  001
-
-    Not traced to a card: 1
-      Event  Line  Name          Cards
-      001    3     A001C001.mov
-
-    Unclear lengths or speeds, kept both ways: none
-
-    Takes used: 2
-      Scene  Shot  Take  Card  Status  Events
-      1            1     A001  ok      001
-      2            1     B001  ok      001
-
-    Ranges to keep: 3
-      Card         In           Out          Frames  Scene  Shot  Take
-      A001         10:00:01:00  10:00:06:00  120     1            1
-      AX (line 3)  10:00:08:00  10:00:14:00  144
-      B001         10:00:10:00  10:00:14:00  96      2            1
-
-    """
-  expect run_on(cut, log).output == CommandResult { exit_code: 1, stdout }
+  expect run_on(cut, log).output == whole_report(
+    unlogged: ["AX (line 3) | 10:00:08:00 | 10:00:14:00 | 001"],
+    untraced: ["001 | 3 | A001C001.mov"],
+    takes: ["1 | | 1 | A001 | ok | 001", "2 | | 1 | B001 | ok | 001"],
+    ranges: [
+      "A001 | 10:00:01:00 | 10:00:06:00 | 120 | 1 | | 1",
+      "AX (line 3) | 10:00:08:00 | 10:00:14:00 | 144",
+      "B001 | 10:00:10:00 | 10:00:14:00 | 96 | 2 | | 1",
+    ],
+    exit_code: 1,
+  )
 }
 
 test "it's traced if both sides have its name, or if the dissolve isn't an AX line" with scenarios {
@@ -1105,30 +817,15 @@ test "it's traced if both sides have its name, or if the dissolve isn't an AX li
     1,1,A001,10:00:00:00,10:00:20:00,OK
     2,1,B001,10:00:00:00,10:00:20:00,OK
     """
-  stdout = """
-    Untitled cut (24 fps, 0 spare frames)
-
-    Uses of faulty takes: none
-
-    Scenes left out: none
-
-    Used, but in no logged take: none
-
-    Unclear lengths or speeds, kept both ways: none
-
-    Takes used: 2
-      Scene  Shot  Take  Card  Status  Events
-      1            1     A001  ok      001
-      2            1     B001  ok      002
-
-    Ranges to keep: 3
-      Card  In           Out          Frames  Scene  Shot  Take
-      A001  10:00:01:00  10:00:06:00  120     1            1
-      A001  10:00:08:00  10:00:14:00  144     1            1
-      B001  10:00:01:00  10:00:07:00  144     2            1
-
-    """
-  expect run_on(cut, log).output == CommandResult { exit_code: 0, stdout }
+  expect run_on(cut, log).output == whole_report(
+    takes: ["1 | | 1 | A001 | ok | 001", "2 | | 1 | B001 | ok | 002"],
+    ranges: [
+      "A001 | 10:00:01:00 | 10:00:06:00 | 120 | 1 | | 1",
+      "A001 | 10:00:08:00 | 10:00:14:00 | 144 | 1 | | 1",
+      "B001 | 10:00:01:00 | 10:00:07:00 | 144 | 2 | | 1",
+    ],
+    exit_code: 0,
+  )
 }
 
 test "a ditto mark isn't taken for a scene or a card" with scenarios {
@@ -1154,29 +851,13 @@ test "a drop-frame log may have a line of spaces near its top" with scenarios {
     1,3,A001,10:00:40;00,10:00:50;00,OK
     1,4,A001,10:00:50;00,10:00:55;00,OK
     """
-  stdout = """
-    Untitled cut (29.97 fps, 0 spare frames)
-
-    Uses of faulty takes: 1
-      Event  Track  Program      Scene  Shot  Take  Card  In           Out          Note
-      001    V      01:00:00;00  1            1     A001  10:00:05;00  10:00:09;00
-
-    Scenes left out: none
-
-    Used, but in no logged take: none
-
-    Unclear lengths or speeds, kept both ways: none
-
-    Takes used: 1
-      Scene  Shot  Take  Card  Status  Events
-      1            1     A001  faulty  001
-
-    Ranges to keep: 1
-      Card  In           Out          Frames  Scene  Shot  Take
-      A001  10:00:05;00  10:00:09;00  120     1            1
-
-    """
-  expect run_on(cut, log, "--rate 29.97 --spare 0").output == CommandResult { exit_code: 1, stdout }
+  expect run_on(cut, log, "--rate 29.97 --spare 0").output == whole_report(
+    title: "Untitled cut (29.97 fps, 0 spare frames)",
+    faulty: ["001 | V | 01:00:00;00 | 1 | | 1 | A001 | 10:00:05;00 | 10:00:09;00"],
+    takes: ["1 | | 1 | A001 | faulty | 001"],
+    ranges: ["A001 | 10:00:05;00 | 10:00:09;00 | 120 | 1 | | 1"],
+    exit_code: 1,
+  )
 }
 
 test "or a note of several lines that has drop-frame timecodes" with scenarios {
@@ -1190,29 +871,15 @@ test "or a note of several lines that has drop-frame timecodes" with scenarios {
     focus at 10:00:15;00"
     1,2,A001,10:00:20;00,10:00:40;00,OK,\u{3003}
     """
-  stdout = """
-    Untitled cut (29.97 fps, 0 spare frames)
-
-    Uses of faulty takes: 1
-      Event  Track  Program      Scene  Shot  Take  Card  In           Out          Note
-      001    V      01:00:00;00  1            1     A001  10:00:05;00  10:00:09;00  boom at 10:00:06;10 plane at 10:00:08;02 focus at 10:00:15;00
-
-    Scenes left out: none
-
-    Used, but in no logged take: none
-
-    Unclear lengths or speeds, kept both ways: none
-
-    Takes used: 1
-      Scene  Shot  Take  Card  Status  Events
-      1            1     A001  faulty  001
-
-    Ranges to keep: 1
-      Card  In           Out          Frames  Scene  Shot  Take
-      A001  10:00:05;00  10:00:09;00  120     1            1
-
-    """
-  expect run_on(cut, log, "--rate 29.97 --spare 0").output == CommandResult { exit_code: 1, stdout }
+  expect run_on(cut, log, "--rate 29.97 --spare 0").output == whole_report(
+    title: "Untitled cut (29.97 fps, 0 spare frames)",
+    faulty: [
+      "001 | V | 01:00:00;00 | 1 | | 1 | A001 | 10:00:05;00 | 10:00:09;00 | boom at 10:00:06;10 plane at 10:00:08;02 focus at 10:00:15;00",
+    ],
+    takes: ["1 | | 1 | A001 | faulty | 001"],
+    ranges: ["A001 | 10:00:05;00 | 10:00:09;00 | 120 | 1 | | 1"],
+    exit_code: 1,
+  )
 }
 
 test "a tab-separated log of one take may have a comma on each line of its note" with scenarios {
@@ -1238,29 +905,14 @@ test "a non-drop line's M2 timecode may be one that the other side of its dissol
     1,1,A001,10:00:00;00,10:00:30;00,OK
     2,1,B001,10:00:50:00,10:01:30:00,NG
     """
-  stdout = """
-    Untitled cut (29.97 fps, 0 spare frames)
-
-    Uses of faulty takes: 1
-      Event  Track  Program      Scene  Shot  Take  Card  In           Out          Note
-      001    V      01:00:04;00  2            1     B001  10:01:00:00  10:01:08:00
-
-    Scenes left out: none
-
-    Used, but in no logged take: none
-
-    Unclear lengths or speeds, kept both ways: none
-
-    Takes used: 2
-      Scene  Shot  Take  Card  Status  Events
-      1            1     A001  ok      001
-      2            1     B001  faulty  001
-
-    Ranges to keep: 2
-      Card  In           Out          Frames  Scene  Shot  Take
-      A001  10:00:10;00  10:00:15;00  150     1            1
-      B001  10:01:00:00  10:01:08:00  240     2            1
-
-    """
-  expect run_on(cut, log, "--rate 29.97 --spare 0").output == CommandResult { exit_code: 1, stdout }
+  expect run_on(cut, log, "--rate 29.97 --spare 0").output == whole_report(
+    title: "Untitled cut (29.97 fps, 0 spare frames)",
+    faulty: ["001 | V | 01:00:04;00 | 2 | | 1 | B001 | 10:01:00:00 | 10:01:08:00"],
+    takes: ["1 | | 1 | A001 | ok | 001", "2 | | 1 | B001 | faulty | 001"],
+    ranges: [
+      "A001 | 10:00:10;00 | 10:00:15;00 | 150 | 1 | | 1",
+      "B001 | 10:01:00:00 | 10:01:08:00 | 240 | 2 | | 1",
+    ],
+    exit_code: 1,
+  )
 }
