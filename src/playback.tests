@@ -408,7 +408,7 @@ test "a clip whose lengths differ plays on at their speed, and at normal speed o
     == [outgoing, "B 240-264", replaced]
 }
 
-test "an incoming clip keeps that speed too, but a line with no program length has none" {
+test "an incoming clip keeps the speed that its lengths imply, if it has a program length" {
   list = """
     001 A V C 00:00:01:00 00:00:03:00 01:00:00:00 01:00:00:00
     001 B V D 048 00:00:10:00 00:00:12:00 01:00:00:00 01:00:01:00
@@ -423,7 +423,7 @@ test "a borrowed speed doesn't displace the one that a line's lengths imply, but
   expect plays("{uneven("00:00:16:00")}\n{own}\n{bare_dissolve}")[0] == "A 240-396?"
 }
 
-test "an M2 line that may be another line's doesn't displace it" {
+test "an M2 line that may be another line's doesn't displace the speed that lengths imply" {
   slow = "001 A A C 00:00:10:00 00:00:10:12 01:00:00:00 01:00:01:00\nM2 A 012.0 00:00:10:00"
   expect plays("{uneven("00:00:16:00")}\n{slow}\n{bare_dissolve}")[0] == "A 240-456?"
 }

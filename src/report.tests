@@ -544,7 +544,7 @@ test "a busy episode matches the model" (seed: u32, format: Format, turn: Turn) 
   check_against_model(busy_episode(seed, format, turn))
 }
 
-test "so does one with split edits" (seed: u32, format: Format, turn: Turn) {
+test "an episode with split edits matches the model" (seed: u32, format: Format, turn: Turn) {
   var episode = busy_episode(seed, format, turn), rng = random.new(~seed)
   for edit shot in episode.rest {
     shot.is_split = rng.below(3) > 0
@@ -554,19 +554,23 @@ test "so does one with split edits" (seed: u32, format: Format, turn: Turn) {
   check_against_model(episode)
 }
 
-test "so does one that leaves out M2 lines" (seed: u32, format: Format, turn: Turn) {
+test "an episode that leaves out M2 lines matches the model" (
+  seed: u32,
+  format: Format,
+  turn: Turn,
+) {
   var episode = busy_episode(seed, format, turn), rng = random.new(~seed)
   for edit shot in episode.rest { shot.lacks_m2 = rng.below(3) > 0 }
   check_against_model(episode)
 }
 
-test "so does one whose reels name files" (seed: u32, format: Format, turn: Turn) {
+test "an episode whose reels name files matches the model" (seed: u32, format: Format, turn: Turn) {
   var episode = busy_episode(seed, format, turn), rng = random.new(~seed)
   for edit shot in episode.rest { shot.is_split = rng.below(3) == 0 }
   check_against_model(Episode { ..episode, has_file_reels: true })
 }
 
-test "so does one with a card of stock" (
+test "an episode with a card of stock matches the model" (
   seed: u32,
   format: Format,
   turn: Turn,

@@ -243,7 +243,7 @@ test "a ditto mark is refused as any name, however it's written and whatever is 
   }
 }
 
-test "it's refused in a row with no take, and in rows that have several" {
+test "a ditto mark is refused in a row with no take, and in rows that have several" {
   mark = each("\u{3003}", "\"")
   rows = each(
     "{mark},,,,,",

@@ -19,7 +19,7 @@ test "an entry matches a whole name or reel, in either case" {
   expect is_stock(list, "Rain.Wav") and is_stock(list, "ax", ["Rain.Wav"])
 }
 
-test "it doesn't match a part, and only * is special" {
+test "an entry doesn't match a part of a name, and only * is special" {
   list = each(
     "rain",
     "ain.wav",
@@ -52,12 +52,12 @@ test "an AX line goes by the name that was written first" {
   expect not is_stock("*.mp3,AX", "AX", ["rain.wav", "RAIN.mp3"])
 }
 
-test "one with no name, or two different ones, is never stock" {
+test "an AX line with no name, or two different ones, is never stock" {
   expect not is_stock("*,AX", "AX") and not is_stock("*,AX", "AX", [""])
   expect not is_stock("*,AX", "AX", ["rain.wav", "wind.wav"])
 }
 
-test "any other line goes by its reel, whatever its comments say" {
+test "a line that isn't AX goes by its reel, whatever its comments say" {
   expect not is_stock("*.wav", "C009", ["door.wav"])
   expect is_stock("C009", "C009", ["rain.wav", "wind.wav"])
 }

@@ -29,7 +29,7 @@ test "a name fits a card that's all of it, or is followed in it by C or _C and a
   expect_card(name, "A001", on_cards(["A00", "A001", "B001"]))
 }
 
-test "it fits no other card" {
+test "a name doesn't fit a card that's in it in any other way" {
   name = each("A001C", "A001_C", "A001CX1", "A001__C1", "A001-C1", "A0012C1", "XA001C1", "A00")
   expect_card(name, none, on_cards(["A001"]))
 }

@@ -14,6 +14,8 @@ pub const three_takes = """
   2,1,A001,10:01:00:00,10:01:20:00,OK
   """
 
+pub const cut_of_scene_3 = "001 A001 V C 10:03:05:00 10:03:07:00 01:00:00:00 01:00:02:00"
+
 // `ranges_file` is what --out saved.
 pub data Run { output: CommandResult, ranges_file: Text? }
 
