@@ -1,5 +1,7 @@
-// Which takes the cut uses, which of those are faulty, what it uses outside them, and which scenes
-// it leaves out.
+// Which takes the cut uses, which of those are faulty, what it uses outside them, which of its
+// lines weren't traced, and which scenes it leaves out.
+import ./edl { Cut }
+import ./input
 import ./keep { Range }
 import ./shooting_log { Take, scene_key }
 import ./spans { Span, holds }
@@ -117,6 +119,22 @@ pub fn unlogged_in(range: Range, uses: [Use]) -> List<Unlogged> {
     clips = inside.filter(use => use.span.overlaps(span)).map(use => use.clip)
     Unlogged { card: range.card, span, clips }
   })
+}
+
+pub data Untraced { clip: Size, name: Text }
+
+// The lines that have a name, but weren't traced by it. A reel that no card fits is still a card of
+// its own, so it isn't among them.
+pub fn untraced(cut: Cut) -> List<Untraced> {
+  var found = List<Untraced>()
+  for at, clip in cut.clips {
+    name = clip.name else continue
+    if clip.cards_that_fit.size > 1 or (input.is_auxiliary(clip.reel) and not clip.is_traced()) {
+      found.push(Untraced { clip: at, name: name.written })
+    }
+  }
+
+  found
 }
 
 pub data Scene { name: Text, take_count: Size }

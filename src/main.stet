@@ -3,6 +3,7 @@ import cli
 import io
 import system
 import ./input { Mistake }
+import ./layout
 import ./report { Report }
 import ./stock { Stock }
 import ./timecode { Rate }
@@ -70,16 +71,16 @@ fn save_ranges(found: Report, out: cli.File, options: Options) {
       fail Failure.bad_input("--out would overwrite an input")
     }
 
-    io.save_or_print(out.path(), add => add(found.ranges_csv()))
+    io.save_or_print(out.path(), add => add(layout.ranges_csv(found)))
   } catch io.Error(e) {
     fail Failure.lost_output("the ranges weren't saved: {e.unquoted()}")
   }
 }
 
 fn print_report(found: Report, stock: Stock) {
-  claim if succeeds { io.printed() == found.text(stock).bytes }
+  claim if succeeds { io.printed() == layout.text(found, stock).bytes }
 
-  io.with_stdout(print => print(found.text(stock))) catch e {
+  io.with_stdout(print => print(layout.text(found, stock))) catch e {
     fail Failure.lost_output("the report is incomplete: {e.text()}")
   }
 }

@@ -1,16 +1,13 @@
-// Joins a cut with its log, and words the result.
+// Joins a cut with its log. layout.stet words the result.
 part report_proofs
 
-import csv
-import printf
-import unicode
 import ./edl { Cut }
-import ./findings { Match, Scene, Unlogged }
+import ./findings { Match, Scene, Unlogged, Untraced }
 import ./input { Mistake }
 import ./keep { Range }
 import ./rules
 import ./shooting_log { ShootingLog, Take, WrittenLog }
-import ./spans { Span, holds }
+import ./spans { holds }
 import ./stock { Stock }
 import ./timecode { Counting, Rate }
 import ./tracing
@@ -22,9 +19,10 @@ pub type Report {
   pub readonly log: ShootingLog,
   usage: Usage,
   matches: List<Match>,
-  faulty: List<Match>,
-  left_out: List<Scene>,
-  ranges: List<Range>,
+  pub readonly faulty: List<Match>,
+  pub readonly left_out: List<Scene>,
+  untraced: List<Untraced>,
+  pub readonly ranges: List<Range>,
   pub readonly rate: Rate,
   pub readonly spare: Size,
 }
@@ -130,7 +128,9 @@ fn Report.new(take cut: Cut, take log: ShootingLog, rate: Rate, spare: Size) -> 
   ranges = keep.ranges(used.uses, log.takes, spare)
   proof ranges_are_enough(cut, log.takes, rate, used, ranges, spare)
   proof ranges_are_needed(cut, log.takes, rate, used, ranges, spare)
-  Report { cut, log, usage: used, matches, faulty, left_out, ranges, rate, spare }
+
+  untraced = findings.untraced(cut)
+  Report { cut, log, usage: used, matches, faulty, left_out, untraced, ranges, rate, spare }
 }
 
 // Leaving a scene out is the editor's choice, so it doesn't count.
@@ -148,7 +148,7 @@ fn Report.uses_apart_from(self, stock: Stock) -> List<Use> {
   @usage.uses.filter(use => not stock.has(@cut.clips[use.clip]))
 }
 
-fn Report.unlogged(self, stock: Stock) -> List<Unlogged> {
+pub fn Report.unlogged(self, stock: Stock) -> List<Unlogged> {
   // A take that's missing from the log is never hidden by a stock line that has the same frames.
   claim every at, clip in @cut.clips {
     stock.has(clip) or rules.reports_unlogged(result, @cut, @log.takes, @rate, at)
@@ -201,7 +201,7 @@ fn Report.unlogged(self, stock: Stock) -> List<Unlogged> {
 }
 
 // Every use of a faulty take has to be reported, even a stock line's.
-fn Report.reported_matches(self, stock: Stock) -> List<Match> {
+pub fn Report.reported_matches(self, stock: Stock) -> List<Match> {
   claim every found in @faulty { result.has(found) }
   claim every found in @matches { stock.has(@cut.clips[found.clip]) or result.has(found) }
   claim every found in result {
@@ -214,147 +214,10 @@ fn Report.reported_matches(self, stock: Stock) -> List<Match> {
   )
 }
 
-pub fn Report.text(self, stock: Stock) -> Text {
-  title = if @cut.title.is_empty() {
-    "Untitled cut"
-  } else {
-    printf.replace_control_chars(@cut.title)
-  }
-
-  var sections: List<Text> = [
-    "{title} ({@rate.label} fps, {@spare.with_noun("spare frame", "spare frames")})\n",
-    section(
-      "Uses of faulty takes",
-      "Event,Track,Program,Scene,Shot,Take,Card,In,Out,Note",
-      @faulty_rows(),
-    ),
-    section("Scenes left out", "Scene,Takes logged", @left_out_rows()),
-    section("Used, but in no logged take", "Card,In,Out,Events", @unlogged_rows(stock)),
-  ]
-
-  untraced = @untraced_rows(stock)
-  if not untraced.is_empty() {
-    sections.push(section("Not traced to a card", "Event,Line,Name,Cards", untraced))
-  }
-
-  sections.extend([
-    section("Unclear lengths or speeds, kept both ways", "Event,Line,Card", @doubt_rows(stock)),
-    section("Takes used", "Scene,Shot,Take,Card,Status,Events", @take_rows(stock)),
-    section("Ranges to keep", @range_headings(), @range_rows()),
-  ])
-
-  sections.join("\n")
+pub fn Report.reported_untraced(self, stock: Stock) -> List<Untraced> {
+  @untraced.filter(found => not stock.has(@cut.clips[found.clip]))
 }
 
-// The ranges as a CSV file. No cell of it can run as a formula in a spreadsheet.
-pub fn Report.ranges_csv(self) -> Text {
-  var writer = csv.Writer.for_people(',', line_ending: :lf)
-  writer.write_row(@range_headings().split(',').map(heading => heading.lower_ascii()))
-  for row in @range_rows() { writer.write_row(row) }
-  "\u{feff}{writer.take_text()}"  // Without the byte-order mark, Excel garbles Korean.
-}
-
-fn section(title: Str, headings: Str, rows: [List<Text>]) -> Text {
-  if rows.is_empty() { return "{title}: none\n" }
-  var cells: List<List<Text>> = [headings.split(',').map(heading => "{heading}")]
-  for row in rows { cells.push(row.map(cell => cell.replace("\n", " "))) }
-  indented = unicode.format_table(cells, []).lines().map(line => "  {line.trim_end()}\n")
-  "{title}: {rows.size}\n{indented.join("")}"
-}
-
-// From `column` on, the row has the card, and the span's in and out as that card counts them.
-spec fn names_place(row: [Text], column: Size, cut: Cut, card: Text, span: Span) -> Bool {
-  cut.countings.get(card) is some(counting)
-    and column + 3 <= row.size
-    and row[column] == card
-    and row[column + 1] == counting.format(span.start)
-    and row[column + 2] == counting.format(span.end)
-}
-
-fn Report.faulty_rows(self) -> List<List<Text>> {
-  claim result.size == @faulty.size
-  claim every at, found in @faulty {
-    names_place(result[at], 6, @cut, @log.takes[found.take_at].card, found.span)
-  }
-
-  @faulty.map(found => {
-    clip = @cut.clips[found.clip]
-    one = @log.takes[found.take_at]
-    event: List<Text> = [clip.event, clip.track, @cut.program_counting.format(clip.program_in)]
-    event + slate(one) + @place(one.card, found.span) + [one.note]
-  })
-}
-
-fn Report.left_out_rows(self) -> List<List<Text>> {
-  claim result.size == @left_out.size
-  claim every at, scene in @left_out { result[at].first() == scene.name }
-
-  @left_out.map(scene => [scene.name, "{scene.take_count}"])
-}
-
-fn Report.unlogged_rows(self, stock: Stock) -> List<List<Text>> {
-  @unlogged(stock).map(found => @place(found.card, found.span) + [@events(found.clips)])
-}
-
-// A reel that no card fits is still a card of its own, so it isn't listed.
-fn Report.untraced_rows(self, stock: Stock) -> List<List<Text>> {
-  var rows = List<List<Text>>()
-  for clip in @cut.clips {
-    name = clip.name else continue
-    if stock.has(clip) { continue }
-    if clip.cards_that_fit.size > 1 or (input.is_auxiliary(clip.reel) and not clip.is_traced()) {
-      rows.push([clip.event, "{clip.line}", name.written, clip.cards_that_fit.join(" ")])
-    }
-  }
-
-  rows
-}
-
-fn Report.doubt_rows(self, stock: Stock) -> List<List<Text>> {
-  @usage.clips_in_doubt.filter(at => not stock.has(@cut.clips[at])).map(at => {
-    clip = @cut.clips[at]
-    [clip.event, "{clip.line}", if clip.is_traced() { clip.card() } else { clip.reel }]
-  })
-}
-
-fn Report.take_rows(self, stock: Stock) -> List<List<Text>> {
-  @reported_matches(stock).chunks_by(found => found.take_at).map(of_take => {
-    one = @log.takes[of_take[0].take_at]
-    status = if one.is_faulty { "faulty" } else { "ok" }
-    slate(one) + [one.card, status, @events(of_take.map(found => found.clip))]
-  })
-}
-
-fn Report.range_headings(self) -> Text {
-  "Card,In,Out,Frames,Scene,Shot,Take{if @log.has_clip_column { ",Clip" } else { "" }}"
-}
-
-fn Report.range_rows(self) -> List<List<Text>> {
-  claim result.size == @ranges.size
-  claim every at, range in @ranges { names_place(result[at], 0, @cut, range.card, range.span) }
-
-  @ranges.map(range => {
-    from: List<Text> = if range.take_at is some(at) { slate(@log.takes[at]) } else { ["", "", ""] }
-    var row = @place(range.card, range.span) + ["{range.span.size()}"] + from
-    if @log.has_clip_column {
-      row.push(if range.take_at is some(at) { @log.takes[at].file } else { "" })
-    }
-
-    row
-  })
-}
-
-fn slate(one: Take) -> List<Text> { [one.scene, one.shot, one.number] }
-
-fn Report.place(self, card: Str, span: Span) -> List<Text> {
-  counting =
-    @cut.countings.get(card) else panic("the cut has a counting for each card that it uses")
-  [card, counting.format(span.start), counting.format(span.end)]
-}
-
-// The numbers of those clips' events, once for an event of several lines.
-fn Report.events(self, clips: [Size]) -> Text {
-  var numbers = clips.map(at => @cut.clips[at].event)
-  numbers.dedup()
-  numbers.join(" ")
+pub fn Report.reported_unclear(self, stock: Stock) -> List<Size> {
+  @usage.clips_in_doubt.filter(at => not stock.has(@cut.clips[at]))
 }

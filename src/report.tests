@@ -3,6 +3,7 @@
 // timecodes by ticking a clock.
 import csv
 import random
+import ./layout
 
 // The true rate is in thousandths of a frame each second.
 table Format  | label: Str | per_second: Int | thousandths: Int | skipped: Int {
@@ -406,10 +407,10 @@ fn check_against_model(episode: Episode) {
   labels = tick(format, episode.turn.minute, origin + 150 + 18 * (takes.size + lines.size))
   report = report_of(episode, lines, takes, labels)
   stock = if episode.stock_card is some(card) { stock_of("{card.name}*") } else { Stock.empty() }
-  text = report.text(stock)
+  text = layout.text(report, stock)
 
   var listed = Map<(Text, Int), Text>()  // from a card and a frame to the take's number
-  for row in csv.rows(report.ranges_csv(), ',')[1..] {
+  for row in csv.rows(layout.ranges_csv(report), ',')[1..] {
     start = labels.find(row[1]) else panic("{row[1]} is far from every shot")
     size = row[3].to_int() else panic("the length is a number")
     expect labels[start + size] == row[2]
@@ -463,7 +464,7 @@ fn check_against_model(episode: Episode) {
   }))
 
   // No range could have been joined to one before it, unless the card's day ends between them.
-  for row in csv.rows(report.ranges_csv(), ',')[1..] {
+  for row in csv.rows(layout.ranges_csv(report), ',')[1..] {
     start = labels.find(row[1]) else panic("it was found above")
     expect kept.get((row[0], start - 1)) != row[6] or (episode.turn is :midnight and row[6] == "")
   }
@@ -606,9 +607,9 @@ test "stock lines might as well be missing, apart from the ranges, scenes and fa
     2,1,B,{labels[30]},{labels[34]},NG
     """
   report = Report.read(whole, log, :fps_24, 2)
-  text = report.text(stock_of("*.wav"))
-  with_all = report.text(Stock.empty())
-  with_others = Report.read(without, log, :fps_24, 2).text(Stock.empty())
+  text = layout.text(report, stock_of("*.wav"))
+  with_all = layout.text(report, Stock.empty())
+  with_others = layout.text(Report.read(without, log, :fps_24, 2), Stock.empty())
   for title in ["Uses of faulty", "Scenes left out", "Ranges to keep"] {
     expect section_of(text, title) == section_of(with_all, title)
   }
