@@ -4,25 +4,23 @@ import printf
 import unicode
 import ./edl { Cut }
 import ./findings { Match, Unlogged, Untraced }
-import ./report { Report }
+import ./report { Report, Selection }
 import ./shooting_log { Take }
 import ./spans { Span }
-import ./stock { Stock }
 
 type Table { title: Text, headings: List<Text>, rows: List<List<Text>> }
   claim every row in @rows { row.size == @headings.size }
 
-pub fn text(report: Report, stock: Stock) -> Text {
+pub fn text(report: Report, selection: Selection) -> Text {
   var tables: List<Table> = [
     faulty_table(report),
     left_out_table(report),
-    unlogged_table(report, report.unlogged(stock)),
+    unlogged_table(report, selection.unlogged),
   ]
 
-  untraced = report.reported_untraced(stock)
-  if not untraced.is_empty() { tables.push(untraced_table(report, untraced)) }
-  tables.push(unclear_table(report, report.reported_unclear(stock)))
-  tables.push(takes_table(report, report.reported_matches(stock)))
+  if not selection.untraced.is_empty() { tables.push(untraced_table(report, selection.untraced)) }
+  tables.push(unclear_table(report, selection.unclear_clips))
+  tables.push(takes_table(report, selection.matches))
   tables.push(ranges_table(report))
   "{first_line(report)}\n\n{tables.map(one => one.section()).join("\n")}"
 }

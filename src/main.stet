@@ -4,7 +4,7 @@ import io
 import system
 import ./input { Mistake }
 import ./layout
-import ./report { Report }
+import ./report { Report, Selection }
 import ./stock { Stock }
 import ./timecode { Rate }
 
@@ -77,10 +77,10 @@ fn save_ranges(found: Report, out: cli.File, options: Options) {
   }
 }
 
-fn print_report(found: Report, stock: Stock) {
-  claim if succeeds { io.printed() == layout.text(found, stock).bytes }
+fn print_report(found: Report, selection: Selection) {
+  claim if succeeds { io.printed() == layout.text(found, selection).bytes }
 
-  io.with_stdout(print => print(layout.text(found, stock))) catch e {
+  io.with_stdout(print => print(layout.text(found, selection))) catch e {
     fail Failure.lost_output("the report is incomplete: {e.text()}")
   }
 }
@@ -95,8 +95,14 @@ fn run(options: Options) -> u8 {
     last read_report returned found and identical(shown, found)
   }
 
-  claim before print_report(_, passed_over) {
-    last read_stock returned stock and identical(passed_over, stock)
+  // What's printed is selected from that report, by the stock that was read.
+  claim before Report.select(whole, passed_over) {
+    (last read_report returned found and identical(whole, found))
+      and (last read_stock returned stock and identical(passed_over, stock))
+  }
+
+  claim before print_report(_, shown) {
+    last Report.select returned selection and identical(shown, selection)
   }
 
   claim if succeeds { print_report returned _ }
@@ -110,8 +116,10 @@ fn run(options: Options) -> u8 {
   stock = read_stock(options)
   found = read_report(options, rate)
   if options.out is some(out) { save_ranges(found, out, options) }
-  print_report(found, stock)
-  if found.needs_attention(stock) { 1 } else { 0 }
+
+  selection = found.select(stock)
+  print_report(found, selection)
+  if found.needs_attention(selection) { 1 } else { 0 }
 }
 
 fn complain(exit_code: u8, message: Str) -> u8 {

@@ -1,5 +1,6 @@
-// Joins a cut with its log. layout.stet words the result.
-part report_proofs
+// Joins a cut with its log. selection.stet then passes over the stock lines, and layout.stet words
+// the result.
+part report_proofs, selection
 
 import ./edl { Cut }
 import ./findings { Match, Scene, Unlogged, Untraced }
@@ -131,93 +132,4 @@ fn Report.new(take cut: Cut, take log: ShootingLog, rate: Rate, spare: Size) -> 
 
   untraced = findings.untraced(cut)
   Report { cut, log, usage: used, matches, faulty, left_out, untraced, ranges, rate, spare }
-}
-
-// Leaving a scene out is the editor's choice, so it doesn't count.
-pub fn Report.needs_attention(self, stock: Stock) -> Bool {
-  claim result == (not @faulty.is_empty() or not @unlogged(stock).is_empty())
-
-  uses = @uses_apart_from(stock)
-  not @faulty.is_empty() or @ranges.any(range => not findings.unlogged_in(range, uses).is_empty())
-}
-
-fn Report.uses_apart_from(self, stock: Stock) -> List<Use> {
-  claim every use in @usage.uses { stock.has(@cut.clips[use.clip]) or result.has(use) }
-  claim every use in result { @usage.uses.has(use) and not stock.has(@cut.clips[use.clip]) }
-
-  @usage.uses.filter(use => not stock.has(@cut.clips[use.clip]))
-}
-
-pub fn Report.unlogged(self, stock: Stock) -> List<Unlogged> {
-  // A take that's missing from the log is never hidden by a stock line that has the same frames.
-  claim every at, clip in @cut.clips {
-    stock.has(clip) or rules.reports_unlogged(result, @cut, @log.takes, @rate, at)
-  }
-
-  // No frame is there because of a stock line, and no stock line is named.
-  claim every found in result {
-    every frame: Int {
-      if holds(found.span, frame) {
-        not keep.is_logged(@log.takes, found.card, frame) and any at, clip in @cut.clips {
-          not stock.has(clip)
-            and usage.accounts_for(@cut, @rate, @usage.clips_in_doubt, at, found.card, frame)
-        }
-      }
-    }
-  }
-
-  claim every found in result {
-    every at in found.clips { at < @cut.clips.size and not stock.has(@cut.clips[at]) }
-  }
-
-  uses = @uses_apart_from(stock)
-  all = @ranges.flat_map(range => findings.unlogged_in(range, uses))
-  prove every use in uses {
-    every frame: Int {
-      if holds(use.span, frame) {
-        keep.is_logged(@log.takes, use.card, frame)
-          or findings.has_unlogged(all, use.card, frame, use.clip)
-      }
-    }
-  }
-
-  prove every at, clip in @cut.clips {
-    if not stock.has(clip) { rules.reports_unlogged(all, @cut, @log.takes, @rate, at) }
-  } by {
-    unlogged_is_reported(@cut, @log.takes, @rate, @usage, all, at)
-  }
-
-  prove every found in all {
-    every frame: Int {
-      if holds(found.span, frame) { keep.is_used(uses, found.card, frame) }
-    }
-  }
-
-  prove every use in uses {
-    usage.is_sound(use, @cut, @log.takes, @rate, @usage.clips_in_doubt)
-  }
-
-  all
-}
-
-// Every use of a faulty take has to be reported, even a stock line's.
-pub fn Report.reported_matches(self, stock: Stock) -> List<Match> {
-  claim every found in @faulty { result.has(found) }
-  claim every found in @matches { stock.has(@cut.clips[found.clip]) or result.has(found) }
-  claim every found in result {
-    @matches.has(found)
-      and (@log.takes[found.take_at].is_faulty or not stock.has(@cut.clips[found.clip]))
-  }
-
-  @matches.filter(
-    found => @log.takes[found.take_at].is_faulty or not stock.has(@cut.clips[found.clip])
-  )
-}
-
-pub fn Report.reported_untraced(self, stock: Stock) -> List<Untraced> {
-  @untraced.filter(found => not stock.has(@cut.clips[found.clip]))
-}
-
-pub fn Report.reported_unclear(self, stock: Stock) -> List<Size> {
-  @usage.clips_in_doubt.filter(at => not stock.has(@cut.clips[at]))
 }

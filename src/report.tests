@@ -407,7 +407,8 @@ fn check_against_model(episode: Episode) {
   labels = tick(format, episode.turn.minute, origin + 150 + 18 * (takes.size + lines.size))
   report = report_of(episode, lines, takes, labels)
   stock = if episode.stock_card is some(card) { stock_of("{card.name}*") } else { Stock.empty() }
-  text = layout.text(report, stock)
+  selection = report.select(stock)
+  text = layout.text(report, selection)
 
   var listed = Map<(Text, Int), Text>()  // from a card and a frame to the take's number
   for row in csv.rows(layout.ranges_csv(report), ',')[1..] {
@@ -499,7 +500,7 @@ fn check_against_model(episode: Episode) {
     == unclear
       .filter(line => line.card is not none and line.card != episode.stock_card)
       .map(line => "{line.event}")
-  expect report.needs_attention(stock) == (not faulty.is_empty() or not unlogged.is_empty())
+  expect report.needs_attention(selection) == (not faulty.is_empty() or not unlogged.is_empty())
 }
 
 test "a report matches a frame-by-frame model" (episode: Episode) { check_against_model(episode) }
@@ -585,6 +586,8 @@ test "an episode with a card of stock matches the model" (
   })
 }
 
+fn text_with_no_stock(report: Report) -> Text { layout.text(report, report.select(Stock.empty())) }
+
 // Here stock lines share their cards with others. Each is a plain cut, which acts on no other line.
 test "stock lines might as well be missing, apart from the ranges, scenes and faulty takes" (
   seed: u32,
@@ -607,9 +610,10 @@ test "stock lines might as well be missing, apart from the ranges, scenes and fa
     2,1,B,{labels[30]},{labels[34]},NG
     """
   report = Report.read(whole, log, :fps_24, 2)
-  text = layout.text(report, stock_of("*.wav"))
-  with_all = layout.text(report, Stock.empty())
-  with_others = layout.text(Report.read(without, log, :fps_24, 2), Stock.empty())
+  selection = report.select(stock_of("*.wav"))
+  text = layout.text(report, selection)
+  with_all = text_with_no_stock(report)
+  with_others = text_with_no_stock(Report.read(without, log, :fps_24, 2))
   for title in ["Uses of faulty", "Scenes left out", "Ranges to keep"] {
     expect section_of(text, title) == section_of(with_all, title)
   }
@@ -621,6 +625,6 @@ test "stock lines might as well be missing, apart from the ranges, scenes and fa
   expect rows_of(text, "Takes used")
     == rows_of(with_others, "Takes used").filter(row => row[3] == "ok")
       + rows_of(with_all, "Takes used").filter(row => row[3] == "faulty")
-  expect report.needs_attention(stock_of("*.wav"))
+  expect report.needs_attention(selection)
     == (rows_of(text, "Uses of faulty").size + rows_of(text, "Used, but").size > 0)
 }
