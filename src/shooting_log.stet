@@ -3,7 +3,7 @@ part overlaps
 
 import unicode
 import ./input { Mistake, mistake }
-import ./log_rows { Row, Sheet }
+import ./log_rows { Column, Row, Sheet }
 import ./spans { Span }
 import ./timecode { Counting, Rate, is_written_as_drop_frame }
 
@@ -38,34 +38,30 @@ pub spec fn has_its_scenes(log: ShootingLog) -> Bool {
 // non-drop, which has every timecode.
 pub type WrittenLog {
   pub readonly as_non_drop: ShootingLog,
-  times: List<WrittenTimes>,  // for each take
+  take_rows: List<Row>,  // the one that each take came from
 }
   claim has_its_scenes(@as_non_drop)
-  claim @times.size == @as_non_drop.takes.size
-
-// A take's in and out cells.
-type WrittenTimes { start: Text, end: Text }
+  claim @take_rows.size == @as_non_drop.takes.size
 
 pub fn parse(text: Str, rate: Rate) -> WrittenLog {
   claim if succeeds { takes_are_apart(result.as_non_drop.takes) }
 
   Sheet { rows, has_clip_column } = log_rows.read(text)
   var log = ShootingLog { scenes: Map(), takes: [], has_clip_column }
-  var all_times = List<WrittenTimes>()
-  for row in rows {
+  var take_rows = List<Row>()
+  for row in take rows {
     scene = row.cell(:scene)
     if scene.is_empty() { fail mistake(row.line, "the scene is missing") }
     _ = log.scenes.get_or_insert(scene_key(scene), scene)
     if row.is_scene_alone() { continue }
 
-    times = WrittenTimes { start: row.cell(:start), end: row.cell(:end) }
-    log.takes.push(read_take(row, times, rate))
-    all_times.push(times)
+    log.takes.push(read_take(row, rate))
+    take_rows.push(row)
   }
 
   if log.scenes.is_empty() { fail Mistake { line: none, message: "there are no takes" } }
   check_takes_are_apart(log.takes, rate, Map())
-  WrittenLog { as_non_drop: log, times: all_times }
+  WrittenLog { as_non_drop: log, take_rows }
 }
 
 // `countings` says how the cut counts the frames of each card that it uses.
@@ -74,23 +70,24 @@ pub fn WrittenLog.counted(take self, rate: Rate, countings: Map<Text, Counting>)
   claim if succeeds { fit_in_a_day(result.takes, rate, countings) }
   claim if succeeds { has_its_scenes(result) }
 
-  WrittenLog { as_non_drop, times } = take self
+  WrittenLog { as_non_drop, take_rows } = take self
   var log = as_non_drop
-  for at, written in times {
+  for at, row in take_rows {
     edit one = log.takes[at]
     counting = countings.get(one.card) else continue
-    if written.is_drop_frame() and not counting.is_drop_frame() {
+    is_marked = [Column.start, :end].any(column => is_written_as_drop_frame(row.cell(column)))
+    if is_marked and not counting.is_drop_frame() {
       fail mistake(one.line, "card {one.card} is drop-frame here, but non-drop in the edit list")
     }
 
-    one.span = written.span(counting, one.line)
+    one.span = read_span(row, counting)
   }
 
   check_takes_are_apart(log.takes, rate, countings)
   log
 }
 
-fn read_take(row: Row, times: WrittenTimes, rate: Rate) -> Take {
+fn read_take(row: Row, rate: Rate) -> Take {
   claim if succeeds { result.scene == row.cell(:scene) }
 
   Take {
@@ -99,7 +96,7 @@ fn read_take(row: Row, times: WrittenTimes, rate: Rate) -> Take {
     shot: row.cell(:shot),
     number: row.cell(:number),
     card: read_card(row),
-    span: times.span(rate.plain, row.line),
+    span: read_span(row, rate.plain),
     is_faulty: is_faulty(row),
     note: row.cell(:note),
     file: row.cell(:file),
@@ -119,14 +116,10 @@ fn read_card(row: Row) -> Text {
   card
 }
 
-fn WrittenTimes.span(self, counting: Counting, line: Int) -> Span {
-  start = input.frame(counting, @start, line)
-  end = start + counting.length(start, input.frame(counting, @end, line))
-  spans.between(start, end) else fail mistake(line, "the take's out isn't after its in")
-}
-
-fn WrittenTimes.is_drop_frame(self) -> Bool {
-  is_written_as_drop_frame(@start) or is_written_as_drop_frame(@end)
+fn read_span(row: Row, counting: Counting) -> Span {
+  start = input.frame(counting, row.cell(:start), row.line)
+  end = start + counting.length(start, input.frame(counting, row.cell(:end), row.line))
+  spans.between(start, end) else fail mistake(row.line, "the take's out isn't after its in")
 }
 
 // Any other word is refused, since it might mean that the take is faulty.
