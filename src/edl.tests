@@ -217,18 +217,18 @@ test "REEL x IS CLIP y is ignored, but other lines that start with REEL are refu
 }
 
 // A line's source times, as frame numbers from 10:01:00:00, whether or not those are skipped.
-type Side { is_drop: Bool, start: Int, end: Int }
+type ModelSide { is_drop: Bool, start: Int, end: Int }
 
 fn label_at(number: Int, rate: Rate) -> Text {
   rate.plain.format(601 * 60 * rate.plain.per_second + number)
 }
 
-fn Side.skips(self, number: Int, rate: Rate) -> Bool {
+fn ModelSide.skips(self, number: Int, rate: Rate) -> Bool {
   @is_drop and 0 <= number < rate.plain.per_second / 15
 }
 
 // How many frames an M2 timecode is from the line, if it isn't at its source in.
-fn Side.gap(self, number: Int, rate: Rate) -> Int {
+fn ModelSide.gap(self, number: Int, rate: Rate) -> Int {
   if number == @start { return -1 }
   (from, to) = if number < @start { (number, @start) } else { (@end, number) }
   var frames = 0
@@ -246,8 +246,8 @@ test "an M2 line is about the nearer side, and only that side has to have its ti
   for first in places {
     for second in places {
       sides = [
-        Side { is_drop: first_is_drop, start: first.0, end: first.1 },
-        Side { is_drop: second_is_drop, start: second.0, end: second.1 },
+        ModelSide { is_drop: first_is_drop, start: first.0, end: first.1 },
+        ModelSide { is_drop: second_is_drop, start: second.0, end: second.1 },
       ]
       if sides.any(side => side.skips(side.start, rate)) { continue }
       for number in [-1, 0, 1, 3, 4] { expect_nearer_side(sides, number, rate) }
@@ -255,7 +255,19 @@ test "an M2 line is about the nearer side, and only that side has to have its ti
   }
 }
 
-fn expect_nearer_side(sides: [Side], number: Int, rate: Rate) {
+test "a drop-frame line that could start just after a skipped M2 timecode is as near as can be" {
+  list = """
+    1 AX V C 10:01:00;03 10:01:00;03 01:00:00;00 01:00:00;00
+    1 AX V D 012 10:01:00:01 10:01:00:09 01:00:00;00 01:00:00;08
+    M2 AX -030.0 10:01:00:00
+    """
+  expect parse(list, :fps_30) fails Mistake {
+    line: some(3),
+    message: "there's no frame 10:01:00:00 in 30-frame drop-frame timecode",
+  }
+}
+
+fn expect_nearer_side(sides: [ModelSide], number: Int, rate: Rate) {
   var list = ""
   for at, side in sides {
     source = "{label_at(side.start, rate)} {label_at(side.end, rate)}"

@@ -4,53 +4,72 @@ part of edl
 type FramesPerSecond = Decimal(3)
 
 fn Reader.read_speed(edit self, words: [Str], line: Int) {
-  [_, written_reel, written_speed, written_entry] =
-    words else fail mistake(line, "an M2 line needs a reel, a speed and a timecode")
-  thousandths = read_thousandths(written_speed.trim_prefix("-"), @rate)
-    else fail mistake(line, "\"{written_speed}\" isn't a speed such as 048.0")
-  is_reverse = written_speed.starts_with("-")
-
-  reel = input.card_name(written_reel)
-  var candidates = List<Candidate>()
-  for at in event_start(@clips)..@clips.size {
-    invariant every candidate in candidates { is_fresh(candidate.clip) }
-
-    if @clips[at].reel != reel { continue }
-    var clip = @clips[at]
-    var refusal: Mistake? = none
-    frame = input.frame(clip.counting, written_entry, line) catch e {
-      refusal = e
-      clip.counting.frame_after_skipped(written_entry) else fail e
-    }
-
-    speed = Speed { entry: clip.nearest(frame), thousandths, is_reverse }
-    clip.add_speed(speed)
-
-    // A clip can't start on a timecode that it skips, and gives way to one that's as near.
-    distance = clip.distance_to(speed)
-    rank = if refusal is none { (distance, false) } else { (max(distance, 1), true) }
-    candidates.push(Candidate { at, rank, clip, refusal })
-  }
-
-  // Both sides of a dissolve may be on one card, and then only the timecode tells them apart.
-  least = candidates.map(candidate => candidate.rank).min()
-    else fail mistake(line, "the event above this M2 line doesn't use reel {reel}")
-  candidates.retain(candidate => candidate.rank == least)
-  for candidate in candidates {
-    invariant every clip in @clips { is_fresh(clip) }
-
-    if candidate.refusal is some(e) { fail e }
-    @clips[candidate.at] = candidate.clip
-    if candidates.size > 1 { @clips[candidate.at].is_speed_unsure = true }
+  sides = M2Line.read(words, @rate, line).choose_sides(@clips)
+  for side in sides {
+    edit clip = @clips[side.at]
+    clip.add_speed(side.speed)
+    if sides.size > 1 { clip.is_speed_unsure = true }
   }
 }
 
-// A clip that an M2 line may be about, as it would be with that speed.
-type Candidate {
+// `entry` is still text, since which frame it names depends on how a clip is counted.
+type M2Line { line: Int, reel: Text, thousandths: Size, is_reverse: Bool, entry: Text }
+
+fn M2Line.read(words: [Str], rate: Rate, line: Int) -> M2Line {
+  [_, reel, speed, entry] =
+    words else fail mistake(line, "an M2 line needs a reel, a speed and a timecode")
+  thousandths = read_thousandths(speed.trim_prefix("-"), rate)
+    else fail mistake(line, "\"{speed}\" isn't a speed such as 048.0")
+  is_reverse = speed.starts_with("-")
+  M2Line { line, reel: input.card_name(reel), thousandths, is_reverse, entry }
+}
+
+// Both sides of a dissolve may be on one reel, and then only the timecode tells them apart. The
+// line is about the side that can start there, or else the nearer, and is tried on all that fit as
+// well.
+fn M2Line.choose_sides(self, clips: [Clip]) -> List<Side> {
+  var sides = List<Side>()
+  for at in event_start(clips)..clips.size {
+    if clips[at].reel == @reel { sides.push(@side(at, clips[at])) }
+  }
+
+  starting = sides.filter(side => side.can_start and side.has_timecode)
+  if not starting.is_empty() { return starting }
+
+  nearest = sides.min_by(side => side.gap)
+    else fail mistake(@line, "the event above this M2 line doesn't use reel {@reel}")
+
+  // A timecode that drop-frame skips goes to a non-drop side, unless a drop-frame one is nearer.
+  chosen = sides.filter(side => side.gap == nearest.gap and side.has_timecode)
+  if chosen.is_empty() {
+    fail mistake(@line, clips[nearest.at].counting.no_such_frame(@entry))
+  }
+
+  chosen
+}
+
+// How an M2 line fits the clip at `at`. If that clip skips the timecode, it's judged by the next
+// frame.
+type Side {
   at: Size,
-  rank: (Int, Bool),  // its distance to the M2 timecode, and whether it skips that
-  clip: Clip,
-  refusal: Mistake?,  // for a timecode that it skips, if the line turns out to be about it
+  speed: Speed,
+  has_timecode: Bool,
+  can_start: Bool,
+  gap: Int,  // from the frame to the clip's source times, or 0 if it can start there
+}
+
+fn M2Line.side(self, at: Size, clip: Clip) -> Side {
+  after_skipped = clip.counting.frame_after_skipped(@entry)
+  frame = clip.nearest(after_skipped else input.frame(clip.counting, @entry, @line))
+  speed = Speed { entry: frame, thousandths: @thousandths, is_reverse: @is_reverse }
+  source_out = clip.source_in + clip.source_length_at(speed)
+  (low, high) = (min(clip.source_in, source_out), max(clip.source_in, source_out))
+
+  // A reversed clip may have its source times in rising order, and then it starts at its out.
+  starts_at_out = @is_reverse and source_out == high and high - 1 <= frame <= high
+  can_start = frame == clip.source_in or starts_at_out
+  gap = if can_start { 0 } else { max(max(low - frame, frame - high), 0) }
+  Side { at, speed, has_timecode: after_skipped is none, can_start, gap }
 }
 
 // Unless an M2 line is surely the clip's own, lengths that differ may be what gives its speed.
@@ -101,8 +120,6 @@ fn Clip.with_speeds_of(self, lenders: [Clip]) -> Clip {
   Clip { ..self, speeds: borrowed.keys(), is_speed_unsure: true }
 }
 
-// A reversed clip's source out may be before its in. If midnight lies between them, the out seems
-// to be most of a day later, and only the M2 line shows that it isn't.
 fn Clip.add_speed(edit self, speed: Speed) {
   spec day_length = (old @counting).frames_per_day()
   claim @source_length == old @source_length or @source_length == old @source_length - day_length
@@ -111,10 +128,15 @@ fn Clip.add_speed(edit self, speed: Speed) {
   }
 
   @speeds.push_unique(speed)
+  @source_length = @source_length_at(speed)
+}
+
+// A reversed clip's source out may be before its in. If midnight lies between them, the out seems
+// to be most of a day later, and only the M2 line shows that it isn't.
+fn Clip.source_length_at(self, speed: Speed) -> Int {
   day = @counting.frames_per_day()
-  if speed.is_reverse and @source_length > day / 2 and @is_under_half_a_day(speed) {
-    @source_length -= day
-  }
+  is_day_before = speed.is_reverse and @source_length > day / 2 and @is_under_half_a_day(speed)
+  if is_day_before { @source_length - day } else { @source_length }
 }
 
 // Whether the clip takes at most 12 hours of both the program and, at that speed, its source.
@@ -144,13 +166,4 @@ fn read_thousandths(text: Str, rate: Rate) -> Size? {
 fn Clip.nearest(self, frame: Int) -> Int {
   day = @counting.frames_per_day()
   @source_in + (frame - @source_in + day / 2).floor_mod(day) - day / 2
-}
-
-// This is 0 only where the clip could start at that speed, and 1 anywhere else between the source
-// times. A reversed clip may have them in rising order, and then it starts at its out.
-fn Clip.distance_to(self, speed: Speed) -> Int {
-  (low, high) = @source_bounds()
-  frame = speed.entry
-  starts_at_out = speed.is_reverse and @source_length >= 0 and high - 1 <= frame <= high
-  if frame == @source_in or starts_at_out { 0 } else { 1 + max(max(low - frame, frame - high), 0) }
 }

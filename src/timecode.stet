@@ -69,6 +69,8 @@ pub fn Counting.frame_at(self, timecode: Timecode) -> Int? {
 
 // If the text is a timecode that drop-frame counting skips, the next frame.
 pub fn Counting.frame_after_skipped(self, text: Str) -> Int? {
+  if not @is_drop_frame() { return none }
+
   timecode = try Timecode.read(text)
   if timecode.frames >= @dropped or @frame_at(timecode) is not none { return none }
   @frame_at(Timecode { ..timecode, frames: @dropped })
@@ -111,10 +113,13 @@ pub data BadTimecode { message: Text }
 pub fn Counting.parse(self, text: Str) -> Int {
   timecode = Timecode.read(text)
     else fail BadTimecode { message: "\"{text}\" isn't a timecode such as 10:04:30:12" }
+  @frame_at(timecode) else fail BadTimecode { message: @no_such_frame(text) }
+}
+
+// The message for a timecode that this counting doesn't have.
+pub fn Counting.no_such_frame(self, text: Str) -> Text {
   kind = if @is_drop_frame() { "drop-frame" } else { "non-drop" }
-  @frame_at(timecode) else fail BadTimecode {
-    message: "there's no frame {text} in {@per_second}-frame {kind} timecode",
-  }
+  "there's no frame {text} in {@per_second}-frame {kind} timecode"
 }
 
 pub spec fn elapsed(counting: Counting, start: Int, end: Int) -> Int {
