@@ -150,7 +150,7 @@ spec fn is_fresh(clip: Clip) -> Bool {
 pub fn parse(text: Str, rate: Rate) -> EditList {
   var reader = Reader { rate }
   for index, line in text.lines() { reader.read_line(line.trim(), index + 1) }
-  reader.end_event()
+  reader.name_event_lines()
 
   Reader { title, program_counting, clips, .. } = take reader
   counting = program_counting else fail Mistake { line: none, message: "there are no events" }
@@ -204,7 +204,7 @@ fn Reader.read_clip(edit self, words: [Str], line: Int) {
   clip = Clip {
     line,
     event: words[0],
-    reel: input.card_name(words[1]),
+    reel: input.normalize(words[1]),
     name: name_from_reel(words[1]),
     role: read_role(edit_type),
     track: words[2],
@@ -224,7 +224,7 @@ fn Reader.read_clip(edit self, words: [Str], line: Int) {
   }
 
   @check_program_counting(program_counting, line)
-  if @clips.last()?.event != clip.event { @end_event() }
+  if @clips.last()?.event != clip.event { @name_event_lines() }
   @clips.push(clip)
 }
 

@@ -1,7 +1,7 @@
 // Which cards fit a line, in the terms that the claims use. None of this runs.
 part of tracing
 
-spec fn is_logged(takes: [Take], card: Text) -> Bool {
+spec fn is_logged_card(takes: [Take], card: Text) -> Bool {
   any one in takes { one.card == card }
 }
 
@@ -33,13 +33,13 @@ spec fn begins(card: [u8], name: [u8]) -> Bool {
 
 spec fn is_in_name(card: Text, takes: [Take], key: Text) -> Bool {
   opaque
-  is_logged(takes, card) and begins(file_key(card).bytes, key.bytes)
+  is_logged_card(takes, card) and begins(file_key(card).bytes, key.bytes)
 }
 
 pub spec fn fits(card: Text, clip: Clip, takes: [Take], rate: Rate) -> Bool {
   opaque
   name = clip.name else return false
-  if name.has_rival or is_logged(takes, clip.reel) { return false }
+  if name.has_rival or is_logged_card(takes, clip.reel) { return false }
 
   key = file_key(name.written)
   frames = source_frames(clip)

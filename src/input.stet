@@ -18,13 +18,13 @@ pub fn decode(bytes: [u8]) -> Text {
   text.trim_prefix("\u{feff}").trim_suffix("\u{1a}").replace("\r\n", "\n").replace("\r", "\n")
 }
 
-// The one spelling of a card's name. A Mac writes Hangul as separate letters, and Windows as
-// syllables, so this composes them.
-pub fn card_name(written: Str) -> Text { unicode.nfc(unicode.trim(written)).upper_ascii() }
+// The one spelling of a reel, a card, a file's name or an entry of --stock. A Mac writes Hangul as
+// separate letters, and Windows as syllables, so this composes them.
+pub fn normalize(written: Str) -> Text { unicode.nfc(unicode.trim(written)).upper_ascii() }
 
 // How names, clips and cards are compared in tracing: as cards are, but without an extension.
 pub fn file_key(written: Str) -> Text {
-  name = card_name(written)
+  name = normalize(written)
   (stem, ending) = name.cut_last('.')
   if ending is some(text) and extensions.has(text) { stem } else { name }
 }
@@ -47,8 +47,8 @@ pub fn frame(counting: Counting, text: Str, line: Int) -> Int {
 
 expect decode("\u{feff}a\r\nb\rc\n\u{1a}") == "a\nb\nc\n"
 expect decode([0xbe, 0xc0]) fails Mistake { .. }
-expect card_name(" a001\u{3000}") == "A001"
-expect card_name("\u{1100}\u{1161}1") == "가1"
+expect normalize(" a001\u{3000}") == "A001"
+expect normalize("\u{1100}\u{1161}1") == "가1"
 
 test "an extension is a final dot and one of those listed, in either case" {
   expect file_key(" c1{each("", ".mov", ".R3D", ".braw", ".m2ts")} ") == "C1"

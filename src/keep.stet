@@ -10,7 +10,7 @@ pub spec fn is_used(uses: [Use], card: Text, frame: Int) -> Bool {
   any use in uses { use.card == card and holds(use.span, frame) }
 }
 
-pub spec fn is_logged(takes: [Take], card: Text, frame: Int) -> Bool {
+pub spec fn is_in_a_take(takes: [Take], card: Text, frame: Int) -> Bool {
   any one in takes { one.card == card and holds(one.span, frame) }
 }
 
@@ -40,7 +40,7 @@ pub spec fn is_needed(range: Range, uses: [Use], takes: [Take], spare: Int) -> B
   } else {
     every frame: Int {
       if holds(range.span, frame) {
-        is_used(uses, range.card, frame) and not is_logged(takes, range.card, frame)
+        is_used(uses, range.card, frame) and not is_in_a_take(takes, range.card, frame)
       }
     }
   }
@@ -110,7 +110,7 @@ proof fn apart_from_unlogged(a: Range, b: Range, uses: [Use], takes: [Take], spa
   claim are_separate(a, b)
 
   frame = max(a.span.start, b.span.start)
-  prove if a.card == b.card and holds(a.span, frame) { is_logged(takes, b.card, frame) }
+  prove if a.card == b.card and holds(a.span, frame) { is_in_a_take(takes, b.card, frame) }
 }
 
 spec fn is_in_its_take(range: Range, takes: [Take]) -> Bool {
@@ -166,7 +166,7 @@ fn in_take(uses: [Use], one: Take, spare: Size) -> List<Span> {
 fn outside_takes(uses: [Use], takes: [Take]) -> List<Range> {
   claim every use in uses {
     every frame: Int {
-      if holds(use.span, frame) and not is_logged(takes, use.card, frame) {
+      if holds(use.span, frame) and not is_in_a_take(takes, use.card, frame) {
         is_listed(result, use.card, frame)
       }
     }
@@ -181,7 +181,7 @@ fn outside_takes(uses: [Use], takes: [Take]) -> List<Range> {
     invariant every range in found { cards[..at].has(range.card) }
     invariant every i in 0..at {
       every frame: Int {
-        if is_used(uses, cards[i], frame) and not is_logged(takes, cards[i], frame) {
+        if is_used(uses, cards[i], frame) and not is_in_a_take(takes, cards[i], frame) {
           is_listed(found, cards[i], frame)
         }
       }
@@ -195,7 +195,7 @@ fn outside_takes(uses: [Use], takes: [Take]) -> List<Range> {
 
 fn unlogged(uses: [Use], takes: [Take], card: Text) -> List<Span> {
   claim every frame: Int {
-    covers(result, frame) == (is_used(uses, card, frame) and not is_logged(takes, card, frame))
+    covers(result, frame) == (is_used(uses, card, frame) and not is_in_a_take(takes, card, frame))
   }
 
   claim are_apart(result)

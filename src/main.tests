@@ -120,15 +120,17 @@ test "a list that can't be saved is an error" with scenarios {
 
 // A run that exits with 0, as these helpers need.
 const saving = "cut.edl log.csv --rate 29.97 --out keep.csv"
-const sound_cut = "1 A001 V C 10:00:05:00 10:00:09:00 01:00:00:00 01:00:04:00"
+const cut_of_a_good_take = "1 A001 V C 10:00:05:00 10:00:09:00 01:00:00:00 01:00:04:00"
 
 test "whatever fails, the list is the old one or the whole new one" with scenarios {
-  with_inputs(sound_cut, example_log, () => {
+  with_inputs(cut_of_a_good_take, example_log, () => {
     write_file("keep.csv", example_ranges)
     check_all_or_nothing(saving)
   })
 }
 
 test "two runs that write one list leave one of their lists" with scenarios {
-  with_inputs(sound_cut, example_log, () => { check_concurrent(saving, "{saving} --spare 0") })
+  with_inputs(cut_of_a_good_take, example_log, () => {
+    check_concurrent(saving, "{saving} --spare 0")
+  })
 }

@@ -24,7 +24,7 @@ fn read_role(edit_type: [Str]) -> Role {
 }
 
 fn name_from_reel(written: Str) -> Name? {
-  reel = input.card_name(written)
+  reel = input.normalize(written)
   if input.is_black(reel) or input.is_auxiliary(reel) { none } else { Name { written } }
 }
 
@@ -37,11 +37,11 @@ fn read_name(text: Str) -> (Text, Text)? {
 
 fn Reader.add_name(edit self, comment: Str, written: Str) {
   if written.is_empty() { return }
-  @names.get_or_insert(comment, Name { written }).allow_for(Name { written })
+  @names.get_or_insert(comment, Name { written }).mark_rival_unless_same_as(Name { written })
 }
 
 // A comment may be above or below the lines that it names, so they're named when the event ends.
-fn Reader.end_event(edit self) {
+fn Reader.name_event_lines(edit self) {
   start = event_start(@clips)
   transitions = @clips[start..].filter(clip => clip.role == :incoming)
   has_auxiliary_transition = transitions.any(clip => input.is_auxiliary(clip.reel))
@@ -55,15 +55,15 @@ fn Reader.end_event(edit self) {
       and not transitions.any(other => clip.shares_a_channel_with(other))
     clip.name = @names.get(clip.role.comment)
     if may_be_either_side and edit clip.name is some(name) {
-      name.allow_for(@names.get(Role.incoming.comment))
+      name.mark_rival_unless_same_as(@names.get(Role.incoming.comment))
     }
   }
 
   @names.clear()
 }
 
-// The line may be from the other source instead, which may have no name.
-fn Name.allow_for(edit self, other: Name?) {
+// The line may be from the other source instead. One that has no name counts as a rival too.
+fn Name.mark_rival_unless_same_as(edit self, other: Name?) {
   is_same = other is some(name)
     and not name.has_rival
     and input.file_key(name.written) == input.file_key(@written)

@@ -8,7 +8,7 @@ import ./timecode { Rate }
 
 pub data Playback {
   spans: List<Span>,  // They may run past midnight, but are each no longer than a day.
-  is_in_doubt: Bool,  // The clip can be read in two ways, and these are the frames of both.
+  is_unclear: Bool,   // The clip can be read in two ways, and these are the frames of both.
 }
 
 pub fn of(clip: Clip, rate: Rate) -> Playback {
@@ -38,7 +38,7 @@ pub fn of(clip: Clip, rate: Rate) -> Playback {
   // No frame counts that the clip's lines don't account for.
   claim if succeeds {
     every frame: Int {
-      if covers(result.spans, frame) { may_use(clip, rate, result.is_in_doubt, frame) }
+      if covers(result.spans, frame) { may_use(clip, rate, result.is_unclear, frame) }
     }
   }
 
@@ -46,9 +46,9 @@ pub fn of(clip: Clip, rate: Rate) -> Playback {
     every span in result.spans { span.end - span.start <= clip.counting.frames_per_day() }
   }
 
-  var found = List<Span>(), is_in_doubt = clip.is_speed_unsure or clip.speeds.size > 1
+  var found = List<Span>(), is_unclear = clip.is_speed_unsure or clip.speeds.size > 1
   for at, speed in clip.speeds {
-    invariant if clip.is_speed_unsure or clip.speeds.size > 1 { is_in_doubt }
+    invariant if clip.is_speed_unsure or clip.speeds.size > 1 { is_unclear }
 
     // Each speed so far has all its frames.
     invariant every i in 0..at {
@@ -63,7 +63,7 @@ pub fn of(clip: Clip, rate: Rate) -> Playback {
       if covers(found, frame) { may_play(clip, rate, frame) }
     }
 
-    invariant if not is_in_doubt {
+    invariant if not is_unclear {
       every frame: Int {
         if covers(found, frame) {
           any one in clip.speeds { is_near(clip, one, rate, frame) }
@@ -71,7 +71,7 @@ pub fn of(clip: Clip, rate: Rate) -> Playback {
       }
     }
 
-    invariant if not is_in_doubt and ends_as_written(clip) {
+    invariant if not is_unclear and ends_as_written(clip) {
       every frame: Int {
         if covers(found, frame) {
           any one in clip.speeds { is_reached(clip, one, rate, frame) }
@@ -81,21 +81,21 @@ pub fn of(clip: Clip, rate: Rate) -> Playback {
 
     reading = with_speed(clip, speed, rate)
     found.append(reading.spans)
-    if reading.is_in_doubt { is_in_doubt = true }
+    if reading.is_unclear { is_unclear = true }
   }
 
   if clip.speeds.is_empty() or clip.is_speed_unsure {
     (low, high) = clip.source_bounds()
     end = max(high, clip.source_in + clip.program_length) + clip.overrun
     if spans.between(low, end) is some(span) { found.push(span) }
-    if clip.source_length != clip.program_length { is_in_doubt = true }
+    if clip.source_length != clip.program_length { is_unclear = true }
   }
 
   if clip.has_implied_speed() and run_on(clip) is some(span) { found.push(span) }
 
   merged = spans.merge(found)
   if merged.any(span => span.size() > clip.counting.frames_per_day()) { fail too_long(clip) }
-  Playback { spans: merged, is_in_doubt }
+  Playback { spans: merged, is_unclear }
 }
 
 // What the clip plays under a transition, at the speed that its lengths imply. A part of a frame
@@ -132,13 +132,13 @@ fn with_speed(clip: Clip, speed: Speed, rate: Rate) -> Playback {
     }
   }
 
-  claim if succeeds and not result.is_in_doubt {
+  claim if succeeds and not result.is_unclear {
     every frame: Int {
       if covers(result.spans, frame) { is_near(clip, speed, rate, frame) }
     }
   }
 
-  claim if succeeds and not result.is_in_doubt and ends_as_written(clip) {
+  claim if succeeds and not result.is_unclear and ends_as_written(clip) {
     every frame: Int {
       if covers(result.spans, frame) { is_reached(clip, speed, rate, frame) }
     }
@@ -153,7 +153,7 @@ fn with_speed(clip: Clip, speed: Speed, rate: Rate) -> Playback {
   var found = List<Span>()
   if played(clip, speed, rate, agrees and clip.overrun == 0) is some(span) { found.push(span) }
   if has_source_out and written(clip, speed, rate, agrees) is some(span) { found.push(span) }
-  Playback { spans: found, is_in_doubt: has_source_out and not agrees }
+  Playback { spans: found, is_unclear: has_source_out and not agrees }
 }
 
 fn too_long(clip: Clip) -> input.Mistake {

@@ -1,9 +1,9 @@
-// What each clip of a list plays, as "CARD IN-OUT" in frames, with a ? if that's in doubt.
+// What each clip of a list plays, as "CARD IN-OUT" in frames, with a ? if that's unclear.
 fn plays(list: Str, rate: Rate = :fps_24) -> List<Text> {
   edl.parse(list, rate).clips.map(clip => {
     playback = of(clip, rate)
     runs = playback.spans.map(span => " {span.start}-{span.end}").join("")
-    "{clip.card()}{runs}{if playback.is_in_doubt { "?" } else { "" }}"
+    "{clip.card()}{runs}{if playback.is_unclear { "?" } else { "" }}"
   })
 }
 

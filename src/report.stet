@@ -33,7 +33,7 @@ pub type Report {
   claim every range in @ranges {
     every frame: Int {
       if holds(range.span, frame) {
-        rules.is_used_or_spare(range, frame, @cut, @log.takes, @rate, @usage.clips_in_doubt, @spare)
+        rules.is_used_or_spare(range, frame, @cut, @log.takes, @rate, @usage.unclear_clips, @spare)
       }
     }
   }
@@ -53,7 +53,7 @@ pub type Report {
     if one.is_faulty { rules.reports_take(@faulty, @cut, @log.takes, @rate, at) }
   }
   claim every found in @matches {
-    rules.is_true_use(found, @cut, @log.takes, @rate, @usage.clips_in_doubt)
+    rules.is_true_use(found, @cut, @log.takes, @rate, @usage.unclear_clips)
   }
   claim every found in @matches { found.clip < @cut.clips.size }
   claim every found in @faulty {

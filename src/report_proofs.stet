@@ -3,7 +3,9 @@ part of report
 
 // What usage.of claims.
 spec fn is_usage_of(used: Usage, cut: Cut, takes: [Take], rate: Rate) -> Bool {
-  (every use in used.uses { usage.is_sound(use, cut, takes, rate, used.clips_in_doubt) })
+  (every use in used.uses {
+    usage.is_justified(use, cut, takes, rate, used.unclear_clips)
+  })
     and every at in 0..cut.clips.size {
       every source: Int {
         if usage.is_shown(cut, rate, at, source) { usage.has_use(used.uses, cut, at, source) }
@@ -105,7 +107,7 @@ proof fn matches_are_right(cut: Cut, takes: [Take], rate: Rate, used: Usage, mat
 
   claim every at in 0..takes.size { rules.reports_take(matches, cut, takes, rate, at) }
   claim every found in matches {
-    rules.is_true_use(found, cut, takes, rate, used.clips_in_doubt)
+    rules.is_true_use(found, cut, takes, rate, used.unclear_clips)
   }
 }
 
@@ -147,7 +149,7 @@ proof fn frame_is_needed(
   require keep.is_needed(range, used.uses, takes, spare),
     holds(range.span, frame),
     Int.min_value() <= frame <= Int.max_value()
-  claim rules.is_used_or_spare(range, frame, cut, takes, rate, used.clips_in_doubt, spare)
+  claim rules.is_used_or_spare(range, frame, cut, takes, rate, used.unclear_clips, spare)
   claim cut.countings.get(range.card) is some(counting)
     and usage.is_in_day(takes, range.card, counting, frame)
 
@@ -157,7 +159,7 @@ proof fn frame_is_needed(
       use => use.card == one.card and keep.reaches(use.span, one.span, spare, frame)
     ) is some(use) {
       nearest = max(use.span.start, min(frame, use.span.end - 1))
-      prove usage.accounts_for(cut, rate, used.clips_in_doubt, use.clip, range.card, nearest)
+      prove usage.accounts_for(cut, rate, used.unclear_clips, use.clip, range.card, nearest)
     }
   }
 }
@@ -176,7 +178,7 @@ proof fn ranges_are_needed(
   claim every range in ranges {
     every frame: Int {
       if holds(range.span, frame) {
-        rules.is_used_or_spare(range, frame, cut, takes, rate, used.clips_in_doubt, spare)
+        rules.is_used_or_spare(range, frame, cut, takes, rate, used.unclear_clips, spare)
       }
     }
   } by {
@@ -210,7 +212,7 @@ proof fn unlogged_is_reported(
   require every use in used.uses {
     every frame: Int {
       if use.clip == at and holds(use.span, frame) {
-        keep.is_logged(takes, use.card, frame)
+        keep.is_in_a_take(takes, use.card, frame)
           or findings.has_unlogged(unlogged, use.card, frame, at)
       }
     }

@@ -2,7 +2,7 @@
 // Rules 8 and 9, about tracing, are in tracing.stet and fits.stet. None of this runs.
 import ./edl { Cut }
 import ./findings { Match, Scene, Unlogged }
-import ./keep { Range, is_listed, is_logged }
+import ./keep { Range, is_listed, is_in_a_take }
 import ./shooting_log { ShootingLog, Take, scene_key }
 import ./spans { holds }
 import ./timecode { Rate, is_same_time }
@@ -75,7 +75,7 @@ pub spec fn is_used_or_spare(
           and any at in 0..cut.clips.size { accounts_for(cut, rate, unclear, at, range.card, used) }
       }
   } else {
-    not is_logged(takes, range.card, frame)
+    not is_in_a_take(takes, range.card, frame)
       and any at in 0..cut.clips.size { accounts_for(cut, rate, unclear, at, range.card, frame) }
   }
 }
@@ -139,7 +139,7 @@ pub spec fn reports_unlogged(
       card = cut.clips[at].card()
       any frame: Int {
         is_same_time(cut.clips[at].counting, source, frame)
-          and (is_logged(takes, card, frame) or findings.has_unlogged(unlogged, card, frame, at))
+          and (is_in_a_take(takes, card, frame) or findings.has_unlogged(unlogged, card, frame, at))
       }
     }
   }

@@ -31,9 +31,9 @@ pub fn Report.select(self, stock: Stock) -> Selection {
   claim every found in result.unlogged {
     every frame: Int {
       if holds(found.span, frame) {
-        not keep.is_logged(@log.takes, found.card, frame) and any at, clip in @cut.clips {
+        not keep.is_in_a_take(@log.takes, found.card, frame) and any at, clip in @cut.clips {
           not stock.has(clip)
-            and usage.accounts_for(@cut, @rate, @usage.clips_in_doubt, at, found.card, frame)
+            and usage.accounts_for(@cut, @rate, @usage.unclear_clips, at, found.card, frame)
         }
       }
     }
@@ -50,7 +50,7 @@ pub fn Report.select(self, stock: Stock) -> Selection {
     ),
     unlogged: @unlogged(@usage.uses.filter(use => not is_stock[use.clip])),
     untraced: @untraced.filter(found => not is_stock[found.clip]),
-    unclear_clips: @usage.clips_in_doubt.filter(at => not is_stock[at]),
+    unclear_clips: @usage.unclear_clips.filter(at => not is_stock[at]),
   }
 }
 
@@ -68,8 +68,8 @@ fn Report.unlogged(self, uses: [Use]) -> List<Unlogged> {
   claim every found in result {
     every frame: Int {
       if holds(found.span, frame) {
-        not keep.is_logged(@log.takes, found.card, frame) and any use in uses {
-          usage.accounts_for(@cut, @rate, @usage.clips_in_doubt, use.clip, found.card, frame)
+        not keep.is_in_a_take(@log.takes, found.card, frame) and any use in uses {
+          usage.accounts_for(@cut, @rate, @usage.unclear_clips, use.clip, found.card, frame)
         }
       }
     }
@@ -85,7 +85,7 @@ fn Report.unlogged(self, uses: [Use]) -> List<Unlogged> {
   prove every use in uses {
     every frame: Int {
       if holds(use.span, frame) {
-        keep.is_logged(@log.takes, use.card, frame)
+        keep.is_in_a_take(@log.takes, use.card, frame)
           or findings.has_unlogged(all, use.card, frame, use.clip)
       }
     }
@@ -106,7 +106,7 @@ fn Report.unlogged(self, uses: [Use]) -> List<Unlogged> {
   }
 
   prove every use in uses {
-    usage.is_sound(use, @cut, @log.takes, @rate, @usage.clips_in_doubt)
+    usage.is_justified(use, @cut, @log.takes, @rate, @usage.unclear_clips)
   }
 
   all

@@ -104,7 +104,7 @@ fn read_take(row: Row, rate: Rate) -> Take {
 }
 
 fn read_card(row: Row) -> Text {
-  card = input.card_name(row.cell(:card))
+  card = input.normalize(row.cell(:card))
   if card.is_empty() { fail mistake(row.line, "the card is missing") }
   if input.is_black(card) or input.is_auxiliary(card) {
     fail mistake(
@@ -123,12 +123,12 @@ fn read_span(row: Row, counting: Counting) -> Span {
 }
 
 // Any other word is refused, since it might mean that the take is faulty.
-const sound_words: List<Text> = ["", "ok", "good", "keep", "hold", "오케이", "킵"]
+const ok_words: List<Text> = ["", "ok", "good", "keep", "hold", "오케이", "킵"]
 const faulty_words: List<Text> = ["ng", "n.g.", "n/g", "faulty", "bad", "엔지", "불량"]
 
 fn is_faulty(row: Row) -> Bool {
   status = unicode.name_key(row.cell(:status))
   if faulty_words.has(status) { return true }
-  if sound_words.has(status) { return false }
+  if ok_words.has(status) { return false }
   fail mistake(row.line, "the status \"{row.cell(:status)}\" isn't known. Write OK, KEEP or NG")
 }

@@ -21,7 +21,7 @@ fn M2Line.read(words: [Str], rate: Rate, line: Int) -> M2Line {
   thousandths = read_thousandths(speed.trim_prefix("-"), rate)
     else fail mistake(line, "\"{speed}\" isn't a speed such as 048.0")
   is_reverse = speed.starts_with("-")
-  M2Line { line, reel: input.card_name(reel), thousandths, is_reverse, entry }
+  M2Line { line, reel: input.normalize(reel), thousandths, is_reverse, entry }
 }
 
 // Both sides of a dissolve may be on one reel, and then only the timecode tells them apart. The

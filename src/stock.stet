@@ -9,7 +9,7 @@ pub fn Stock.empty() -> Stock { Stock { patterns: [] } }
 
 // Reads entries that have commas between them. Returns none if one is empty.
 pub fn Stock.parse(list: Str) -> Stock? {
-  entries = list.split(',').map(entry => input.card_name(entry))
+  entries = list.split(',').map(entry => input.normalize(entry))
   if entries.any(entry => entry.is_empty()) { return none }
   Stock { patterns: entries.map(entry => as_pattern(entry)) }
 }
@@ -19,7 +19,7 @@ fn as_pattern(entry: Str) -> Text { entry.replace(`\`, `\\`).replace("?", `\?`) 
 
 pub fn Stock.has(self, clip: Clip) -> Bool {
   if not input.is_auxiliary(clip.reel) { return @matches(clip.reel) }
-  clip.name is some(name) and not name.has_rival and @matches(input.card_name(name.written))
+  clip.name is some(name) and not name.has_rival and @matches(input.normalize(name.written))
 }
 
 fn Stock.matches(self, name: Str) -> Bool {

@@ -33,7 +33,7 @@ pub fn trace(list: EditList, takes: [Take], rate: Rate) -> Cut {
   // Whatever its comments or its timecodes say, a line never leaves a logged card.
   claim if succeeds {
     every at, line in list.clips {
-      if is_logged(takes, line.reel) { identical(result.clips[at], line) }
+      if is_logged_card(takes, line.reel) { identical(result.clips[at], line) }
     }
   }
 
@@ -55,7 +55,7 @@ type Index {
   card_keys: Map<Text, Text>,    // from each logged card to its key
   files: Map<Text, List<Take>>,  // from each clip's key to its takes
 }
-  claim every card: Text { @card_keys.has(card) == is_logged(@takes, card) }
+  claim every card: Text { @card_keys.has(card) == is_logged_card(@takes, card) }
   claim every card, key in @card_keys { key == file_key(card) }
   claim every one in @takes {
     one.file.is_empty() or (@files.get(file_key(one.file)) is some(group) and group.has(one))

@@ -323,7 +323,7 @@ test "an AX line has a card, or is stock, just if its event leaves no doubt whos
       expect clip.card() == if is_sure { sources[0] } else { "AX (line {clip.line})" }
       expect everything.has(clip) == is_sure
 
-      // In doubt or not, it goes by its own comment.
+      // Traced or not, it goes by its own comment.
       own = if line.kind.is_transition { event.to } else { event.from }
       expect if clip.name is some(name) { own.has(name.written[..2]) } else { own.is_empty() }
     }

@@ -9,7 +9,7 @@ import ./timecode { Counting, Rate, is_same_time }
 // Frames of a card that are played by the clip at that position in the cut.
 pub data Use { card: Text, span: Span, clip: Size }
 
-pub data Usage { uses: List<Use>, clips_in_doubt: List<Size> }
+pub data Usage { uses: List<Use>, unclear_clips: List<Size> }
 
 // The clip at `at` shows this frame of its card, perhaps under a transition.
 pub spec fn is_shown(cut: Cut, rate: Rate, at: Int, frame: Int) -> Bool {
@@ -57,7 +57,8 @@ pub spec fn has_time(span: Span, counting: Counting, source: Int) -> Bool {
   any frame: Int { holds(span, frame) and is_same_time(counting, source, frame) }
 }
 
-pub spec fn is_sound(use: Use, cut: Cut, takes: [Take], rate: Rate, unclear: [Size]) -> Bool {
+// The use is on its clip's card, and has only frames of that card's day that the clip accounts for.
+pub spec fn is_justified(use: Use, cut: Cut, takes: [Take], rate: Rate, unclear: [Size]) -> Bool {
   use.clip < cut.clips.size
     and not input.is_black(cut.clips[use.clip].reel)
     and use.card == cut.clips[use.clip].card()
@@ -81,15 +82,15 @@ pub fn of(cut: Cut, takes: [Take], rate: Rate) -> Usage {
 
   // Each use is on its clip's card, and has only frames that the clip accounts for.
   claim if succeeds {
-    every use in result.uses { is_sound(use, cut, takes, rate, result.clips_in_doubt) }
+    every use in result.uses { is_justified(use, cut, takes, rate, result.unclear_clips) }
   }
 
   ends = last_ends(takes)
-  var usage = Usage { uses: [], clips_in_doubt: [] }
+  var usage = Usage { uses: [], unclear_clips: [] }
   for at, clip in cut.clips {
-    invariant every i in usage.clips_in_doubt { i < at }
+    invariant every i in usage.unclear_clips { i < at }
     invariant every use in usage.uses {
-      use.clip < at and is_sound(use, cut, takes, rate, usage.clips_in_doubt)
+      use.clip < at and is_justified(use, cut, takes, rate, usage.unclear_clips)
     }
 
     invariant every i in 0..at {
@@ -101,7 +102,7 @@ pub fn of(cut: Cut, takes: [Take], rate: Rate) -> Usage {
     if input.is_black(clip.reel) { continue }
     card = clip.card()
     played = playback.of(clip, rate)
-    if played.is_in_doubt { usage.clips_in_doubt.push(at) }
+    if played.is_unclear { usage.unclear_clips.push(at) }
 
     day = clip.counting.frames_per_day()
     day_start = if ends.get(card) is some(end) { max(end - day, 0) } else { 0 }
