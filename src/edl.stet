@@ -2,6 +2,7 @@
 part transitions, sides, speeds, names
 
 import unicode
+import ./file_names { file_key }
 import ./input { Mistake, mistake }
 import ./timecode { Counting, Rate, elapsed, is_written_as_drop_frame }
 

@@ -64,8 +64,7 @@ fn Reader.name_event_lines(edit self) {
 
 // The line may be from the other source instead. One that has no name counts as a rival too.
 fn Name.mark_rival_unless_same_as(edit self, other: Name?) {
-  is_same = other is some(name)
-    and not name.has_rival
-    and input.file_key(name.written) == input.file_key(@written)
+  is_same =
+    other is some(name) and not name.has_rival and file_key(name.written) == file_key(@written)
   if not is_same { @has_rival = true }
 }

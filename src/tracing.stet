@@ -2,7 +2,7 @@
 part fits
 
 import ./edl { Clip, Cut, EditList }
-import ./input { file_key }
+import ./file_names { file_key }
 import ./playback { high_of, low_of }
 import ./shooting_log { Take }
 import ./spans { Span, holds }
