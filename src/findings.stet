@@ -54,10 +54,8 @@ fn matches_of(uses: [Use], take_at: Size, one: Take) -> List<Match> {
     any use in uses { is_match_of(found, use, take_at, one) }
   }
 
-  uses.filter(use => use.span.overlaps(one.span) and use.card == one.card).map(use => {
-    span = Span { start: max(use.span.start, one.span.start), end: min(use.span.end, one.span.end) }
-    Match { take_at, clip: use.clip, span }
-  })
+  inside = uses.filter(use => use.span.overlaps(one.span) and use.card == one.card)
+  inside.map(use => Match { take_at, clip: use.clip, span: use.span.trimmed_to(one.span) })
 }
 
 // The uses of faulty takes, in the cut's order.
@@ -110,11 +108,7 @@ pub fn unlogged_in(range: Range, uses: [Use]) -> List<Unlogged> {
 
   if range.take_at is not none { return [] }
   inside = uses.filter(use => use.span.overlaps(range.span) and use.card == range.card)
-  parts = inside.map(use => Span {
-    start: max(use.span.start, range.span.start),
-    end: min(use.span.end, range.span.end),
-  })
-
+  parts = inside.map(use => use.span.trimmed_to(range.span))
   spans.merge(parts).map(span => {
     clips = inside.filter(use => use.span.overlaps(span)).map(use => use.clip)
     Unlogged { card: range.card, span, clips }

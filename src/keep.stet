@@ -155,8 +155,8 @@ fn in_take(uses: [Use], one: Take, spare: Size) -> List<Span> {
   var padded = List<Span>()
   for use in uses {
     if use.span.overlaps(one.span) and use.card == one.card {
-      start = max(use.span.start - spare, one.span.start)
-      padded.push(Span { start, end: min(use.span.end + spare, one.span.end) })
+      with_spare = Span { start: use.span.start - spare, end: use.span.end + spare }
+      padded.push(with_spare.trimmed_to(one.span))
     }
   }
 

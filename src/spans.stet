@@ -31,6 +31,16 @@ pub fn Span.overlaps(self, other: Span) -> Bool {
   @start < other.end and other.start < @end
 }
 
+// The frames of this span that are also in `bounds`.
+pub fn Span.trimmed_to(self, bounds: Span) -> Span {
+  require @overlaps(bounds)
+  claim every frame: Int {
+    holds(result, frame) == (holds(self, frame) and holds(bounds, frame))
+  }
+
+  Span { start: max(@start, bounds.start), end: min(@end, bounds.end) }
+}
+
 // Joins the spans that overlap or touch.
 pub fn merge(spans: [Span]) -> List<Span> {
   claim every frame: Int { covers(result, frame) == covers(spans, frame) }

@@ -7,6 +7,8 @@ fn has_frame(spans: [Span], frame: Int) -> Bool { spans.any(one => one.start <= 
 
 expect merge([span(8, 9), span(0, 5), span(1, 2), span(5, 7)]) == [span(0, 7), span(8, 9)]
 expect subtract(span(0, 10), [span(8, 20), span(2, 4)]) == [span(0, 2), span(4, 8)]
+expect span(0, 5).trimmed_to(span(4, 9)) == span(4, 5)
+expect span(0, 9).trimmed_to(span(2, 4)) == span(2, 4)
 expect span(0, 5).overlaps(span(4, 9))
 expect not span(0, 5).overlaps(span(5, 9))
 
