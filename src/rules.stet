@@ -3,7 +3,7 @@
 import ./edl { Cut }
 import ./findings { Match, Scene, Unlogged }
 import ./keep { Range, is_listed, is_in_a_take }
-import ./shooting_log { ShootingLog, Take, scene_key }
+import ./shooting_log { Take, scene_key }
 import ./spans { holds }
 import ./timecode { Rate, is_same_time }
 import ./usage { accounts_for, has_time, is_shown }

@@ -151,8 +151,10 @@ test "wherever two names are compared, any ending but an extension tells them ap
   }
 }
 
-// The rest of this file is a model, which calls none of the code that it checks. Names that are
-// compared alike have one `file`, and `named_after` has the cards that they are or begin with.
+// A model of which cards fit a line, which calls none of the code that it checks.
+
+// Names that are compared alike have one `file`, and `named_after` has the cards that they are or
+// begin with.
 table Spelling | written: Str | file: Int | named_after: Str {
   card         | "A1"         | 1         | "A1"
   card_file    | "a1.mov"     | 1         | "A1"
@@ -233,6 +235,9 @@ test "the cards that fit each line match a model" (seed: u32, is_drop: Bool, is_
   expect cut_of(list, rows).clips.map(clip => clip.cards_that_fit)
     == lines.map(line => model_fits(line, takes))
 }
+
+// A second model, of which side of a dissolve or a wipe each AX line may be from. It shares nothing
+// with the one above, and calls none of the code that it checks.
 
 // Each channel is a bit.
 table Track  | written: Str | channels: Int {

@@ -1,7 +1,7 @@
 // Puts the frames that the cut plays where they can be compared with the log's takes.
-import ./edl { Clip, Cut, is_on_screen, lasts_past_out }
+import ./edl { Cut, is_on_screen, lasts_past_out }
 import ./input
-import ./playback { may_use, runs_on_to, shows, time_on_screen }
+import ./playback { may_use, runs_on_to, shows }
 import ./shooting_log { Take }
 import ./spans { Span, covers, holds }
 import ./timecode { Counting, Rate, is_same_time }
