@@ -73,6 +73,22 @@ A stock line's frames stay in "Ranges to keep" and in the CSV file. Otherwise th
 
 An entry may also match a line from the shoot, as `*.wav` does `A001C002.wav`. **If that line uses a faulty take, the use is still reported, and the exit code is 1.** A scene that it uses isn't called left out.
 
+## Limits
+**These pass with no warning:**
+- A file from a card that isn't logged is taken for a logged one that has the same name and timecodes. That can happen with cameras that start every card at `C0001.MP4`.
+- `--stock '*.wav'` hides a picture if its event names `C009C001.wav` and then `C009C001.mov`, since both lines go by the first name. Its frames are still kept.
+- A wrong `--rate` is accepted if the timecodes exist at that rate. A speed change may then have too few frames kept.
+- If two lists are joined, and the first ends with the event number that the second begins with, those are read as one event. A line may then get the other list's name, and its card.
+- A blank status isn't faulty, even under another camera's NG for the same take, as a merged cell would leave it.
+- In a log of several episodes, scenes that have one number are one scene. So none is reported as left out if any is used.
+
+**These are refused:**
+- A reel can't be both drop-frame and non-drop, even if it's stock.
+- A cell such as `5" lens` has to be quoted, as `"5"" lens"`.
+- A note with `boom, left` on one line and `plane` on the next looks like an unclosed quote if the columns end with `note,card`. Making the note the last column avoids that.
+- A time in the log can't be one that its drop-frame card skips, such as 10:05:00:00, even if the cut doesn't reach it.
+- UTF-16, which Excel saves as "Unicode Text", isn't read. The message's advice about CP949 doesn't fit it, so use `iconv -f UTF-16 -t UTF-8`.
+
 [NOTES.md](NOTES.md) has the rules that must always hold, and the finer ones.
 
 ## What's proved
