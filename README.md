@@ -1,22 +1,100 @@
 # Edit List Take Tracer
 
-Reads an episode's edit decision list against the script supervisor's log. It reports the takes that were used, the uses of faulty takes and the scenes left out, and lists the source ranges that must be kept, merged and with spare frames at each end.
+When the editor of a television episode hands over the cut, someone has to check it against the shoot, and work out which parts of the camera cards to keep. This command does that for an assistant editor, or for anyone else who prepares the footage for finishing or for the archive.
 
-    stet build -o take-tracer
-    ./take-tracer example/cut.edl example/log.csv --rate 29.97 --out keep.csv
+It reads two files. The **edit decision list** comes from the editor, and says which frames of which source play at each point in the episode. The **log** comes from the script supervisor, and says where each take is on its camera card, and whether it was faulty. The command reports the takes that were used, the uses of faulty takes and the scenes that were left out. It also lists the source ranges that must be kept, merged and with spare frames at each end.
 
-That prints [example/report.txt](example/report.txt), and writes the same file as [example/ranges.csv](example/ranges.csv).
+## An example
+This list is [example/cut.edl](example/cut.edl). Each numbered line gives an event, a reel, a track, an edit type, the source's in and out, and the program's in and out. Event 004 is a dissolve, and the `M2` line plays event 005 at double speed.
 
-| Option | |
+```
+TITLE: 한강의 밤 5회
+FCM: DROP FRAME
+
+001  A001     V     C        10:00:05:00 10:00:09:00 01:00:00:00 01:00:04:00
+* FROM CLIP NAME: 1-1-1
+002  B001     V     C        10:00:05:00 10:00:09:00 01:00:04:00 01:00:08:00
+003  A001     V     C        10:00:09:10 10:00:19:10 01:00:08:00 01:00:18:00
+004  A001     V     C        10:00:19:10 10:00:19:10 01:00:18:00 01:00:18:00
+004  A002     V     D    015 23:59:58:00 00:00:02:00 01:00:18:00 01:00:22:00
+005  A002     V     C        00:00:10:00 00:00:12:00 01:00:22:00 01:00:24:00
+M2   A002       059.9                00:00:10:00
+006  MUSIC    A     C        00:00:00:00 00:00:06:00 01:00:18:00 01:00:24:00
+```
+
+This log is [example/log.csv](example/log.csv). Two cameras shot scene 1, and the take on card B001 is marked NG, or faulty, because the boom was in view.
+
+```
+scene,shot,take,card,in,out,status,note
+1,1,1,A001,10:00:00:00,10:00:20:00,OK,
+1,1,1,B001,10:00:00:00,10:00:20:00,NG,붐 마이크 보임
+2,1,1,A001,10:00:20:00,10:00:50:00,KEEP,
+2,1,2,A001,10:02:10:00,10:02:40:00,OK,
+3,1,1,A002,23:59:40:00,00:00:30:00,OK,밤 촬영
+4,,,,,,,not shot
+```
+
+Build the program and run it, from the top of this project:
+
+```
+stet build -o take-tracer
+./take-tracer example/cut.edl example/log.csv --rate 29.97 --out keep.csv
+```
+
+It prints this report:
+
+```
+한강의 밤 5회 (29.97 fps, 12 spare frames)
+
+Uses of faulty takes: 1
+  Event  Track  Program      Scene  Shot  Take  Card  In           Out          Note
+  002    V      01:00:04;00  1      1     1     B001  10:00:05;00  10:00:09;00  붐 마이크 보임
+
+Scenes left out: 2
+  Scene  Takes logged
+  2      2
+  4      0
+
+Used, but in no logged take: 1
+  Card   In           Out          Events
+  MUSIC  00:00:00;00  00:00:06;00  006
+
+Unclear lengths or speeds, kept both ways: none
+
+Takes used: 3
+  Scene  Shot  Take  Card  Status  Events
+  1      1     1     A001  ok      001 003 004
+  1      1     1     B001  faulty  002
+  3      1     1     A002  ok      004 005
+
+Ranges to keep: 5
+  Card   In           Out          Frames  Scene  Shot  Take
+  A001   10:00:04;18  10:00:20;00  462     1      1     1
+  A002   23:59:57;18  00:00:02;12  144     3      1     1
+  A002   00:00:09;18  00:00:14;12  144     3      1     1
+  B001   10:00:04;18  10:00:09;12  144     1      1     1
+  MUSIC  00:00:00;00  00:00:06;00  180
+```
+
+Event 002 uses the faulty take, scenes 2 and 4 aren't in the cut, and the music isn't in the log. The first range has 12 spare frames at its start, and stops where its take ends. The ranges are also saved in keep.csv, which is then the same as [example/ranges.csv](example/ranges.csv).
+
+## How far to trust it
+It's proved, for any list and log once they've been read, that each frame that a clip shows is in a listed range on that clip's card, that no spare frame is outside its take, and that each shown frame of a faulty take is reported. Reading the two files and laying out the report are only tested. No list from a real editing system was at hand to try. [What's proved](#whats-proved) and [What's only tested](#whats-only-tested) have the details, and [Limits](#limits) has the mistakes that the program can't notice. [NOTES.md](NOTES.md) has the rules that must always hold, and the finer ones that aren't here.
+
+## Options and exit codes
+| Option | What it does |
 |-|-|
-| `--rate FPS` | 23.976, 24, 25, 29.97, 30, 50, 59.94 or 60. It's required, since an edit list doesn't give it. |
-| `--spare N` | Spare frames at each end of a range. The default is 12. |
+| `--rate FPS` | Gives the frame rate: 23.976, 24, 25, 29.97, 30, 50, 59.94 or 60. It's required, since an edit list doesn't give it. |
+| `--spare N` | Sets how many spare frames are kept at each end of a range. The default is 12. |
 | `--stock LIST` | Passes over music, effects and titles, as [below](#passing-over-music-effects-and-titles). |
 | `--out FILE` | Also writes the ranges as CSV, in UTF-8 with a byte-order mark, which Excel needs to read Korean. The report has them either way. |
 
-An `M2` line rounds its speed to a tenth of a frame each second. If the editor set a speed that isn't a whole percentage, as fit-to-fill does, it's read as written, and the clip may really run a little further. To cover that, **allow one spare frame for every 20 seconds, or part of that, for which such a clip plays,** including its dissolves. The default of 12 covers 4 minutes. Frames that are in no logged take are kept, but get no spare frames, since nothing says where their take ends.
-
-It exits with 1 if the cut uses a faulty take, or if a line that isn't stock uses frames that are in no logged take, as the example does, and otherwise with 0. Either way the list is complete. It exits with 2 for input that it refuses, which leaves an earlier CSV file as it was, and with 3 if output couldn't be written, or 141 if that's because a pipe was closed.
+| Exit code | What it means |
+|-|-|
+| 0 | Nothing needs attention. A scene that's left out is the editor's choice, so it doesn't count. |
+| 1 | The cut uses a faulty take, or a line that isn't stock uses frames that are in no logged take. The example does both. The report and the ranges are still complete. |
+| 2 | The input was refused. An earlier CSV file is left as it was. |
+| 3 | The output couldn't be written. If that's because a pipe was closed, the code is 141. |
 
 ## The files
 Both inputs are UTF-8. Everywhere, an out timecode is the first frame *after* a range. In reels, cards, names, clips and `--stock`, only A to Z match their lower case, so `café` isn't `CAFÉ`.
@@ -25,17 +103,17 @@ Both inputs are UTF-8. Everywhere, an out timecode is the first frame *after* a 
 
 **The log** has commas, tabs, semicolons or bars between its cells, and a row for each take on each card. Its first row names the columns, in any order, and shows which separator it uses. Other columns are ignored.
 
-| Column | Also | |
+| Column | Other headings | About it |
 |-|-|-|
 | `scene` | 씬, 신, 장면 | A row with no take, card or timecodes lists a scene that wasn't shot. |
-| `shot` | cut, 컷 | Optional |
+| `shot` | cut, 컷 | It's optional. |
 | `take` | 테이크 | |
-| `card` | reel, roll, 카드, 롤 | The card's name |
-| `in` | tc in, start, 시작 | A timecode, such as 10:04:30:12 |
+| `card` | reel, roll, 카드, 롤 | It's the card's name. |
+| `in` | tc in, start, 시작 | It's a timecode, such as 10:04:30:12. |
 | `out` | tc out, end, 끝, 종료 | It may be after midnight. |
-| `status` | 판정, 상태 | Faulty: NG, N.G., N/G, faulty, bad, 엔지, 불량. Not faulty: OK, good, keep, hold, 오케이, 킵, or blank. |
-| `note` | notes, 비고, 메모 | Optional. It's shown with each use of a faulty take. |
-| `clip` | clip name, 클립 | Optional. It names the take's file. A cell may be blank, and takes may share a file. The ranges then have it as their last column, in the report and the CSV file. |
+| `status` | 판정, 상태 | A take is faulty if this is NG, N.G., N/G, faulty, bad, 엔지 or 불량. It isn't if this is OK, good, keep, hold, 오케이, 킵 or blank. |
+| `note` | notes, 비고, 메모 | It's optional, and is shown with each use of a faulty take. |
+| `clip` | clip name, 클립 | It's optional, and names the take's file. A cell may be blank, and takes may share a file. The ranges then have it as their last column, in the report and the CSV file. |
 
 **Ditto marks aren't filled in.** A log is refused, with the row's line, if a scene, shot, take, card or clip cell is just `〃`, `"`, `”` or `상동`, spaces aside. Anything else, such as `same` or `〃〃`, is taken for a name. Notes and ignored columns may have these marks, but there a `"` has to be quoted as a spreadsheet does it, `""""`.
 
@@ -48,7 +126,15 @@ A list often gives `AX` as the reel, with `* FROM CLIP NAME: A001C002_270105.mov
 - Black, or a reel that's a card in the log, stays as it is, whatever the comments say.
 - Any other reel but AX is its line's name.
 - An AX line is named by its event's comments, with or without their `*`. `TO CLIP NAME:` names dissolve and wipe lines, `KEY CLIP NAME:` key lines other than the background, and `FROM CLIP NAME:` the rest. A blank name is none, and a line with two different names fits no card. `REEL x IS CLIP y` is ignored.
-- In an event with an AX dissolve or wipe, an AX `C` line that shares no channel with any dissolve or wipe there may be either side's, as sound that comes in early is. It counts as having two different names, unless `TO CLIP NAME:` gives the name that it already has. So it fits no card, is never stock, and is under "Not traced to a card" by its `FROM CLIP NAME:`. That's so even if it really is the outgoing clip's, or if there's no `TO CLIP NAME:`. Its frames are kept, but they get no spare ones, and nothing says whether their take is faulty. To have it on its card, write that as its reel. A line with no name stays as it is, and a `C` line that shares even one channel with a dissolve or a wipe is taken for the outgoing clip's.
+
+**A line that may be either side's**
+
+Sound often comes in before the picture dissolves, on a line of its own. The list doesn't say whether that line belongs to the outgoing clip or to the incoming one, and the program doesn't guess.
+- This applies to an AX `C` line in an event that has an AX dissolve or wipe, if it shares no channel with any dissolve or wipe there. One that shares even one channel is taken for the outgoing clip's, and one that has no name stays as it is.
+- The line counts as having two different names, unless `TO CLIP NAME:` gives the name that it already has. That's so even if it really is the outgoing clip's, or if there's no `TO CLIP NAME:`.
+- So it fits no card, is never stock, and is under "Not traced to a card" by its `FROM CLIP NAME:`.
+- Its frames are kept, but they get no spare ones, and nothing says whether their take is faulty.
+- To have it on its card, write that card as its reel.
 
 **Which cards fit a name**
 1. Each card with a take whose clip is that name, and which holds the line's source in, or any frame between its source times.
@@ -73,6 +159,11 @@ A stock line's frames stay in "Ranges to keep" and in the CSV file. Otherwise th
 
 An entry may also match a line from the shoot, as `*.wav` does `A001C002.wav`. **If that line uses a faulty take, the use is still reported, and the exit code is 1.** A scene that it uses isn't called left out.
 
+## Spare frames and speed changes
+Frames that are in no logged take are kept, but get no spare frames, since nothing says where their take ends.
+
+An `M2` line rounds its speed to a tenth of a frame each second. If the editor set a speed that isn't a whole percentage, as fit-to-fill does, it's read as written, and the clip may really run a little further. To cover that, **allow one spare frame for every 20 seconds, or part of that, for which such a clip plays,** including its dissolves. The default of 12 covers 4 minutes.
+
 ## Limits
 **These pass with no warning:**
 - A file from a card that isn't logged is taken for a logged one that has the same name and timecodes. That can happen with cameras that start every card at `C0001.MP4`.
@@ -83,16 +174,14 @@ An entry may also match a line from the shoot, as `*.wav` does `A001C002.wav`. *
 - In a log of several episodes, scenes that have one number are one scene. So none is reported as left out if any is used.
 
 **These are refused:**
-- A reel can't be both drop-frame and non-drop, even if it's stock.
+- A stock reel that's drop-frame on one line and non-drop on another stops the run, as any card does.
 - A cell such as `5" lens` has to be quoted, as `"5"" lens"`.
 - A note with `boom, left` on one line and `plane` on the next looks like an unclosed quote if the columns end with `note,card`. Making the note the last column avoids that.
 - A time in the log can't be one that its drop-frame card skips, such as 10:05:00:00, even if the cut doesn't reach it.
 - UTF-16, which Excel saves as "Unicode Text", isn't read. The message's advice about CP949 doesn't fit it, so use `iconv -f UTF-16 -t UTF-8`.
 
-[NOTES.md](NOTES.md) has the rules that must always hold, and the finer ones.
-
 ## What's proved
-These hold for every report that the command prints. They start from the lines and rows once they've been read, and end at the report's lists, before those are laid out as text. [src/rules.stet](src/rules.stet), [src/report.stet](src/report.stet) and [src/tracing.stet](src/tracing.stet) have their exact wording.
+These hold for every report that the command prints. They start from the lines and rows once they've been read, and end at the report's lists, before those are laid out as text. [src/rules.stet](src/rules.stet), [src/report.stet](src/report.stet), [src/selection.stet](src/selection.stet) and [src/tracing.stet](src/tracing.stet) have their exact wording.
 
 **Nothing that's shown is missed**
 - Each frame that a clip shows is in a listed range on that clip's card, with all the spare frames that its take has room for. That holds across midnight, and in whatever order the events are listed.
@@ -128,6 +217,7 @@ A clip "shows" what it plays at the speed that was read from its `M2` line, or a
 - Nothing is saved or printed as a report unless both files were accepted. What's printed is then their report, and `--out` is saved from the same one.
 
 ## What's only tested
+These have tests, but no proof:
 - That valid input is accepted. The proofs say nothing of a run that's refused.
 - Reading the two files. That includes which clip an `M2` line is about, which lines of a split edit borrow its speed, the speed that a rounded one stands for, which channels a track has, each line's reel and name, which lines may be either side's, which card it's on if it isn't traced, which names are one scene, when a source out is on the day before its in, the log's separator, that a ditto mark is refused, that a stray quote loses no row, and that a line that can't be understood stops the run.
 - How tracing compares names, without their case or extension, that any other ending tells them apart, how it compares a drop-frame line's timecodes with a take's, and which lines are reported as not traced.
@@ -136,6 +226,34 @@ A clip "shows" what it plays at the speed that was read from its `M2` line, or a
 - The layout of the report, the text of each timecode, the rows' other cells, that the CSV file has its byte-order mark and the list's rows, and the exit code.
 - That a failed save leaves the old file whole.
 
-Whole reports are compared with a model that plays made-up cuts one frame at a time. It draws every rate, drop-frame and non-drop timecode, three tracks with two names each, filler and true source outs, dissolves with and without an outgoing line, split edits, speed changes with no `M2` line, reels that name a file, a card of stock, and events in any order. Its clips are at most 12 frames long. Two more tests draw speed changes of up to 40,000 frames, and check only that no frame is lost at a whole percentage, or beyond the advised spare frames at any other speed. The frames of wipes, keys and lists that mix drop-frame with non-drop have only example tests. So do the exact frames where an `M2` line fits two lines, or where a line whose lengths differ borrows a speed. A second model checks which cards fit each line of made-up lists, with AX lines and a clip column. A third checks how an entry of `--stock` matches, and lists whose stock lines share cards with others are compared with the same lists without those lines. Other tests draw names' endings, events whose lines may be either side's, and logs with each separator, and try `M2` lines around the timecodes that drop-frame skips.
+### How it's tested
+**The main model** plays made-up cuts one frame at a time, and whole reports are compared with it. Its clips are at most 12 frames long. It draws:
+- every rate, in drop-frame and non-drop timecode
+- three tracks with two names each, split edits, and events in any order
+- filler and true source outs, and speed changes with no `M2` line
+- dissolves with and without an outgoing line
+- reels that name a file, and a card of stock
 
-A proof can't say that an editing system means what [NOTES.md](NOTES.md) takes it to mean, and no list from a real one was at hand to try. 10,000 events and 10,000 takes run in about a second, traced or not, and the time grows with their product, and with that of the events and the transitions.
+**Long speed changes** of up to 40,000 frames are drawn by two more tests. They check only that no frame is lost at a whole percentage, or beyond the advised spare frames at any other speed.
+
+**Tracing** has two models. One checks which cards fit each line of made-up lists, with AX lines and a clip column. The other checks which lines of an event may be either side's.
+
+**Stock** has a model of how an entry matches. Lists whose stock lines share cards with others are also compared with the same lists without those lines.
+
+**Other tests** draw names' endings and logs with each separator, and try `M2` lines around the timecodes that drop-frame skips.
+
+**Only examples** check the frames of wipes, keys and lists that mix drop-frame with non-drop. The same goes for the exact frames where an `M2` line fits two lines, or where a line whose lengths differ borrows a speed.
+
+A proof can't say that an editing system means what [NOTES.md](NOTES.md) takes it to mean, and no list from a real one was at hand to try.
+
+10,000 events and 10,000 takes run in about a second, traced or not. The time grows with their product, and with that of the events and the transitions.
+
+## Working on the code
+`stet prove --thorough` checks the proofs, and `stet test --thorough --scripts` runs the tests. `Report.read` in [src/report.stet](src/report.stet) is a good place to start reading. A run takes these steps, whose modules are in src/:
+1. `edl` reads the list. `log_rows` splits the log into rows, and `shooting_log` makes them into takes.
+2. `tracing` puts each line on its card.
+3. `playback` and `usage` work out the frames that each line uses.
+4. `findings` compares those with the takes, and `keep` makes the ranges.
+5. `selection` passes over the stock lines, and `layout` words the report.
+
+A module's tests are beside it. Those that run the whole command are in src/main.tests and src/end_to_end/, and the scripts in test/ run the built program.

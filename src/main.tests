@@ -10,6 +10,7 @@ const example_cut: [u8] = embed "../example/cut.edl"
 const example_log: [u8] = embed "../example/log.csv"
 const example_report: [u8] = embed "../example/report.txt"
 const example_ranges: [u8] = embed "../example/ranges.csv"
+const readme: [u8] = embed "../README.md"
 const example = "cut.edl log.csv --rate 29.97"
 
 fn with_example(scene: fn()) { with_inputs(example_cut, example_log, scene) }
@@ -19,6 +20,10 @@ test "the example prints example/report.txt" with scenarios {
     expect run_command(example)
       == CommandResult { exit_code: 1, stdout: example_report.utf8_lossy() }
   })
+}
+
+test "README.md shows the example's list, log and report as they are" {
+  expect readme.contains(concat(["```\n", each(example_cut, example_log, example_report), "```\n"]))
 }
 
 test "only a faulty take or unlogged frames make the exit code 1" with scenarios {
