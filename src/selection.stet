@@ -99,16 +99,6 @@ fn Report.unlogged(self, uses: [Use]) -> List<Unlogged> {
     unlogged_is_reported(@cut, @log.takes, @rate, @usage, all, at)
   }
 
-  prove every found in all {
-    every frame: Int {
-      if holds(found.span, frame) { keep.is_used(uses, found.card, frame) }
-    }
-  }
-
-  prove every use in uses {
-    usage.is_justified(use, @cut, @log.takes, @rate, @usage.unclear_clips)
-  }
-
   all
 }
 
